@@ -1,0 +1,33 @@
+fn Mint.queue_of(edit self, amounts: [Int]) -> Deque<ParcelId> {
+  var queue = Deque<ParcelId>()
+  for coins in amounts {
+    queue.push_back(@issue(coins, Move { event: 1, to: :wallet("ann") }))
+  }
+
+  queue
+}
+
+test "coins are taken from the front, and the last parcel is split" {
+  var mint = Mint.new()
+  var queue = mint.queue_of([10, 20, 30])
+  taken = mint.take_front(edit queue, 15)
+  expect taken.map(id => (id.source, mint.coins_in(id))) == [(0, 10), (1, 5)]
+  expect queue.map(id => (id.source, mint.coins_in(id))) == [(1, 15), (2, 30)]
+}
+
+test "the halves of a split parcel move separately" {
+  var mint = Mint.new()
+  var queue = mint.queue_of([10])
+  taken = mint.take_front(edit queue, 4)
+  mint.move(taken[0], Move { event: 2, to: :spent })
+  expect mint.place_of(taken[0]) == :spent
+  expect mint.place_of(queue[0]) == :wallet("ann")
+}
+
+test "recovered coins can't be taken" {
+  var mint = Mint.new()
+  var queue = mint.queue_of([10, 20])
+  mint.move(queue[0], Move { event: 2, to: :recovered })
+  expect mint.take_front(edit queue, 20) == [ParcelId { source: 1, at: 0 }]
+  expect queue.is_empty()
+}
