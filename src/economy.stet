@@ -1,0 +1,76 @@
+// Who holds what, and how each event changes that. Every method checks its event before it changes
+// anything. `event` is always the event's number in the history.
+import ./coins { Mint, Move, ParcelId, Place }
+import ./events { Gift, Refusal, Spend }
+
+// The oldest coins are at the front, and are spent first.
+type Wallet { balance: Int = 0, parcels: Deque<ParcelId> = Deque() }
+
+pub type Economy {
+  pub readonly mint: Mint,
+  // Every balance and value is a part of this total, so none of them can overflow.
+  issued: Int,
+  wallets: Map<Text, Wallet>,
+}
+
+pub fn Economy.new() -> Economy { Economy { mint: Mint.new(), issued: 0, wallets: Map() } }
+
+pub fn Economy.balance(self, player: Str) -> Int { @wallets.get(player)?.balance else 0 }
+
+// Gives a player new coins, and returns the position of their source in the mint.
+pub fn Economy.issue(edit self, player: Str, coins: Int, event: Int) -> Size {
+  claim if fails { identical(self, old self) }
+
+  @issued = @issued.checked_add(coins) else fail Refusal.too_many_coins
+  parcel = @mint.issue(coins, Move { event, to: :wallet(player) })
+  @deposit(player, parcel)
+  parcel.source
+}
+
+pub fn Economy.spend(edit self, spend: Spend, event: Int) {
+  claim if fails { identical(self, old self) }
+
+  @check_coins(spend.player, spend.coins)
+  @pay(spend.player, spend.coins, :spent, event)
+}
+
+pub fn Economy.gift(edit self, gift: Gift, event: Int) {
+  claim if fails { identical(self, old self) }
+
+  if gift.from == gift.to { fail Refusal.same_player(gift.from) }
+  if gift.coins == 0 { fail Refusal.nothing_given(gift.from) }
+  @check_coins(gift.from, gift.coins)
+
+  @pay(gift.from, gift.coins, :wallet(gift.to), event)
+}
+
+fn Economy.check_coins(self, player: Str, coins: Int) {
+  balance = @balance(player)
+  if balance < coins { fail Refusal.not_enough_coins(player, balance, coins) }
+}
+
+fn Economy.pay(edit self, player: Str, coins: Int, to: Place, event: Int) {
+  for parcel in @withdraw(player, coins) { @put(parcel, Move { event, to }) }
+}
+
+// The parcels that this returns are nowhere until they're passed to `put`.
+fn Economy.withdraw(edit self, player: Str, coins: Int) -> List<ParcelId> {
+  edit wallet = @wallets.get_or_insert(player, Wallet {})
+  wallet.balance -= coins
+  @mint.take_front(edit wallet.parcels, coins)
+}
+
+fn Economy.put(edit self, parcel: ParcelId, take move: Move) {
+  match move.to {
+    :wallet(player) => @deposit(player, parcel)
+    :spent | :recovered => {}
+  }
+
+  @mint.move(parcel, move)
+}
+
+fn Economy.deposit(edit self, player: Str, parcel: ParcelId) {
+  edit wallet = @wallets.get_or_insert(player, Wallet {})
+  wallet.balance += @mint.coins_in(parcel)
+  wallet.parcels.push_back(parcel)
+}

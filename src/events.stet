@@ -1,0 +1,40 @@
+// What a publisher tells the library: the events of a game's history, and why one may be refused.
+
+// The publisher's own name for a player, a purchase or an item.
+pub type Id = Text where not it.is_empty(), "can't be empty"
+
+pub type Coins = Int where it >= 0
+pub type SomeCoins = Int where it >= 1
+
+pub type Event = purchase(Purchase) | grant(Grant) | spend(Spend) | gift(Gift)
+
+// Coins that were bought with money. Only these can be reversed.
+pub data Purchase { purchase: Id, player: Id, coins: SomeCoins }
+
+// Free coins, such as a quest's reward.
+pub data Grant { player: Id, coins: SomeCoins }
+
+// Coins that paid for something that can't be taken back, such as a repair or a debt.
+pub data Spend { player: Id, coins: SomeCoins }
+
+pub data Gift { from: Id, to: Id, coins: Coins = 0 }
+
+pub type Refusal =
+  | purchase_exists(purchase: Text)
+  | too_many_coins
+  | not_enough_coins(player: Text, has: Int, needs: Int)
+  | same_player(player: Text)
+  | nothing_given(player: Text)
+
+pub Refusal is Shown {
+  fn text(self) -> Text {
+    match self {
+      :purchase_exists(purchase) => "there's already a purchase {purchase}"
+      :too_many_coins => "more than {Int.max_value().with_commas()} coins would have been issued"
+      :not_enough_coins(player, has, needs) =>
+        "{player} needs {needs.with_noun("coin")}, but has {has.with_commas()}"
+      :same_player(player) => "{player} is on both sides"
+      :nothing_given(player) => "{player} gives nothing"
+    }
+  }
+}
