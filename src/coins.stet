@@ -4,8 +4,8 @@
 
 pub type Place =
   | wallet(player: Text)
-  | spent      // on something that isn't an item
-  | recovered  // by a reversal
+  | spent(player: Text)  // on something that isn't an item
+  | recovered            // by a reversal
 
 // One step on the way that some coins took. The two halves of a split share their earlier moves.
 pub data Move {

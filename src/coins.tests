@@ -19,8 +19,8 @@ test "the halves of a split parcel move separately" {
   var mint = Mint.new()
   var queue = mint.queue_of([10])
   taken = mint.take_front(edit queue, 4)
-  mint.move(taken[0], Move { event: 2, to: :spent })
-  expect mint.place_of(taken[0]) == :spent
+  mint.move(taken[0], Move { event: 2, to: :spent("ann") })
+  expect mint.place_of(taken[0]) == :spent("ann")
   expect mint.place_of(queue[0]) == :wallet("ann")
 }
 

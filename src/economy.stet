@@ -31,7 +31,7 @@ pub fn Economy.spend(edit self, spend: Spend, event: Int) {
   claim if fails { identical(self, old self) }
 
   @check_coins(spend.player, spend.coins)
-  @pay(spend.player, spend.coins, :spent, event)
+  @pay(spend.player, spend.coins, :spent(spend.player), event)
 }
 
 pub fn Economy.gift(edit self, gift: Gift, event: Int) {
@@ -42,6 +42,18 @@ pub fn Economy.gift(edit self, gift: Gift, event: Int) {
   @check_coins(gift.from, gift.coins)
 
   @pay(gift.from, gift.coins, :wallet(gift.to), event)
+}
+
+// Takes back these parcels of a source, from wherever they are.
+pub fn Economy.recover(edit self, source: Size, parcels: [Size], event: Int) {
+  for at in parcels {
+    parcel = ParcelId { source, at }
+    if @mint.place_of(parcel) is :wallet(player) {
+      @wallets[player].balance -= @mint.coins_in(parcel)
+    }
+
+    @put(parcel, Move { event, to: :recovered })
+  }
 }
 
 fn Economy.check_coins(self, player: Str, coins: Int) {
@@ -63,7 +75,7 @@ fn Economy.withdraw(edit self, player: Str, coins: Int) -> List<ParcelId> {
 fn Economy.put(edit self, parcel: ParcelId, take move: Move) {
   match move.to {
     :wallet(player) => @deposit(player, parcel)
-    :spent | :recovered => {}
+    :spent(_) | :recovered => {}
   }
 
   @mint.move(parcel, move)

@@ -1,4 +1,5 @@
 // What a publisher tells the library: the events of a game's history, and why one may be refused.
+import ./policy { Policy }
 
 // The publisher's own name for a player, a purchase or an item.
 pub type Id = Text where not it.is_empty(), "can't be empty"
@@ -6,7 +7,7 @@ pub type Id = Text where not it.is_empty(), "can't be empty"
 pub type Coins = Int where it >= 0
 pub type SomeCoins = Int where it >= 1
 
-pub type Event = purchase(Purchase) | grant(Grant) | spend(Spend) | gift(Gift)
+pub type Event = purchase(Purchase) | grant(Grant) | spend(Spend) | gift(Gift) | reversal(Reversal)
 
 // Coins that were bought with money. Only these can be reversed.
 pub data Purchase { purchase: Id, player: Id, coins: SomeCoins }
@@ -19,7 +20,12 @@ pub data Spend { player: Id, coins: SomeCoins }
 
 pub data Gift { from: Id, to: Id, coins: Coins = 0 }
 
+// A reversal is part of the history, with the policy of its day, because it changes what players
+// hold.
+pub data Reversal { purchase: Id, policy: Policy = Policy {} }
+
 pub type Refusal =
+  | unknown_purchase(purchase: Text)
   | purchase_exists(purchase: Text)
   | too_many_coins
   | not_enough_coins(player: Text, has: Int, needs: Int)
@@ -29,6 +35,7 @@ pub type Refusal =
 pub Refusal is Shown {
   fn text(self) -> Text {
     match self {
+      :unknown_purchase(purchase) => "there's no purchase {purchase}"
       :purchase_exists(purchase) => "there's already a purchase {purchase}"
       :too_many_coins => "more than {Int.max_value().with_commas()} coins would have been issued"
       :not_enough_coins(player, has, needs) =>

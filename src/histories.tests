@@ -1,11 +1,19 @@
 // Short ways to write a history in a test.
-import ./events { Event, Gift, Grant, Purchase, Spend }
+import ./events { Event, Gift, Grant, Purchase, Reversal, Spend }
 import ./ledger { Ledger }
+import ./plans { Plan }
+import ./policy { Policy }
 
 pub fn ledger_of(history: [Event]) -> Ledger {
   var ledger = Ledger.new()
   for event in history { ledger.record(event) }
   ledger
+}
+
+// Reverses a purchase for the first time.
+pub fn plan_for(edit ledger: Ledger, id: Str, policy: Policy = Policy {}) -> Plan {
+  :planned(plan) = ledger.reverse(Reversal { purchase: id, policy }) else panic("already reversed")
+  plan
 }
 
 pub fn purchase(id: Str, player: Str, coins: Int) -> Event {

@@ -1,7 +1,11 @@
 // The library's entry point. Record a game's events in a Ledger in the order that they happened,
 // and then ask it to reverse a purchase.
 import ./economy { Economy }
-import ./events { Event, Refusal }
+import ./events { Event, Refusal, Reversal }
+import ./planner
+import ./plans { Plan, accounts_for_every_coin }
+
+pub type Outcome = planned(Plan) | already_reversed
 
 // `source` is the position of the purchase's coins in the mint.
 data Payment { payer: Text, source: Size }
@@ -11,13 +15,25 @@ pub type Ledger {
   pub readonly events: List<Event>,
   economy: Economy,
   payments: Map<Text, Payment>,
+  plans: Map<Text, Plan>,
 }
+  // Whatever happens later, a reversed purchase stays reversed.
+  claim every method {
+    every purchase: Text {
+      if (old self).is_reversed(purchase) { @is_reversed(purchase) }
+    }
+  }
 
 pub fn Ledger.new() -> Ledger {
-  Ledger { events: [], economy: Economy.new(), payments: Map() }
+  Ledger { events: [], economy: Economy.new(), payments: Map(), plans: Map() }
 }
 
 pub fn Ledger.balance(self, player: Str) -> Int { @economy.balance(player) }
+
+pub fn Ledger.is_reversed(self, purchase: Str) -> Bool { @plans.has(purchase) }
+
+// The plan by which a purchase was reversed, if it has been.
+pub fn Ledger.plan_of(self, purchase: Str) -> read Plan? { @plans.get(purchase) }
 
 // Adds the next event of the history, or refuses it if it can't have happened.
 pub fn Ledger.record(edit self, take event: Event) {
@@ -33,7 +49,43 @@ pub fn Ledger.record(edit self, take event: Event) {
     :grant(grant) => _ = @economy.issue(grant.player, grant.coins, number)
     :spend(spend) => @economy.spend(spend, number)
     :gift(gift) => @economy.gift(gift, number)
+    :reversal(reversal) => {
+      _ = @reverse(reversal)  // This adds the event itself.
+      return
+    }
   }
 
   @events.push(event)
+}
+
+// Returns what `reverse` would, without changing anything.
+pub fn Ledger.preview(self, reversal: Reversal) -> Outcome {
+  if @is_reversed(reversal.purchase) { :already_reversed } else { :planned(@decide(reversal).plan) }
+}
+
+// Plans a reversal, carries it out in the ledger, and adds it to the history. The caller then has
+// to carry the plan out in the game.
+pub fn Ledger.reverse(edit self, reversal: Reversal) -> Outcome {
+  claim if fails { identical(self, old self) }
+  claim if succeeds { @is_reversed(reversal.purchase) }
+  claim if succeeds and result is :planned(plan) { accounts_for_every_coin(plan) }
+
+  // A second reversal takes nothing, whatever its policy.
+  claim if (old self).is_reversed(reversal.purchase) {
+    succeeds and result is :already_reversed and identical(self, old self)
+  } else {
+    fails or result is :planned(_)
+  }
+
+  if @is_reversed(reversal.purchase) { return :already_reversed }
+  decision = @decide(reversal)
+  @economy.recover(@payments[reversal.purchase].source, decision.recovered, @events.size + 1)
+  @events.push(:reversal(reversal))
+  @plans[reversal.purchase] = decision.plan
+  :planned(decision.plan)
+}
+
+fn Ledger.decide(self, reversal: Reversal) -> planner.Decision {
+  payment = @payments.get(reversal.purchase) else fail Refusal.unknown_purchase(reversal.purchase)
+  planner.decide(@economy.mint.sources[payment.source], payment.payer, reversal)
 }

@@ -1,4 +1,5 @@
-import ./histories { give_coins, grant, ledger_of, purchase, spend }
+import ./histories { give_coins, grant, ledger_of, plan_for, purchase, spend }
+import ./policy { Policy }
 
 test "balances follow purchases, grants, spending and gifts" {
   ledger = ledger_of([
@@ -25,4 +26,36 @@ test "coins can be issued until their total would overflow" {
   expect ledger.record(grant("cy", 1)) fails :too_many_coins
   ledger.record(give_coins("bob", "ann", 1))
   expect ledger.balance("ann") == Int.max_value()
+}
+
+test "a second reversal takes nothing more, even under a harsher policy" {
+  var ledger = ledger_of([purchase("p1", "ann", 100), give_coins("ann", "bob", 60)])
+  first = plan_for(edit ledger, "p1", Policy { gifts: :leave })
+  ledger.record(purchase("p2", "ann", 100))
+  expect ledger.preview(Reversal { purchase: "p1" }) == :already_reversed
+  expect ledger.reverse(Reversal { purchase: "p1" }) == :already_reversed
+  expect ledger.balance("ann") == 100 and ledger.balance("bob") == 60
+  expect ledger.plan_of("p1") == first
+}
+
+test "a reversal in the history counts as the first" {
+  var ledger = ledger_of([purchase("p1", "ann", 100), :reversal(Reversal { purchase: "p1" })])
+  expect ledger.balance("ann") == 0 and ledger.events.size == 2
+  expect ledger.reverse(Reversal { purchase: "p1" }) == :already_reversed
+}
+
+test "a preview gives the same plan, and changes nothing" {
+  var ledger = ledger_of([purchase("p1", "ann", 100), spend("ann", 1)])
+  preview = ledger.preview(Reversal { purchase: "p1" })
+  expect ledger.balance("ann") == 99
+  expect ledger.reverse(Reversal { purchase: "p1" }) == preview
+  expect ledger.reverse(Reversal { purchase: "p2" }) fails :unknown_purchase("p2")
+}
+
+test "removed coins can't be spent, and the others still can" {
+  var ledger = ledger_of([purchase("p1", "ann", 100), purchase("p2", "ann", 20)])
+  _ = plan_for(edit ledger, "p1")
+  expect ledger.record(spend("ann", 21)) fails :not_enough_coins("ann", 20, 21)
+  ledger.record(spend("ann", 15))
+  expect plan_for(edit ledger, "p2").totals.debt == 15
 }

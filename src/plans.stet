@@ -1,0 +1,38 @@
+// What a reversal asks the publisher to do.
+
+pub data Plan {
+  purchase: Text,
+  payer: Text,
+  coins: Int,  // What the purchase granted.
+  totals: Totals,
+  removals: List<Removal>,
+  // What makes up the debt and the write-off.
+  shortfalls: List<Shortfall>,
+}
+
+// The debt is the payer's.
+pub data Totals { coins_removed: Int, value_revoked: Int, debt: Int, written_off: Int }
+
+// Coins to take out of a player's wallet.
+pub data Removal { player: Text, coins: Int }
+
+// Coins that aren't taken back.
+pub data Shortfall { coins: Int, cause: Cause }
+
+pub data Cause { reason: Reason, player: Text }
+
+pub type Reason =
+  | spent      // The player spent them on something that isn't an item.
+  | gift_kept  // The policy leaves gifts with those who got them.
+
+// The four totals add up to the grant, and each is what the plan's lists come to.
+pub spec fn accounts_for_every_coin(plan: Plan) -> Bool {
+  totals = plan.totals
+  totals.coins_removed + totals.value_revoked + totals.debt + totals.written_off == plan.coins
+    and totals.coins_removed == plan.removals.sum(removal => removal.coins)
+    and totals.debt + totals.written_off == plan.shortfalls.sum(shortfall => shortfall.coins)
+    and totals.coins_removed >= 0
+    and totals.value_revoked >= 0
+    and totals.debt >= 0
+    and totals.written_off >= 0
+}

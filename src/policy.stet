@@ -1,0 +1,32 @@
+// The publisher's choices about how hard to recover coins.
+import ./events { Coins }
+
+pub type GiftRule = take_back | leave
+
+pub data Policy {
+  // What to do with coins and items that the payer gave to others.
+  gifts: GiftRule = :take_back,
+
+  // A shortfall of this many coins or fewer is written off whole.
+  write_off_up_to: Coins = 0,
+
+  // The most debt that one reversal may record. The rest is written off.
+  max_debt: Coins? = none,
+}
+
+// Returns how much of the coins that couldn't be recovered becomes a debt.
+pub fn Policy.debt_for(self, shortfall: Int) -> Int {
+  claim if shortfall >= 0 { 0 <= result <= shortfall }
+  claim if @max_debt is some(limit) { result <= limit }
+  claim (result == 0) == (shortfall <= @write_off_up_to or @max_debt == 0)
+  claim result == 0 or result == shortfall or @max_debt == result
+
+  if shortfall <= @write_off_up_to { return 0 }
+  min(shortfall, @max_debt else shortfall)
+}
+
+test "a small shortfall is forgiven, and a large one is capped" {
+  policy = Policy { write_off_up_to: 10, max_debt: 50 }
+  expect [0, 10, 11, 50, 51].map(shortfall => policy.debt_for(shortfall)) == [0, 0, 11, 50, 50]
+  expect Policy {}.debt_for(1) == 1
+}
