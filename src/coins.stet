@@ -4,6 +4,7 @@
 
 pub type Place =
   | wallet(player: Text)
+  | item(item: Text)
   | spent(player: Text)  // on something that isn't an item
   | recovered            // by a reversal
 

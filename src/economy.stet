@@ -1,21 +1,40 @@
 // Who holds what, and how each event changes that. Every method checks its event before it changes
 // anything. `event` is always the event's number in the history.
 import ./coins { Mint, Move, ParcelId, Place }
-import ./events { Gift, Refusal, Spend }
+import ./events { Buy, Consume, Gift, Id, Refusal, Spend }
 
 // The oldest coins are at the front, and are spent first.
 type Wallet { balance: Int = 0, parcels: Deque<ParcelId> = Deque() }
 
+pub type ItemState = held(player: Text) | consumed(player: Text) | revoked
+
+pub data Item {
+  kind: Text,
+  state: ItemState,
+  // Its price, and the parcels that add up to that.
+  cost: Int,
+  parcels: List<ParcelId> = [],
+}
+
 pub type Economy {
   pub readonly mint: Mint,
+  // Every item that there has been, oldest first.
+  pub readonly items: Map<Text, Item>,
   // Every balance and value is a part of this total, so none of them can overflow.
   issued: Int,
   wallets: Map<Text, Wallet>,
 }
 
-pub fn Economy.new() -> Economy { Economy { mint: Mint.new(), issued: 0, wallets: Map() } }
+pub fn Economy.new() -> Economy {
+  Economy { mint: Mint.new(), items: Map(), issued: 0, wallets: Map() }
+}
 
 pub fn Economy.balance(self, player: Str) -> Int { @wallets.get(player)?.balance else 0 }
+
+pub fn Economy.holder_of(self, item: Str) -> Str? {
+  :held(player) = (try @items.get(item)).state else return none
+  player
+}
 
 // Gives a player new coins, and returns the position of their source in the mint.
 pub fn Economy.issue(edit self, player: Str, coins: Int, event: Int) -> Size {
@@ -34,13 +53,32 @@ pub fn Economy.spend(edit self, spend: Spend, event: Int) {
   @pay(spend.player, spend.coins, :spent(spend.player), event)
 }
 
+pub fn Economy.buy(edit self, buy: Buy, event: Int) {
+  claim if fails { identical(self, old self) }
+
+  if @items.has(buy.item) { fail Refusal.item_exists(buy.item) }
+  @check_coins(buy.player, buy.coins)
+
+  @items[buy.item] = Item { kind: buy.kind, state: :held(buy.player), cost: buy.coins }
+  @pay(buy.player, buy.coins, :item(buy.item), event)
+}
+
+pub fn Economy.consume(edit self, consume: Consume) {
+  claim if fails { identical(self, old self) }
+
+  @check_items(consume.player, [consume.item])
+  @items[consume.item].state = :consumed(consume.player)
+}
+
 pub fn Economy.gift(edit self, gift: Gift, event: Int) {
   claim if fails { identical(self, old self) }
 
   if gift.from == gift.to { fail Refusal.same_player(gift.from) }
-  if gift.coins == 0 { fail Refusal.nothing_given(gift.from) }
+  if gift.coins == 0 and gift.items.is_empty() { fail Refusal.nothing_given(gift.from) }
   @check_coins(gift.from, gift.coins)
+  @check_items(gift.from, gift.items)
 
+  for item in gift.items { @items[item].state = :held(gift.to) }
   @pay(gift.from, gift.coins, :wallet(gift.to), event)
 }
 
@@ -53,6 +91,26 @@ pub fn Economy.recover(edit self, source: Size, parcels: [Size], event: Int) {
     }
 
     @put(parcel, Move { event, to: :recovered })
+  }
+}
+
+// Takes an item from its holder, after `recover`, and refunds the coins that are still in it.
+pub fn Economy.revoke(edit self, player: Str, item: Str, event: Int) {
+  require @holder_of(item) == player
+
+  @items[item].state = :revoked
+  for parcel in replace(edit @items[item].parcels, []) {
+    if @mint.place_of(parcel) is not :recovered {
+      @put(parcel, Move { event, to: :wallet(player) })
+    }
+  }
+}
+
+fn Economy.check_items(self, player: Str, items: [Id]) {
+  var seen = Set<Text>()
+  for item in items {
+    if @holder_of(item) != player { fail Refusal.item_not_held(player, item) }
+    if not seen.add(item) { fail Refusal.item_repeated(item) }
   }
 }
 
@@ -75,6 +133,7 @@ fn Economy.withdraw(edit self, player: Str, coins: Int) -> List<ParcelId> {
 fn Economy.put(edit self, parcel: ParcelId, take move: Move) {
   match move.to {
     :wallet(player) => @deposit(player, parcel)
+    :item(item) => @items[item].parcels.push(parcel)
     :spent(_) | :recovered => {}
   }
 

@@ -7,7 +7,14 @@ pub type Id = Text where not it.is_empty(), "can't be empty"
 pub type Coins = Int where it >= 0
 pub type SomeCoins = Int where it >= 1
 
-pub type Event = purchase(Purchase) | grant(Grant) | spend(Spend) | gift(Gift) | reversal(Reversal)
+pub type Event =
+  | purchase(Purchase)
+  | grant(Grant)
+  | spend(Spend)
+  | buy(Buy)
+  | consume(Consume)
+  | gift(Gift)
+  | reversal(Reversal)
 
 // Coins that were bought with money. Only these can be reversed.
 pub data Purchase { purchase: Id, player: Id, coins: SomeCoins }
@@ -18,7 +25,14 @@ pub data Grant { player: Id, coins: SomeCoins }
 // Coins that paid for something that can't be taken back, such as a repair or a debt.
 pub data Spend { player: Id, coins: SomeCoins }
 
-pub data Gift { from: Id, to: Id, coins: Coins = 0 }
+// A new item from the shop, or loot if it costs nothing. `item` names this one copy, and `kind` is
+// what players call it.
+pub data Buy { player: Id, item: Id, kind: Id, coins: Coins }
+
+// An item that was used up, or lost in some other way.
+pub data Consume { player: Id, item: Id }
+
+pub data Gift { from: Id, to: Id, coins: Coins = 0, items: List<Id> = [] }
 
 // A reversal is part of the history, with the policy of its day, because it changes what players
 // hold.
@@ -29,6 +43,9 @@ pub type Refusal =
   | purchase_exists(purchase: Text)
   | too_many_coins
   | not_enough_coins(player: Text, has: Int, needs: Int)
+  | item_exists(item: Text)
+  | item_not_held(player: Text, item: Text)
+  | item_repeated(item: Text)
   | same_player(player: Text)
   | nothing_given(player: Text)
 
@@ -40,6 +57,9 @@ pub Refusal is Shown {
       :too_many_coins => "more than {Int.max_value().with_commas()} coins would have been issued"
       :not_enough_coins(player, has, needs) =>
         "{player} needs {needs.with_noun("coin")}, but has {has.with_commas()}"
+      :item_exists(item) => "there's already been an item {item}"
+      :item_not_held(player, item) => "{player} doesn't hold {item}"
+      :item_repeated(item) => "{item} is listed twice"
       :same_player(player) => "{player} is on both sides"
       :nothing_given(player) => "{player} gives nothing"
     }

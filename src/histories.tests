@@ -1,7 +1,7 @@
 // Short ways to write a history in a test.
-import ./events { Event, Gift, Grant, Purchase, Reversal, Spend }
+import ./events { Buy, Consume, Event, Gift, Grant, Purchase, Reversal, Spend }
 import ./ledger { Ledger }
-import ./plans { Plan }
+import ./plans { Plan, Reason, Totals }
 import ./policy { Policy }
 
 pub fn ledger_of(history: [Event]) -> Ledger {
@@ -25,3 +25,20 @@ pub fn grant(player: Str, coins: Int) -> Event { :grant(Grant { player, coins })
 pub fn spend(player: Str, coins: Int) -> Event { :spend(Spend { player, coins }) }
 
 pub fn give_coins(from: Str, to: Str, coins: Int) -> Event { :gift(Gift { from, to, coins }) }
+
+pub fn give_item(from: Str, to: Str, item: Str) -> Event { :gift(Gift { from, to, items: [item] }) }
+
+// Each item is the only one of its kind.
+pub fn buy(player: Str, item: Str, coins: Int) -> Event {
+  :buy(Buy { player, item, kind: item, coins })
+}
+
+pub fn consume(player: Str, item: Str) -> Event { :consume(Consume { player, item }) }
+
+pub fn totals(coins_removed: Int, value_revoked: Int, debt: Int, written_off: Int) -> Totals {
+  Totals { coins_removed, value_revoked, debt, written_off }
+}
+
+pub fn reasons(plan: Plan) -> List<(Reason, Int)> {
+  plan.shortfalls.map(shortfall => (shortfall.cause.reason, shortfall.coins))
+}

@@ -4,6 +4,7 @@ import ./economy { Economy }
 import ./events { Event, Refusal, Reversal }
 import ./planner
 import ./plans { Plan, accounts_for_every_coin }
+import ./verdicts { Case }
 
 pub type Outcome = planned(Plan) | already_reversed
 
@@ -30,6 +31,9 @@ pub fn Ledger.new() -> Ledger {
 
 pub fn Ledger.balance(self, player: Str) -> Int { @economy.balance(player) }
 
+// Nobody holds an item that is unknown, consumed or revoked.
+pub fn Ledger.holder_of(self, item: Str) -> Str? { @economy.holder_of(item) }
+
 pub fn Ledger.is_reversed(self, purchase: Str) -> Bool { @plans.has(purchase) }
 
 // The plan by which a purchase was reversed, if it has been.
@@ -48,6 +52,8 @@ pub fn Ledger.record(edit self, take event: Event) {
     }
     :grant(grant) => _ = @economy.issue(grant.player, grant.coins, number)
     :spend(spend) => @economy.spend(spend, number)
+    :buy(buy) => @economy.buy(buy, number)
+    :consume(consume) => @economy.consume(consume)
     :gift(gift) => @economy.gift(gift, number)
     :reversal(reversal) => {
       _ = @reverse(reversal)  // This adds the event itself.
@@ -79,7 +85,12 @@ pub fn Ledger.reverse(edit self, reversal: Reversal) -> Outcome {
 
   if @is_reversed(reversal.purchase) { return :already_reversed }
   decision = @decide(reversal)
-  @economy.recover(@payments[reversal.purchase].source, decision.recovered, @events.size + 1)
+  number = @events.size + 1
+  @economy.recover(@payments[reversal.purchase].source, decision.recovered, number)
+  for revocation in decision.plan.revocations {
+    @economy.revoke(revocation.player, revocation.item, number)
+  }
+
   @events.push(:reversal(reversal))
   @plans[reversal.purchase] = decision.plan
   :planned(decision.plan)
@@ -87,5 +98,6 @@ pub fn Ledger.reverse(edit self, reversal: Reversal) -> Outcome {
 
 fn Ledger.decide(self, reversal: Reversal) -> planner.Decision {
   payment = @payments.get(reversal.purchase) else fail Refusal.unknown_purchase(reversal.purchase)
-  planner.decide(@economy.mint.sources[payment.source], payment.payer, reversal)
+  case = Case { payer: payment.payer, reversal }
+  planner.decide(@economy.mint.sources[payment.source], @economy.items, case)
 }

@@ -1,4 +1,7 @@
-import ./histories { give_coins, grant, ledger_of, plan_for, purchase, spend }
+import ./events { Gift }
+import ./histories {
+  buy, consume, give_coins, give_item, grant, ledger_of, plan_for, purchase, spend,
+}
 import ./policy { Policy }
 
 test "balances follow purchases, grants, spending and gifts" {
@@ -19,6 +22,23 @@ test "coin events that can't have happened are refused" {
   expect ledger.record(give_coins("ann", "ann", 1)) fails :same_player("ann")
   expect ledger.record(give_coins("ann", "bob", 0)) fails :nothing_given("ann")
   expect ledger.events.size == 1 and ledger.balance("ann") == 100
+}
+
+test "item events that can't have happened are refused" {
+  var ledger = ledger_of([grant("ann", 9), buy("ann", "hat", 4), buy("ann", "pie", 0)])
+  ledger.record(consume("ann", "pie"))
+  expect ledger.record(buy("ann", "pie", 1)) fails :item_exists("pie")
+  expect ledger.record(buy("ann", "axe", 6)) fails :not_enough_coins("ann", 5, 6)
+  expect ledger.record(consume("ann", "pie")) fails :item_not_held("ann", "pie")
+  expect ledger.record(consume("ann", "axe")) fails :item_not_held("ann", "axe")
+  expect ledger.record(give_item("bob", "cy", "hat")) fails :item_not_held("bob", "hat")
+  expect ledger.record(:gift(Gift {
+    from: "ann",
+    to: "bob",
+    items: ["hat", "hat"],
+  })) fails :item_repeated("hat")
+
+  expect ledger.holder_of("hat") == "ann"
 }
 
 test "coins can be issued until their total would overflow" {

@@ -1,59 +1,93 @@
 // Decides what becomes of each coin of a reversed purchase. It changes nothing.
-import ./coins { Parcel, Source }
-import ./events { Reversal }
-import ./plans { Cause, Plan, Removal, Shortfall, Totals, accounts_for_every_coin }
+import ./coins { Place, Source }
+import ./economy { Item }
+import ./plans { Cause, Plan, Removal, Revocation, Shortfall, Totals, accounts_for_every_coin }
+import ./verdicts { Case, Verdict, judge_items }
 
 // `recovered` has the positions of the source's parcels that the plan takes back.
 pub data Decision { plan: Plan, recovered: List<Size> }
 
-type Fate = removed(player: Text) | left(Cause)
+type Fate = removed(player: Text) | revoked(item: Text) | left(Cause)
 
-pub fn decide(source: Source, payer: Str, reversal: Reversal) -> Decision {
+pub fn decide(source: Source, items: Map<Text, Item>, case: Case) -> Decision {
   claim result.plan.coins == source.coins and accounts_for_every_coin(result.plan)
+
+  verdicts = judge_items(tainted_items(source), items, case)
+  var revoked = Map<Text, Int>()
+  for item, verdict in verdicts {
+    if verdict is :revoke(_) { revoked[item] = 0 }
+  }
 
   var removed = Map<Text, Int>(), left = Map<Cause, Int>(), recovered = List<Size>()
   for at, parcel in source.parcels {
-    invariant removed.values().sum() + left.values().sum()
+    invariant removed.values().sum() + revoked.values().sum() + left.values().sum()
       == source.parcels[..at].sum(each => each.coins)
-    invariant removed.values().sum() >= 0 and left.values().sum() >= 0
+    invariant removed.values().sum() >= 0
+      and revoked.values().sum() >= 0
+      and left.values().sum() >= 0
 
-    fate = fate_of(source, parcel, payer, reversal)
+    fate = fate_of(source.place_of(parcel), verdicts, case)
     if fate is not :left(_) { recovered.push(at) }
     match fate {
       :removed(player) => removed.get_or_insert(player, 0) += parcel.coins
+      :revoked(item) => revoked[item] += parcel.coins
       :left(cause) => left.get_or_insert(cause, 0) += parcel.coins
     }
   }
 
   shortfall = left.values().sum()
-  debt = reversal.policy.debt_for(shortfall)
+  debt = case.reversal.policy.debt_for(shortfall)
   plan = Plan {
-    purchase: reversal.purchase,
-    payer,
+    purchase: case.reversal.purchase,
+    payer: case.payer,
     coins: source.coins,
     totals: Totals {
       coins_removed: removed.values().sum(),
-      value_revoked: 0,
+      value_revoked: revoked.values().sum(),
       debt,
       written_off: shortfall - debt,
     },
     removals: removed.map((player, coins) => Removal { player, coins }),
+    revocations: revoked.map((item, coins) => revocation_of(item, coins, items, verdicts)),
     shortfalls: left.map((cause, coins) => Shortfall { coins, cause }),
   }
 
   Decision { plan, recovered }
 }
 
-fn fate_of(source: Source, parcel: Parcel, payer: Str, reversal: Reversal) -> Fate {
-  match source.place_of(parcel) {
-    :wallet(player) if keeps_gifts(player, payer, reversal) =>
-      :left(Cause { reason: :gift_kept, player })
+fn fate_of(place: Place, verdicts: Map<Text, Verdict>, case: Case) -> Fate {
+  match place {
+    :wallet(player) if case.leaves_gifts_with(player) => :left(Cause { reason: :gift_kept, player })
     :wallet(player) => :removed(player)
+    :item(item) => if verdicts[item] is :keep(cause) { :left(cause) } else { :revoked(item) }
     :spent(player) => :left(Cause { reason: :spent, player })
     :recovered => panic("only its own reversal recovers a purchase's coins")
   }
 }
 
-fn keeps_gifts(player: Str, payer: Str, reversal: Reversal) -> Bool {
-  reversal.policy.gifts is :leave and player != payer
+// Returns how many of the source's coins are in each item that has any.
+fn tainted_items(source: Source) -> Map<Text, Int> {
+  var tainted = Map<Text, Int>()
+  for parcel in source.parcels {
+    if source.place_of(parcel) is :item(item) { tainted.get_or_insert(item, 0) += parcel.coins }
+  }
+
+  tainted
+}
+
+fn revocation_of(
+  id: Str,
+  value_revoked: Int,
+  items: Map<Text, Item>,
+  verdicts: Map<Text, Verdict>,
+) -> Revocation {
+  :revoke(player) = verdicts[id] else panic("this item was chosen by its verdict")
+  item = items[id]
+  Revocation {
+    player,
+    item: id,
+    kind: item.kind,
+    value_revoked,
+    coins_refunded: item.cost - value_revoked,
+  }
 }

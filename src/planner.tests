@@ -1,9 +1,5 @@
-import ./histories { give_coins, grant, ledger_of, plan_for, purchase, spend }
+import ./histories { give_coins, grant, ledger_of, plan_for, purchase, spend, totals }
 import ./policy { Policy }
-
-fn totals(coins_removed: Int, value_revoked: Int, debt: Int, written_off: Int) -> Totals {
-  Totals { coins_removed, value_revoked, debt, written_off }
-}
 
 test "unspent coins are removed, and spent ones become a debt" {
   var ledger = ledger_of([purchase("p1", "ann", 100), grant("ann", 50), spend("ann", 30)])

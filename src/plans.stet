@@ -6,6 +6,7 @@ pub data Plan {
   coins: Int,  // What the purchase granted.
   totals: Totals,
   removals: List<Removal>,
+  revocations: List<Revocation>,
   // What makes up the debt and the write-off.
   shortfalls: List<Shortfall>,
 }
@@ -16,20 +17,34 @@ pub data Totals { coins_removed: Int, value_revoked: Int, debt: Int, written_off
 // Coins to take out of a player's wallet.
 pub data Removal { player: Text, coins: Int }
 
+// An item to take from a player.
+pub data Revocation {
+  player: Text,
+  item: Text,
+  kind: Text,
+  // Its price is split in two: what the purchase paid for, and what goes back to the player.
+  value_revoked: Int,
+  coins_refunded: Int,
+}
+
 // Coins that aren't taken back.
 pub data Shortfall { coins: Int, cause: Cause }
 
-pub data Cause { reason: Reason, player: Text }
+pub data Cause { reason: Reason, player: Text, item: Text? = none }
 
 pub type Reason =
-  | spent      // The player spent them on something that isn't an item.
-  | gift_kept  // The policy leaves gifts with those who got them.
+  | spent        // The player spent them on something that isn't an item.
+  | gift_kept    // The policy leaves gifts with those who got them.
+  | consumed     // The player used the item up.
+  | exempt       // The policy never revokes that kind of item.
+  | small_share  // They're too little of the item's value for the policy to revoke it.
 
 // The four totals add up to the grant, and each is what the plan's lists come to.
 pub spec fn accounts_for_every_coin(plan: Plan) -> Bool {
   totals = plan.totals
   totals.coins_removed + totals.value_revoked + totals.debt + totals.written_off == plan.coins
     and totals.coins_removed == plan.removals.sum(removal => removal.coins)
+    and totals.value_revoked == plan.revocations.sum(revocation => revocation.value_revoked)
     and totals.debt + totals.written_off == plan.shortfalls.sum(shortfall => shortfall.coins)
     and totals.coins_removed >= 0
     and totals.value_revoked >= 0

@@ -3,15 +3,29 @@ import ./events { Coins }
 
 pub type GiftRule = take_back | leave
 
+pub type Percent = Int where 0 <= it <= 100
+
 pub data Policy {
   // What to do with coins and items that the payer gave to others.
   gifts: GiftRule = :take_back,
+
+  // Kinds of item that are never taken back, such as a season pass.
+  exempt_kinds: List<Text> = [],
+
+  // An item is only revoked if that recovers at least this share of its value.
+  min_percent: Percent = 0,
 
   // A shortfall of this many coins or fewer is written off whole.
   write_off_up_to: Coins = 0,
 
   // The most debt that one reversal may record. The rest is written off.
   max_debt: Coins? = none,
+}
+
+pub fn Policy.is_worth_revoking(self, recovered: Int, value: Int) -> Bool {
+  claim result == (recovered > 0 and recovered * 100 >= value * @min_percent)
+
+  recovered > 0 and i128(recovered) * 100 >= i128(value) * i128(@min_percent)
 }
 
 // Returns how much of the coins that couldn't be recovered becomes a debt.

@@ -1,0 +1,63 @@
+import ./histories {
+  buy, consume, give_item, grant, ledger_of, plan_for, purchase, reasons, totals,
+}
+import ./plans { Revocation }
+import ./policy { Policy }
+
+test "an item is revoked, and the other coins that paid for it are refunded" {
+  var ledger = ledger_of([
+    grant("ann", 50),
+    buy("ann", "hat", 10),
+    purchase("p1", "ann", 100),
+    buy("ann", "sword", 100),
+  ])
+  plan = plan_for(edit ledger, "p1")
+  expect plan.totals == totals(40, 60, 0, 0)
+  expect plan.revocations == [
+    Revocation {
+      player: "ann",
+      item: "sword",
+      kind: "sword",
+      value_revoked: 60,
+      coins_refunded: 40,
+    },
+  ]
+  expect ledger.holder_of("sword") is none and ledger.holder_of("hat") == "ann"
+  expect ledger.balance("ann") == 40
+}
+
+test "refunded coins still belong to their own purchase" {
+  var ledger =
+    ledger_of([purchase("p1", "ann", 60), purchase("p2", "ann", 40), buy("ann", "sword", 100)])
+  expect plan_for(edit ledger, "p1").totals == totals(0, 60, 0, 0)
+  expect plan_for(edit ledger, "p2").totals == totals(40, 0, 0, 0)
+  expect ledger.balance("ann") == 0
+}
+
+test "a gift is revoked or left, as the policy says" {
+  history = [purchase("p1", "ann", 100), buy("ann", "hat", 100), give_item("ann", "bob", "hat")]
+  var strict = ledger_of(history), lenient = ledger_of(history)
+  expect plan_for(edit strict, "p1").revocations.map(each => each.player) == ["bob"]
+  expect reasons(plan_for(edit lenient, "p1", Policy { gifts: :leave })) == [(:gift_kept, 100)]
+  expect strict.holder_of("hat") is none and lenient.holder_of("hat") == "bob"
+}
+
+test "consumed and exempt items become a debt" {
+  var ledger = ledger_of([
+    purchase("p1", "ann", 100),
+    buy("ann", "pie", 30),
+    buy("ann", "pass", 70),
+    consume("ann", "pie"),
+  ])
+  plan = plan_for(edit ledger, "p1", Policy { exempt_kinds: ["pass"] })
+  expect plan.totals == totals(0, 0, 100, 0)
+  expect reasons(plan).sorted_by(each => each.1) == [(:consumed, 30), (:exempt, 70)]
+  expect ledger.holder_of("pass") == "ann"
+}
+
+test "an item is kept if less than the policy's share of it is tainted" {
+  history = [purchase("p1", "ann", 25), grant("ann", 75), buy("ann", "sword", 100)]
+  var exact = ledger_of(history), under = ledger_of(history)
+  expect plan_for(edit exact, "p1", Policy { min_percent: 25 }).totals == totals(0, 25, 0, 0)
+  expect reasons(plan_for(edit under, "p1", Policy { min_percent: 26 })) == [(:small_share, 25)]
+}
