@@ -1,19 +1,28 @@
 // Who holds what, and how each event changes that. Every method checks its event before it changes
 // anything. `event` is always the event's number in the history.
 import ./coins { Mint, Move, ParcelId, Place }
-import ./events { Buy, Consume, Gift, Id, Refusal, Spend }
+import ./events { Buy, Consume, Craft, Gift, Id, Refusal, Spend }
 
 // The oldest coins are at the front, and are spent first.
 type Wallet { balance: Int = 0, parcels: Deque<ParcelId> = Deque() }
 
-pub type ItemState = held(player: Text) | consumed(player: Text) | revoked
+pub type ItemState = held(player: Text) | inside(product: Text) | consumed(player: Text) | revoked
 
 pub data Item {
   kind: Text,
   state: ItemState,
-  // Its price, and the parcels that add up to that.
+  // Its price or its crafting fee, and the parcels that add up to that.
   cost: Int,
   parcels: List<ParcelId> = [],
+  // These keep their own parcels, so that they can be given back.
+  ingredients: List<Id>,
+  // Its cost, plus the value of its ingredients.
+  value: Int,
+}
+
+// The item that this one was crafted into, if it's an ingredient now.
+pub fn Item.product(self) -> Str? {
+  if @state is :inside(product) { product } else { none }
 }
 
 pub type Economy {
@@ -56,11 +65,28 @@ pub fn Economy.spend(edit self, spend: Spend, event: Int) {
 pub fn Economy.buy(edit self, buy: Buy, event: Int) {
   claim if fails { identical(self, old self) }
 
-  if @items.has(buy.item) { fail Refusal.item_exists(buy.item) }
-  @check_coins(buy.player, buy.coins)
+  Buy { player, item, kind, coins } = buy
+  @craft(Craft { player, item, kind, coins, ingredients: [] }, event)
+}
 
-  @items[buy.item] = Item { kind: buy.kind, state: :held(buy.player), cost: buy.coins }
-  @pay(buy.player, buy.coins, :item(buy.item), event)
+pub fn Economy.craft(edit self, craft: Craft, event: Int) {
+  claim if fails { identical(self, old self) }
+
+  if @items.has(craft.item) { fail Refusal.item_exists(craft.item) }
+  @check_coins(craft.player, craft.coins)
+  @check_items(craft.player, craft.ingredients)
+
+  for ingredient in craft.ingredients { @items[ingredient].state = :inside(craft.item) }
+  value = craft.coins + craft.ingredients.sum(ingredient => @items[ingredient].value)
+  @items[craft.item] = Item {
+    kind: craft.kind,
+    state: :held(craft.player),
+    cost: craft.coins,
+    ingredients: craft.ingredients,
+    value,
+  }
+
+  @pay(craft.player, craft.coins, :item(craft.item), event)
 }
 
 pub fn Economy.consume(edit self, consume: Consume) {
@@ -94,11 +120,13 @@ pub fn Economy.recover(edit self, source: Size, parcels: [Size], event: Int) {
   }
 }
 
-// Takes an item from its holder, after `recover`, and refunds the coins that are still in it.
+// Takes an item from its holder, after `recover`. The holder gets its ingredients, and the coins
+// that are still in it.
 pub fn Economy.revoke(edit self, player: Str, item: Str, event: Int) {
   require @holder_of(item) == player
 
   @items[item].state = :revoked
+  for ingredient in copy @items[item].ingredients { @items[ingredient].state = :held(player) }
   for parcel in replace(edit @items[item].parcels, []) {
     if @mint.place_of(parcel) is not :recovered {
       @put(parcel, Move { event, to: :wallet(player) })

@@ -12,6 +12,7 @@ pub type Event =
   | grant(Grant)
   | spend(Spend)
   | buy(Buy)
+  | craft(Craft)
   | consume(Consume)
   | gift(Gift)
   | reversal(Reversal)
@@ -28,6 +29,9 @@ pub data Spend { player: Id, coins: SomeCoins }
 // A new item from the shop, or loot if it costs nothing. `item` names this one copy, and `kind` is
 // what players call it.
 pub data Buy { player: Id, item: Id, kind: Id, coins: Coins }
+
+// A new item that's made from others, for a fee of `coins`.
+pub data Craft { player: Id, item: Id, kind: Id, ingredients: List<Id>, coins: Coins = 0 }
 
 // An item that was used up, or lost in some other way.
 pub data Consume { player: Id, item: Id }

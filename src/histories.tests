@@ -1,5 +1,5 @@
 // Short ways to write a history in a test.
-import ./events { Buy, Consume, Event, Gift, Grant, Purchase, Reversal, Spend }
+import ./events { Buy, Consume, Craft, Event, Gift, Grant, Id, Purchase, Reversal, Spend }
 import ./ledger { Ledger }
 import ./plans { Plan, Reason, Totals }
 import ./policy { Policy }
@@ -31,6 +31,10 @@ pub fn give_item(from: Str, to: Str, item: Str) -> Event { :gift(Gift { from, to
 // Each item is the only one of its kind.
 pub fn buy(player: Str, item: Str, coins: Int) -> Event {
   :buy(Buy { player, item, kind: item, coins })
+}
+
+pub fn craft(player: Str, item: Str, ingredients: [Str], fee: Int = 0) -> Event {
+  :craft(Craft { player, item, kind: item, ingredients: ingredients.map(id => Id(id)), coins: fee })
 }
 
 pub fn consume(player: Str, item: Str) -> Event { :consume(Consume { player, item }) }

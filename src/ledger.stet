@@ -31,7 +31,7 @@ pub fn Ledger.new() -> Ledger {
 
 pub fn Ledger.balance(self, player: Str) -> Int { @economy.balance(player) }
 
-// Nobody holds an item that is unknown, consumed or revoked.
+// Nobody holds an item that is unknown, consumed, revoked or crafted into another.
 pub fn Ledger.holder_of(self, item: Str) -> Str? { @economy.holder_of(item) }
 
 pub fn Ledger.is_reversed(self, purchase: Str) -> Bool { @plans.has(purchase) }
@@ -53,6 +53,7 @@ pub fn Ledger.record(edit self, take event: Event) {
     :grant(grant) => _ = @economy.issue(grant.player, grant.coins, number)
     :spend(spend) => @economy.spend(spend, number)
     :buy(buy) => @economy.buy(buy, number)
+    :craft(craft) => @economy.craft(craft, number)
     :consume(consume) => @economy.consume(consume)
     :gift(gift) => @economy.gift(gift, number)
     :reversal(reversal) => {

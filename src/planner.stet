@@ -87,7 +87,9 @@ fn revocation_of(
     player,
     item: id,
     kind: item.kind,
+    part_of: item.product(),
     value_revoked,
     coins_refunded: item.cost - value_revoked,
+    returned: item.ingredients.filter(each => verdicts.get(each) is not some(:revoke(_))),
   }
 }

@@ -6,6 +6,7 @@ pub data Plan {
   coins: Int,  // What the purchase granted.
   totals: Totals,
   removals: List<Removal>,
+  // A crafted item comes before its ingredients.
   revocations: List<Revocation>,
   // What makes up the debt and the write-off.
   shortfalls: List<Shortfall>,
@@ -22,9 +23,15 @@ pub data Revocation {
   player: Text,
   item: Text,
   kind: Text,
-  // Its price is split in two: what the purchase paid for, and what goes back to the player.
+  // If this is an ingredient, the revoked item that it's in. Then it isn't in the player's
+  // inventory, and all that's needed is not to give it back.
+  part_of: Text? = none,
+  // Its price or its crafting fee is split in two: what the purchase paid for, and what goes back
+  // to the player.
   value_revoked: Int,
   coins_refunded: Int,
+  // The ingredients that go back to the player.
+  returned: List<Text> = [],
 }
 
 // Coins that aren't taken back.

@@ -1,5 +1,6 @@
+import ./events { Event }
 import ./histories {
-  buy, consume, give_item, grant, ledger_of, plan_for, purchase, reasons, totals,
+  buy, consume, craft, give_coins, give_item, grant, ledger_of, plan_for, purchase, reasons, totals,
 }
 import ./plans { Revocation }
 import ./policy { Policy }
@@ -60,4 +61,61 @@ test "an item is kept if less than the policy's share of it is tainted" {
   var exact = ledger_of(history), under = ledger_of(history)
   expect plan_for(edit exact, "p1", Policy { min_percent: 25 }).totals == totals(0, 25, 0, 0)
   expect reasons(plan_for(edit under, "p1", Policy { min_percent: 26 })) == [(:small_share, 25)]
+}
+
+// A crown, made for a free fee of 5 from free gold and a ring. The ring is made from a free band
+// and a gem, and p1 paid for the gem alone.
+fn crown_history() -> List<Event> {
+  [
+    grant("ann", 55),
+    buy("ann", "gold", 40),
+    buy("ann", "band", 10),
+    give_coins("ann", "bob", 5),
+    purchase("p1", "ann", 45),
+    buy("ann", "gem", 45),
+    craft("ann", "ring", ["band", "gem"]),
+    give_coins("bob", "ann", 5),
+    craft("ann", "crown", ["gold", "ring"], fee: 5),
+  ]
+}
+
+test "a crafted item is taken apart, and its holder gets the untainted ingredients and fee" {
+  var ledger = ledger_of(crown_history() + [give_item("ann", "cy", "crown")])
+  plan = plan_for(edit ledger, "p1")
+  expect plan.totals == totals(0, 45, 0, 0)
+  expect plan.revocations.map(each => (each.item, each.part_of, each.returned))
+    == [("crown", none, ["gold"]), ("ring", "crown", ["band"]), ("gem", "ring", [])]
+  expect ledger.holder_of("gold") == "cy" and ledger.holder_of("band") == "cy"
+  expect ["crown", "ring", "gem"].all(item => ledger.holder_of(item) is none)
+  expect ledger.balance("cy") == 5
+}
+
+test "a tainted fee undoes the crafting, and every ingredient comes back" {
+  var ledger = ledger_of([
+    buy("ann", "ore", 0),
+    purchase("p1", "ann", 9),
+    craft("ann", "axe", ["ore"], fee: 9),
+  ])
+  expect plan_for(edit ledger, "p1").revocations.map(each => each.returned) == [["ore"]]
+  ledger.record(craft("ann", "pick", ["ore"]))
+  expect ledger.record(craft("ann", "saw", ["ore"])) fails :item_not_held("ann", "ore")
+}
+
+test "nothing is taken apart if its tainted ingredient would be given back anyway" {
+  var ledger = ledger_of(crown_history())
+  plan = plan_for(edit ledger, "p1", Policy { exempt_kinds: [each("gem", "ring", "crown")] })
+  expect plan.revocations.is_empty() and reasons(plan) == [(:exempt, 45)]
+  expect ledger.holder_of("crown") == "ann"
+}
+
+test "a wholly tainted ingredient stays in an item that's mostly clean" {
+  var ledger = ledger_of(crown_history())
+  expect plan_for(edit ledger, "p1", Policy { min_percent: 46 }).shortfalls.map(each => each.cause)
+    == [Cause { reason: :small_share, player: "ann", item: "crown" }]
+}
+
+test "the ingredients of a consumed item are gone" {
+  var ledger = ledger_of(crown_history() + [consume("ann", "crown")])
+  expect reasons(plan_for(edit ledger, "p1")) == [(:consumed, 45)]
+  expect ledger.holder_of("gold") is none
 }
