@@ -12,6 +12,8 @@ pub type Place =
 pub data Move {
   event: Int,
   to: Place,
+  // Set if a trade left the coins with the other player, because it wasn't an even one.
+  traded_to: Text? = none,
   previous: Size? = none,  // An earlier position in the same source's moves.
 }
 

@@ -1,7 +1,7 @@
 // Who holds what, and how each event changes that. Every method checks its event before it changes
 // anything. `event` is always the event's number in the history.
 import ./coins { Mint, Move, ParcelId, Place }
-import ./events { Buy, Consume, Craft, Gift, Id, Refusal, Spend }
+import ./events { Buy, Consume, Craft, Gift, Id, Refusal, Side, Spend, Trade }
 
 // The oldest coins are at the front, and are spent first.
 type Wallet { balance: Int = 0, parcels: Deque<ParcelId> = Deque() }
@@ -18,6 +18,8 @@ pub data Item {
   ingredients: List<Id>,
   // Its cost, plus the value of its ingredients.
   value: Int,
+  // Everyone who has ever got it in a trade.
+  traders: Set<Text> = Set(),
 }
 
 // The item that this one was crafted into, if it's an ingredient now.
@@ -39,6 +41,8 @@ pub fn Economy.new() -> Economy {
 }
 
 pub fn Economy.balance(self, player: Str) -> Int { @wallets.get(player)?.balance else 0 }
+
+pub fn Economy.has_player(self, player: Str) -> Bool { @wallets.has(player) }
 
 pub fn Economy.holder_of(self, item: Str) -> Str? {
   :held(player) = (try @items.get(item)).state else return none
@@ -100,12 +104,90 @@ pub fn Economy.gift(edit self, gift: Gift, event: Int) {
   claim if fails { identical(self, old self) }
 
   if gift.from == gift.to { fail Refusal.same_player(gift.from) }
-  if gift.coins == 0 and gift.items.is_empty() { fail Refusal.nothing_given(gift.from) }
-  @check_coins(gift.from, gift.coins)
-  @check_items(gift.from, gift.items)
+  @check_giver(gift.from, gift.coins, gift.items)
 
+  _ = @wallets.get_or_insert(gift.to, Wallet {})
   for item in gift.items { @items[item].state = :held(gift.to) }
   @pay(gift.from, gift.coins, :wallet(gift.to), event)
+}
+
+// Coins follow their value through a trade. As far as the two sides are worth the same, each
+// player's parcels stay with that player, and move into what they got. Only the surplus of the more
+// valuable side changes hands.
+pub fn Economy.trade(edit self, trade: Trade, event: Int) {
+  claim if fails { identical(self, old self) }
+
+  Trade { first, second } = trade
+  if first.player == second.player { fail Refusal.same_player(first.player) }
+  @check_giver(first.player, first.coins, first.items)
+  @check_giver(second.player, second.coins, second.items)
+
+  var first_goods = @empty_out(first, second.player)
+  var second_goods = @empty_out(second, first.player)
+  even = min(first_goods.value(), second_goods.value())
+  first_payment = @mint.take_front(edit first_goods.parcels, even)
+  second_payment = @mint.take_front(edit second_goods.parcels, even)
+  @refill(first_goods, second.player, second_payment, event)
+  @refill(second_goods, first.player, first_payment, event)
+
+  @hand_over(first.items, second.player)
+  @hand_over(second.items, first.player)
+}
+
+// One side of a trade: the parcels that were taken out of it, and the room that they left.
+data Goods { parcels: Deque<ParcelId>, slots: List<Slot> }
+data Slot { place: Place, coins: Int }
+
+fn Goods.value(self) -> Int { @slots.sum(slot => slot.coins) }
+
+// The order is the coins, and then each item as it's listed, with its ingredients after it.
+fn Economy.empty_out(edit self, side: Side, receiver: Str) -> Goods {
+  var goods = Goods {
+    parcels: Deque.of(@withdraw(side.player, side.coins)),
+    slots: [Slot { place: :wallet(receiver), coins: side.coins }],
+  }
+
+  var pending = side.items.reversed()
+  while pending.pop() is some(id) {
+    edit item = @items[id]
+    for parcel in replace(edit item.parcels, []) { goods.parcels.push_back(parcel) }
+    goods.slots.push(Slot { place: :item(id), coins: item.cost })
+    pending.append(item.ingredients.reversed())
+  }
+
+  goods
+}
+
+// Fills the goods with what their receiver paid, and then with the surplus that's left of their
+// own.
+fn Economy.refill(
+  edit self,
+  take goods: Goods,
+  receiver: Str,
+  take payment: List<ParcelId>,
+  event: Int,
+) {
+  var unused = payment.sum(parcel => @mint.coins_in(parcel))
+  var paid = Deque.of(payment), surplus = take goods.parcels
+  for slot in goods.slots {
+    covered = min(slot.coins, unused)
+    unused -= covered
+    for parcel in @mint.take_front(edit paid, covered) {
+      @put(parcel, Move { event, to: slot.place })
+    }
+
+    for parcel in @mint.take_front(edit surplus, slot.coins - covered) {
+      @put(parcel, Move { event, to: slot.place, traded_to: receiver })
+    }
+  }
+}
+
+fn Economy.hand_over(edit self, items: [Id], receiver: Str) {
+  for id in items {
+    edit item = @items[id]
+    item.state = :held(receiver)
+    item.traders.add(receiver)
+  }
 }
 
 // Takes back these parcels of a source, from wherever they are.
@@ -132,6 +214,12 @@ pub fn Economy.revoke(edit self, player: Str, item: Str, event: Int) {
       @put(parcel, Move { event, to: :wallet(player) })
     }
   }
+}
+
+fn Economy.check_giver(self, player: Str, coins: Int, items: [Id]) {
+  if coins == 0 and items.is_empty() { fail Refusal.nothing_given(player) }
+  @check_coins(player, coins)
+  @check_items(player, items)
 }
 
 fn Economy.check_items(self, player: Str, items: [Id]) {

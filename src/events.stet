@@ -15,6 +15,7 @@ pub type Event =
   | craft(Craft)
   | consume(Consume)
   | gift(Gift)
+  | trade(Trade)
   | reversal(Reversal)
 
 // Coins that were bought with money. Only these can be reversed.
@@ -38,12 +39,24 @@ pub data Consume { player: Id, item: Id }
 
 pub data Gift { from: Id, to: Id, coins: Coins = 0, items: List<Id> = [] }
 
+pub data Trade { first: Side, second: Side }
+
+// What one player hands over in a trade.
+pub data Side { player: Id, coins: Coins = 0, items: List<Id> = [] }
+
 // A reversal is part of the history, with the policy of its day, because it changes what players
 // hold.
-pub data Reversal { purchase: Id, policy: Policy = Policy {} }
+pub data Reversal {
+  purchase: Id,
+  policy: Policy = Policy {},
+  // The players whom the publisher has found to be in on a fraud, which may include the payer.
+  // Everyone else is in good faith.
+  bad_faith: List<Id> = [],
+}
 
 pub type Refusal =
   | unknown_purchase(purchase: Text)
+  | unknown_player(player: Text)
   | purchase_exists(purchase: Text)
   | too_many_coins
   | not_enough_coins(player: Text, has: Int, needs: Int)
@@ -57,6 +70,7 @@ pub Refusal is Shown {
   fn text(self) -> Text {
     match self {
       :unknown_purchase(purchase) => "there's no purchase {purchase}"
+      :unknown_player(player) => "there's no player {player}"
       :purchase_exists(purchase) => "there's already a purchase {purchase}"
       :too_many_coins => "more than {Int.max_value().with_commas()} coins would have been issued"
       :not_enough_coins(player, has, needs) =>

@@ -1,5 +1,7 @@
 // Short ways to write a history in a test.
-import ./events { Buy, Consume, Craft, Event, Gift, Grant, Id, Purchase, Reversal, Spend }
+import ./events {
+  Buy, Consume, Craft, Event, Gift, Grant, Id, Purchase, Reversal, Side, Spend, Trade,
+}
 import ./ledger { Ledger }
 import ./plans { Plan, Reason, Totals }
 import ./policy { Policy }
@@ -11,8 +13,14 @@ pub fn ledger_of(history: [Event]) -> Ledger {
 }
 
 // Reverses a purchase for the first time.
-pub fn plan_for(edit ledger: Ledger, id: Str, policy: Policy = Policy {}) -> Plan {
-  :planned(plan) = ledger.reverse(Reversal { purchase: id, policy }) else panic("already reversed")
+pub fn plan_for(
+  edit ledger: Ledger,
+  id: Str,
+  policy: Policy = Policy {},
+  bad_faith: List<Id> = [],
+) -> Plan {
+  :planned(plan) =
+    ledger.reverse(Reversal { purchase: id, policy, bad_faith }) else panic("already reversed")
   plan
 }
 
@@ -38,6 +46,12 @@ pub fn craft(player: Str, item: Str, ingredients: [Str], fee: Int = 0) -> Event 
 }
 
 pub fn consume(player: Str, item: Str) -> Event { :consume(Consume { player, item }) }
+
+pub fn trade(first: Side, second: Side) -> Event { :trade(Trade { first, second }) }
+
+pub fn coins_from(player: Str, coins: Int) -> Side { Side { player, coins } }
+
+pub fn item_from(player: Str, item: Str) -> Side { Side { player, items: [item] } }
 
 pub fn totals(coins_removed: Int, value_revoked: Int, debt: Int, written_off: Int) -> Totals {
   Totals { coins_removed, value_revoked, debt, written_off }

@@ -56,6 +56,7 @@ pub fn Ledger.record(edit self, take event: Event) {
     :craft(craft) => @economy.craft(craft, number)
     :consume(consume) => @economy.consume(consume)
     :gift(gift) => @economy.gift(gift, number)
+    :trade(trade) => @economy.trade(trade, number)
     :reversal(reversal) => {
       _ = @reverse(reversal)  // This adds the event itself.
       return
@@ -99,6 +100,12 @@ pub fn Ledger.reverse(edit self, reversal: Reversal) -> Outcome {
 
 fn Ledger.decide(self, reversal: Reversal) -> planner.Decision {
   payment = @payments.get(reversal.purchase) else fail Refusal.unknown_purchase(reversal.purchase)
+
+  // A misspelled name would quietly protect the player that it was meant for.
+  for player in reversal.bad_faith {
+    if not @economy.has_player(player) { fail Refusal.unknown_player(player) }
+  }
+
   case = Case { payer: payment.payer, reversal }
   planner.decide(@economy.mint.sources[payment.source], @economy.items, case)
 }

@@ -1,7 +1,8 @@
 // Decides what becomes of each coin of a reversed purchase. It changes nothing.
-import ./coins { Place, Source }
+import ./coins { Parcel, Source }
 import ./economy { Item }
 import ./plans { Cause, Plan, Removal, Revocation, Shortfall, Totals, accounts_for_every_coin }
+import ./traces { Trace }
 import ./verdicts { Case, Verdict, judge_items }
 
 // `recovered` has the positions of the source's parcels that the plan takes back.
@@ -12,7 +13,8 @@ type Fate = removed(player: Text) | revoked(item: Text) | left(Cause)
 pub fn decide(source: Source, items: Map<Text, Item>, case: Case) -> Decision {
   claim result.plan.coins == source.coins and accounts_for_every_coin(result.plan)
 
-  verdicts = judge_items(tainted_items(source), items, case)
+  trace = Trace.new(source, case)
+  verdicts = judge_items(trace.tainted_items(), items, case)
   var revoked = Map<Text, Int>()
   for item, verdict in verdicts {
     if verdict is :revoke(_) { revoked[item] = 0 }
@@ -26,7 +28,7 @@ pub fn decide(source: Source, items: Map<Text, Item>, case: Case) -> Decision {
       and revoked.values().sum() >= 0
       and left.values().sum() >= 0
 
-    fate = fate_of(source.place_of(parcel), verdicts, case)
+    fate = fate_of(parcel, trace, verdicts, case)
     if fate is not :left(_) { recovered.push(at) }
     match fate {
       :removed(player) => removed.get_or_insert(player, 0) += parcel.coins
@@ -55,24 +57,18 @@ pub fn decide(source: Source, items: Map<Text, Item>, case: Case) -> Decision {
   Decision { plan, recovered }
 }
 
-fn fate_of(place: Place, verdicts: Map<Text, Verdict>, case: Case) -> Fate {
-  match place {
+fn fate_of(parcel: Parcel, trace: Trace, verdicts: Map<Text, Verdict>, case: Case) -> Fate {
+  if trace.protector_of(parcel) is some(player) {
+    return :left(Cause { reason: :traded_away, player })
+  }
+
+  match trace.source.place_of(parcel) {
     :wallet(player) if case.leaves_gifts_with(player) => :left(Cause { reason: :gift_kept, player })
     :wallet(player) => :removed(player)
     :item(item) => if verdicts[item] is :keep(cause) { :left(cause) } else { :revoked(item) }
     :spent(player) => :left(Cause { reason: :spent, player })
     :recovered => panic("only its own reversal recovers a purchase's coins")
   }
-}
-
-// Returns how many of the source's coins are in each item that has any.
-fn tainted_items(source: Source) -> Map<Text, Int> {
-  var tainted = Map<Text, Int>()
-  for parcel in source.parcels {
-    if source.place_of(parcel) is :item(item) { tainted.get_or_insert(item, 0) += parcel.coins }
-  }
-
-  tainted
 }
 
 fn revocation_of(

@@ -42,6 +42,8 @@ pub data Cause { reason: Reason, player: Text, item: Text? = none }
 pub type Reason =
   | spent        // The player spent them on something that isn't an item.
   | gift_kept    // The policy leaves gifts with those who got them.
+  | traded_away  // They passed to the player in a trade that the player made in good faith.
+  | traded_for   // They're in an item that the player traded for in good faith.
   | consumed     // The player used the item up.
   | exempt       // The policy never revokes that kind of item.
   | small_share  // They're too little of the item's value for the policy to revoke it.

@@ -7,8 +7,10 @@ import ./policy { Policy }
 // A reversal, and the player whose payment it's about.
 pub data Case { payer: Text, reversal: Reversal }
 
+pub fn Case.is_in_good_faith(self, player: Str) -> Bool { not @reversal.bad_faith.has(player) }
+
 pub fn Case.leaves_gifts_with(self, player: Str) -> Bool {
-  @reversal.policy.gifts is :leave and player != @payer
+  @reversal.policy.gifts is :leave and player != @payer and @is_in_good_faith(player)
 }
 
 pub type Verdict = revoke(player: Text) | keep(Cause)
@@ -84,6 +86,10 @@ fn spare_small_shares(
 
 // Judges an item by what it is and who has it, whatever its share of tainted coins.
 fn judge_held(id: Str, item: Item, player: Str, case: Case) -> Verdict {
+  if item.traders.has(player) and case.is_in_good_faith(player) {
+    return keep(:traded_for, player, id)
+  }
+
   if case.leaves_gifts_with(player) { return keep(:gift_kept, player, id) }
   if case.reversal.policy.exempt_kinds.has(item.kind) { return keep(:exempt, player, id) }
   :revoke(player)

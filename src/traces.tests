@@ -1,0 +1,98 @@
+import ./events { Event, Reversal }
+import ./histories {
+  buy, coins_from, craft, give_coins, give_item, grant, item_from, ledger_of, plan_for, purchase,
+  reasons, totals, trade,
+}
+import ./policy { Policy }
+
+// Ann's sword is tainted, and she swaps it for Bob's clean shield, which is worth less.
+fn swap_history() -> List<Event> {
+  [
+    purchase("p1", "ann", 100),
+    buy("ann", "sword", 100),
+    grant("bob", 70),
+    buy("bob", "shield", 70),
+    trade(item_from("ann", "sword"), item_from("bob", "shield")),
+  ]
+}
+
+test "players in good faith keep what they traded for, and the payer owes its value" {
+  var ledger = ledger_of(swap_history())
+  plan = plan_for(edit ledger, "p1")
+  expect plan.totals == totals(0, 0, 100, 0)
+  expect reasons(plan).sorted_by(each => each.1) == [(:traded_away, 30), (:traded_for, 70)]
+  expect ledger.holder_of("sword") == "bob" and ledger.holder_of("shield") == "ann"
+}
+
+test "a payer in bad faith loses what they got, and the other player still keeps theirs" {
+  var ledger = ledger_of(swap_history())
+  expect plan_for(edit ledger, "p1", bad_faith: ["ann"]).totals == totals(0, 70, 30, 0)
+  expect ledger.holder_of("sword") == "bob" and ledger.holder_of("shield") is none
+}
+
+test "an accomplice loses the item, and gets back the value that they paid" {
+  var ledger = ledger_of(swap_history())
+  plan = plan_for(edit ledger, "p1", Policy { gifts: :leave }, bad_faith: ["ann", "bob"])
+  expect plan.totals == totals(0, 100, 0, 0)
+  expect ledger.holder_of("sword") is none and ledger.balance("bob") == 70
+}
+
+test "coins from selling a tainted item are removed" {
+  var ledger = ledger_of([
+    purchase("p1", "ann", 100),
+    buy("ann", "sword", 100),
+    grant("bob", 120),
+    trade(item_from("ann", "sword"), coins_from("bob", 120)),
+  ])
+  expect plan_for(edit ledger, "p1").totals == totals(100, 0, 0, 0)
+  expect ledger.balance("ann") == 20 and ledger.holder_of("sword") == "bob"
+}
+
+test "a seller in good faith keeps the price, and what they buy or give with it" {
+  var ledger = ledger_of([
+    purchase("p1", "ann", 100),
+    buy("bob", "relic", 0),
+    trade(coins_from("ann", 100), item_from("bob", "relic")),
+    buy("bob", "hat", 60),
+    give_coins("bob", "cy", 10),
+  ])
+  expect reasons(plan_for(edit ledger, "p1", bad_faith: ["ann"])) == [(:traded_away, 100)]
+  expect ledger.holder_of("hat") == "bob"
+  expect ledger.balance("bob") == 30 and ledger.balance("cy") == 10
+}
+
+test "coins that come back to the payer in a trade aren't protected" {
+  var ledger = ledger_of([
+    purchase("p1", "ann", 100),
+    give_coins("ann", "bob", 100),
+    buy("ann", "twig", 0),
+    trade(coins_from("bob", 100), item_from("ann", "twig")),
+  ])
+  expect plan_for(edit ledger, "p1").totals == totals(100, 0, 0, 0)
+}
+
+test "an item that was traded for comes back whole out of a revoked one" {
+  var ledger =
+    ledger_of(swap_history() + [purchase("p2", "bob", 5), craft("bob", "blade", ["sword"], fee: 5)])
+  expect plan_for(edit ledger, "p2").revocations.map(each => each.returned) == [["sword"]]
+  expect plan_for(edit ledger, "p1").revocations.is_empty()
+  expect ledger.holder_of("sword") == "bob"
+}
+
+test "lending an item doesn't cost its trader their protection" {
+  var ledger =
+    ledger_of(swap_history() + [give_item("ann", "cy", "shield"), give_item("cy", "ann", "shield")])
+  expect plan_for(edit ledger, "p1").revocations.is_empty()
+}
+
+test "trades that can't have happened, and unknown accomplices, are refused" {
+  var ledger = ledger_of(swap_history())
+  shield = item_from("ann", "shield")
+  expect ledger.record(trade(shield, shield)) fails :same_player("ann")
+  expect ledger.record(trade(shield, coins_from("bob", 0))) fails :nothing_given("bob")
+  expect ledger.record(trade(shield, coins_from("bob", 1))) fails :not_enough_coins("bob", 0, 1)
+  expect ledger.record(trade(shield, item_from("cy", "sword"))) fails :item_not_held("cy", "sword")
+  expect ledger.reverse(Reversal { purchase: "p1", bad_faith: ["anne"] }) fails :unknown_player(
+    "anne"
+  )
+}
