@@ -1,0 +1,151 @@
+// Plays random games, and checks every reversal against the model and against the rules.
+import random { Rng }
+import ./events { Buy, Craft, Event, Gift, Id, Reversal, Side }
+import ./histories { consume, grant, purchase, spend, trade }
+import ./ledger { Ledger }
+import ./model { Model }
+import ./plans { Plan, Reason }
+import ./policy { Policy }
+
+const players: List<Id> = ["ann", "bob", "cy"]
+
+type Game {
+  rng: Rng,
+  ledger: Ledger = Ledger.new(),
+  model: Model = Model.new(),
+  purchases: List<Id> = [],
+  // Who has traded for which item, going by the events alone.
+  traded_for: Set<(Text, Text)> = Set(),
+  plans: List<Plan> = [],
+}
+
+fn play(seed: u64, turns: Int) -> Game {
+  var game = Game { rng: random.new(seed) }
+  for player in players { game.record(grant(player, 3)) }
+  for turn in 0..turns {
+    event = game.random_event("n{turn}") else continue
+    if event is :reversal(reversal) { game.reverse(reversal) } else { game.record(event) }
+    for player in players {
+      expect game.ledger.balance(player) == game.model.balance(player)
+      expect game.inventory(player) == game.model.inventory(player).sorted()
+    }
+  }
+
+  game
+}
+
+// `id` is a name that hasn't been used.
+fn Game.random_event(edit self, id: Str) -> Event? {
+  at = @rng.below(players.size)
+  mine = @random_side(players[at])
+  theirs = @random_side(players[(at + 1 + @rng.below(players.size - 1)) % players.size])
+  Side { player, coins, items } = mine
+  kind: Id = if @rng.below(5) == 0 { "pass" } else { "gear" }
+  match @rng.below(20) {
+    0..=2 => purchase(id, player, 1 + @rng.below(20))
+    3 => grant(player, 1 + @rng.below(9))
+    4 if coins > 0 => spend(player, coins)
+    5 => consume(player, try items.first())
+    6..=8 => :buy(Buy { player, item: id, kind, coins })
+    9..=11 => :craft(Craft { player, item: id, kind, ingredients: items, coins })
+    12..=13 if has_goods(mine) => :gift(Gift { from: player, to: theirs.player, coins, items })
+    14..=17 if has_goods(mine) and has_goods(theirs) => trade(mine, theirs)
+    18..=19 => :reversal(try @random_reversal())
+    else => none
+  }
+}
+
+fn has_goods(side: Side) -> Bool { side.coins > 0 or not side.items.is_empty() }
+
+fn Game.random_side(edit self, player: Id) -> Side {
+  var items: List<Id> = @model.inventory(player).map(item => Id(item))
+  @rng.shuffle(edit items)
+  items.truncate(@rng.below(3))
+  Side { player, coins: @rng.below(min(@model.balance(player), 12) + 1), items }
+}
+
+fn Game.random_reversal(edit self) -> Reversal? {
+  if @purchases.is_empty() { return none }
+  var policy = Policy {}, bad_faith = List<Id>()
+  if @rng.below(4) == 0 { policy.gifts = :leave }
+  if @rng.below(3) == 0 { policy.exempt_kinds = ["pass"] }
+  if @rng.below(3) == 0 { policy.min_percent = @rng.below(101) }
+  if @rng.below(3) == 0 { policy.write_off_up_to = @rng.below(5) }
+  if @rng.below(3) == 0 { policy.max_debt = @rng.below(9) }
+  for player in players {
+    if @rng.below(3) == 0 { bad_faith.push(player) }
+  }
+
+  Reversal { purchase: @purchases[@rng.below(@purchases.size)], policy, bad_faith }
+}
+
+fn Game.inventory(self, player: Str) -> List<Text> {
+  made = @ledger.events.filter_map(event => item_made_by(event))
+  made.filter(item => @ledger.holder_of(item) == player).sorted()
+}
+
+fn item_made_by(event: Event) -> Text? {
+  if event is :buy(buy) { buy.item } else if event is :craft(craft) { craft.item } else { none }
+}
+
+fn Game.record(edit self, event: Event) {
+  @ledger.record(event)
+  _ = @model.apply(event)
+  if event is :purchase(bought) { @purchases.push(bought.purchase) }
+  if event is :trade(deal) {
+    for item in deal.first.items { @traded_for.add((deal.second.player, item)) }
+    for item in deal.second.items { @traded_for.add((deal.first.player, item)) }
+  }
+}
+
+fn Game.reverse(edit self, reversal: Reversal) {
+  before = copy @model
+  expected = @model.apply(:reversal(reversal))
+  :planned(plan) = @ledger.reverse(reversal) else {
+    expect expected is none
+    return
+  }
+
+  expect plan.totals == expected
+  for player in players {
+    @check_losses(player, plan, before, reversal.bad_faith.has(player))
+  }
+
+  @plans.push(plan)
+}
+
+// Carries the plan out as a publisher would, and checks what that does to one player.
+fn Game.check_losses(self, player: Str, plan: Plan, before: Model, is_named: Bool) {
+  revocations = plan.revocations.filter(each => each.player == player)
+  removed = plan.removals.filter(each => each.player == player).sum(each => each.coins)
+  refunded = revocations.sum(each => each.coins_refunded)
+  expect @ledger.balance(player) == before.balance(player) - removed + refunded
+
+  var items = before.inventory(player)
+  for revocation in revocations {
+    expect items.has(revocation.item) == (revocation.part_of is none)
+    expect is_named or not @traded_for.has((player, revocation.item))
+    items.retain(item => item != revocation.item)
+    items += revocation.returned
+  }
+
+  expect @inventory(player) == items.sorted()
+
+  // The player loses the tainted value that the plan says, and no other.
+  lost = before.wealth(player) - @model.wealth(player)
+  expect lost == removed + revocations.sum(each => each.value_revoked)
+}
+
+test "a random game agrees with the model, and keeps the rules" (seed: u64) { _ = play(seed, 80) }
+
+test "the random games reach every kind of outcome" {
+  var plans = List<Plan>()
+  for seed in 0..40 { plans += play(u64(seed), 150).plans }
+  for reason in Reason.all {
+    expect plans.any(plan => plan.shortfalls.any(each => each.cause.reason == reason))
+  }
+
+  revocations = plans.flat_map(plan => plan.revocations)
+  expect revocations.any(each => each.part_of is not none and not each.returned.is_empty())
+  expect revocations.any(each => each.coins_refunded > 0)
+}
