@@ -20,6 +20,15 @@ pub data Item {
   value: Int,
   // Everyone who has ever got it in a trade.
   traders: Set<Text> = Set(),
+  // Each state that it has entered since it was made, in order.
+  changes: List<Change> = [],
+}
+
+pub data Change { event: Int, state: ItemState }
+
+fn Item.enter(edit self, state: ItemState, event: Int) {
+  @state = state
+  @changes.push(Change { event, state })
 }
 
 // The item that this one was crafted into, if it's an ingredient now.
@@ -80,7 +89,7 @@ pub fn Economy.craft(edit self, craft: Craft, event: Int) {
   @check_coins(craft.player, craft.coins)
   @check_items(craft.player, craft.ingredients)
 
-  for ingredient in craft.ingredients { @items[ingredient].state = :inside(craft.item) }
+  for ingredient in craft.ingredients { @items[ingredient].enter(:inside(craft.item), event) }
   value = craft.coins + craft.ingredients.sum(ingredient => @items[ingredient].value)
   @items[craft.item] = Item {
     kind: craft.kind,
@@ -93,11 +102,11 @@ pub fn Economy.craft(edit self, craft: Craft, event: Int) {
   @pay(craft.player, craft.coins, :item(craft.item), event)
 }
 
-pub fn Economy.consume(edit self, consume: Consume) {
+pub fn Economy.consume(edit self, consume: Consume, event: Int) {
   claim if fails { identical(self, old self) }
 
   @check_items(consume.player, [consume.item])
-  @items[consume.item].state = :consumed(consume.player)
+  @items[consume.item].enter(:consumed(consume.player), event)
 }
 
 pub fn Economy.gift(edit self, gift: Gift, event: Int) {
@@ -107,7 +116,7 @@ pub fn Economy.gift(edit self, gift: Gift, event: Int) {
   @check_giver(gift.from, gift.coins, gift.items)
 
   _ = @wallets.get_or_insert(gift.to, Wallet {})
-  for item in gift.items { @items[item].state = :held(gift.to) }
+  for item in gift.items { @items[item].enter(:held(gift.to), event) }
   @pay(gift.from, gift.coins, :wallet(gift.to), event)
 }
 
@@ -130,8 +139,8 @@ pub fn Economy.trade(edit self, trade: Trade, event: Int) {
   @refill(first_goods, second.player, second_payment, event)
   @refill(second_goods, first.player, first_payment, event)
 
-  @hand_over(first.items, second.player)
-  @hand_over(second.items, first.player)
+  @hand_over(first.items, second.player, event)
+  @hand_over(second.items, first.player, event)
 }
 
 // One side of a trade: the parcels that were taken out of it, and the room that they left.
@@ -182,10 +191,10 @@ fn Economy.refill(
   }
 }
 
-fn Economy.hand_over(edit self, items: [Id], receiver: Str) {
+fn Economy.hand_over(edit self, items: [Id], receiver: Str, event: Int) {
   for id in items {
     edit item = @items[id]
-    item.state = :held(receiver)
+    item.enter(:held(receiver), event)
     item.traders.add(receiver)
   }
 }
@@ -207,8 +216,8 @@ pub fn Economy.recover(edit self, source: Size, parcels: [Size], event: Int) {
 pub fn Economy.revoke(edit self, player: Str, item: Str, event: Int) {
   require @holder_of(item) == player
 
-  @items[item].state = :revoked
-  for ingredient in copy @items[item].ingredients { @items[ingredient].state = :held(player) }
+  @items[item].enter(:revoked, event)
+  for ingredient in copy @items[item].ingredients { @items[ingredient].enter(:held(player), event) }
   for parcel in replace(edit @items[item].parcels, []) {
     if @mint.place_of(parcel) is not :recovered {
       @put(parcel, Move { event, to: :wallet(player) })

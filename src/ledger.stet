@@ -54,7 +54,7 @@ pub fn Ledger.record(edit self, take event: Event) {
     :spend(spend) => @economy.spend(spend, number)
     :buy(buy) => @economy.buy(buy, number)
     :craft(craft) => @economy.craft(craft, number)
-    :consume(consume) => @economy.consume(consume)
+    :consume(consume) => @economy.consume(consume, number)
     :gift(gift) => @economy.gift(gift, number)
     :trade(trade) => @economy.trade(trade, number)
     :reversal(reversal) => {

@@ -52,6 +52,7 @@ pub fn decide(source: Source, items: Map<Text, Item>, case: Case) -> Decision {
     removals: removed.map((player, coins) => Removal { player, coins }),
     revocations: revoked.map((item, coins) => revocation_of(item, coins, items, verdicts)),
     shortfalls: left.map((cause, coins) => Shortfall { coins, cause }),
+    trail: trace.trail(items),
   }
 
   Decision { plan, recovered }

@@ -10,6 +10,8 @@ pub data Plan {
   revocations: List<Revocation>,
   // What makes up the debt and the write-off.
   shortfalls: List<Shortfall>,
+  // The numbers of the events that moved the coins or what they were in, in order.
+  trail: List<Int>,
 }
 
 // The debt is the payer's.

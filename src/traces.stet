@@ -1,6 +1,7 @@
 // Follows a purchase's coins as far as a reversal may reach. The trail ends where they pass by
 // trade to another player who is in good faith, whatever that player goes on to do with them.
 import ./coins { Parcel, Source }
+import ./economy { Item }
 import ./verdicts { Case }
 
 pub type Trace {
@@ -38,4 +39,57 @@ pub fn Trace.tainted_items(self) -> Map<Text, Int> {
   }
 
   tainted
+}
+
+// Some coins were in an item's cost after event `since`, and before event `until`.
+data Stay { item: Text, since: Int, until: Int }
+
+// Returns the numbers of the events that moved the coins, or an item while they were in it.
+pub fn Trace.trail(self, items: Map<Text, Item>) -> List<Int> {
+  var events = Set<Int>(), stays = List<Stay>()
+  for move in @source.moves {
+    if move.previous is some(previous) {
+      if @protectors[previous] is not none { continue }
+      if @stay_after(previous, move.event) is some(stay) { stays.push(stay) }
+    }
+
+    events.add(move.event)
+  }
+
+  for parcel in @source.parcels {
+    if @stay_after(parcel.last_move, Int.max_value()) is some(stay) { stays.push(stay) }
+  }
+
+  events.extend(changes_during(stays, items))
+  events.keys().sorted()
+}
+
+fn Trace.stay_after(self, move: Size, until: Int) -> Stay? {
+  if @protectors[move] is not none { return none }
+  :item(item) = @source.moves[move].to else return none
+  Stay { item, since: @source.moves[move].event, until }
+}
+
+// Returns the events that changed these items during their stays, or what they were crafted into.
+fn changes_during(stays: [Stay], items: Map<Text, Item>) -> List<Int> {
+  // Of two stays in an item that end together, the earlier covers the later. Skipping the later one
+  // keeps a long chain of upgrades from being climbed again from each of its links.
+  var events = List<Int>(), covered = Set<(Text, Int)>()
+  for stay in stays.sorted_by(each => each.since) {
+    var pending: List<Text> = [stay.item]
+    while pending.pop() is some(item) {
+      if not covered.add((item, stay.until)) { continue }
+
+      // Start from the state that the item was already in, since that may be inside another.
+      changes = items[item].changes
+      current = max(changes.partition_point(change => change.event <= stay.since) - 1, 0)
+      for change in changes[current..] {
+        if change.event >= stay.until { break }
+        if change.event > stay.since { events.push(change.event) }
+        if change.state is :inside(product) { pending.push(product) }
+      }
+    }
+  }
+
+  events
 }

@@ -96,3 +96,38 @@ test "trades that can't have happened, and unknown accomplices, are refused" {
     "anne"
   )
 }
+
+test "the trail has the events that touched the coins, and no others" {
+  var ledger = ledger_of([
+    buy("ann", "ore", 0),
+    purchase("p1", "ann", 10),  // 2
+    buy("ann", "gem", 10),      // 3
+    give_item("ann", "bob", "ore"),
+    give_item("ann", "bob", "gem"),        // 5
+    craft("bob", "ring", ["ore", "gem"]),  // 6
+    give_item("bob", "cy", "ring"),        // 7
+    grant("ann", 10),
+    trade(item_from("cy", "ring"), coins_from("ann", 10)),  // 9
+    give_item("ann", "bob", "ring"),
+    give_coins("cy", "bob", 4),  // 11
+  ])
+  expect plan_for(edit ledger, "p1").trail == [2, 3, 5, 6, 7, 9, 11]
+}
+
+test "the trail follows coins that were traded into an ingredient" {
+  var ledger = ledger_of([
+    grant("bob", 10),
+    buy("bob", "gem", 10),
+    craft("bob", "ring", ["gem"]),
+    purchase("p1", "ann", 10),                               // 4
+    trade(coins_from("ann", 10), item_from("bob", "ring")),  // 5
+    give_item("ann", "cy", "ring"),                          // 6
+  ])
+  expect plan_for(edit ledger, "p1").trail == [4, 5, 6]
+}
+
+test "the trail ends at a player who traded in good faith" {
+  var ledger = ledger_of(swap_history() + [give_item("bob", "cy", "sword")])
+  expect ledger.preview(Reversal { purchase: "p1" }) is :planned(plan) and plan.trail == [1, 2, 5]
+  expect plan_for(edit ledger, "p1", bad_faith: ["bob"]).trail == [1, 2, 5, 6]
+}
