@@ -1,6 +1,7 @@
 // Plays random games, and checks every reversal against the model and against the rules.
 import random { Rng }
 import ./events { Buy, Craft, Event, Gift, Id, Reversal, Side }
+import ./explanations { explain }
 import ./histories { consume, grant, purchase, spend, trade }
 import ./ledger { Ledger }
 import ./model { Model }
@@ -111,6 +112,7 @@ fn Game.reverse(edit self, reversal: Reversal) {
     @check_losses(player, plan, before, reversal.bad_faith.has(player))
   }
 
+  expect explain(@ledger, plan).ends_with("= {plan.coins.with_noun("coin")}\n")
   @plans.push(plan)
 }
 

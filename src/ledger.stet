@@ -34,6 +34,8 @@ pub fn Ledger.balance(self, player: Str) -> Int { @economy.balance(player) }
 // Nobody holds an item that is unknown, consumed, revoked or crafted into another.
 pub fn Ledger.holder_of(self, item: Str) -> Str? { @economy.holder_of(item) }
 
+pub fn Ledger.kind_of(self, item: Str) -> Str? { (try @economy.items.get(item)).kind }
+
 pub fn Ledger.is_reversed(self, purchase: Str) -> Bool { @plans.has(purchase) }
 
 // The plan by which a purchase was reversed, if it has been.

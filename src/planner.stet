@@ -43,6 +43,7 @@ pub fn decide(source: Source, items: Map<Text, Item>, case: Case) -> Decision {
     purchase: case.reversal.purchase,
     payer: case.payer,
     coins: source.coins,
+    bad_faith: case.reversal.bad_faith,
     totals: Totals {
       coins_removed: removed.values().sum(),
       value_revoked: revoked.values().sum(),

@@ -1,9 +1,11 @@
 // What a reversal asks the publisher to do.
+import ./events { Id }
 
 pub data Plan {
   purchase: Text,
   payer: Text,
   coins: Int,  // What the purchase granted.
+  bad_faith: List<Id>,
   totals: Totals,
   removals: List<Removal>,
   // A crafted item comes before its ingredients.
@@ -33,7 +35,7 @@ pub data Revocation {
   value_revoked: Int,
   coins_refunded: Int,
   // The ingredients that go back to the player.
-  returned: List<Text> = [],
+  returned: List<Id> = [],
 }
 
 // Coins that aren't taken back.
