@@ -1,4 +1,5 @@
 // What a publisher tells the library: the events of a game's history, and why one may be refused.
+import json { Json }
 import ./policy { Policy }
 
 // The publisher's own name for a player, a purchase or an item.
@@ -17,6 +18,11 @@ pub type Event =
   | gift(Gift)
   | trade(Trade)
   | reversal(Reversal)
+
+pub Event is Json {
+  tag = :member("type")
+  is_saved = true
+}
 
 // Coins that were bought with money. Only these can be reversed.
 pub data Purchase { purchase: Id, player: Id, coins: SomeCoins }

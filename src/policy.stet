@@ -1,4 +1,5 @@
 // The publisher's choices about how hard to recover coins.
+import json { Json }
 import ./events { Coins }
 
 pub type GiftRule = take_back | leave
@@ -21,6 +22,8 @@ pub data Policy {
   // The most debt that one reversal may record. The rest is written off.
   max_debt: Coins? = none,
 }
+
+pub Policy is Json
 
 pub fn Policy.is_worth_revoking(self, recovered: Int, value: Int) -> Bool {
   claim result == (recovered > 0 and recovered * 100 >= value * @min_percent)

@@ -1,0 +1,35 @@
+// Reads and writes a history as JSON Lines: one event on each line, oldest first.
+import json
+import ./events { Event }
+import ./ledger { Ledger }
+
+pub data BadLine { number: Int, problem: Text }
+
+pub BadLine is Shown {
+  fn text(self) -> Text { "line {@number}: {@problem}" }
+}
+
+// Stops at the first bad line, since every later event may depend on it. An unknown field is an
+// error too, or a misspelled "items" would turn into a gift of nothing but coins.
+pub fn replay(history: [u8]) -> Ledger {
+  var ledger = Ledger.new(), number = 0
+  for line in history.split('\n') {
+    number += 1
+    if line.trim().is_empty() { continue }
+    event = json.decode_strict<Event>(line) catch e { fail BadLine { number, problem: "{e}" } }
+    ledger.record(event) catch e { fail BadLine { number, problem: "{e}" } }
+  }
+
+  ledger
+}
+
+// Returns the history with one more event at its end.
+pub fn with_event(history: [u8], event: Event) -> List<u8> {
+  claim result.starts_with(history)
+
+  var longer = copy history
+  if not history.is_empty() and not history.ends_with("\n") { longer.push('\n') }
+  longer.extend(json.encode(event))
+  longer.push('\n')
+  longer
+}

@@ -1,0 +1,53 @@
+import ./events { Reversal }
+import ./policy { Policy }
+
+const bought = `{"type":"purchase","purchase":"p1","player":"ann","coins":100}`
+
+test "every kind of event is read" {
+  ledger = replay(
+    [
+      bought,
+      `{"type":"grant","player":"bob","coins":9}`,
+      `{"type":"spend","player":"bob","coins":1}`,
+      "",
+      `{"type":"buy","player":"ann","item":"ore-1","kind":"Ore","coins":10}`,
+      `{"type":"buy","player":"ann","item":"pie-1","kind":"Pie","coins":1}`,
+      `{"type":"consume","player":"ann","item":"pie-1"}`,
+      `{"type":"craft","player":"ann","item":"axe-1","kind":"Axe","ingredients":["ore-1"]}`,
+      `{"type":"gift","from":"ann","to":"cy","items":["axe-1"]}`,
+      `{"type":"trade","first":{"player":"cy","items":["axe-1"]},"second":{"player":"bob","coins":8}}`,
+      `{"type":"reversal","purchase":"p1","policy":{"gifts":"leave"}}`,
+    ].join("\r\n")
+  )
+  expect ledger.events.size == 10 and ledger.holder_of("axe-1") == "bob"
+  expect ledger.balance("ann") == 0 and ledger.balance("cy") == 8
+}
+
+test "a bad line is named by its number" {
+  line = each(
+    `{"type":"grant","player":"bob","coins":0}`,
+    `{"type":"grant","player":"","coins":1}`,
+    `{"type":"grant","player":"bob","coins":1.5}`,
+    `{"type":"grant","player":"bob","coins":9223372036854775808}`,
+    `{"type":"gift","from":"ann","to":"bob","coins":-1}`,
+    `{"type":"gift","from":"ann","to":"bob","coins":1,"item":"hat"}`,
+    `{"type":"spend","player":"ann","coins":101}`,
+    `{"type":"reversal","purchase":"p1","policy":{"min_percent":101}}`,
+    `{"type":"steal"}`,
+    `{"type":"gra`,
+  )
+  expect replay("{bought}\n\n{line}\n") fails BadLine { number: 3, .. }
+}
+
+test "a reversal is read back as it was written" (policy: Policy, ends_line: Bool) {
+  reversal = Reversal { purchase: "p1", policy, bad_faith: ["ann"] }
+  history = with_event(if ends_line { "{bought}\n" } else { bought }, :reversal(reversal))
+  expect replay(history).events[1..] == [:reversal(reversal)]
+}
+
+test "a damaged history is read or refused, and never panics" (position: u16, new_byte: u8?) {
+  var history = with_event(bought, :reversal(Reversal { purchase: "p1" }))
+  at = Int(position) % history.size
+  if new_byte is some(byte) { history[at] = byte } else { history.truncate(at) }
+  _ = replay(history) catch BadLine(_) { return }
+}
