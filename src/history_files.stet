@@ -16,7 +16,11 @@ pub fn replay(history: [u8]) -> Ledger {
   for line in history.split('\n') {
     number += 1
     if line.trim().is_empty() { continue }
-    event = json.decode_strict<Event>(line) catch e { fail BadLine { number, problem: "{e}" } }
+    event = json.decode_strict<Event>(line) catch e {
+      // The decoder sees one line at a time, so its own line number would mislead.
+      fail BadLine { number, problem: "{e}".trim_prefix("line 1: ") }
+    }
+
     ledger.record(event) catch e { fail BadLine { number, problem: "{e}" } }
   }
 

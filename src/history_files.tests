@@ -39,6 +39,12 @@ test "a bad line is named by its number" {
   expect replay("{bought}\n\n{line}\n") fails BadLine { number: 3, .. }
 }
 
+test "a misspelled field is named, on the history's own line" {
+  expect replay(
+    "{bought}\n" + `{"type":"gift","from":"ann","to":"bob","item":"hat"}`
+  ) fails BadLine { number: 2, problem: "item isn't allowed here. Did you mean items?" }
+}
+
 test "a reversal is read back as it was written" (policy: Policy, ends_line: Bool) {
   reversal = Reversal { purchase: "p1", policy, bad_faith: ["ann"] }
   history = with_event(if ends_line { "{bought}\n" } else { bought }, :reversal(reversal))

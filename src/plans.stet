@@ -1,4 +1,5 @@
 // What a reversal asks the publisher to do.
+import json { Json }
 import ./events { Id }
 
 pub data Plan {
@@ -15,6 +16,8 @@ pub data Plan {
   // The numbers of the events that moved the coins or what they were in, in order.
   trail: List<Int>,
 }
+
+pub Plan is Json
 
 // The debt is the payer's.
 pub data Totals { coins_removed: Int, value_revoked: Int, debt: Int, written_off: Int }
