@@ -1,0 +1,58 @@
+#!/bin/sh
+# Runs large histories through the built program: a busy game, and three shapes that would take
+# quadratic time or a deep stack if they were handled carelessly.
+set -eu
+
+events=${EVENTS:-100000}
+
+# Prints a history. The program that's given can use these functions, and n for the size.
+history() {
+  awk -v n="$events" '
+    function purchase(id, player, coins) {
+      printf "{\"type\":\"purchase\",\"purchase\":\"%s\",\"player\":\"%s\",\"coins\":%d}\n", id, player, coins
+    }
+    function craft(player, item, ingredient, coins) {
+      printf "{\"type\":\"craft\",\"player\":\"%s\",\"item\":\"%s\",\"kind\":\"Gear\",", player, item
+      printf "\"ingredients\":[%s],\"coins\":%d}\n", ingredient == "" ? "" : "\"" ingredient "\"", coins
+    }
+    function sell(seller, item, buyer, coins) {
+      printf "{\"type\":\"trade\",\"first\":{\"player\":\"%s\",\"items\":[\"%s\"]},", seller, item
+      printf "\"second\":{\"player\":\"%s\",\"coins\":%d}}\n", buyer, coins
+    }
+    function reversal(id) { printf "{\"type\":\"reversal\",\"purchase\":\"%s\"}\n", id }
+    BEGIN { '"$1"' }' > game.jsonl
+}
+
+# Reverses p0, and checks the plan's account and that a second reversal takes nothing.
+expect_account() {
+  "$PROGRAM" reverse game.jsonl p0 > out
+  tail -n 1 out | tr -d , | grep -Fx "  $1" || { tail -n 1 out; exit 1; }
+  "$PROGRAM" reverse game.jsonl p0 | grep -Fx 'Already reversed. Nothing more is taken.'
+}
+
+# Many players buy coins, craft and sell to each other.
+history '
+  for (i = 0; i < n / 4; i++) {
+    seller = "u" (i % 5000); buyer = "u" ((i + 1) % 5000)
+    purchase("p" i, seller, 100); craft(seller, "i" i, "", 60)
+    purchase("q" i, buyer, 70); sell(seller, "i" i, buyer, 70)
+  }'
+expect_account "0 removed + 0 revoked + 100 debt + 0 written off = 100 coins"
+
+# One item is upgraded again and again.
+history '
+  purchase("p0", "ann", n); craft("ann", "i0", "", 1)
+  for (i = 1; i < n; i++) craft("ann", "i" i, "i" (i - 1), 1)'
+expect_account "0 removed + $events revoked + 0 debt + 0 written off = $events coins"
+
+# One wallet holds many purchases, and all the others have been reversed.
+history '
+  for (i = 0; i < n / 2; i++) purchase("p" i, "ann", 5)
+  for (i = 1; i < n / 2; i++) reversal("p" i)'
+expect_account "5 removed + 0 revoked + 0 debt + 0 written off = 5 coins"
+
+# Two players sell one item back and forth.
+history '
+  purchase("p0", "ann", 50); craft("ann", "i0", "", 50); purchase("q0", "bob", 50)
+  for (i = 0; i < n / 2; i++) { sell("ann", "i0", "bob", 50); sell("bob", "i0", "ann", 50) }'
+expect_account "0 removed + 0 revoked + 50 debt + 0 written off = 50 coins"
