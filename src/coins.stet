@@ -57,6 +57,13 @@ pub data ParcelId { source: Size, at: Size }
 
 // All the coins that were ever issued.
 pub type Mint { pub readonly sources: List<Source> }
+  claim every method { keeps_grants(old self, self) }
+
+// Every source is still there, with the same number of coins.
+pub spec fn keeps_grants(before: Mint, after: Mint) -> Bool {
+  before.sources.size <= after.sources.size
+    and every at in 0..before.sources.size { after.sources[at].coins == before.sources[at].coins }
+}
 
 pub fn Mint.new() -> Mint { Mint { sources: [] } }
 

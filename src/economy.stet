@@ -1,6 +1,6 @@
 // Who holds what, and how each event changes that. Every method checks its event before it changes
 // anything. `event` is always the event's number in the history.
-import ./coins { Mint, Move, ParcelId, Place }
+import ./coins { Mint, Move, ParcelId, Place, keeps_grants }
 import ./events { Buy, Consume, Craft, Gift, Id, Refusal, Side, Spend, Trade }
 
 // The oldest coins are at the front, and are spent first.
@@ -44,6 +44,7 @@ pub type Economy {
   issued: Int,
   wallets: Map<Text, Wallet>,
 }
+  claim every method { keeps_grants((old self).mint, @mint) }
 
 pub fn Economy.new() -> Economy {
   Economy { mint: Mint.new(), items: Map(), issued: 0, wallets: Map() }
@@ -61,6 +62,9 @@ pub fn Economy.holder_of(self, item: Str) -> Str? {
 // Gives a player new coins, and returns the position of their source in the mint.
 pub fn Economy.issue(edit self, player: Str, coins: Int, event: Int) -> Size {
   claim if fails { identical(self, old self) }
+  claim if succeeds {
+    result < @mint.sources.size and @mint.sources[result].coins == coins
+  }
 
   @issued = @issued.checked_add(coins) else fail Refusal.too_many_coins
   parcel = @mint.issue(coins, Move { event, to: :wallet(player) })

@@ -9,7 +9,7 @@ import ./verdicts { Case }
 pub type Outcome = planned(Plan) | already_reversed
 
 // `source` is the position of the purchase's coins in the mint.
-data Payment { payer: Text, source: Size }
+data Payment { payer: Text, coins: Int, source: Size }
 
 pub type Ledger {
   // Events are numbered from 1, so event n is `events[n - 1]`.
@@ -18,6 +18,18 @@ pub type Ledger {
   payments: Map<Text, Payment>,
   plans: Map<Text, Plan>,
 }
+  claim every _, payment in @payments {
+    payment.source < @economy.mint.sources.size
+      and @economy.mint.sources[payment.source].coins == payment.coins
+  }
+
+  // What a purchase granted never changes.
+  claim every method {
+    every purchase: Text {
+      if (old self).granted_by(purchase) is some(coins) { @granted_by(purchase) == coins }
+    }
+  }
+
   // Whatever happens later, a reversed purchase stays reversed.
   claim every method {
     every purchase: Text {
@@ -36,6 +48,8 @@ pub fn Ledger.holder_of(self, item: Str) -> Str? { @economy.holder_of(item) }
 
 pub fn Ledger.kind_of(self, item: Str) -> Str? { (try @economy.items.get(item)).kind }
 
+pub fn Ledger.granted_by(self, purchase: Str) -> Int? { @payments.get(purchase)?.coins }
+
 pub fn Ledger.is_reversed(self, purchase: Str) -> Bool { @plans.has(purchase) }
 
 // The plan by which a purchase was reversed, if it has been.
@@ -44,13 +58,20 @@ pub fn Ledger.plan_of(self, purchase: Str) -> read Plan? { @plans.get(purchase) 
 // Adds the next event of the history, or refuses it if it can't have happened.
 pub fn Ledger.record(edit self, take event: Event) {
   claim if fails { identical(self, old self) }
+  claim if succeeds and old event is :purchase(bought) {
+    @granted_by(bought.purchase) == bought.coins
+  }
 
   number = @events.size + 1
   match event {
     :purchase(purchase) => {
       if @payments.has(purchase.purchase) { fail Refusal.purchase_exists(purchase.purchase) }
       source = @economy.issue(purchase.player, purchase.coins, number)
-      @payments[purchase.purchase] = Payment { payer: purchase.player, source }
+      @payments[purchase.purchase] = Payment {
+        payer: purchase.player,
+        coins: purchase.coins,
+        source,
+      }
     }
     :grant(grant) => _ = @economy.issue(grant.player, grant.coins, number)
     :spend(spend) => @economy.spend(spend, number)
@@ -70,6 +91,10 @@ pub fn Ledger.record(edit self, take event: Event) {
 
 // Returns what `reverse` would, without changing anything.
 pub fn Ledger.preview(self, reversal: Reversal) -> Outcome {
+  claim if succeeds and result is :planned(plan) {
+    @granted_by(reversal.purchase) == plan.coins and accounts_for_every_coin(plan)
+  }
+
   if @is_reversed(reversal.purchase) { :already_reversed } else { :planned(@decide(reversal).plan) }
 }
 
@@ -78,7 +103,15 @@ pub fn Ledger.preview(self, reversal: Reversal) -> Outcome {
 pub fn Ledger.reverse(edit self, reversal: Reversal) -> Outcome {
   claim if fails { identical(self, old self) }
   claim if succeeds { @is_reversed(reversal.purchase) }
-  claim if succeeds and result is :planned(plan) { accounts_for_every_coin(plan) }
+  claim if succeeds and result is :planned(plan) {
+    @granted_by(reversal.purchase) == plan.coins and accounts_for_every_coin(plan)
+  }
+
+  // It's only refused for a name that it doesn't know.
+  claim if fails {
+    @granted_by(reversal.purchase) is none
+      or reversal.bad_faith.any(player => not @economy.has_player(player))
+  }
 
   // A second reversal takes nothing, whatever its policy.
   claim if (old self).is_reversed(reversal.purchase) {
@@ -101,6 +134,10 @@ pub fn Ledger.reverse(edit self, reversal: Reversal) -> Outcome {
 }
 
 fn Ledger.decide(self, reversal: Reversal) -> planner.Decision {
+  claim if succeeds {
+    @granted_by(reversal.purchase) == result.plan.coins and accounts_for_every_coin(result.plan)
+  }
+
   payment = @payments.get(reversal.purchase) else fail Refusal.unknown_purchase(reversal.purchase)
 
   // A misspelled name would quietly protect the player that it was meant for.

@@ -17,6 +17,8 @@ pub fn decide(source: Source, items: Map<Text, Item>, case: Case) -> Decision {
   verdicts = judge_items(trace.tainted_items(), items, case)
   var revoked = Map<Text, Int>()
   for item, verdict in verdicts {
+    invariant every _, coins in revoked { coins == 0 }
+
     if verdict is :revoke(_) { revoked[item] = 0 }
   }
 
@@ -79,6 +81,8 @@ fn revocation_of(
   items: Map<Text, Item>,
   verdicts: Map<Text, Verdict>,
 ) -> Revocation {
+  claim result.value_revoked == value_revoked
+
   :revoke(player) = verdicts[id] else panic("this item was chosen by its verdict")
   item = items[id]
   Revocation {
