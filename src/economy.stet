@@ -36,6 +36,20 @@ pub fn Item.product(self) -> Str? {
   if @state is :inside(product) { product } else { none }
 }
 
+pub spec fn has_traded_for(items: Map<Text, Item>, player: Text, item: Text) -> Bool {
+  items.get(item) is some(found) and found.traders.has(player)
+}
+
+pub spec fn holds(items: Map<Text, Item>, player: Text, item: Text) -> Bool {
+  items.get(item) is some(found) and found.state is :held(holder) and holder == player
+}
+
+// Each side is known to have traded for the other's items.
+pub spec fn remembers(items: Map<Text, Item>, trade: Trade) -> Bool {
+  (every item in trade.first.items { has_traded_for(items, trade.second.player, item) })
+    and (every item in trade.second.items { has_traded_for(items, trade.first.player, item) })
+}
+
 pub type Economy {
   pub readonly mint: Mint,
   // Every item that there has been, oldest first.
@@ -45,6 +59,13 @@ pub type Economy {
   wallets: Map<Text, Wallet>,
 }
   claim every method { keeps_grants((old self).mint, @mint) }
+
+  // A trade is never forgotten.
+  claim every method {
+    every player: Text, item: Text {
+      if has_traded_for((old self).items, player, item) { has_traded_for(@items, player, item) }
+    }
+  }
 
 pub fn Economy.new() -> Economy {
   Economy { mint: Mint.new(), items: Map(), issued: 0, wallets: Map() }
@@ -129,6 +150,7 @@ pub fn Economy.gift(edit self, gift: Gift, event: Int) {
 // valuable side changes hands.
 pub fn Economy.trade(edit self, trade: Trade, event: Int) {
   claim if fails { identical(self, old self) }
+  claim if succeeds { remembers(@items, trade) }
 
   Trade { first, second } = trade
   if first.player == second.player { fail Refusal.same_player(first.player) }
@@ -196,6 +218,8 @@ fn Economy.refill(
 }
 
 fn Economy.hand_over(edit self, items: [Id], receiver: Str, event: Int) {
+  claim every item in items { has_traded_for(@items, receiver, item) }
+
   for id in items {
     edit item = @items[id]
     item.enter(:held(receiver), event)
@@ -205,6 +229,8 @@ fn Economy.hand_over(edit self, items: [Id], receiver: Str, event: Int) {
 
 // Takes back these parcels of a source, from wherever they are.
 pub fn Economy.recover(edit self, source: Size, parcels: [Size], event: Int) {
+  claim identical(@items, old @items)
+
   for at in parcels {
     parcel = ParcelId { source, at }
     if @mint.place_of(parcel) is :wallet(player) {
@@ -219,9 +245,18 @@ pub fn Economy.recover(edit self, source: Size, parcels: [Size], event: Int) {
 // that are still in it.
 pub fn Economy.revoke(edit self, player: Str, item: Str, event: Int) {
   require @holder_of(item) == player
+  claim every holder: Text, other: Text {
+    if holds(old @items, holder, other) and (holder != player or other != item) {
+      holds(@items, holder, other)
+    }
+  }
 
   @items[item].enter(:revoked, event)
-  for ingredient in copy @items[item].ingredients { @items[ingredient].enter(:held(player), event) }
+  for ingredient in copy @items[item].ingredients {
+    if @items[ingredient].product() != item { panic("an ingredient stays in its product") }
+    @items[ingredient].enter(:held(player), event)
+  }
+
   for parcel in replace(edit @items[item].parcels, []) {
     if @mint.place_of(parcel) is not :recovered {
       @put(parcel, Move { event, to: :wallet(player) })

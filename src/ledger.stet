@@ -1,10 +1,10 @@
 // The library's entry point. Record a game's events in a Ledger in the order that they happened,
 // and then ask it to reverse a purchase.
-import ./economy { Economy }
+import ./economy { Economy, has_traded_for, holds, remembers }
 import ./events { Event, Refusal, Reversal }
 import ./planner
 import ./plans { Plan, accounts_for_every_coin }
-import ./verdicts { Case }
+import ./verdicts { Case, traded_in_good_faith }
 
 pub type Outcome = planned(Plan) | already_reversed
 
@@ -27,6 +27,15 @@ pub type Ledger {
   claim every method {
     every purchase: Text {
       if (old self).granted_by(purchase) is some(coins) { @granted_by(purchase) == coins }
+    }
+  }
+
+  // A trade is never forgotten.
+  claim every method {
+    every player: Text, item: Text {
+      if has_traded_for((old self).economy.items, player, item) {
+        has_traded_for(@economy.items, player, item)
+      }
     }
   }
 
@@ -58,6 +67,7 @@ pub fn Ledger.plan_of(self, purchase: Str) -> read Plan? { @plans.get(purchase) 
 // Adds the next event of the history, or refuses it if it can't have happened.
 pub fn Ledger.record(edit self, take event: Event) {
   claim if fails { identical(self, old self) }
+  claim if succeeds and old event is :trade(deal) { remembers(@economy.items, deal) }
   claim if succeeds and old event is :purchase(bought) {
     @granted_by(bought.purchase) == bought.coins
   }
@@ -107,6 +117,18 @@ pub fn Ledger.reverse(edit self, reversal: Reversal) -> Outcome {
     @granted_by(reversal.purchase) == plan.coins and accounts_for_every_coin(plan)
   }
 
+  // Whoever traded for an item in good faith isn't told to give it up, and still holds it.
+  claim if succeeds and result is :planned(plan) {
+    planner.spares_traders(plan, old @economy.items, reversal)
+  }
+
+  claim every player: Text, item: Text {
+    if traded_in_good_faith(old @economy.items, reversal, player, item)
+        and holds(old @economy.items, player, item) {
+      holds(@economy.items, player, item)
+    }
+  }
+
   // It's only refused for a name that it doesn't know.
   claim if fails {
     @granted_by(reversal.purchase) is none
@@ -136,6 +158,10 @@ pub fn Ledger.reverse(edit self, reversal: Reversal) -> Outcome {
 fn Ledger.decide(self, reversal: Reversal) -> planner.Decision {
   claim if succeeds {
     @granted_by(reversal.purchase) == result.plan.coins and accounts_for_every_coin(result.plan)
+  }
+
+  claim if succeeds {
+    planner.spares_traders(result.plan, @economy.items, reversal)
   }
 
   payment = @payments.get(reversal.purchase) else fail Refusal.unknown_purchase(reversal.purchase)

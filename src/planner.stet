@@ -1,17 +1,26 @@
 // Decides what becomes of each coin of a reversed purchase. It changes nothing.
 import ./coins { Parcel, Source }
 import ./economy { Item }
+import ./events { Reversal }
 import ./plans { Cause, Plan, Removal, Revocation, Shortfall, Totals, accounts_for_every_coin }
 import ./traces { Trace }
-import ./verdicts { Case, Verdict, judge_items }
+import ./verdicts { Case, Verdict, judge_items, traded_in_good_faith }
 
 // `recovered` has the positions of the source's parcels that the plan takes back.
 pub data Decision { plan: Plan, recovered: List<Size> }
 
 type Fate = removed(player: Text) | revoked(item: Text) | left(Cause)
 
+// The plan takes no item from a player who traded for it in good faith, even as an ingredient.
+pub spec fn spares_traders(plan: Plan, items: Map<Text, Item>, reversal: Reversal) -> Bool {
+  every each in plan.revocations {
+    not traded_in_good_faith(items, reversal, each.player, each.item)
+  }
+}
+
 pub fn decide(source: Source, items: Map<Text, Item>, case: Case) -> Decision {
   claim result.plan.coins == source.coins and accounts_for_every_coin(result.plan)
+  claim spares_traders(result.plan, items, case.reversal)
 
   trace = Trace.new(source, case)
   verdicts = judge_items(trace.tainted_items(), items, case)
@@ -81,7 +90,8 @@ fn revocation_of(
   items: Map<Text, Item>,
   verdicts: Map<Text, Verdict>,
 ) -> Revocation {
-  claim result.value_revoked == value_revoked
+  claim result.item == id and result.value_revoked == value_revoked
+  claim verdicts.get(id) is some(:revoke(loser)) and loser == result.player
 
   :revoke(player) = verdicts[id] else panic("this item was chosen by its verdict")
   item = items[id]

@@ -1,5 +1,5 @@
 // Chooses which of the items that a purchase paid for are revoked.
-import ./economy { Item }
+import ./economy { Item, has_traded_for }
 import ./events { Reversal }
 import ./plans { Cause, Reason }
 import ./policy { Policy }
@@ -17,6 +17,25 @@ pub fn Case.leaves_gifts_with(self, player: Str) -> Bool {
 
 pub type Verdict = revoke(player: Text) | keep(Cause)
 
+pub spec fn traded_in_good_faith(
+  items: Map<Text, Item>,
+  reversal: Reversal,
+  player: Text,
+  item: Text,
+) -> Bool {
+  has_traded_for(items, player, item) and every named in reversal.bad_faith { named != player }
+}
+
+spec fn respects_good_faith(
+  verdicts: Map<Text, Verdict>,
+  items: Map<Text, Item>,
+  reversal: Reversal,
+) -> Bool {
+  every item, verdict in verdicts {
+    if verdict is :revoke(player) { not traded_in_good_faith(items, reversal, player, item) }
+  }
+}
+
 // Judges the items in `tainted`, which says how many of the purchase's coins are in each one's own
 // cost, and all that they were crafted into. A product comes before its ingredients in the result.
 pub fn judge_items(
@@ -24,9 +43,13 @@ pub fn judge_items(
   items: Map<Text, Item>,
   case: Case,
 ) -> Map<Text, Verdict> {
+  claim respects_good_faith(result, items, case.reversal)
+
   affected = with_products(tainted.keys(), items)
   var verdicts = Map<Text, Verdict>()
   for id in affected {
+    invariant respects_good_faith(verdicts, items, case.reversal)
+
     item = items[id]
     verdict = match item.state {
       :held(player) => judge_held(id, item, player, case)
@@ -66,6 +89,10 @@ fn spare_small_shares(
   items: Map<Text, Item>,
   policy: Policy,
 ) {
+  claim every item, verdict in verdicts {
+    if verdict is :revoke(_) { (old verdicts).get(item) == verdict }
+  }
+
   var recoverable = copy tainted
   for _, id in reverse affected {
     :revoke(player) = verdicts[id] else continue
