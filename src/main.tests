@@ -50,8 +50,10 @@ test "a purchase is reversed once, and its plan can be shown again" with scenari
     expect run_command("reverse game p1")
       == CommandResult { stdout: "Reversed. Carry out this plan.\n\n{explanation}" }
     recorded = read_file("game")
-    expect run_command("reverse game p1 --bad-faith bob")
-      == CommandResult { stdout: "Already reversed. Nothing more is taken.\n" }
+    expect run_command("reverse game p1 --bad-faith bob") == CommandResult {
+      stdout: "Already reversed. Nothing more is taken. Use show to see the earlier plan.\n",
+    }
+
     expect run_command("reverse game p1 --json").stdout
       == "\{\n  \"status\": \"already_reversed\"\n}\n"
     expect read_file("game") == recorded

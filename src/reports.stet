@@ -8,7 +8,7 @@ import ./plans { Plan }
 pub table Status   | headline: Str {
   preview          | "Preview only. Nothing has been recorded, so don't act on this plan."
   reversed         | "Reversed. Carry out this plan."
-  already_reversed | "Already reversed. Nothing more is taken."
+  already_reversed | "Already reversed. Nothing more is taken. Use show to see the earlier plan."
   earlier          | "This is the plan of an earlier reversal. Don't carry it out twice."
 }
 

@@ -27,7 +27,7 @@ history() {
 expect_account() {
   "$PROGRAM" reverse game.jsonl p0 > out
   tail -n 1 out | tr -d , | grep -Fx "  $1" || { tail -n 1 out; exit 1; }
-  "$PROGRAM" reverse game.jsonl p0 | grep -Fx 'Already reversed. Nothing more is taken.'
+  "$PROGRAM" reverse game.jsonl p0 | grep -Fx 'Already reversed. Nothing more is taken. Use show to see the earlier plan.'
 }
 
 # Many players buy coins, craft and sell to each other.
