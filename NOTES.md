@@ -19,3 +19,26 @@
 4. Nobody loses value that didn't come from the reversed purchase. When an item is revoked, its
    untainted ingredients and the other coins that paid for it come back.
 5. An event that can't have happened is refused, and changes nothing.
+
+## Other rules
+- Coins are *tainted* if they came from the purchase that's being reversed.
+- In a trade, coins follow their value. As far as the two sides are worth the same, each player's
+  coins move into what that player got. The surplus of the more valuable side changes hands.
+- For that, a side's coins are counted in order: loose coins, then each item as listed, its own cost
+  before its ingredients. The last of them are the surplus.
+- A surplus that passes to a player in good faith, other than the payer, is out of reach for good,
+  along with all that it later becomes.
+- Good faith protects an item while its trader holds it, alone or as an ingredient. Someone who
+  then gets it as a gift can lose it, if the trader paid for it with tainted coins.
+- A player who is named as in bad faith loses only tainted value. A name that isn't in the history
+  is refused.
+- A revoked item's ingredients and refund go to whoever holds it, who may not be who paid for them.
+- Refunded coins count as the newest in the wallet, with the newest item's first, and still belong
+  to the purchase or grant that they came from.
+- An item is never taken apart unless that recovers something. A tainted ingredient that's exempt,
+  traded for or under `min_percent` is given back, and stays in an item that's kept.
+- Other coins in the payer's wallet are never taken to cover a debt. The publisher collects it, and
+  records a repayment as a `spend`.
+- An id of a purchase or an item can be used only once. Both sides of a trade have to give something.
+- Events are numbered from 1, and blank lines don't count. Nor does a repeated reversal.
+- A history is refused at its first bad line, or once more than 2^63 - 1 coins have been issued.
