@@ -107,13 +107,21 @@ fn Game.reverse(edit self, reversal: Reversal) {
     return
   }
 
-  expect plan.totals == expected
+  expect in_order(plan) == expected.map(each => in_order(each))
   for player in players {
     @check_losses(player, plan, before, reversal.bad_faith.has(player))
   }
 
   expect explain(@ledger, plan).ends_with("= {plan.coins.with_noun("coin")}\n")
   @plans.push(plan)
+}
+
+// The model lists things in an order of its own. `check_losses` tries the order of the revocations.
+fn in_order(take plan: Plan) -> Plan {
+  plan.removals.sort_by(each => each.player[..])
+  plan.revocations.sort_by(each => each.item[..])
+  plan.shortfalls.sort_by(each => "{each.cause}")
+  plan
 }
 
 // Carries the plan out as a publisher would, and checks what that does to one player.
@@ -123,9 +131,11 @@ fn Game.check_losses(self, player: Str, plan: Plan, before: Model, is_named: Boo
   refunded = revocations.sum(each => each.coins_refunded)
   expect @ledger.balance(player) == before.balance(player) - removed + refunded
 
-  var items = before.inventory(player)
+  var items = before.inventory(player), taken = List<Text?>()
   for revocation in revocations {
     expect items.has(revocation.item) == (revocation.part_of is none)
+    expect revocation.part_of is none or taken.has(revocation.part_of)
+    taken.push(revocation.item)
     expect is_named or not @traded_for.has((player, revocation.item))
     items.retain(item => item != revocation.item)
     items += revocation.returned

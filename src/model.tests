@@ -1,10 +1,14 @@
 // A slow, plain version of the rules, which shares no logic with the library. Every coin is a value
 // of its own, and an item holds its coins and its ingredients directly.
-import ./events { Event, Reversal, Side }
-import ./plans { Totals }
+import ./events { Event, Id, Reversal, Side }
+import ./plans { Cause, Plan, Reason, Removal, Revocation, Shortfall, Totals }
 
-// `purchase` is empty for a free coin. `sellers` are those whom it passed to in uneven trades.
-data Coin { purchase: Text, sellers: List<Text> = [] }
+// `purchase` is empty for a free coin. `steps` are the events that moved it, or an item that it
+// was in.
+data Coin { purchase: Text, steps: List<Step> = [] }
+
+// `seller` is whom the coin passed to, if this was an uneven trade.
+data Step { event: Int, seller: Text? = none }
 
 data Thing {
   id: Text,
@@ -20,9 +24,11 @@ data Holdings { coins: List<Coin> = [], things: List<Thing> = [] }
 
 pub type Model {
   players: Map<Text, Holdings> = Map(),
+  used_up: Map<Text, Holdings> = Map(),       // What each player has spent or consumed.
   purchases: Map<Text, (Text, Int)> = Map(),  // The payer and the coins.
   reversed: List<Text> = [],
   things_made: Int = 0,
+  event: Int = 0,  // The latest event's number.
 }
 
 pub fn Model.new() -> Model { Model {} }
@@ -36,16 +42,18 @@ pub fn Model.inventory(self, player: Str) -> List<Text> {
 // A player's coins, and the value of their items.
 pub fn Model.wealth(self, player: Str) -> Int { all_coins(@players.get(player) else return 0).size }
 
-// Takes only events that can happen. Returns a first reversal's totals.
-pub fn Model.apply(edit self, event: Event) -> Totals? {
+// Takes only events that can happen. Returns a first reversal's plan.
+pub fn Model.apply(edit self, event: Event) -> Plan? {
+  if event is :reversal(e) and @reversed.has(e.purchase) { return none }
+  @event += 1
   match event {
     :purchase(e) => {
       @purchases[e.purchase] = (e.player, e.coins)
-      @give(e.player, Holdings { coins: List.filled(e.coins, Coin { purchase: e.purchase }) })
+      @issue(e.player, e.coins, e.purchase)
     }
-    :grant(e) => @give(e.player, Holdings { coins: List.filled(e.coins, Coin { purchase: "" }) })
-    :spend(e) => _ = @remove(Side { player: e.player, coins: e.coins })
-    :consume(e) => _ = @remove(Side { player: e.player, items: [e.item] })
+    :grant(e) => @issue(e.player, e.coins, "")
+    :spend(e) => @use_up(Side { player: e.player, coins: e.coins })
+    :consume(e) => @use_up(Side { player: e.player, items: [e.item] })
     :buy(e) => @make(e.item, e.kind, Side { player: e.player, coins: e.coins })
     :craft(e) =>
       @make(e.item, e.kind, Side { player: e.player, coins: e.coins, items: e.ingredients })
@@ -65,6 +73,11 @@ pub fn Model.apply(edit self, event: Event) -> Totals? {
   none
 }
 
+fn Model.issue(edit self, player: Str, count: Int, purchase: Str) {
+  coin = Coin { purchase, steps: [Step { event: @event }] }
+  @give(player, Holdings { coins: List.filled(count, coin) })
+}
+
 fn Model.give(edit self, player: Str, gained: Holdings) {
   edit holdings = @players.get_or_insert(player, Holdings {})
   holdings.coins += gained.coins
@@ -80,7 +93,20 @@ fn Model.remove(edit self, side: Side) -> Holdings {
     removed.things.push(holdings.things.remove(at))
   }
 
+  add_step(edit removed.coins, edit removed.things, @event)
   removed
+}
+
+fn add_step(edit coins: List<Coin>, edit things: List<Thing>, event: Int) {
+  for edit coin in coins { coin.steps.push(Step { event }) }
+  for edit thing in things { add_step(edit thing.coins, edit thing.parts, event) }
+}
+
+fn Model.use_up(edit self, side: Side) {
+  used = @remove(side)
+  edit holdings = @used_up.get_or_insert(side.player, Holdings {})
+  holdings.coins += used.coins
+  holdings.things += used.things
 }
 
 fn Model.make(edit self, id: Str, kind: Str, inputs: Side) {
@@ -112,7 +138,12 @@ fn swap_coins(
   player: Str,
 ) {
   for edit coin in coins {
-    if next < paid.size { coin = paid[next] } else { coin.sellers.push(player) }
+    if next < paid.size {
+      coin = paid[next]
+    } else {
+      coin.steps[coin.steps.size - 1].seller = player
+    }
+
     next += 1
   }
 
@@ -126,50 +157,152 @@ data Search { reversal: Reversal, payer: Text, player: Text }
 
 fn Search.is_innocent(self, player: Str) -> Bool { not @reversal.bad_faith.has(player) }
 
+fn Search.leaves_gifts(self) -> Bool {
+  @reversal.policy.gifts is :leave and @player != @payer and @is_innocent(@player)
+}
+
+// The position of the step at which a coin went out of reach.
+fn Search.escape(self, coin: Coin) -> Int? {
+  coin.steps.find_where(step => {
+    step.seller is some(seller) and seller != @payer and @is_innocent(seller)
+  })
+}
+
 fn Search.wants(self, coin: Coin) -> Bool {
-  coin.purchase == @reversal.purchase
-    and coin.sellers.all(seller => seller == @payer or not @is_innocent(seller))
+  coin.purchase == @reversal.purchase and @escape(coin) is none
+}
+
+fn Search.protection(self, thing: Thing) -> Reason? {
+  if thing.traders.has(@player) and @is_innocent(@player) { return :traded_for }
+  if @leaves_gifts() { return :gift_kept }
+  if @reversal.policy.exempt_kinds.has(thing.kind) { :exempt } else { none }
 }
 
 // What revoking this item would recover, or 0 if it's to be kept.
 fn Search.gain(self, thing: Thing) -> Int {
-  if thing.traders.has(@player) and @is_innocent(@player) { return 0 }
-  if @reversal.policy.exempt_kinds.has(thing.kind) { return 0 }
+  if @protection(thing) is not none { return 0 }
   gain = thing.coins.count(coin => @wants(coin)) + thing.parts.sum(part => @gain(part))
   if gain * 100 < coins_in(thing).size * @reversal.policy.min_percent { 0 } else { gain }
 }
 
-fn Search.sift(self, thing: Thing, edit kept: List<Thing>, edit revoked: List<Thing>) {
-  if @gain(thing) == 0 { return kept.push(thing) }
-  revoked.push(thing)
-  for part in thing.parts { @sift(part, edit kept, edit revoked) }
+// An item to revoke, and the one that it was in.
+data Find { thing: Thing, part_of: Text? }
+
+fn Search.sift(self, find: Find, edit kept: List<Thing>, edit revoked: List<Find>) {
+  if @gain(find.thing) == 0 { return kept.push(find.thing) }
+  revoked.push(find)
+  for part in find.thing.parts {
+    @sift(Find { thing: part, part_of: find.thing.id }, edit kept, edit revoked)
+  }
 }
 
-fn Model.reverse(edit self, reversal: Reversal) -> Totals? {
-  if @reversed.has(reversal.purchase) { return none }
-  @reversed.push(reversal.purchase)
-  (payer, granted) = @purchases[reversal.purchase]
-  policy = reversal.policy
+// One cause for each of these coins that the reversal wants.
+fn Search.blame(self, coins: [Coin], reason: Reason, item: Text? = none) -> List<Cause> {
+  List.filled(coins.count(coin => @wants(coin)), Cause { reason, player: @player, item })
+}
 
-  var coins_removed = 0, value_revoked = 0
-  for player in @players.keys() {
-    search = Search { reversal, payer, player }
-    if policy.gifts is :leave and player != payer and search.is_innocent(player) { continue }
-    had = @players[player]
-    var kept = Holdings { coins: had.coins.filter(coin => not search.wants(coin)) }
-    coins_removed += had.coins.size - kept.coins.size
-    value_revoked += had.things.sum(thing => search.gain(thing))
-    var revoked = List<Thing>()
-    for thing in had.things { search.sift(thing, edit kept.things, edit revoked) }
-    for thing in revoked.sorted_by(each => -each.serial) {
-      kept.coins += thing.coins.filter(coin => not search.wants(coin))
-    }
-
-    @players[player] = kept
+// Why each wanted coin in an item stays there. That's the outermost item around it that's
+// protected, or else the innermost that isn't worth revoking, which so far is `too_clean`.
+fn Search.causes_in(self, thing: Thing, too_clean: Text?) -> List<Cause> {
+  if @protection(thing) is some(reason) { return @blame(coins_in(thing), reason, thing.id) }
+  innermost: Text? = if @gain(thing) == 0 { thing.id } else { too_clean }
+  own: List<Cause> = if innermost is none {
+    []
+  } else {
+    @blame(thing.coins, :small_share, innermost)
   }
 
-  rest = granted - coins_removed - value_revoked
-  var debt = if rest > policy.write_off_up_to { rest } else { 0 }
-  if policy.max_debt is some(limit) and debt > limit { debt = limit }
-  Totals { coins_removed, value_revoked, debt, written_off: rest - debt }
+  own + thing.parts.flat_map(part => @causes_in(part, innermost))
+}
+
+// Returns what the player is left with, and adds what's taken to the plan.
+fn Search.take_from(self, take had: Holdings, event: Int, edit plan: Plan) -> Holdings {
+  var kept = Holdings { coins: had.coins.filter(coin => @leaves_gifts() or not @wants(coin)) }
+  if kept.coins.size < had.coins.size {
+    plan.removals.push(Removal { player: @player, coins: had.coins.size - kept.coins.size })
+  }
+
+  var revoked = List<Find>()
+  for edit thing in had.things {
+    if @gain(thing) > 0 { add_step(edit thing.coins, edit thing.parts, event) }
+    @sift(Find { thing, part_of: none }, edit kept.things, edit revoked)
+  }
+
+  for find in revoked.sorted_by(each => -each.thing.serial) {
+    refund = find.thing.coins.filter(coin => not @wants(coin))
+    kept.coins += refund
+    plan.revocations.push(Revocation {
+      player: @player,
+      item: find.thing.id,
+      kind: find.thing.kind,
+      part_of: find.part_of,
+      value_revoked: find.thing.coins.size - refund.size,
+      coins_refunded: refund.size,
+      returned: find.thing.parts.filter(part => @gain(part) == 0).map(part => Id(part.id)),
+    })
+  }
+
+  kept
+}
+
+// One cause for each coin of the purchase that stays in what a player has or has used up.
+fn Search.causes(self, had: Holdings, used: Holdings) -> List<Cause> {
+  var causes = @blame(used.coins, :spent)
+  if @leaves_gifts() { causes += @blame(had.coins, :gift_kept) }
+  for thing in used.things { causes += @blame(coins_in(thing), :consumed, thing.id) }
+  for thing in had.things { causes += @causes_in(thing, none) }
+  for coin in all_coins(had) + all_coins(used) {
+    if coin.purchase == @reversal.purchase and @escape(coin) is some(at) {
+      causes.push(Cause { reason: :traded_away, player: coin.steps[at].seller else panic("found") })
+    }
+  }
+
+  causes
+}
+
+// The events that a coin of the purchase went through, until it was out of reach.
+fn Search.trail(self, coin: Coin) -> List<Int> {
+  if coin.purchase != @reversal.purchase { return [] }
+  coin.steps[..(@escape(coin) else coin.steps.size - 1) + 1].map(step => step.event)
+}
+
+fn Model.reverse(edit self, reversal: Reversal) -> Plan {
+  @reversed.push(reversal.purchase)
+  (payer, granted) = @purchases[reversal.purchase]
+  var plan = Plan {
+    purchase: reversal.purchase,
+    payer,
+    coins: granted,
+    bad_faith: reversal.bad_faith,
+    totals: Totals { coins_removed: 0, value_revoked: 0, debt: 0, written_off: 0 },
+    removals: [],
+    revocations: [],
+    shortfalls: [],
+    trail: [],
+  }
+
+  var causes = List<Cause>(), trail = Set<Int>()
+  for player in @players.keys() {
+    search = Search { reversal, payer, player }
+    had = @players[player]
+    used = @used_up.get(player) else Holdings {}
+    causes += search.causes(had, used)
+    for coin in all_coins(had) + all_coins(used) { trail.extend(search.trail(coin)) }
+    @players[player] = search.take_from(had, @event, edit plan)
+  }
+
+  plan.trail = trail.keys().sorted()
+  plan.shortfalls =
+    Set.of(causes).map(cause => Shortfall { coins: causes.count(each => each == cause), cause })
+
+  var debt = if causes.size > reversal.policy.write_off_up_to { causes.size } else { 0 }
+  if reversal.policy.max_debt is some(limit) and debt > limit { debt = limit }
+  plan.totals = Totals {
+    coins_removed: plan.removals.sum(each => each.coins),
+    value_revoked: plan.revocations.sum(each => each.value_revoked),
+    debt,
+    written_off: causes.size - debt,
+  }
+
+  plan
 }
