@@ -1,9 +1,10 @@
-// Plays random games, and checks every reversal against the model and against the rules.
+// Plays random games, and checks every event against the model and against the rules. Some of the
+// events have a slip in them, so that they can't have happened.
 import random { Rng }
-import ./events { Buy, Craft, Event, Gift, Id, Reversal, Side }
+import ./events { Buy, Craft, Event, Gift, Id, Refusal, Reversal, Side }
 import ./explanations { explain }
 import ./histories { consume, grant, purchase, spend, trade }
-import ./ledger { Ledger }
+import ./ledger { Ledger, Outcome }
 import ./model { Model }
 import ./plans { Plan, Reason }
 import ./policy { Policy }
@@ -18,6 +19,7 @@ type Game {
   // Who has traded for which item, going by the events alone.
   traded_for: Set<(Text, Text)> = Set(),
   plans: List<Plan> = [],
+  refusals: List<Refusal> = [],
 }
 
 fn play(seed: u64, turns: Int) -> Game {
@@ -25,7 +27,14 @@ fn play(seed: u64, turns: Int) -> Game {
   for player in players { game.record(grant(player, 3)) }
   for turn in 0..turns {
     event = game.random_event("n{turn}") else continue
-    if event is :reversal(reversal) { game.reverse(reversal) } else { game.record(event) }
+    if not game.model.objections(event).is_empty() {
+      game.refuse(event)
+    } else if event is :reversal(reversal) {
+      game.reverse(reversal)
+    } else {
+      game.record(event)
+    }
+
     for player in players {
       expect game.ledger.balance(player) == game.model.balance(player)
       expect game.inventory(player) == game.model.inventory(player).sorted()
@@ -35,34 +44,47 @@ fn play(seed: u64, turns: Int) -> Game {
   game
 }
 
-// `id` is a name that hasn't been used.
-fn Game.random_event(edit self, id: Str) -> Event? {
+fn Game.slips(edit self) -> Bool { @rng.below(16) == 0 }
+
+fn Game.random_event(edit self, unused: Str) -> Event? {
   at = @rng.below(players.size)
+  other = if @slips() { at } else { (at + 1 + @rng.below(players.size - 1)) % players.size }
   mine = @random_side(players[at])
-  theirs = @random_side(players[(at + 1 + @rng.below(players.size - 1)) % players.size])
+  theirs = @random_side(players[other])
   Side { player, coins, items } = mine
+  id: Id = if @slips() { @random_name() } else { unused }
   kind: Id = if @rng.below(5) == 0 { "pass" } else { "gear" }
   match @rng.below(20) {
     0..=2 => purchase(id, player, 1 + @rng.below(20))
     3 => grant(player, 1 + @rng.below(9))
     4 if coins > 0 => spend(player, coins)
-    5 => consume(player, try items.first())
+    5 => consume(player, try items.last())
     6..=8 => :buy(Buy { player, item: id, kind, coins })
     9..=11 => :craft(Craft { player, item: id, kind, ingredients: items, coins })
-    12..=13 if has_goods(mine) => :gift(Gift { from: player, to: theirs.player, coins, items })
-    14..=17 if has_goods(mine) and has_goods(theirs) => trade(mine, theirs)
+    12..=13 => :gift(Gift { from: player, to: theirs.player, coins, items })
+    14..=17 => trade(mine, theirs)
     18..=19 => :reversal(try @random_reversal())
     else => none
   }
 }
 
-fn has_goods(side: Side) -> Bool { side.coins > 0 or not side.items.is_empty() }
+// The name of a purchase, of an item in any state, or of nothing at all.
+fn Game.random_name(edit self) -> Id {
+  names: List<Id> = @purchases + @items_made() + ["nothing"]
+  names[@rng.below(names.size)]
+}
 
 fn Game.random_side(edit self, player: Id) -> Side {
   var items: List<Id> = @model.inventory(player).map(item => Id(item))
   @rng.shuffle(edit items)
   items.truncate(@rng.below(3))
-  Side { player, coins: @rng.below(min(@model.balance(player), 12) + 1), items }
+  if @slips() {
+    items.push(if @rng.below(3) == 0 { items.first() else @random_name() } else { @random_name() })
+  }
+
+  balance = @model.balance(player)
+  coins = if @slips() { balance + @rng.below(2) } else { @rng.below(min(balance, 12) + 1) }
+  Side { player, coins, items }
 }
 
 fn Game.random_reversal(edit self) -> Reversal? {
@@ -77,15 +99,18 @@ fn Game.random_reversal(edit self) -> Reversal? {
     if @rng.below(3) == 0 { bad_faith.push(player) }
   }
 
-  Reversal { purchase: @purchases[@rng.below(@purchases.size)], policy, bad_faith }
+  if @slips() { bad_faith.push("nobody") }
+  id = if @slips() { @random_name() } else { @purchases[@rng.below(@purchases.size)] }
+  Reversal { purchase: id, policy, bad_faith }
 }
+
+fn Game.items_made(self) -> List<Id> { @ledger.events.filter_map(event => item_made_by(event)) }
 
 fn Game.inventory(self, player: Str) -> List<Text> {
-  made = @ledger.events.filter_map(event => item_made_by(event))
-  made.filter(item => @ledger.holder_of(item) == player).sorted()
+  @items_made().filter(item => @ledger.holder_of(item) == player).map(item => Text(item)).sorted()
 }
 
-fn item_made_by(event: Event) -> Text? {
+fn item_made_by(event: Event) -> Id? {
   if event is :buy(buy) { buy.item } else if event is :craft(craft) { craft.item } else { none }
 }
 
@@ -99,10 +124,39 @@ fn Game.record(edit self, event: Event) {
   }
 }
 
+fn Game.refuse(edit self, event: Event) {
+  before = copy @ledger
+  refusal = refusal_of(() => @ledger.record(event))
+  expect refusal is some(reason) and @model.objections(event).has(reason)
+  expect @ledger == before
+  if event is :reversal(reversal) {
+    expect refusal_of(() => _ = @ledger.preview(reversal)) == refusal
+  }
+
+  if refusal is some(reason) { @refusals.push(reason) }
+}
+
+fn refusal_of(action: fn() fails Refusal) -> Refusal? {
+  action() catch e { return e }
+  none
+}
+
+// Reverses a purchase in one of the two ways that there are.
+fn Game.reverse_in_ledger(edit self, reversal: Reversal) -> Outcome {
+  if @rng.below(2) == 0 { return @ledger.reverse(reversal) }
+  was_reversed = @ledger.is_reversed(reversal.purchase)
+  @ledger.record(:reversal(reversal))
+  plan = @ledger.plan_of(reversal.purchase) else panic("the reversal wasn't recorded")
+  if was_reversed { :already_reversed } else { :planned(plan) }
+}
+
 fn Game.reverse(edit self, reversal: Reversal) {
   before = copy @model
   expected = @model.apply(:reversal(reversal))
-  :planned(plan) = @ledger.reverse(reversal) else {
+  preview = @ledger.preview(reversal)
+  outcome = @reverse_in_ledger(reversal)
+  expect outcome == preview
+  :planned(plan) = outcome else {
     expect expected is none
     return
   }
@@ -148,11 +202,16 @@ fn Game.check_losses(self, player: Str, plan: Plan, before: Model, is_named: Boo
   expect lost == removed + revocations.sum(each => each.value_revoked)
 }
 
-test "a random game agrees with the model, and keeps the rules" (seed: u64) { _ = play(seed, 80) }
+test "a random game agrees with the model, and keeps the rules" (seed: u64) { _ = play(seed, 100) }
 
 test "the random games reach every kind of outcome" {
-  var plans = List<Plan>()
-  for seed in 0..40 { plans += play(u64(seed), 150).plans }
+  var plans = List<Plan>(), refusals = List<Refusal>()
+  for seed in 0..40 {
+    game = play(u64(seed), 190)
+    plans += game.plans
+    refusals += game.refusals
+  }
+
   for reason in Reason.all {
     expect plans.any(plan => plan.shortfalls.any(each => each.cause.reason == reason))
   }
@@ -160,4 +219,22 @@ test "the random games reach every kind of outcome" {
   revocations = plans.flat_map(plan => plan.revocations)
   expect revocations.any(each => each.part_of is not none and not each.returned.is_empty())
   expect revocations.any(each => each.coins_refunded > 0)
+
+  // That's every kind but `too_many_coins`, which ledger.tests tries.
+  expect Set.of(refusals.map(refusal => kind_of(refusal))).size == 9
+}
+
+fn kind_of(refusal: Refusal) -> Int {
+  match refusal {
+    :unknown_purchase(_) => 0
+    :unknown_player(_) => 1
+    :purchase_exists(_) => 2
+    :too_many_coins => 3
+    :not_enough_coins(_, _, _) => 4
+    :item_exists(_) => 5
+    :item_not_held(_, _) => 6
+    :item_repeated(_) => 7
+    :same_player(_) => 8
+    :nothing_given(_) => 9
+  }
 }

@@ -1,6 +1,6 @@
 // A slow, plain version of the rules, which shares no logic with the library. Every coin is a value
 // of its own, and an item holds its coins and its ingredients directly.
-import ./events { Event, Id, Reversal, Side }
+import ./events { Event, Id, Refusal, Reversal, Side }
 import ./plans { Cause, Plan, Reason, Removal, Revocation, Shortfall, Totals }
 
 // `purchase` is empty for a free coin. `steps` are the events that moved it, or an item that it
@@ -27,7 +27,7 @@ pub type Model {
   used_up: Map<Text, Holdings> = Map(),       // What each player has spent or consumed.
   purchases: Map<Text, (Text, Int)> = Map(),  // The payer and the coins.
   reversed: List<Text> = [],
-  things_made: Int = 0,
+  things_made: List<Text> = [],
   event: Int = 0,  // The latest event's number.
 }
 
@@ -41,6 +41,48 @@ pub fn Model.inventory(self, player: Str) -> List<Text> {
 
 // A player's coins, and the value of their items.
 pub fn Model.wealth(self, player: Str) -> Int { all_coins(@players.get(player) else return 0).size }
+
+// Every reason why an event can't have happened. The coins of a game are too few to overflow.
+pub fn Model.objections(self, event: Event) -> List<Refusal> {
+  match event {
+    :purchase(e) => only_if(@purchases.has(e.purchase), :purchase_exists(e.purchase))
+    :grant(_) => []
+    :spend(e) => @lacks(Side { player: e.player, coins: e.coins })
+    :consume(e) => @lacks(Side { player: e.player, items: [e.item] })
+    :buy(e) => @cant_make(e.item, Side { player: e.player, coins: e.coins })
+    :craft(e) => @cant_make(e.item, Side { player: e.player, coins: e.coins, items: e.ingredients })
+    :gift(e) => @cant_give(Side { player: e.from, coins: e.coins, items: e.items }, e.to)
+    :trade(e) => @cant_give(e.first, e.second.player) + @cant_give(e.second, e.first.player)
+    :reversal(e) if @reversed.has(e.purchase) => []
+    :reversal(e) => only_if(not @purchases.has(e.purchase), :unknown_purchase(e.purchase))
+      + e.bad_faith.flat_map(name => only_if(not @players.has(name), :unknown_player(name)))
+  }
+}
+
+fn only_if(applies: Bool, refusal: Refusal) -> List<Refusal> {
+  if applies { [refusal] } else { [] }
+}
+
+fn Model.lacks(self, side: Side) -> List<Refusal> {
+  balance = @balance(side.player)
+  var found = only_if(side.coins > balance, :not_enough_coins(side.player, balance, side.coins))
+  for item in side.items {
+    found += only_if(not @inventory(side.player).has(item), :item_not_held(side.player, item))
+    found += only_if(side.items.count(each => each == item) > 1, :item_repeated(item))
+  }
+
+  found
+}
+
+fn Model.cant_make(self, id: Str, inputs: Side) -> List<Refusal> {
+  @lacks(inputs) + only_if(@things_made.has(id), :item_exists(id))
+}
+
+fn Model.cant_give(self, side: Side, receiver: Str) -> List<Refusal> {
+  @lacks(side)
+    + only_if(side.player == receiver, :same_player(receiver))
+    + only_if(side.coins == 0 and side.items.is_empty(), :nothing_given(side.player))
+}
 
 // Takes only events that can happen. Returns a first reversal's plan.
 pub fn Model.apply(edit self, event: Event) -> Plan? {
@@ -111,8 +153,8 @@ fn Model.use_up(edit self, side: Side) {
 
 fn Model.make(edit self, id: Str, kind: Str, inputs: Side) {
   used = @remove(inputs)
-  @things_made += 1
-  thing = Thing { id, kind, serial: @things_made, coins: used.coins, parts: used.things }
+  @things_made.push(id)
+  thing = Thing { id, kind, serial: @things_made.size, coins: used.coins, parts: used.things }
   @give(inputs.player, Holdings { things: [thing] })
 }
 
