@@ -11,18 +11,20 @@ import ./policy { Policy }
 
 const players: List<Id> = ["ann", "bob", "cy"]
 
-type Game {
+pub type Game {
   rng: Rng,
-  ledger: Ledger = Ledger.new(),
+  pub readonly ledger: Ledger = Ledger.new(),
   model: Model = Model.new(),
   purchases: List<Id> = [],
   // Who has traded for which item, going by the events alone.
   traded_for: Set<(Text, Text)> = Set(),
-  plans: List<Plan> = [],
+  // Each plan that was given, and its explanation at the time.
+  pub readonly plans: List<Plan> = [],
+  pub readonly explanations: List<Text> = [],
   refusals: List<Refusal> = [],
 }
 
-fn play(seed: u64, turns: Int) -> Game {
+pub fn play(seed: u64, turns: Int) -> Game {
   var game = Game { rng: random.new(seed) }
   for player in players { game.record(grant(player, 3)) }
   for turn in 0..turns {
@@ -166,8 +168,10 @@ fn Game.reverse(edit self, reversal: Reversal) {
     @check_losses(player, plan, before, reversal.bad_faith.has(player))
   }
 
-  expect explain(@ledger, plan).ends_with("= {plan.coins.with_noun("coin")}\n")
+  explanation = explain(@ledger, plan)
+  expect explanation.ends_with("= {plan.coins.with_noun("coin")}\n")
   @plans.push(plan)
+  @explanations.push(explanation)
 }
 
 // The model lists things in an order of its own. `check_losses` tries the order of the revocations.

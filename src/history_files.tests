@@ -1,4 +1,7 @@
 import ./events { Reversal }
+import ./explanations { explain }
+import ./games { play }
+import ./plans { Plan, Reason }
 import ./policy { Policy }
 
 const bought = `{"type":"purchase","purchase":"p1","player":"ann","coins":100}`
@@ -56,4 +59,34 @@ test "a damaged history is read or refused, and never panics" (position: u16, ne
   at = Int(position) % history.size
   if new_byte is some(byte) { history[at] = byte } else { history.truncate(at) }
   _ = replay(history) catch BadLine(_) { return }
+}
+
+test "a long history is read back with every plan as it was given" (seed: u64) {
+  game = play(seed, 300)
+  var history = List<u8>()
+  for event in game.ledger.events { history = with_event(history, event) }
+
+  ledger = replay(history)
+  expect ledger == game.ledger
+  for at, plan in game.plans {
+    expect ledger.plan_of(plan.purchase) == plan
+    expect explain(ledger, plan) == game.explanations[at]
+  }
+}
+
+// The files in golden/ stand for a history that a publisher already has, and the plans that they
+// carried out. If this fails, the change would give such a history other plans, even if the model
+// agrees with it. So don't make the files again.
+const old_history: [u8] = embed "golden/history.jsonl"
+const old_plans: [u8] = embed "golden/plans.jsonl"
+
+test "a history from an earlier version still gives the plans that it gave then" {
+  ledger = replay(old_history)
+  plans = old_plans.trim().split('\n').map(line => json.decode_strict<Plan>(line))
+  expect plans.size == ledger.events.count(event => event is :reversal(_))
+  for plan in plans { expect ledger.plan_of(plan.purchase) == plan }
+
+  for reason in Reason.all {
+    expect plans.any(plan => plan.shortfalls.any(each => each.cause.reason == reason))
+  }
 }

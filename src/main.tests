@@ -4,6 +4,7 @@ import server/scenarios {
   CommandResult, check_all_or_nothing, check_concurrent, read_file, run_command, start_command,
   write_file,
 }
+import ./games { play }
 
 const history = """
   \{"type":"purchase","purchase":"p1","player":"ann","coins":60}
@@ -84,6 +85,41 @@ test "JSON has the whole plan" with scenarios {
     expect plan.at("totals").at("value_revoked").int() == 60
     expect plan.at("revocations").item(0).at("player").text() == "bob"
     expect plan.at("revocations").item(0).at("coins_refunded").int() == 40
+  })
+}
+
+fn report_from(command: Str) -> Report {
+  json.decode_strict<Report>(run_command("{command} --json").stdout)
+}
+
+test "as a history grows, each plan is shown as it was given" with scenarios {
+  game = play(each(u64(1), 2, 3), 250)
+  expect game.plans.size >= 8
+  with_tool(() => {
+    write_file("game", "")
+    var given = 0
+    for event in game.ledger.events {
+      :reversal(reversal) = event else {
+        write_file("game", with_event(read_file("game") else panic("it was written"), event))
+        continue
+      }
+
+      write_file("policy", json.encode(reversal.policy))
+      names = reversal.bad_faith.map(player => " --bad-faith {player}").join("")
+      command = "reverse game {reversal.purchase} --policy policy{names}"
+      expect report_from(command) == Report {
+        status: :reversed,
+        plan: game.plans[given],
+        explanation: game.explanations[given],
+      }
+
+      given += 1
+    }
+
+    for at, plan in game.plans {
+      expect report_from("show game {plan.purchase}")
+        == Report { status: :earlier, plan, explanation: game.explanations[at] }
+    }
   })
 }
 
