@@ -3,7 +3,8 @@
 import ./economy { Economy, has_traded_for, holds, remembers }
 import ./events { Event, Refusal, Reversal }
 import ./planner
-import ./plans { Plan, accounts_for_every_coin }
+import ./plans { Plan }
+import ./promises { is_right }
 import ./verdicts { Case, traded_in_good_faith }
 
 pub type Outcome = planned(Plan) | already_reversed
@@ -23,10 +24,10 @@ pub type Ledger {
       and @economy.mint.sources[payment.source].coins == payment.coins
   }
 
-  // What a purchase granted never changes.
+  // What a purchase granted never changes, and nor does who paid for it.
   claim every method {
     every purchase: Text {
-      if (old self).granted_by(purchase) is some(coins) { @granted_by(purchase) == coins }
+      if (old self).payments.get(purchase) is some(payment) { @payments.get(purchase) == payment }
     }
   }
 
@@ -39,12 +40,29 @@ pub type Ledger {
     }
   }
 
-  // Whatever happens later, a reversed purchase stays reversed.
+  // Whatever happens later, a reversed purchase stays reversed, and by the same plan.
   claim every method {
     every purchase: Text {
-      if (old self).is_reversed(purchase) { @is_reversed(purchase) }
+      if (old self).plan_of(purchase) is some(plan) { @plan_of(purchase) == plan }
     }
   }
+
+// The plan keeps every promise, for a reversal of this ledger as it stands.
+spec fn Ledger.is_plan_for(self, reversal: Reversal, plan: Plan) -> Bool {
+  payment = @payments.get(reversal.purchase) else return false
+  is_right(plan, payment.coins, @economy.items, Case { payer: payment.payer, reversal })
+}
+
+// This ledger is the earlier one, after a first reversal of the purchase.
+spec fn Ledger.has_reversed(self, earlier: Ledger, reversal: Reversal) -> Bool {
+  plan = @plans.get(reversal.purchase) else return false
+  earlier.is_plan_for(reversal, plan) and every player: Text, item: Text {
+    if traded_in_good_faith(earlier.economy.items, reversal, player, item)
+        and holds(earlier.economy.items, player, item) {
+      holds(@economy.items, player, item)
+    }
+  }
+}
 
 pub fn Ledger.new() -> Ledger {
   Ledger { events: [], economy: Economy.new(), payments: Map(), plans: Map() }
@@ -70,6 +88,15 @@ pub fn Ledger.record(edit self, take event: Event) {
   claim if succeeds and old event is :trade(deal) { remembers(@economy.items, deal) }
   claim if succeeds and old event is :purchase(bought) {
     @granted_by(bought.purchase) == bought.coins
+      and @payments[bought.purchase].payer == bought.player
+  }
+
+  claim if succeeds and old event is :reversal(asked) {
+    if (old self).is_reversed(asked.purchase) {
+      identical(self, old self)
+    } else {
+      @has_reversed(old self, asked)
+    }
   }
 
   number = @events.size + 1
@@ -101,9 +128,11 @@ pub fn Ledger.record(edit self, take event: Event) {
 
 // Returns what `reverse` would, without changing anything.
 pub fn Ledger.preview(self, reversal: Reversal) -> Outcome {
-  claim if succeeds and result is :planned(plan) {
-    @granted_by(reversal.purchase) == plan.coins and accounts_for_every_coin(plan)
+  claim if succeeds {
+    (result is :already_reversed) == @is_reversed(reversal.purchase)
   }
+
+  claim if succeeds and result is :planned(plan) { @is_plan_for(reversal, plan) }
 
   if @is_reversed(reversal.purchase) { :already_reversed } else { :planned(@decide(reversal).plan) }
 }
@@ -113,20 +142,9 @@ pub fn Ledger.preview(self, reversal: Reversal) -> Outcome {
 pub fn Ledger.reverse(edit self, reversal: Reversal) -> Outcome {
   claim if fails { identical(self, old self) }
   claim if succeeds { @is_reversed(reversal.purchase) }
+  claim if succeeds { result == (old self).preview(reversal) }
   claim if succeeds and result is :planned(plan) {
-    @granted_by(reversal.purchase) == plan.coins and accounts_for_every_coin(plan)
-  }
-
-  // Whoever traded for an item in good faith isn't told to give it up, and still holds it.
-  claim if succeeds and result is :planned(plan) {
-    planner.spares_traders(plan, old @economy.items, reversal)
-  }
-
-  claim every player: Text, item: Text {
-    if traded_in_good_faith(old @economy.items, reversal, player, item)
-        and holds(old @economy.items, player, item) {
-      holds(@economy.items, player, item)
-    }
+    @plan_of(reversal.purchase) == plan and @has_reversed(old self, reversal)
   }
 
   // It's only refused for a name that it doesn't know.
@@ -156,13 +174,7 @@ pub fn Ledger.reverse(edit self, reversal: Reversal) -> Outcome {
 }
 
 fn Ledger.decide(self, reversal: Reversal) -> planner.Decision {
-  claim if succeeds {
-    @granted_by(reversal.purchase) == result.plan.coins and accounts_for_every_coin(result.plan)
-  }
-
-  claim if succeeds {
-    planner.spares_traders(result.plan, @economy.items, reversal)
-  }
+  claim if succeeds { @is_plan_for(reversal, result.plan) }
 
   payment = @payments.get(reversal.purchase) else fail Refusal.unknown_purchase(reversal.purchase)
 

@@ -1,26 +1,18 @@
 // Decides what becomes of each coin of a reversed purchase. It changes nothing.
 import ./coins { Parcel, Source }
 import ./economy { Item }
-import ./events { Reversal }
-import ./plans { Cause, Plan, Removal, Revocation, Shortfall, Totals, accounts_for_every_coin }
+import ./plans { Cause, Plan, Removal, Revocation, Shortfall, Totals }
+import ./promises { is_right }
 import ./traces { Trace }
-import ./verdicts { Case, Verdict, judge_items, traded_in_good_faith }
+import ./verdicts { Case, Verdict, judge_items, keeps_gifts }
 
 // `recovered` has the positions of the source's parcels that the plan takes back.
 pub data Decision { plan: Plan, recovered: List<Size> }
 
 type Fate = removed(player: Text) | revoked(item: Text) | left(Cause)
 
-// The plan takes no item from a player who traded for it in good faith, even as an ingredient.
-pub spec fn spares_traders(plan: Plan, items: Map<Text, Item>, reversal: Reversal) -> Bool {
-  every each in plan.revocations {
-    not traded_in_good_faith(items, reversal, each.player, each.item)
-  }
-}
-
 pub fn decide(source: Source, items: Map<Text, Item>, case: Case) -> Decision {
-  claim result.plan.coins == source.coins and accounts_for_every_coin(result.plan)
-  claim spares_traders(result.plan, items, case.reversal)
+  claim is_right(result.plan, source.coins, items, case)
 
   trace = Trace.new(source, case)
   verdicts = judge_items(trace.tainted_items(), items, case)
@@ -38,6 +30,7 @@ pub fn decide(source: Source, items: Map<Text, Item>, case: Case) -> Decision {
     invariant removed.values().sum() >= 0
       and revoked.values().sum() >= 0
       and left.values().sum() >= 0
+    invariant every player, _ in removed { not keeps_gifts(case, player) }
 
     fate = fate_of(parcel, trace, verdicts, case)
     if fate is not :left(_) { recovered.push(at) }

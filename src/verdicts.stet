@@ -26,13 +26,27 @@ pub spec fn traded_in_good_faith(
   has_traded_for(items, player, item) and every named in reversal.bad_faith { named != player }
 }
 
-spec fn respects_good_faith(
+// The policy lets this player keep what they were given.
+pub spec fn keeps_gifts(case: Case, player: Text) -> Bool {
+  case.reversal.policy.gifts is :leave
+    and player != case.payer
+    and every named in case.reversal.bad_faith { named != player }
+}
+
+// The item can't be taken from this player, however much of it the purchase paid for.
+pub spec fn is_protected(items: Map<Text, Item>, case: Case, player: Text, item: Text) -> Bool {
+  traded_in_good_faith(items, case.reversal, player, item)
+    or keeps_gifts(case, player)
+    or (items.get(item) is some(found) and case.reversal.policy.exempt_kinds.has(found.kind))
+}
+
+spec fn respects_protections(
   verdicts: Map<Text, Verdict>,
   items: Map<Text, Item>,
-  reversal: Reversal,
+  case: Case,
 ) -> Bool {
   every item, verdict in verdicts {
-    if verdict is :revoke(player) { not traded_in_good_faith(items, reversal, player, item) }
+    if verdict is :revoke(player) { not is_protected(items, case, player, item) }
   }
 }
 
@@ -43,12 +57,12 @@ pub fn judge_items(
   items: Map<Text, Item>,
   case: Case,
 ) -> Map<Text, Verdict> {
-  claim respects_good_faith(result, items, case.reversal)
+  claim respects_protections(result, items, case)
 
   affected = with_products(tainted.keys(), items)
   var verdicts = Map<Text, Verdict>()
   for id in affected {
-    invariant respects_good_faith(verdicts, items, case.reversal)
+    invariant respects_protections(verdicts, items, case)
 
     item = items[id]
     verdict = match item.state {
