@@ -1,11 +1,12 @@
 // The library's entry point. Record a game's events in a Ledger in the order that they happened,
 // and then ask it to reverse a purchase.
+import ./cases { Case }
 import ./economy { Economy, has_traded_for, holds, remembers }
 import ./events { Event, Refusal, Reversal }
 import ./planner
 import ./plans { Plan }
 import ./promises { is_right }
-import ./verdicts { Case, traded_in_good_faith }
+import ./rules { traded_in_good_faith }
 
 pub type Outcome = planned(Plan) | already_reversed
 
@@ -50,7 +51,9 @@ pub type Ledger {
 // The plan keeps every promise, for a reversal of this ledger as it stands.
 spec fn Ledger.is_plan_for(self, reversal: Reversal, plan: Plan) -> Bool {
   payment = @payments.get(reversal.purchase) else return false
-  is_right(plan, payment.coins, @economy.items, Case { payer: payment.payer, reversal })
+  source = @economy.mint.sources.get(payment.source) else return false
+  plan.coins == payment.coins
+    and is_right(plan, source, @economy.items, Case { payer: payment.payer, reversal })
 }
 
 // This ledger is the earlier one, after a first reversal of the purchase.

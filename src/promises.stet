@@ -1,18 +1,22 @@
 // What's proved of every plan, whether it's previewed, reversed or read from a history. Nothing
 // here is ever run.
+import ./cases { Case }
+import ./coins { Source }
 import ./economy { Item }
-import ./plans { Plan, accounts_for_every_coin }
+import ./plans { Plan, Removal, accounts_for_every_coin }
 import ./policy { Policy }
-import ./verdicts { Case, is_protected, keeps_gifts }
+import ./rules { is_protected, keeps_gifts, tainted_in }
 
-// `granted` is the number of coins that the purchase gave.
-pub spec fn is_right(plan: Plan, granted: Int, items: Map<Text, Item>, case: Case) -> Bool {
+// `source` has the coins that the purchase granted.
+pub spec fn is_right(plan: Plan, source: Source, items: Map<Text, Item>, case: Case) -> Bool {
   plan.purchase == case.reversal.purchase
     and plan.payer == case.payer
-    and plan.coins == granted
+    and plan.coins == source.coins
     and accounts_for_every_coin(plan)
     and limits_debt(plan, case.reversal.policy)
     and spares_the_protected(plan, items, case)
+    and empties_wallets(plan, source, case)
+    and splits_costs(plan, source, items, case)
 }
 
 // A small shortfall is written off whole. Of a larger one, only what's over the limit is.
@@ -28,4 +32,25 @@ pub spec fn limits_debt(plan: Plan, policy: Policy) -> Bool {
 pub spec fn spares_the_protected(plan: Plan, items: Map<Text, Item>, case: Case) -> Bool {
   (every each in plan.revocations { not is_protected(items, case, each.player, each.item) })
     and every each in plan.removals { not keeps_gifts(case, each.player) }
+}
+
+pub spec fn removed_from(removals: [Removal], player: Text) -> Int {
+  removals.sum(each => if each.player == player { each.coins } else { 0 })
+}
+
+// Each wallet gives up all of its tainted coins and no others, unless the policy leaves them.
+pub spec fn empties_wallets(plan: Plan, source: Source, case: Case) -> Bool {
+  every player: Text {
+    removed_from(plan.removals, player)
+      == if keeps_gifts(case, player) { 0 } else { tainted_in(source, case, :wallet(player)) }
+  }
+}
+
+// Of a revoked item's cost, just the tainted coins are taken, and the rest are refunded.
+pub spec fn splits_costs(plan: Plan, source: Source, items: Map<Text, Item>, case: Case) -> Bool {
+  every each in plan.revocations {
+    each.value_revoked == tainted_in(source, case, :item(each.item))
+      and items.get(each.item) is some(item)
+      and each.coins_refunded == item.cost - each.value_revoked
+  }
 }

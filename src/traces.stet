@@ -1,8 +1,9 @@
 // Follows a purchase's coins as far as a reversal may reach. The trail ends where they pass by
 // trade to another player who is in good faith, whatever that player goes on to do with them.
+import ./cases { Case }
 import ./coins { Parcel, Source }
 import ./economy { Item }
-import ./verdicts { Case }
+import ./rules { is_out_of_reach, tainted_in, tainted_part }
 
 pub type Trace {
   pub readonly source: read Source,
@@ -10,9 +11,25 @@ pub type Trace {
   protectors: List<Text?>,
 }
 
+// The trail ends just where the rules say.
+pub spec fn Trace.follows(self, source: Source, case: Case) -> Bool {
+  identical(@source, source)
+    and @protectors.size == source.moves.size
+    and every at, protector in @protectors {
+      (protector is not none) == is_out_of_reach(source.moves, at, case)
+    }
+}
+
 pub fn Trace.new(source: Source, case: Case) -> Trace {
+  claim result.follows(source, case)
+
   var protectors = List<Text?>()
-  for move in source.moves {
+  for at, move in source.moves {
+    invariant protectors.size == at
+    invariant every earlier, protector in protectors {
+      (protector is not none) == is_out_of_reach(source.moves, earlier, case)
+    }
+
     if move.previous is some(previous) and protectors[previous] is some(earlier) {
       protectors.push(earlier)
     } else if move.traded_to is some(player)

@@ -1,44 +1,11 @@
 // Chooses which of the items that a purchase paid for are revoked.
-import ./economy { Item, has_traded_for }
-import ./events { Reversal }
+import ./cases { Case }
+import ./economy { Item }
 import ./plans { Cause, Reason }
 import ./policy { Policy }
-
-// A reversal, and the player whose payment it's about.
-pub data Case { payer: Text, reversal: Reversal }
-
-pub fn Case.is_in_good_faith(self, player: Str) -> Bool {
-  not @reversal.bad_faith.any(named => named[..] == player)
-}
-
-pub fn Case.leaves_gifts_with(self, player: Str) -> Bool {
-  @reversal.policy.gifts is :leave and player != @payer and @is_in_good_faith(player)
-}
+import ./rules { is_protected }
 
 pub type Verdict = revoke(player: Text) | keep(Cause)
-
-pub spec fn traded_in_good_faith(
-  items: Map<Text, Item>,
-  reversal: Reversal,
-  player: Text,
-  item: Text,
-) -> Bool {
-  has_traded_for(items, player, item) and every named in reversal.bad_faith { named != player }
-}
-
-// The policy lets this player keep what they were given.
-pub spec fn keeps_gifts(case: Case, player: Text) -> Bool {
-  case.reversal.policy.gifts is :leave
-    and player != case.payer
-    and every named in case.reversal.bad_faith { named != player }
-}
-
-// The item can't be taken from this player, however much of it the purchase paid for.
-pub spec fn is_protected(items: Map<Text, Item>, case: Case, player: Text, item: Text) -> Bool {
-  traded_in_good_faith(items, case.reversal, player, item)
-    or keeps_gifts(case, player)
-    or (items.get(item) is some(found) and case.reversal.policy.exempt_kinds.has(found.kind))
-}
 
 spec fn respects_protections(
   verdicts: Map<Text, Verdict>,
