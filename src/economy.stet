@@ -2,6 +2,9 @@
 // anything. `event` is always the event's number in the history.
 import ./coins { Mint, Move, ParcelId, Place, keeps_grants }
 import ./events { Buy, Consume, Craft, Gift, Id, Refusal, Side, Spend, Trade }
+import ./nesting {
+  is_inside, is_nested, lists, same_nesting, same_recipes, same_states, state_of, stays_nested,
+}
 
 // The oldest coins are at the front, and are spent first.
 type Wallet { balance: Int = 0, parcels: Deque<ParcelId> = Deque() }
@@ -40,8 +43,19 @@ pub spec fn has_traded_for(items: Map<Text, Item>, player: Text, item: Text) -> 
   items.get(item) is some(found) and found.traders.has(player)
 }
 
+pub spec fn keeps_trades(before: Map<Text, Item>, after: Map<Text, Item>) -> Bool {
+  every player: Text, item: Text {
+    if has_traded_for(before, player, item) { has_traded_for(after, player, item) }
+  }
+}
+
 pub spec fn holds(items: Map<Text, Item>, player: Text, item: Text) -> Bool {
   items.get(item) is some(found) and found.state is :held(holder) and holder == player
+}
+
+// The player holds each of these, and none is listed twice.
+spec fn holds_all(items: Map<Text, Item>, player: Text, ids: [Id]) -> Bool {
+  ids.all_distinct(id => id) and every id in ids { holds(items, player, id) }
 }
 
 // Each side is known to have traded for the other's items.
@@ -61,13 +75,14 @@ pub type Economy {
   claim every method { keeps_grants((old self).mint, @mint) }
 
   // A trade is never forgotten.
-  claim every method {
-    every player: Text, item: Text {
-      if has_traded_for((old self).items, player, item) { has_traded_for(@items, player, item) }
-    }
-  }
+  claim every method { keeps_trades((old self).items, @items) }
+
+// Every event keeps this true, though it isn't true in the middle of one.
+pub spec fn Economy.is_sound(self) -> Bool { is_nested(@items) }
 
 pub fn Economy.new() -> Economy {
+  claim result.is_sound()
+
   Economy { mint: Mint.new(), items: Map(), issued: 0, wallets: Map() }
 }
 
@@ -82,6 +97,8 @@ pub fn Economy.holder_of(self, item: Str) -> Str? {
 
 // Gives a player new coins, and returns the position of their source in the mint.
 pub fn Economy.issue(edit self, player: Str, coins: Int, event: Int) -> Size {
+  proved require @is_sound()
+  claim @is_sound()
   claim if fails { identical(self, old self) }
   claim if succeeds {
     result < @mint.sources.size and @mint.sources[result].coins == coins
@@ -94,13 +111,18 @@ pub fn Economy.issue(edit self, player: Str, coins: Int, event: Int) -> Size {
 }
 
 pub fn Economy.spend(edit self, spend: Spend, event: Int) {
+  proved require @is_sound()
+  claim @is_sound()
   claim if fails { identical(self, old self) }
 
   @check_coins(spend.player, spend.coins)
   @pay(spend.player, spend.coins, :spent(spend.player), event)
+  proof stays_nested(old @items, @items)
 }
 
 pub fn Economy.buy(edit self, buy: Buy, event: Int) {
+  proved require @is_sound()
+  claim @is_sound()
   claim if fails { identical(self, old self) }
 
   Buy { player, item, kind, coins } = buy
@@ -108,47 +130,84 @@ pub fn Economy.buy(edit self, buy: Buy, event: Int) {
 }
 
 pub fn Economy.craft(edit self, craft: Craft, event: Int) {
+  proved require @is_sound()
+  claim @is_sound()
   claim if fails { identical(self, old self) }
 
   if @items.has(craft.item) { fail Refusal.item_exists(craft.item) }
   @check_coins(craft.player, craft.coins)
   @check_items(craft.player, craft.ingredients)
 
-  for ingredient in craft.ingredients { @items[ingredient].enter(:inside(craft.item), event) }
-  value = craft.coins + craft.ingredients.sum(ingredient => @items[ingredient].value)
-  @items[craft.item] = Item {
+  add_item(edit @items, craft, event)
+  spec made = @items
+  @pay(craft.player, craft.coins, :item(craft.item), event)
+  proof stays_nested(made, @items)
+}
+
+// Adds the crafted item, with no coins in it yet.
+fn add_item(edit items: Map<Text, Item>, craft: Craft, event: Int) {
+  proved require is_nested(items) and not items.has(craft.item)
+  proved require holds_all(items, craft.player, craft.ingredients)
+  claim is_nested(items) and keeps_trades(old items, items)
+
+  for at, ingredient in craft.ingredients {
+    invariant same_recipes(old items, items) and keeps_trades(old items, items)
+    invariant every id: Text {
+      if lists(craft.ingredients[..at], id) {
+        is_inside(items, id, craft.item)
+      } else {
+        state_of(items, id) == state_of(old items, id)
+      }
+    }
+
+    items[ingredient].enter(:inside(craft.item), event)
+  }
+
+  value = craft.coins + craft.ingredients.sum(ingredient => items[ingredient].value)
+  items[craft.item] = Item {
     kind: craft.kind,
     state: :held(craft.player),
     cost: craft.coins,
     ingredients: craft.ingredients,
     value,
   }
-
-  @pay(craft.player, craft.coins, :item(craft.item), event)
 }
 
 pub fn Economy.consume(edit self, consume: Consume, event: Int) {
+  proved require @is_sound()
+  claim @is_sound()
   claim if fails { identical(self, old self) }
 
   @check_items(consume.player, [consume.item])
   @items[consume.item].enter(:consumed(consume.player), event)
+  proof stays_nested(old @items, @items)
 }
 
 pub fn Economy.gift(edit self, gift: Gift, event: Int) {
+  proved require @is_sound()
+  claim @is_sound()
   claim if fails { identical(self, old self) }
 
   if gift.from == gift.to { fail Refusal.same_player(gift.from) }
   @check_giver(gift.from, gift.coins, gift.items)
 
   _ = @wallets.get_or_insert(gift.to, Wallet {})
-  for item in gift.items { @items[item].enter(:held(gift.to), event) }
+  for item in gift.items {
+    invariant same_nesting(old @items, @items)
+
+    @items[item].enter(:held(gift.to), event)
+  }
+
   @pay(gift.from, gift.coins, :wallet(gift.to), event)
+  proof stays_nested(old @items, @items)
 }
 
 // Coins follow their value through a trade. As far as the two sides are worth the same, each
 // player's parcels stay with that player, and move into what they got. Only the surplus of the more
 // valuable side changes hands.
 pub fn Economy.trade(edit self, trade: Trade, event: Int) {
+  proved require @is_sound()
+  claim @is_sound()
   claim if fails { identical(self, old self) }
   claim if succeeds { remembers(@items, trade) }
 
@@ -167,6 +226,7 @@ pub fn Economy.trade(edit self, trade: Trade, event: Int) {
 
   @hand_over(first.items, second.player, event)
   @hand_over(second.items, first.player, event)
+  proof stays_nested(old @items, @items)
 }
 
 // One side of a trade: the parcels that were taken out of it, and the room that they left.
@@ -177,6 +237,8 @@ fn Goods.value(self) -> Int { @slots.sum(slot => slot.coins) }
 
 // The order is the coins, and then each item as it's listed, with its ingredients after it.
 fn Economy.empty_out(edit self, side: Side, receiver: Str) -> Goods {
+  claim same_states(old @items, @items)
+
   var goods = Goods {
     parcels: Deque.of(@withdraw(side.player, side.coins)),
     slots: [Slot { place: :wallet(receiver), coins: side.coins }],
@@ -202,6 +264,8 @@ fn Economy.refill(
   take payment: List<ParcelId>,
   event: Int,
 ) {
+  claim same_states(old @items, @items)
+
   var unused = payment.sum(parcel => @mint.coins_in(parcel))
   var paid = Deque.of(payment), surplus = take goods.parcels
   for slot in goods.slots {
@@ -218,7 +282,15 @@ fn Economy.refill(
 }
 
 fn Economy.hand_over(edit self, items: [Id], receiver: Str, event: Int) {
-  claim every item in items { has_traded_for(@items, receiver, item) }
+  proved require every item in items { state_of(@items, item) is some(:held(_)) }
+  claim every item in items {
+    holds(@items, receiver, item) and has_traded_for(@items, receiver, item)
+  }
+
+  claim same_recipes(old @items, @items)
+  claim every id: Text {
+    lists(items, id) or state_of(@items, id) == state_of(old @items, id)
+  }
 
   for id in items {
     edit item = @items[id]
@@ -245,22 +317,56 @@ pub fn Economy.recover(edit self, source: Size, parcels: [Size], event: Int) {
 // that are still in it.
 pub fn Economy.revoke(edit self, player: Str, item: Str, event: Int) {
   require @holder_of(item) == player
+  proved require @is_sound()
+  claim @is_sound()
   claim every holder: Text, other: Text {
     if holds(old @items, holder, other) and (holder != player or other != item) {
       holds(@items, holder, other)
     }
   }
 
-  @items[item].enter(:revoked, event)
-  for ingredient in copy @items[item].ingredients {
-    if @items[ingredient].product() != item { panic("an ingredient stays in its product") }
-    @items[ingredient].enter(:held(player), event)
-  }
-
+  take_apart(edit @items, player, item, event)
+  spec apart = @items
   for parcel in replace(edit @items[item].parcels, []) {
+    invariant same_states(apart, @items)
+
     if @mint.place_of(parcel) is not :recovered {
       @put(parcel, Move { event, to: :wallet(player) })
     }
+  }
+
+  proof stays_nested(apart, @items)
+}
+
+// Revokes an item, and gives its ingredients to the player who held it.
+fn take_apart(edit items: Map<Text, Item>, player: Str, item: Str, event: Int) {
+  proved require is_nested(items) and holds(items, player, item)
+  claim is_nested(items) and same_recipes(old items, items)
+  claim keeps_trades(old items, items)
+  claim state_of(items, item) is some(:revoked)
+  claim every id: Text {
+    if is_inside(old items, id, item) {
+      holds(items, player, id)
+    } else {
+      id == item or state_of(items, id) == state_of(old items, id)
+    }
+  }
+
+  ingredients = copy items[item].ingredients
+  prove every id: Text { lists(ingredients, id) == is_inside(items, id, item) }
+  items[item].enter(:revoked, event)
+  for at, ingredient in ingredients {
+    invariant keeps_trades(old items, items)
+    invariant same_recipes(old items, items) and state_of(items, item) is some(:revoked)
+    invariant every id: Text {
+      if lists(ingredients[..at], id) {
+        holds(items, player, id)
+      } else {
+        id == item or state_of(items, id) == state_of(old items, id)
+      }
+    }
+
+    items[ingredient].enter(:held(player), event)
   }
 }
 
@@ -271,8 +377,13 @@ fn Economy.check_giver(self, player: Str, coins: Int, items: [Id]) {
 }
 
 fn Economy.check_items(self, player: Str, items: [Id]) {
+  claim if succeeds { holds_all(@items, player, items) }
+
   var seen = Set<Text>()
-  for item in items {
+  for at, item in items {
+    invariant holds_all(@items, player, items[..at])
+    invariant every earlier in items[..at] { seen.has(earlier) }
+
     if @holder_of(item) != player { fail Refusal.item_not_held(player, item) }
     if not seen.add(item) { fail Refusal.item_repeated(item) }
   }
@@ -284,6 +395,8 @@ fn Economy.check_coins(self, player: Str, coins: Int) {
 }
 
 fn Economy.pay(edit self, player: Str, coins: Int, to: Place, event: Int) {
+  claim same_states(old @items, @items)
+
   for parcel in @withdraw(player, coins) { @put(parcel, Move { event, to }) }
 }
 
@@ -295,6 +408,8 @@ fn Economy.withdraw(edit self, player: Str, coins: Int) -> List<ParcelId> {
 }
 
 fn Economy.put(edit self, parcel: ParcelId, take move: Move) {
+  claim same_states(old @items, @items)
+
   match move.to {
     :wallet(player) => @deposit(player, parcel)
     :item(item) => @items[item].parcels.push(parcel)

@@ -1,7 +1,7 @@
 // The library's entry point. Record a game's events in a Ledger in the order that they happened,
 // and then ask it to reverse a purchase.
 import ./cases { Case }
-import ./economy { Economy, has_traded_for, holds, remembers }
+import ./economy { Economy, holds, keeps_trades, remembers }
 import ./events { Event, Refusal, Reversal }
 import ./planner
 import ./plans { Plan }
@@ -20,6 +20,7 @@ pub type Ledger {
   payments: Map<Text, Payment>,
   plans: Map<Text, Plan>,
 }
+  claim @economy.is_sound()
   claim every _, payment in @payments {
     payment.source < @economy.mint.sources.size
       and @economy.mint.sources[payment.source].coins == payment.coins
@@ -33,13 +34,7 @@ pub type Ledger {
   }
 
   // A trade is never forgotten.
-  claim every method {
-    every player: Text, item: Text {
-      if has_traded_for((old self).economy.items, player, item) {
-        has_traded_for(@economy.items, player, item)
-      }
-    }
-  }
+  claim every method { keeps_trades((old self).economy.items, @economy.items) }
 
   // Whatever happens later, a reversed purchase stays reversed, and by the same plan.
   claim every method {
@@ -168,6 +163,8 @@ pub fn Ledger.reverse(edit self, reversal: Reversal) -> Outcome {
   number = @events.size + 1
   @economy.recover(@payments[reversal.purchase].source, decision.recovered, number)
   for revocation in decision.plan.revocations {
+    invariant @economy.is_sound()
+
     @economy.revoke(revocation.player, revocation.item, number)
   }
 
