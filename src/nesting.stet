@@ -66,3 +66,31 @@ pub proof fn stays_nested(before: Map<Text, Item>, after: Map<Text, Item>) {
   require is_nested(before), same_nesting(before, after)
   claim is_nested(after)
 }
+
+pub spec fn is_newest_first(items: Map<Text, Item>, ids: [Text]) -> Bool {
+  every later in 0..ids.size {
+    every earlier in 0..later { serial(items, ids[earlier]) > serial(items, ids[later]) }
+  }
+}
+
+// What `is_nested` says about one item.
+pub proof fn nesting_of(items: Map<Text, Item>, id: Text) {
+  require is_nested(items)
+  claim if state_of(items, id) is some(:inside(product)) {
+    is_intact(items, product)
+      and lists(items[product].ingredients, id)
+      and serial(items, id) < serial(items, product)
+  }
+
+  claim if is_intact(items, id) {
+    items[id].ingredients.all_distinct(part => part)
+      and (every part in items[id].ingredients {
+        is_inside(items, part, id) and serial(items, part) < serial(items, id)
+      })
+      and every part: Text {
+        if is_inside(items, part, id) { lists(items[id].ingredients, part) }
+      }
+  }
+
+  if state_of(items, id) is some(:inside(product)) { prove is_inside(items, id, product) }
+}

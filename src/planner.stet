@@ -2,11 +2,12 @@
 import ./cases { Case }
 import ./coins { Parcel, Source }
 import ./economy { Item }
+import ./nesting { is_nested, is_newest_first }
 import ./plans { Cause, Plan, Removal, Revocation, Shortfall, Totals }
-import ./promises { is_right, removed_from }
-import ./rules { is_out_of_reach, keeps_gifts, tainted_in, tainted_part }
+import ./promises { is_right, removed_from, revokes, revokes_what_is_due, splits_costs }
+import ./rules { due_from, is_protected, is_out_of_reach, keeps_gifts, tainted_in, tainted_part }
 import ./traces { Trace }
-import ./verdicts { Verdict, judge_items }
+import ./verdicts { Verdict, due_from_its_holder, judge_items, loser_of }
 
 // `recovered` has the positions of the source's parcels that the plan takes back.
 pub data Decision { plan: Plan, recovered: List<Size> }
@@ -14,11 +15,13 @@ pub data Decision { plan: Plan, recovered: List<Size> }
 type Fate = removed(player: Text) | revoked(item: Text) | left(Cause)
 
 pub fn decide(source: Source, items: Map<Text, Item>, case: Case) -> Decision {
+  proved require is_nested(items)
   claim is_right(result.plan, source, items, case)
 
   trace = Trace.new(source, case)
-  verdicts = judge_items(trace.tainted_items(), items, case)
+  verdicts = judge_items(trace, items, case)
   Tally { removed, revoked, left, recovered } = tally(trace, verdicts, case)
+  revocations = revocations_of(revoked, items, verdicts, proof_only(source), proof_only(case))
   shortfall = left.values().sum()
   debt = case.reversal.policy.debt_for(shortfall)
   plan = Plan {
@@ -33,7 +36,7 @@ pub fn decide(source: Source, items: Map<Text, Item>, case: Case) -> Decision {
       written_off: shortfall - debt,
     },
     removals: removals_of(removed),
-    revocations: revoked.map((item, coins) => revocation_of(item, coins, items, verdicts)),
+    revocations,
     shortfalls: left.map((cause, coins) => Shortfall { coins, cause }),
     trail: trace.trail(items),
   }
@@ -64,16 +67,11 @@ fn tally(trace: Trace, verdicts: Map<Text, Verdict>, case: Case) -> Tally {
       or (result.removed.get(player) else 0) == tainted_in(source, case, :wallet(player))
   }
 
+  claim result.revoked.keys() == verdicts.keys().filter(id => loser_of(verdicts, id) is not none)
   claim every item, coins in result.revoked { coins == tainted_in(source, case, :item(item)) }
 
-  var revoked = Map<Text, Int>()
-  for item, verdict in verdicts {
-    invariant every _, coins in revoked { coins == 0 }
-    invariant every id, _ in revoked { verdicts.get(id) is some(:revoke(_)) }
-
-    if verdict is :revoke(_) { revoked[item] = 0 }
-  }
-
+  var revoked = items_to_revoke(verdicts)
+  spec chosen = revoked.keys()
   var removed = Map<Text, Int>(), left = Map<Cause, Int>(), recovered = List<Size>()
   for at, parcel in trace.source.parcels {
     invariant removed.values().sum() + revoked.values().sum() + left.values().sum()
@@ -88,6 +86,7 @@ fn tally(trace: Trace, verdicts: Map<Text, Verdict>, case: Case) -> Tally {
           == source.parcels[..at].sum(each => tainted_part(source, case, each, :wallet(player)))
     }
 
+    invariant revoked.keys() == chosen
     invariant every item, coins in revoked {
       verdicts.get(item) is some(:revoke(_))
         and coins == source.parcels[..at].sum(each => tainted_part(source, case, each, :item(item)))
@@ -103,6 +102,23 @@ fn tally(trace: Trace, verdicts: Map<Text, Verdict>, case: Case) -> Tally {
   }
 
   Tally { removed, revoked, left, recovered }
+}
+
+// Returns the items whose verdict is to revoke them, with no coins counted yet.
+fn items_to_revoke(verdicts: Map<Text, Verdict>) -> Map<Text, Int> {
+  claim result.keys() == verdicts.keys().filter(id => loser_of(verdicts, id) is not none)
+  claim every _, coins in result { coins == 0 }
+
+  var revoked = Map<Text, Int>()
+  for at in 0..verdicts.size {
+    invariant every _, coins in revoked { coins == 0 }
+    invariant revoked.keys()
+      == verdicts.keys()[..at].filter(id => loser_of(verdicts, id) is not none)
+
+    if verdicts.value_at(at) is :revoke(_) { revoked[verdicts.key_at(at)] = 0 }
+  }
+
+  revoked
 }
 
 fn removals_of(removed: Map<Text, Int>) -> List<Removal> {
@@ -125,6 +141,32 @@ fn fate_of(parcel: Parcel, trace: Trace, verdicts: Map<Text, Verdict>, case: Cas
   }
 }
 
+fn revocations_of(
+  revoked: Map<Text, Int>,
+  items: Map<Text, Item>,
+  verdicts: Map<Text, Verdict>,
+  source: ProofOnly<Source>,
+  case: ProofOnly<Case>,
+) -> List<Revocation> {
+  proved require every id: Text { loser_of(verdicts, id) == due_from(source, items, case, id) }
+  proved require is_newest_first(items, revoked.keys())
+  proved require every id: Text { revoked.has(id) == (loser_of(verdicts, id) is not none) }
+  proved require every item, coins in revoked { coins == tainted_in(source, case, :item(item)) }
+  claim result.sum(each => each.value_revoked) == revoked.values().sum()
+  claim splits_costs(result, source, items, case)
+  claim revokes_what_is_due(result, source, items, case)
+  claim every each in result { not is_protected(items, case, each.player, each.item) }
+
+  revocations = revoked.map((item, coins) => revocation_of(item, coins, items, verdicts))
+  prove revocations.map(each => each.item) == revoked.keys()
+  prove every id: Text { revokes(revocations, id) == revoked.has(id) }
+  prove every each in revocations { not is_protected(items, case, each.player, each.item) } by {
+    due_from_its_holder(source, items, case, each.item)
+  }
+
+  revocations
+}
+
 fn revocation_of(
   id: Str,
   value_revoked: Int,
@@ -132,8 +174,12 @@ fn revocation_of(
   verdicts: Map<Text, Verdict>,
 ) -> Revocation {
   claim result.item == id and result.value_revoked == value_revoked
-  claim items.get(id) is some(found) and result.coins_refunded == found.cost - value_revoked
-  claim verdicts.get(id) is some(:revoke(loser)) and loser == result.player
+  claim loser_of(verdicts, id) == result.player
+  claim items.get(id) is some(found)
+    and result.kind == found.kind
+    and result.part_of == (if found.state is :inside(product) { product } else { none })
+    and result.coins_refunded == found.cost - value_revoked
+    and result.returned == found.ingredients.filter(part => loser_of(verdicts, part) is none)
 
   :revoke(player) = verdicts[id] else panic("this item was chosen by its verdict")
   item = items[id]

@@ -3,7 +3,8 @@
 import ./cases { Case }
 import ./coins { Move, Parcel, Place, Source }
 import ./economy { Item, has_traded_for }
-import ./events { Reversal }
+import ./events { Id, Reversal }
+import ./nesting { serial, state_of }
 
 pub spec fn traded_in_good_faith(
   items: Map<Text, Item>,
@@ -55,4 +56,62 @@ pub spec fn tainted_part(source: Source, case: Case, parcel: Parcel, place: Plac
 // How many of the purchase's coins are in this place, and within reach.
 pub spec fn tainted_in(source: Source, case: Case, place: Place) -> Int {
   source.parcels.sum(parcel => tainted_part(source, case, parcel, place))
+}
+
+// The player who has this item, alone or as an ingredient. It's none if nobody does, or if the item
+// is protected or is inside one that is.
+pub spec fn liable_holder(items: Map<Text, Item>, case: Case, id: Text) -> Text? {
+  decreases items.size - serial(items, id)
+
+  player = match try state_of(items, id) {
+    :held(holder) => holder
+    :inside(product) if serial(items, product) > serial(items, id) =>
+      try liable_holder(items, case, product)
+    else => return none
+  }
+
+  if is_protected(items, case, player, id) { none } else { player }
+}
+
+// What revoking this item would recover, from its own cost and from its ingredients. It's 0 if the
+// item is protected, or if that's under the policy's share of its value.
+pub spec fn gain(source: Source, items: Map<Text, Item>, case: Case, id: Text) -> Int {
+  decreases (max(serial(items, id), 0) + 1, 0)
+  claim result >= 0
+
+  item = items.get(id) else return 0
+  if liable_holder(items, case, id) is none { return 0 }
+  coins = tainted_in(source, case, :item(id))
+    + total_gain(source, items, case, item.ingredients, serial(items, id))
+  if coins > 0 and coins * 100 >= item.value * case.reversal.policy.min_percent { coins } else { 0 }
+}
+
+// The sum of these items' gains. An ingredient is always older than its product, and saying so here
+// shows that the recursion ends.
+pub spec fn total_gain(
+  source: Source,
+  items: Map<Text, Item>,
+  case: Case,
+  parts: [Id],
+  product_serial: Int,
+) -> Int {
+  decreases (max(product_serial, 0), parts.size + 1)
+
+  last = parts.last() else return 0
+  total_gain(source, items, case, parts[..parts.size - 1], product_serial)
+    + if 0 <= serial(items, last) < product_serial { gain(source, items, case, last) } else { 0 }
+}
+
+// The player who should lose this item, if anyone should. That has to recover something, and so
+// does revoking each item that it's in.
+pub spec fn due_from(source: Source, items: Map<Text, Item>, case: Case, id: Text) -> Text? {
+  decreases items.size - serial(items, id)
+
+  if gain(source, items, case, id) == 0 { return none }
+  match try state_of(items, id) {
+    :held(holder) => holder
+    :inside(product) if serial(items, product) > serial(items, id) =>
+      due_from(source, items, case, product)
+    else => none
+  }
 }

@@ -47,9 +47,19 @@ pub fn Trace.new(source: Source, case: Case) -> Trace {
 pub fn Trace.protector_of(self, parcel: Parcel) -> Str? { try @protectors[parcel.last_move] }
 
 // Returns how many coins that are within reach are in each item that has any.
-pub fn Trace.tainted_items(self) -> Map<Text, Int> {
+pub fn Trace.tainted_items(self, case: ProofOnly<Case>) -> Map<Text, Int> {
+  proved require @follows(@source, case)
+  claim every item: Text {
+    (result.get(item) else 0) == tainted_in(@source, case, :item(item))
+  }
+
   var tainted = Map<Text, Int>()
-  for parcel in @source.parcels {
+  for at, parcel in @source.parcels {
+    invariant every item: Text {
+      (tainted.get(item) else 0)
+        == @source.parcels[..at].sum(each => tainted_part(@source, case, each, :item(item)))
+    }
+
     if @protector_of(parcel) is none and @source.place_of(parcel) is :item(item) {
       tainted.get_or_insert(item, 0) += parcel.coins
     }

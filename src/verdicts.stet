@@ -1,36 +1,87 @@
 // Chooses which of the items that a purchase paid for are revoked.
+part verdict_lemmas
+
 import ./cases { Case }
+import ./coins { Source }
 import ./economy { Item }
+import ./events { Id }
+import ./nesting { is_inside, is_intact, is_nested, is_newest_first, nesting_of, serial, state_of }
 import ./plans { Cause, Reason }
-import ./policy { Policy }
-import ./rules { is_protected }
+import ./rules { due_from, gain, liable_holder, tainted_in, total_gain }
+import ./traces { Trace }
 
 pub type Verdict = revoke(player: Text) | keep(Cause)
 
-spec fn respects_protections(
-  verdicts: Map<Text, Verdict>,
-  items: Map<Text, Item>,
-  case: Case,
-) -> Bool {
-  every item, verdict in verdicts {
-    if verdict is :revoke(player) { not is_protected(items, case, player, item) }
-  }
+pub spec fn loser_of(verdicts: Map<Text, Verdict>, id: Text) -> Text? {
+  if verdicts.get(id) is some(:revoke(player)) { player } else { none }
 }
 
-// Judges the items in `tainted`, which says how many of the purchase's coins are in each one's own
-// cost, and all that they were crafted into. A product comes before its ingredients in the result.
-pub fn judge_items(
-  tainted: Map<Text, Int>,
-  items: Map<Text, Item>,
-  case: Case,
-) -> Map<Text, Verdict> {
-  claim respects_protections(result, items, case)
+// Judges the items that have tainted coins in their own cost, and all that they were crafted into.
+// A product comes before its ingredients in the result.
+pub fn judge_items(trace: Trace, items: Map<Text, Item>, case: Case) -> Map<Text, Verdict> {
+  proved require trace.follows(trace.source, case) and is_nested(items)
+  claim every id: Text {
+    loser_of(result, id) == due_from(trace.source, items, case, id)
+  }
 
+  claim is_newest_first(items, result.keys())
+
+  tainted = trace.tainted_items(proof_only(case))
   affected = with_products(tainted.keys(), items)
-  var verdicts = Map<Text, Verdict>()
-  for id in affected {
-    invariant respects_protections(verdicts, items, case)
+  prove every id: Text { affected.has(id) or gain(trace.source, items, case, id) == 0 } by {
+    others_gain_nothing(trace.source, items, case, affected, id)
+  }
 
+  var verdicts = judge_holders(affected, items, case)
+  spare_small_shares(edit verdicts, affected, tainted, items, case, proof_only(trace.source))
+  spare_ingredients(edit verdicts, affected, items, proof_only(case), proof_only(trace.source))
+  verdicts
+}
+
+// Returns these items and all that they were crafted into, newest first. A product is always newer
+// than its ingredients, so passes over this list can stand in for a recursion of any depth.
+fn with_products(ids: [Text], items: Map<Text, Item>) -> List<Text> {
+  claim every id in ids { result.has(id) }
+  claim is_ready_to_judge(items, result)
+
+  var found = Set<Text>()
+  for at, id in ids {
+    invariant every earlier in ids[..at] { found.has(earlier) }
+    invariant every part in found {
+      items.has(part) and if state_of(items, part) is some(:inside(product)) { found.has(product) }
+    }
+
+    var next: Str? = id
+    while next is some(item) and found.add(item) {
+      invariant every earlier in ids[..at + 1] { found.has(earlier) or next == earlier }
+      invariant every part in found {
+        items.has(part)
+          and if state_of(items, part) is some(:inside(product)) {
+            found.has(product) or next == product
+          }
+      }
+
+      next = items[item].product()
+    }
+  }
+
+  found.keys().sorted_by(id => -(items.position(id) else panic("items are never forgotten")))
+}
+
+// Judges each item by what it is and who has it, and by the verdict on what it's in.
+fn judge_holders(affected: [Text], items: Map<Text, Item>, case: Case) -> Map<Text, Verdict> {
+  proved require is_nested(items) and is_ready_to_judge(items, affected)
+  claim result.keys() == affected
+  claim every id in affected { loser_of(result, id) == liable_holder(items, case, id) }
+
+  var verdicts = Map<Text, Verdict>()
+  for at, id in affected {
+    invariant verdicts.keys() == affected[..at]
+    invariant every done, _ in verdicts {
+      loser_of(verdicts, done) == liable_holder(items, case, done)
+    }
+
+    proof nesting_of(items, id)
     item = items[id]
     verdict = match item.state {
       :held(player) => judge_held(id, item, player, case)
@@ -45,20 +96,7 @@ pub fn judge_items(
     verdicts[id] = verdict
   }
 
-  spare_small_shares(edit verdicts, affected, tainted, items, case.reversal.policy)
   verdicts
-}
-
-// Returns these items and all that they were crafted into, newest first. A product is always newer
-// than its ingredients, so passes over this list can stand in for a recursion of any depth.
-fn with_products(ids: [Text], items: Map<Text, Item>) -> List<Text> {
-  var found = Set<Text>()
-  for id in ids {
-    var next: Str? = id
-    while next is some(item) and found.add(item) { next = items[item].product() }
-  }
-
-  found.keys().sorted_by(id => -(items.position(id) else panic("items are never forgotten")))
 }
 
 // Keeps each item whose revocation would recover too little. What's in an ingredient that would be
@@ -68,26 +106,95 @@ fn spare_small_shares(
   affected: [Text],
   tainted: Map<Text, Int>,
   items: Map<Text, Item>,
-  policy: Policy,
+  case: Case,
+  source: ProofOnly<Source>,
 ) {
-  claim every item, verdict in verdicts {
-    if verdict is :revoke(_) { (old verdicts).get(item) == verdict }
+  proved require is_nested(items) and is_ready_to_judge(items, affected)
+  proved require verdicts.keys() == affected
+  proved require every id in affected { loser_of(verdicts, id) == liable_holder(items, case, id) }
+  proved require every id: Text {
+    (tainted.get(id) else 0) == tainted_in(source, case, :item(id))
+      and (affected.has(id) or gain(source, items, case, id) == 0)
+  }
+
+  claim verdicts.keys() == affected
+  claim every id in affected {
+    loser_of(verdicts, id) == gainful_holder(source, items, case, id)
   }
 
   var recoverable = copy tainted
-  for _, id in reverse affected {
+  for at, id in reverse affected {
+    invariant verdicts.keys() == affected
+    invariant every place, each in affected {
+      loser_of(verdicts, each)
+        == if place < at {
+          liable_holder(items, case, each)
+        } else {
+          gainful_holder(source, items, case, each)
+        }
+    }
+
+    invariant every each: Text {
+      if is_intact(items, each) {
+        (recoverable.get(each) else 0)
+          == tainted_in(source, case, :item(each))
+            + gain_of_parts(source, items, case, each, affected[at..])
+      }
+    }
+
+    prove every each: Text {
+      if is_intact(items, each) {
+        gain_of_parts(source, items, case, each, affected[at..])
+          == gain_of_parts(source, items, case, each, affected[at + 1..])
+            + if is_inside(items, id, each) { gain(source, items, case, id) } else { 0 }
+      }
+    } by {
+      one_more_part(source, items, case, each, affected, at)
+    }
+
     :revoke(player) = verdicts[id] else continue
+    proof all_parts_are_done(source, items, case, affected, at)
     coins = recoverable.get(id) else 0
-    if not policy.is_worth_revoking(coins, items[id].value) {
+    if not case.reversal.policy.is_worth_revoking(coins, items[id].value) {
       verdicts[id] = keep(:small_share, player, id)
     } else if items[id].product() is some(product) {
       recoverable.get_or_insert(product, 0) += coins
     }
   }
+}
 
-  // An ingredient can't be taken out of an item that's kept.
-  for id in affected {
+// An ingredient can't be taken out of an item that's kept.
+fn spare_ingredients(
+  edit verdicts: Map<Text, Verdict>,
+  affected: [Text],
+  items: Map<Text, Item>,
+  case: ProofOnly<Case>,
+  source: ProofOnly<Source>,
+) {
+  proved require is_nested(items) and is_ready_to_judge(items, affected)
+  proved require verdicts.keys() == affected
+  proved require every id in affected {
+    loser_of(verdicts, id) == gainful_holder(source, items, case, id)
+  }
+
+  claim verdicts.keys() == affected
+  claim every id in affected { loser_of(verdicts, id) == due_from(source, items, case, id) }
+
+  for at, id in affected {
+    invariant verdicts.keys() == affected
+    invariant every place, each in affected {
+      loser_of(verdicts, each)
+        == if place < at {
+          due_from(source, items, case, each)
+        } else {
+          gainful_holder(source, items, case, each)
+        }
+    }
+
+    proof nesting_of(items, id)
+    proof due_from_its_holder(source, items, case, id)
     product = items[id].product() else continue
+    prove affected[..at].has(product)
     if verdicts[id] is :revoke(_) and verdicts[product] is :keep(cause) {
       verdicts[id] = :keep(cause)
     }

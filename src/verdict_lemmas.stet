@@ -1,0 +1,137 @@
+// Why three passes over a list give the verdicts that rules.stet defines by recursion.
+part of verdicts
+
+// These items exist and are newest first, and each one's product is among them.
+spec fn is_ready_to_judge(items: Map<Text, Item>, ids: [Text]) -> Bool {
+  is_newest_first(items, ids) and every id in ids {
+    items.has(id) and if state_of(items, id) is some(:inside(product)) { ids.has(product) }
+  }
+}
+
+// Who would lose this item, if all that it's in were revoked.
+spec fn gainful_holder(source: Source, items: Map<Text, Item>, case: Case, id: Text) -> Text? {
+  if gain(source, items, case, id) > 0 { liable_holder(items, case, id) } else { none }
+}
+
+// The gain from those of an item's ingredients that are among `done`.
+spec fn gain_of_parts(
+  source: Source,
+  items: Map<Text, Item>,
+  case: Case,
+  id: Text,
+  done: [Text],
+) -> Int {
+  item = items.get(id) else return 0
+  item.ingredients.sum(part => if done.has(part) { gain(source, items, case, part) } else { 0 })
+}
+
+proof fn total_gain_is_a_sum(
+  source: Source,
+  items: Map<Text, Item>,
+  case: Case,
+  parts: [Id],
+  product_serial: Int,
+) {
+  require every part in parts { 0 <= serial(items, part) < product_serial }
+  claim total_gain(source, items, case, parts, product_serial)
+    == parts.sum(part => gain(source, items, case, part))
+
+  if parts.size > 0 {
+    total_gain_is_a_sum(source, items, case, parts[..parts.size - 1], product_serial)
+  }
+}
+
+proof fn others_gain_nothing(
+  source: Source,
+  items: Map<Text, Item>,
+  case: Case,
+  affected: [Text],
+  id: Text,
+) {
+  require is_nested(items) and is_ready_to_judge(items, affected)
+  require every each: Text {
+    affected.has(each) or tainted_in(source, case, :item(each)) == 0
+  }
+
+  decreases serial(items, id) + 1
+  claim affected.has(id) or gain(source, items, case, id) == 0
+
+  if not affected.has(id) and is_intact(items, id) {
+    nesting_of(items, id)
+    total_gain_is_a_sum(source, items, case, items[id].ingredients, serial(items, id))
+    prove every part in items[id].ingredients { gain(source, items, case, part) == 0 } by {
+      others_gain_nothing(source, items, case, affected, part)
+    }
+  }
+}
+
+proof fn one_more_part(
+  source: Source,
+  items: Map<Text, Item>,
+  case: Case,
+  id: Text,
+  affected: [Text],
+  at: Int,
+) {
+  require is_nested(items) and is_intact(items, id)
+  require is_newest_first(items, affected) and 0 <= at < affected.size
+  claim gain_of_parts(source, items, case, id, affected[at..])
+    == gain_of_parts(source, items, case, id, affected[at + 1..])
+      + if is_inside(items, affected[at], id) { gain(source, items, case, affected[at]) } else { 0 }
+
+  nesting_of(items, id)
+  prove not affected[at + 1..].has(affected[at])
+  prove every part: Text {
+    affected[at..].has(part) == (part == affected[at] or affected[at + 1..].has(part))
+  }
+
+  if items[id].ingredients.find_where(part => part == affected[at]) is some(place) {
+    sum_differs_at(
+      items[id].ingredients,
+      place,
+      part => if affected[at..].has(part) { gain(source, items, case, part) } else { 0 },
+      part => if affected[at + 1..].has(part) { gain(source, items, case, part) } else { 0 },
+    )
+  }
+}
+
+// An item's ingredients are older than it is, so they come after it or gain nothing.
+proof fn all_parts_are_done(
+  source: Source,
+  items: Map<Text, Item>,
+  case: Case,
+  affected: [Text],
+  at: Int,
+) {
+  require is_nested(items) and is_newest_first(items, affected) and 0 <= at < affected.size
+  require every id: Text { affected.has(id) or gain(source, items, case, id) == 0 }
+  require liable_holder(items, case, affected[at]) is not none
+
+  spec id = affected[at]
+  spec coins =
+    tainted_in(source, case, :item(id)) + gain_of_parts(source, items, case, id, affected[at + 1..])
+  claim is_intact(items, id)
+  claim gain(source, items, case, id)
+    == if coins > 0 and coins * 100 >= items[id].value * case.reversal.policy.min_percent {
+      coins
+    } else {
+      0
+    }
+
+  nesting_of(items, id)
+  total_gain_is_a_sum(source, items, case, items[id].ingredients, serial(items, id))
+  prove every part in items[id].ingredients {
+    affected[at + 1..].has(part) or gain(source, items, case, part) == 0
+  }
+}
+
+pub proof fn due_from_its_holder(source: Source, items: Map<Text, Item>, case: Case, id: Text) {
+  decreases items.size - serial(items, id)
+  claim if due_from(source, items, case, id) is some(player) {
+    liable_holder(items, case, id) == player
+  }
+
+  if state_of(items, id) is some(:inside(product)) and serial(items, product) > serial(items, id) {
+    due_from_its_holder(source, items, case, product)
+  }
+}
