@@ -1,10 +1,13 @@
 // Who holds what, and how each event changes that. Every method checks its event before it changes
 // anything. `event` is always the event's number in the history.
 import ./coins { Mint, Move, ParcelId, Place, keeps_grants }
+import ./effects { are_taken_apart, is_held_in_turn, is_taken_apart, one_more_is_taken_apart }
 import ./events { Buy, Consume, Craft, Gift, Id, Refusal, Side, Spend, Trade }
 import ./nesting {
   is_inside, is_nested, lists, same_nesting, same_recipes, same_states, state_of, stays_nested,
 }
+import ./plans { Revocation }
+import ./promises { are_in_place }
 
 // The oldest coins are at the front, and are spent first.
 type Wallet { balance: Int = 0, parcels: Deque<ParcelId> = Deque() }
@@ -299,8 +302,31 @@ fn Economy.hand_over(edit self, items: [Id], receiver: Str, event: Int) {
   }
 }
 
+// Carries out a plan that takes back these parcels of a source, and revokes these items.
+pub fn Economy.carry_out(
+  edit self,
+  source: Size,
+  recovered: [Size],
+  revocations: [Revocation],
+  event: Int,
+) {
+  proved require @is_sound() and are_in_place(revocations, @items)
+  claim @is_sound()
+  claim are_taken_apart(revocations, old @items, @items)
+
+  @recover(source, recovered, event)
+  for at, revocation in revocations {
+    invariant @is_sound() and are_taken_apart(revocations[..at], old @items, @items)
+
+    spec so_far = @items
+    proof is_held_in_turn(revocations, at, old @items, so_far)
+    @revoke(revocation.player, revocation.item, event)
+    proof one_more_is_taken_apart(revocations, at, old @items, so_far, @items)
+  }
+}
+
 // Takes back these parcels of a source, from wherever they are.
-pub fn Economy.recover(edit self, source: Size, parcels: [Size], event: Int) {
+fn Economy.recover(edit self, source: Size, parcels: [Size], event: Int) {
   claim identical(@items, old @items)
 
   for at in parcels {
@@ -315,15 +341,9 @@ pub fn Economy.recover(edit self, source: Size, parcels: [Size], event: Int) {
 
 // Takes an item from its holder, after `recover`. The holder gets its ingredients, and the coins
 // that are still in it.
-pub fn Economy.revoke(edit self, player: Str, item: Str, event: Int) {
-  require @holder_of(item) == player
-  proved require @is_sound()
-  claim @is_sound()
-  claim every holder: Text, other: Text {
-    if holds(old @items, holder, other) and (holder != player or other != item) {
-      holds(@items, holder, other)
-    }
-  }
+fn Economy.revoke(edit self, player: Str, item: Str, event: Int) {
+  proved require @is_sound() and holds(@items, player, item)
+  claim @is_sound() and is_taken_apart(player, item, old @items, @items)
 
   take_apart(edit @items, player, item, event)
   spec apart = @items
@@ -341,16 +361,8 @@ pub fn Economy.revoke(edit self, player: Str, item: Str, event: Int) {
 // Revokes an item, and gives its ingredients to the player who held it.
 fn take_apart(edit items: Map<Text, Item>, player: Str, item: Str, event: Int) {
   proved require is_nested(items) and holds(items, player, item)
-  claim is_nested(items) and same_recipes(old items, items)
-  claim keeps_trades(old items, items)
-  claim state_of(items, item) is some(:revoked)
-  claim every id: Text {
-    if is_inside(old items, id, item) {
-      holds(items, player, id)
-    } else {
-      id == item or state_of(items, id) == state_of(old items, id)
-    }
-  }
+  claim is_nested(items) and keeps_trades(old items, items)
+  claim is_taken_apart(player, item, old items, items)
 
   ingredients = copy items[item].ingredients
   prove every id: Text { lists(ingredients, id) == is_inside(items, id, item) }

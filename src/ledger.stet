@@ -1,12 +1,12 @@
 // The library's entry point. Record a game's events in a Ledger in the order that they happened,
 // and then ask it to reverse a purchase.
 import ./cases { Case }
-import ./economy { Economy, holds, keeps_trades, remembers }
+import ./economy { Economy, keeps_trades, remembers }
+import ./effects { items_follow_the_plan, keeps_other_items, moves_items, spares_traders }
 import ./events { Event, Refusal, Reversal }
 import ./planner
 import ./plans { Plan }
 import ./promises { is_right }
-import ./rules { traded_in_good_faith }
 
 pub type Outcome = planned(Plan) | already_reversed
 
@@ -54,12 +54,11 @@ spec fn Ledger.is_plan_for(self, reversal: Reversal, plan: Plan) -> Bool {
 // This ledger is the earlier one, after a first reversal of the purchase.
 spec fn Ledger.has_reversed(self, earlier: Ledger, reversal: Reversal) -> Bool {
   plan = @plans.get(reversal.purchase) else return false
-  earlier.is_plan_for(reversal, plan) and every player: Text, item: Text {
-    if traded_in_good_faith(earlier.economy.items, reversal, player, item)
-        and holds(earlier.economy.items, player, item) {
-      holds(@economy.items, player, item)
-    }
-  }
+  (before, after) = (earlier.economy, @economy)
+  earlier.is_plan_for(reversal, plan)
+    and moves_items(plan.revocations, before.items, after.items)
+    and keeps_other_items(plan.revocations, before.items, after.items)
+    and spares_traders(reversal, before.items, after.items)
 }
 
 pub fn Ledger.new() -> Ledger {
@@ -140,7 +139,7 @@ pub fn Ledger.preview(self, reversal: Reversal) -> Outcome {
 pub fn Ledger.reverse(edit self, reversal: Reversal) -> Outcome {
   claim if fails { identical(self, old self) }
   claim if succeeds { @is_reversed(reversal.purchase) }
-  claim if succeeds { result == (old self).preview(reversal) }
+  claim if (old self).preview(reversal) returns shown { succeeds and result == shown }
   claim if succeeds and result is :planned(plan) {
     @plan_of(reversal.purchase) == plan and @has_reversed(old self, reversal)
   }
@@ -160,13 +159,10 @@ pub fn Ledger.reverse(edit self, reversal: Reversal) -> Outcome {
 
   if @is_reversed(reversal.purchase) { return :already_reversed }
   decision = @decide(reversal)
-  number = @events.size + 1
-  @economy.recover(@payments[reversal.purchase].source, decision.recovered, number)
-  for revocation in decision.plan.revocations {
-    invariant @economy.is_sound()
-
-    @economy.revoke(revocation.player, revocation.item, number)
-  }
+  revocations = decision.plan.revocations
+  source = @payments[reversal.purchase].source
+  @economy.carry_out(source, decision.recovered, revocations, @events.size + 1)
+  proof items_follow_the_plan(revocations, reversal, old @economy.items, @economy.items)
 
   @events.push(:reversal(reversal))
   @plans[reversal.purchase] = decision.plan

@@ -20,6 +20,17 @@ pub spec fn is_intact(items: Map<Text, Item>, id: Text) -> Bool {
   state_of(items, id) is some(state) and state is not :revoked
 }
 
+// The player who has this item, alone or as an ingredient at any depth.
+pub spec fn owner_of(items: Map<Text, Item>, id: Text) -> Text? {
+  decreases items.size - serial(items, id)
+
+  match try state_of(items, id) {
+    :held(player) => player
+    :inside(product) if serial(items, product) > serial(items, id) => owner_of(items, product)
+    else => none
+  }
+}
+
 // The items form trees. Until a product is revoked, what's inside it is just what it was made from.
 pub spec fn is_nested(items: Map<Text, Item>) -> Bool {
   opaque

@@ -2,9 +2,11 @@
 import ./cases { Case }
 import ./coins { Parcel, Source }
 import ./economy { Item }
-import ./nesting { is_nested, is_newest_first }
+import ./nesting { is_inside, is_nested, is_newest_first, lists, nesting_of, owner_of }
 import ./plans { Cause, Plan, Removal, Revocation, Shortfall, Totals }
-import ./promises { is_right, removed_from, revokes, revokes_what_is_due, splits_costs }
+import ./promises {
+  are_in_place, is_right, removed_from, revokes, revokes_what_is_due, splits_costs,
+}
 import ./rules { due_from, is_protected, is_out_of_reach, keeps_gifts, tainted_in, tainted_part }
 import ./traces { Trace }
 import ./verdicts { Verdict, due_from_its_holder, judge_items, loser_of }
@@ -149,19 +151,30 @@ fn revocations_of(
   case: ProofOnly<Case>,
 ) -> List<Revocation> {
   proved require every id: Text { loser_of(verdicts, id) == due_from(source, items, case, id) }
-  proved require is_newest_first(items, revoked.keys())
+  proved require is_nested(items) and is_newest_first(items, revoked.keys())
   proved require every id: Text { revoked.has(id) == (loser_of(verdicts, id) is not none) }
   proved require every item, coins in revoked { coins == tainted_in(source, case, :item(item)) }
   claim result.sum(each => each.value_revoked) == revoked.values().sum()
   claim splits_costs(result, source, items, case)
-  claim revokes_what_is_due(result, source, items, case)
+  claim revokes_what_is_due(result, source, items, case) and are_in_place(result, items)
   claim every each in result { not is_protected(items, case, each.player, each.item) }
 
   revocations = revoked.map((item, coins) => revocation_of(item, coins, items, verdicts))
   prove revocations.map(each => each.item) == revoked.keys()
   prove every id: Text { revokes(revocations, id) == revoked.has(id) }
-  prove every each in revocations { not is_protected(items, case, each.player, each.item) } by {
+  prove every each in revocations {
+    not is_protected(items, case, each.player, each.item)
+      and owner_of(items, each.item) == each.player
+  } by {
     due_from_its_holder(source, items, case, each.item)
+  }
+
+  prove every each in revocations {
+    every part: Text {
+      lists(each.returned, part) == (is_inside(items, part, each.item) and not revoked.has(part))
+    }
+  } by {
+    nesting_of(items, each.item)
   }
 
   revocations

@@ -2,8 +2,8 @@
 // here is ever run.
 import ./cases { Case }
 import ./coins { Source }
-import ./economy { Item }
-import ./nesting { is_inside, is_newest_first }
+import ./economy { Item, holds }
+import ./nesting { is_inside, lists, owner_of, serial }
 import ./plans { Plan, Removal, Revocation, accounts_for_every_coin }
 import ./policy { Policy }
 import ./rules { due_from, is_protected, keeps_gifts, tainted_in }
@@ -19,6 +19,7 @@ pub spec fn is_right(plan: Plan, source: Source, items: Map<Text, Item>, case: C
     and empties_wallets(plan, source, case)
     and splits_costs(plan.revocations, source, items, case)
     and revokes_what_is_due(plan.revocations, source, items, case)
+    and are_in_place(plan.revocations, items)
 }
 
 // A small shortfall is written off whole. Of a larger one, only what's over the limit is.
@@ -66,24 +67,41 @@ pub spec fn revokes(revocations: [Revocation], item: Text) -> Bool {
   any each in revocations { each.item == item }
 }
 
-// The plan revokes just the items that the rules say, once each, and a product before its
-// ingredients. It gives back every ingredient of those that it doesn't revoke too.
+// The plan revokes just the items that the rules say.
 pub spec fn revokes_what_is_due(
   revocations: [Revocation],
   source: Source,
   items: Map<Text, Item>,
   case: Case,
 ) -> Bool {
-  is_newest_first(items, revocations.map(each => each.item))
-    and (every id: Text {
-      revokes(revocations, id) == (due_from(source, items, case, id) is not none)
-    })
+  (every id: Text {
+    revokes(revocations, id) == (due_from(source, items, case, id) is not none)
+  })
     and every each in revocations {
       due_from(source, items, case, each.item) == each.player
         and items.get(each.item) is some(item)
         and each.kind == item.kind
-        and each.part_of == (if item.state is :inside(product) { product } else { none })
-        and each.returned
-          == item.ingredients.filter(part => due_from(source, items, case, part) is none)
+    }
+}
+
+// The revocations can be carried out in order. Each names a different item, and the player who has
+// it, and comes after any that it's in. It returns all the ingredients that aren't revoked too.
+pub spec fn are_in_place(revocations: [Revocation], items: Map<Text, Item>) -> Bool {
+  (every later in 0..revocations.size {
+    every earlier in 0..later {
+      serial(items, revocations[earlier].item) > serial(items, revocations[later].item)
+    }
+  })
+    and every each in revocations {
+      owner_of(items, each.item) == each.player
+        and (if each.part_of is some(product) {
+          is_inside(items, each.item, product) and revokes(revocations, product)
+        } else {
+          holds(items, each.player, each.item)
+        })
+        and every part: Text {
+          lists(each.returned, part)
+            == (is_inside(items, part, each.item) and not revokes(revocations, part))
+        }
     }
 }

@@ -128,7 +128,7 @@ proof fn all_parts_are_done(
 pub proof fn due_from_its_holder(source: Source, items: Map<Text, Item>, case: Case, id: Text) {
   decreases items.size - serial(items, id)
   claim if due_from(source, items, case, id) is some(player) {
-    liable_holder(items, case, id) == player
+    liable_holder(items, case, id) == player and owner_of(items, id) == player
   }
 
   if state_of(items, id) is some(:inside(product)) and serial(items, product) > serial(items, id) {
