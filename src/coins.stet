@@ -1,6 +1,7 @@
 // Keeps track of where every coin is. Each purchase or free grant is a Source, whose coins are cut
 // into Parcels as they're spent. A parcel can be split or moved, but never made or lost, which is
 // why a reversal can account for every coin.
+part spots
 
 pub type Place =
   | wallet(player: Text)
@@ -18,7 +19,12 @@ pub data Move {
 }
 
 // Coins from one source that have stayed together so far.
-pub data Parcel { coins: Int, last_move: Size }
+pub type Parcel { pub readonly coins: Int, pub readonly last_move: Size, spot: ProofOnly<Spot> }
+
+// `spot` isn't stored, and would otherwise leave a Ledger without `==`.
+Parcel is Equal {
+  fn equals(self, other: Parcel) -> Bool { @coins == other.coins and @last_move == other.last_move }
+}
 
 pub type Source {
   pub readonly coins: Int,
@@ -28,13 +34,22 @@ pub type Source {
   // Every coin is in exactly one parcel.
   claim @parcels.sum(parcel => parcel.coins) == @coins
   claim every parcel in @parcels { parcel.coins > 0 }
+  claim every parcel in @parcels {
+    parcel.last_move < @moves.size
+      and if parcel.spot is :at(place) {
+        place == @moves[parcel.last_move].to
+      } else {
+        @moves[parcel.last_move].to is not :recovered
+      }
+  }
   claim every method { @coins == old @coins }
 
 fn Source.new(coins: Int, take first: Move) -> Source {
   require coins > 0
   claim result.coins == coins
 
-  Source { coins, parcels: [Parcel { coins, last_move: 0 }], moves: [first] }
+  parcel = Parcel { coins, last_move: 0, spot: proof_only(:at(first.to)) }
+  Source { coins, parcels: [parcel], moves: [first] }
 }
 
 // Cuts a new parcel out of the one at `at`, and returns its position.
@@ -42,13 +57,21 @@ fn Source.split(edit self, at: Size, coins: Int) -> Size {
   require at < @parcels.size and 0 < coins < @parcels[at].coins
 
   @parcels[at].coins -= coins
-  @parcels.push(Parcel { coins, last_move: @parcels[at].last_move })
+  @parcels.push(Parcel { ..@parcels[at], coins })
   @parcels.size - 1
 }
 
 fn Source.move(edit self, at: Size, take move: Move) {
   @moves.push(Move { ..move, previous: @parcels[at].last_move })
   @parcels[at].last_move = @moves.size - 1
+  @parcels[at].spot = proof_only(:at(@moves[@moves.size - 1].to))
+}
+
+fn Source.pick_up(edit self, at: Size, to: ProofOnly<Spot>) {
+  proved require to is not :at(_)
+
+  @parcels[at].spot =
+    proof_only(if @parcels[at].spot is :at(:recovered) { @parcels[at].spot } else { to })
 }
 
 pub fn Source.place_of(self, parcel: Parcel) -> read Place { @moves[parcel.last_move].to }
@@ -65,38 +88,105 @@ pub spec fn keeps_grants(before: Mint, after: Mint) -> Bool {
     and every at in 0..before.sources.size { after.sources[at].coins == before.sources[at].coins }
 }
 
-pub fn Mint.new() -> Mint { Mint { sources: [] } }
+pub fn Mint.new() -> Mint {
+  claim every id: ParcelId { result.spot_of(id) is none }
+  claim every spot: Spot { result.coins_at(spot) == 0 }
+
+  Mint { sources: [] }
+}
 
 // Starts a new source, and returns its only parcel.
 pub fn Mint.issue(edit self, coins: Int, take first: Move) -> ParcelId {
+  claim (old self).spot_of(result) is none and @amount_of(result) == coins
+  claim result.source < @sources.size and @sources[result.source].coins == coins
+  claim every id: ParcelId {
+    @spot_of(id) == if id == result { Spot.at(old first.to) } else { (old self).spot_of(id) }
+  }
+
+  claim every spot: Spot {
+    @coins_at(spot) == (old self).coins_at(spot) + if spot == :at(old first.to) { coins } else { 0 }
+  }
+
   @sources.push(Source.new(coins, first))
   ParcelId { source: @sources.size - 1, at: 0 }
 }
 
-pub fn Mint.coins_in(self, id: ParcelId) -> Int { @sources[id.source].parcels[id.at].coins }
+pub fn Mint.coins_in(self, id: ParcelId) -> Int {
+  claim result == @amount_of(id)
+
+  @sources[id.source].parcels[id.at].coins
+}
 
 pub fn Mint.place_of(self, id: ParcelId) -> read Place {
+  claim @spot_of(id) is some(spot)
+    and if spot is :at(place) { result == place } else { result is not :recovered }
+
   source = @sources[id.source]
   source.place_of(source.parcels[id.at])
 }
 
-pub fn Mint.move(edit self, id: ParcelId, take move: Move) { @sources[id.source].move(id.at, move) }
+pub fn Mint.move(edit self, id: ParcelId, take move: Move) {
+  claim relocates(old self, self, id, :at(old move.to))
+
+  @sources[id.source].move(id.at, move)
+}
+
+// Notes, just for the proofs, that a parcel is on its way somewhere. A recovered one stays put.
+pub fn Mint.pick_up(edit self, id: ParcelId, to: ProofOnly<Spot>) {
+  proved require to is not :at(_)
+  claim relocates(
+    old self,
+    self,
+    id,
+    if (old self).is_recovered(id) { :at(:recovered) } else { to },
+  )
+
+  @sources[id.source].pick_up(id.at, to)
+}
+
+// Cuts a new parcel out of this one, and leaves it in the same spot.
+fn Mint.split(edit self, id: ParcelId, coins: Int) -> ParcelId {
+  claim (old self).spot_of(result) is none and @amount_of(result) == coins
+  claim every other: ParcelId {
+    @spot_of(other) == (old self).spot_of(if other == result { id } else { other })
+  }
+
+  claim every spot: Spot { @coins_at(spot) == (old self).coins_at(spot) }
+
+  ParcelId { ..id, at: @sources[id.source].split(id.at, coins) }
+}
 
 // Takes exactly `coins` from the front of a queue that has that many, splitting the last parcel if
 // it's too large. A reversal leaves the parcels that it recovers in their queues, so that it
 // needn't search them, and they're dropped here.
-pub fn Mint.take_front(edit self, edit queue: Deque<ParcelId>, coins: Int) -> List<ParcelId> {
+pub fn Mint.take_front(
+  edit self,
+  edit queue: Deque<ParcelId>,
+  coins: Int,
+  from: ProofOnly<Spot>,
+  to: ProofOnly<Spot>,
+) -> List<ParcelId> {
+  proved require coins >= 0 and from != to and from != :at(:recovered) and to is not :at(_)
+  proved require @is_listing(queue.items(), from) and @coins_at(to) == 0
+  claim @is_listing(queue.items(), from) and @is_listing(result, to)
+  claim transfers(old self, self, from, to, coins)
+
+  proof is_empty_without_coins(self, to)
   var taken = List<ParcelId>(), needed = coins
   while needed > 0 {
-    id = queue.pop_front() else panic("the caller checked that there are enough coins")
+    invariant needed >= 0 and keeps_grants(old self, self)
+    invariant @is_listing(queue.items(), from) and @is_listing(taken, to)
+    invariant transfers(old self, self, from, to, coins - needed)
+
+    var id = queue.pop_front() else panic("the caller checked that there are enough coins")
     if @place_of(id) is :recovered { continue }
     if @coins_in(id) > needed {
-      taken.push(ParcelId { ..id, at: @sources[id.source].split(id.at, needed) })
       queue.push_front(id)
-      break
+      id = @split(id, needed)
     }
 
     needed -= @coins_in(id)
+    @pick_up(id, to)
     taken.push(id)
   }
 

@@ -7,10 +7,14 @@ fn Mint.queue_of(edit self, amounts: [Int]) -> Deque<ParcelId> {
   queue
 }
 
+fn Mint.take_from_ann(edit self, edit queue: Deque<ParcelId>, coins: Int) -> List<ParcelId> {
+  @take_front(edit queue, coins, proof_only(:at(:wallet("ann"))), proof_only(:in_hand))
+}
+
 test "coins are taken from the front, and the last parcel is split" {
   var mint = Mint.new()
   var queue = mint.queue_of([10, 20, 30])
-  taken = mint.take_front(edit queue, 15)
+  taken = mint.take_from_ann(edit queue, 15)
   expect taken.map(id => (id.source, mint.coins_in(id))) == [(0, 10), (1, 5)]
   expect queue.map(id => (id.source, mint.coins_in(id))) == [(1, 15), (2, 30)]
 }
@@ -18,7 +22,7 @@ test "coins are taken from the front, and the last parcel is split" {
 test "the halves of a split parcel move separately" {
   var mint = Mint.new()
   var queue = mint.queue_of([10])
-  taken = mint.take_front(edit queue, 4)
+  taken = mint.take_from_ann(edit queue, 4)
   mint.move(taken[0], Move { event: 2, to: :spent("ann") })
   expect mint.place_of(taken[0]) == :spent("ann")
   expect mint.place_of(queue[0]) == :wallet("ann")
@@ -28,6 +32,6 @@ test "recovered coins can't be taken" {
   var mint = Mint.new()
   var queue = mint.queue_of([10, 20])
   mint.move(queue[0], Move { event: 2, to: :recovered })
-  expect mint.take_front(edit queue, 20) == [ParcelId { source: 1, at: 0 }]
+  expect mint.take_from_ann(edit queue, 20) == [ParcelId { source: 1, at: 0 }]
   expect queue.is_empty()
 }

@@ -1,12 +1,22 @@
 // What carrying out a plan is proved to do to the players. Nothing here is ever run.
-import ./economy { Item, holds }
+import ./economy { Economy, Item, holds }
 import ./events { Reversal }
 import ./nesting {
   is_inside, is_nested, lists, nesting_of, owner_of, same_recipes, serial, state_of,
 }
-import ./plans { Revocation }
-import ./promises { are_in_place, revokes }
+import ./plans { Plan, Revocation }
+import ./promises { are_in_place, refunded_to, removed_from, revokes }
 import ./rules { traded_in_good_faith }
+
+// Each wallet changes by exactly the plan's removals and refunds.
+pub spec fn moves_balances(plan: Plan, before: Economy, after: Economy) -> Bool {
+  every player: Text {
+    after.balance_of(player)
+      == before.balance_of(player)
+        - removed_from(plan.removals, player)
+        + refunded_to(plan.revocations, player)
+  }
+}
 
 // The items that the plan revokes are gone, those that it returns are with the player that it
 // names, and no other item has moved.

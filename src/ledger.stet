@@ -2,11 +2,13 @@
 // and then ask it to reverse a purchase.
 import ./cases { Case }
 import ./economy { Economy, keeps_trades, remembers }
-import ./effects { items_follow_the_plan, keeps_other_items, moves_items, spares_traders }
+import ./effects {
+  items_follow_the_plan, keeps_other_items, moves_balances, moves_items, spares_traders,
+}
 import ./events { Event, Refusal, Reversal }
 import ./planner
 import ./plans { Plan }
-import ./promises { is_right }
+import ./promises { is_recovered_by, is_right }
 
 pub type Outcome = planned(Plan) | already_reversed
 
@@ -56,6 +58,7 @@ spec fn Ledger.has_reversed(self, earlier: Ledger, reversal: Reversal) -> Bool {
   plan = @plans.get(reversal.purchase) else return false
   (before, after) = (earlier.economy, @economy)
   earlier.is_plan_for(reversal, plan)
+    and moves_balances(plan, before, after)
     and moves_items(plan.revocations, before.items, after.items)
     and keeps_other_items(plan.revocations, before.items, after.items)
     and spares_traders(reversal, before.items, after.items)
@@ -159,10 +162,14 @@ pub fn Ledger.reverse(edit self, reversal: Reversal) -> Outcome {
 
   if @is_reversed(reversal.purchase) { return :already_reversed }
   decision = @decide(reversal)
-  revocations = decision.plan.revocations
   source = @payments[reversal.purchase].source
-  @economy.carry_out(source, decision.recovered, revocations, @events.size + 1)
-  proof items_follow_the_plan(revocations, reversal, old @economy.items, @economy.items)
+  @economy.carry_out(decision.plan, source, decision.recovered, @events.size + 1)
+  proof items_follow_the_plan(
+    decision.plan.revocations,
+    reversal,
+    old @economy.items,
+    @economy.items,
+  )
 
   @events.push(:reversal(reversal))
   @plans[reversal.purchase] = decision.plan
@@ -171,6 +178,14 @@ pub fn Ledger.reverse(edit self, reversal: Reversal) -> Outcome {
 
 fn Ledger.decide(self, reversal: Reversal) -> planner.Decision {
   claim if succeeds { @is_plan_for(reversal, result.plan) }
+  claim if succeeds {
+    is_recovered_by(
+      result.plan,
+      @economy.mint.sources[@payments[reversal.purchase].source],
+      result.recovered,
+      @economy.items,
+    )
+  }
 
   payment = @payments.get(reversal.purchase) else fail Refusal.unknown_purchase(reversal.purchase)
 

@@ -105,3 +105,14 @@ pub proof fn nesting_of(items: Map<Text, Item>, id: Text) {
 
   if state_of(items, id) is some(:inside(product)) { prove is_inside(items, id, product) }
 }
+
+pub proof fn same_owner(before: Map<Text, Item>, after: Map<Text, Item>, id: Text) {
+  require same_states(before, after)
+  decreases before.size - serial(before, id)
+  claim owner_of(after, id) == owner_of(before, id)
+
+  if state_of(before, id) is some(:inside(product))
+      and serial(before, product) > serial(before, id) {
+    same_owner(before, after, product)
+  }
+}

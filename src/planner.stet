@@ -5,7 +5,7 @@ import ./economy { Item }
 import ./nesting { is_inside, is_nested, is_newest_first, lists, nesting_of, owner_of }
 import ./plans { Cause, Plan, Removal, Revocation, Shortfall, Totals }
 import ./promises {
-  are_in_place, is_right, removed_from, revokes, revokes_what_is_due, splits_costs,
+  are_in_place, is_recovered_by, is_right, removed_from, revokes, revokes_what_is_due, splits_costs,
 }
 import ./rules { due_from, is_protected, is_out_of_reach, keeps_gifts, tainted_in, tainted_part }
 import ./traces { Trace }
@@ -19,6 +19,7 @@ type Fate = removed(player: Text) | revoked(item: Text) | left(Cause)
 pub fn decide(source: Source, items: Map<Text, Item>, case: Case) -> Decision {
   proved require is_nested(items)
   claim is_right(result.plan, source, items, case)
+  claim is_recovered_by(result.plan, source, result.recovered, items)
 
   trace = Trace.new(source, case)
   verdicts = judge_items(trace, items, case)
@@ -55,6 +56,19 @@ data Tally {
   recovered: List<Size>,
 }
 
+// `recovered` has the parcels that make up the coins that are taken from each wallet and item.
+spec fn lists_parcels(
+  source: Source,
+  recovered: [Size],
+  removed: Map<Text, Int>,
+  revoked: Map<Text, Int>,
+) -> Bool {
+  recovered.all_distinct(at => at) and every name: Text {
+    source.coins_among(recovered, :wallet(name)) == (removed.get(name) else 0)
+      and source.coins_among(recovered, :item(name)) == (revoked.get(name) else 0)
+  }
+}
+
 fn tally(trace: Trace, verdicts: Map<Text, Verdict>, case: Case) -> Tally {
   spec source = trace.source
   proved require trace.follows(source, case)
@@ -71,6 +85,7 @@ fn tally(trace: Trace, verdicts: Map<Text, Verdict>, case: Case) -> Tally {
 
   claim result.revoked.keys() == verdicts.keys().filter(id => loser_of(verdicts, id) is not none)
   claim every item, coins in result.revoked { coins == tainted_in(source, case, :item(item)) }
+  claim lists_parcels(source, result.recovered, result.removed, result.revoked)
 
   var revoked = items_to_revoke(verdicts)
   spec chosen = revoked.keys()
@@ -88,6 +103,8 @@ fn tally(trace: Trace, verdicts: Map<Text, Verdict>, case: Case) -> Tally {
           == source.parcels[..at].sum(each => tainted_part(source, case, each, :wallet(player)))
     }
 
+    invariant every earlier in recovered { earlier < at }
+    invariant lists_parcels(source, recovered, removed, revoked)
     invariant revoked.keys() == chosen
     invariant every item, coins in revoked {
       verdicts.get(item) is some(:revoke(_))

@@ -105,3 +105,28 @@ pub spec fn are_in_place(revocations: [Revocation], items: Map<Text, Item>) -> B
         }
     }
 }
+
+pub spec fn refunded_to(revocations: [Revocation], player: Text) -> Int {
+  revocations.sum(each => if each.player == player { each.coins_refunded } else { 0 })
+}
+
+// Recovering these parcels of the source takes just the coins that the plan says, from each wallet
+// and each item.
+pub spec fn is_recovered_by(
+  plan: Plan,
+  source: Source,
+  recovered: [Size],
+  items: Map<Text, Item>,
+) -> Bool {
+  recovered.all_distinct(at => at)
+    and (every player: Text {
+      source.coins_among(recovered, :wallet(player)) == removed_from(plan.removals, player)
+    })
+    and (every id: Text {
+      revokes(plan.revocations, id) or source.coins_among(recovered, :item(id)) == 0
+    })
+    and every each in plan.revocations {
+      items.get(each.item) is some(item)
+        and each.coins_refunded == item.cost - source.coins_among(recovered, :item(each.item))
+    }
+}
