@@ -7,7 +7,8 @@ import ./coins {
   same_amounts, keeps_grants, relocates, shifts, transfers,
 }
 import ./effects {
-  moves_balances, are_taken_apart, is_held_in_turn, is_taken_apart, one_more_is_taken_apart,
+  moves_balances, are_taken_apart, is_held_in_turn, is_kept_or_refunded, is_taken_apart,
+  one_more_is_taken_apart,
 }
 import ./events { Buy, Consume, Craft, Gift, Id, Refusal, Side, Spend, Trade }
 import ./nesting {
@@ -471,6 +472,10 @@ pub fn Economy.carry_out(edit self, plan: Plan, source: Size, recovered: [Size],
     and is_recovered_by(plan, @mint.sources[source], recovered, @items)
   claim @is_sound() and are_taken_apart(revocations, old @items, @items)
   claim moves_balances(plan, old self, self)
+  claim every id: ParcelId {
+    (id.source == source and recovered.has(id.at))
+      or is_kept_or_refunded(revocations, old @mint, @mint, id)
+  }
 
   @recover(source, recovered, event)
   spec start = self
@@ -479,6 +484,10 @@ pub fn Economy.carry_out(edit self, plan: Plan, source: Size, recovered: [Size],
     invariant is_nested(@items) and @is_filed() and is_at_rest(@mint)
     invariant keeps_grants(old @mint, @mint) and keeps_trades(old @items, @items)
     invariant are_taken_apart(revocations[..at], old @items, @items)
+    invariant every id: ParcelId {
+      is_kept_or_refunded(revocations[..at], start.mint, @mint, id)
+    }
+
     invariant every id: Text {
       @coins_in_item(id) == if revokes(revocations[..at], id) { 0 } else { start.coins_in_item(id) }
     }

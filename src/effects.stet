@@ -1,12 +1,14 @@
 // What carrying out a plan is proved to do to the players. Nothing here is ever run.
+import ./cases { Case }
+import ./coins { Mint, ParcelId, Spot, is_empty_without_coins }
 import ./economy { Economy, Item, holds }
 import ./events { Reversal }
 import ./nesting {
-  is_inside, is_nested, lists, nesting_of, owner_of, same_recipes, serial, state_of,
+  is_inside, is_intact, is_nested, lists, nesting_of, owner_of, same_recipes, serial, state_of,
 }
 import ./plans { Plan, Revocation }
-import ./promises { are_in_place, refunded_to, removed_from, revokes }
-import ./rules { traded_in_good_faith }
+import ./promises { are_in_place, are_within_reach, refunded_to, removed_from, revokes }
+import ./rules { is_out_of_reach, traded_in_good_faith }
 
 // Each wallet changes by exactly the plan's removals and refunds.
 pub spec fn moves_balances(plan: Plan, before: Economy, after: Economy) -> Bool {
@@ -47,6 +49,38 @@ pub spec fn keeps_other_items(
   }
 }
 
+// The player who has a parcel, in their wallet or in any of their items.
+spec fn owner_of_parcel(economy: Economy, id: ParcelId) -> Text? {
+  match try economy.mint.spot_of(id) {
+    :at(:wallet(player)) => player
+    :at(:item(item)) => owner_of(economy.items, item)
+    else => none
+  }
+}
+
+// The parcel came from the purchase whose coins are `source`, and is still within reach.
+spec fn is_tainted(mint: Mint, source: Size, case: Case, id: ParcelId) -> Bool {
+  id.source == source
+    and mint.sources.get(source) is some(coins)
+    and coins.parcels.get(id.at) is some(parcel)
+    and not is_out_of_reach(coins.moves, parcel.last_move, case)
+}
+
+// Every untainted coin belongs to the same player as before. It stays where it was, unless that was
+// in an item that's now revoked, and then it's in that player's wallet.
+pub spec fn keeps_clean_coins(source: Size, case: Case, before: Economy, after: Economy) -> Bool {
+  every id: ParcelId {
+    is_tainted(before.mint, source, case, id)
+      or (after.mint.amount_of(id) == before.mint.amount_of(id)
+        and owner_of_parcel(after, id) == owner_of_parcel(before, id)
+        and match before.mint.spot_of(id) {
+          some(:at(:item(item))) if state_of(after.items, item) is some(:revoked) =>
+            after.mint.spot_of(id) is some(:at(:wallet(_)))
+          else => after.mint.spot_of(id) == before.mint.spot_of(id)
+        })
+  }
+}
+
 // A player who traded for an item in good faith still has it. If they held it, or it was an
 // ingredient of something that's now revoked, they hold it.
 pub spec fn spares_traders(
@@ -80,6 +114,23 @@ pub spec fn are_taken_apart(
         })
         or (state_of(after, id) == state_of(before, id)
           and every each in revocations { not is_inside(before, id, each.item) })
+    }
+}
+
+// How a parcel stands once these have been revoked, if it wasn't recovered.
+pub spec fn is_kept_or_refunded(
+  revocations: [Revocation],
+  before: Mint,
+  after: Mint,
+  id: ParcelId,
+) -> Bool {
+  after.amount_of(id) == before.amount_of(id)
+    and if before.spot_of(id) is some(:at(:item(item))) and revokes(revocations, item) {
+      any each in revocations {
+        each.item == item and after.spot_of(id) == Spot.at(:wallet(each.player))
+      }
+    } else {
+      after.spot_of(id) == before.spot_of(id)
     }
 }
 
@@ -149,6 +200,33 @@ pub proof fn items_follow_the_plan(
     } by {
       keeps_its_owner(revocations, before, after, id)
     }
+  }
+}
+
+pub proof fn coins_follow_the_plan(
+  revocations: [Revocation],
+  source: Size,
+  recovered: [Size],
+  case: Case,
+  before: Economy,
+  after: Economy,
+) {
+  require before.is_sound() and are_in_place(revocations, before.items)
+  require source < before.mint.sources.size
+    and are_within_reach(before.mint.sources[source], recovered, case)
+  require are_taken_apart(revocations, before.items, after.items)
+  require keeps_other_items(revocations, before.items, after.items)
+  require every id: ParcelId {
+    (id.source == source and recovered.has(id.at))
+      or is_kept_or_refunded(revocations, before.mint, after.mint, id)
+  }
+
+  claim keeps_clean_coins(source, case, before, after)
+
+  prove every id: ParcelId {
+    if before.mint.spot_of(id) is some(:at(:item(item))) { is_intact(before.items, item) }
+  } by {
+    is_empty_without_coins(before.mint, before.mint.spot_of(id) else :in_hand)
   }
 }
 

@@ -1,14 +1,16 @@
 // The library's entry point. Record a game's events in a Ledger in the order that they happened,
 // and then ask it to reverse a purchase.
 import ./cases { Case }
-import ./economy { Economy, keeps_trades, remembers }
+import ./coins { is_empty_without_coins }
+import ./economy { Economy, holds, keeps_trades, remembers }
 import ./effects {
-  items_follow_the_plan, keeps_other_items, moves_balances, moves_items, spares_traders,
+  coins_follow_the_plan, items_follow_the_plan, keeps_clean_coins, keeps_other_items,
+  moves_balances, moves_items, spares_traders,
 }
 import ./events { Event, Refusal, Reversal }
 import ./planner
 import ./plans { Plan }
-import ./promises { is_recovered_by, is_right }
+import ./promises { are_within_reach, is_recovered_by, is_right }
 
 pub type Outcome = planned(Plan) | already_reversed
 
@@ -56,11 +58,13 @@ spec fn Ledger.is_plan_for(self, reversal: Reversal, plan: Plan) -> Bool {
 // This ledger is the earlier one, after a first reversal of the purchase.
 spec fn Ledger.has_reversed(self, earlier: Ledger, reversal: Reversal) -> Bool {
   plan = @plans.get(reversal.purchase) else return false
+  payment = earlier.payments.get(reversal.purchase) else return false
   (before, after) = (earlier.economy, @economy)
   earlier.is_plan_for(reversal, plan)
     and moves_balances(plan, before, after)
     and moves_items(plan.revocations, before.items, after.items)
     and keeps_other_items(plan.revocations, before.items, after.items)
+    and keeps_clean_coins(payment.source, Case { payer: payment.payer, reversal }, before, after)
     and spares_traders(reversal, before.items, after.items)
 }
 
@@ -68,10 +72,19 @@ pub fn Ledger.new() -> Ledger {
   Ledger { events: [], economy: Economy.new(), payments: Map(), plans: Map() }
 }
 
-pub fn Ledger.balance(self, player: Str) -> Int { @economy.balance(player) }
+pub fn Ledger.balance(self, player: Str) -> Int {
+  claim result == @economy.balance_of(player) and result >= 0
+
+  proof is_empty_without_coins(@economy.mint, :at(:wallet(player)))
+  @economy.balance(player)
+}
 
 // Nobody holds an item that is unknown, consumed, revoked or crafted into another.
-pub fn Ledger.holder_of(self, item: Str) -> Str? { @economy.holder_of(item) }
+pub fn Ledger.holder_of(self, item: Str) -> Str? {
+  claim every player: Text { (result == player) == holds(@economy.items, player, item) }
+
+  @economy.holder_of(item)
+}
 
 pub fn Ledger.kind_of(self, item: Str) -> Str? { (try @economy.items.get(item)).kind }
 
@@ -170,6 +183,15 @@ pub fn Ledger.reverse(edit self, reversal: Reversal) -> Outcome {
     old @economy.items,
     @economy.items,
   )
+  spec case = Case { payer: decision.plan.payer, reversal }
+  proof coins_follow_the_plan(
+    decision.plan.revocations,
+    source,
+    decision.recovered,
+    case,
+    old @economy,
+    @economy,
+  )
 
   @events.push(:reversal(reversal))
   @plans[reversal.purchase] = decision.plan
@@ -179,12 +201,10 @@ pub fn Ledger.reverse(edit self, reversal: Reversal) -> Outcome {
 fn Ledger.decide(self, reversal: Reversal) -> planner.Decision {
   claim if succeeds { @is_plan_for(reversal, result.plan) }
   claim if succeeds {
-    is_recovered_by(
-      result.plan,
-      @economy.mint.sources[@payments[reversal.purchase].source],
-      result.recovered,
-      @economy.items,
-    )
+    @payments.get(reversal.purchase) is some(paid)
+      and @economy.mint.sources.get(paid.source) is some(source)
+      and is_recovered_by(result.plan, source, result.recovered, @economy.items)
+      and are_within_reach(source, result.recovered, Case { payer: paid.payer, reversal })
   }
 
   payment = @payments.get(reversal.purchase) else fail Refusal.unknown_purchase(reversal.purchase)

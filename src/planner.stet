@@ -5,7 +5,8 @@ import ./economy { Item }
 import ./nesting { is_inside, is_nested, is_newest_first, lists, nesting_of, owner_of }
 import ./plans { Cause, Plan, Removal, Revocation, Shortfall, Totals }
 import ./promises {
-  are_in_place, is_recovered_by, is_right, removed_from, revokes, revokes_what_is_due, splits_costs,
+  are_in_place, are_within_reach, is_recovered_by, is_right, removed_from, revokes,
+  revokes_what_is_due, splits_costs,
 }
 import ./rules { due_from, is_protected, is_out_of_reach, keeps_gifts, tainted_in, tainted_part }
 import ./traces { Trace }
@@ -20,6 +21,7 @@ pub fn decide(source: Source, items: Map<Text, Item>, case: Case) -> Decision {
   proved require is_nested(items)
   claim is_right(result.plan, source, items, case)
   claim is_recovered_by(result.plan, source, result.recovered, items)
+  claim are_within_reach(source, result.recovered, case)
 
   trace = Trace.new(source, case)
   verdicts = judge_items(trace, items, case)
@@ -85,6 +87,7 @@ fn tally(trace: Trace, verdicts: Map<Text, Verdict>, case: Case) -> Tally {
 
   claim result.revoked.keys() == verdicts.keys().filter(id => loser_of(verdicts, id) is not none)
   claim every item, coins in result.revoked { coins == tainted_in(source, case, :item(item)) }
+  claim are_within_reach(source, result.recovered, case)
   claim lists_parcels(source, result.recovered, result.removed, result.revoked)
 
   var revoked = items_to_revoke(verdicts)
@@ -104,6 +107,7 @@ fn tally(trace: Trace, verdicts: Map<Text, Verdict>, case: Case) -> Tally {
     }
 
     invariant every earlier in recovered { earlier < at }
+    invariant are_within_reach(source, recovered, case)
     invariant lists_parcels(source, recovered, removed, revoked)
     invariant revoked.keys() == chosen
     invariant every item, coins in revoked {

@@ -6,7 +6,7 @@ import ./economy { Item, holds }
 import ./nesting { is_inside, lists, owner_of, serial }
 import ./plans { Plan, Removal, Revocation, accounts_for_every_coin }
 import ./policy { Policy }
-import ./rules { due_from, is_protected, keeps_gifts, tainted_in }
+import ./rules { due_from, is_out_of_reach, is_protected, keeps_gifts, tainted_in }
 
 // `source` has the coins that the purchase granted.
 pub spec fn is_right(plan: Plan, source: Source, items: Map<Text, Item>, case: Case) -> Bool {
@@ -129,4 +129,11 @@ pub spec fn is_recovered_by(
       items.get(each.item) is some(item)
         and each.coins_refunded == item.cost - source.coins_among(recovered, :item(each.item))
     }
+}
+
+pub spec fn are_within_reach(source: Source, positions: [Size], case: Case) -> Bool {
+  every at in positions {
+    source.parcels.get(at) is some(parcel)
+      and not is_out_of_reach(source.moves, parcel.last_move, case)
+  }
 }
