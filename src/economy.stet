@@ -1,6 +1,6 @@
 // Who holds what, and how each event changes that. Every method checks its event before it changes
 // anything. `event` is always the event's number in the history.
-part soundness
+part conditions, soundness
 
 import ./coins {
   Mint, Move, ParcelId, Place, Spot, Source, empties, is_empty_without_coins, recovers,
@@ -10,7 +10,7 @@ import ./effects {
   moves_balances, are_taken_apart, is_held_in_turn, is_kept_or_refunded, is_taken_apart,
   one_more_is_taken_apart,
 }
-import ./events { Buy, Consume, Craft, Gift, Id, Refusal, Side, Spend, Trade }
+import ./events { Buy, Consume, Craft, Gift, Id, Refusal, Side, SomeCoins, Spend, Trade }
 import ./nesting {
   is_inside, is_intact, is_nested, lists, nesting_of, owner_of, same_owner, same_nesting,
   same_recipes, same_states, state_of, stays_nested,
@@ -65,11 +65,6 @@ pub spec fn holds(items: Map<Text, Item>, player: Text, item: Text) -> Bool {
   items.get(item) is some(found) and found.state is :held(holder) and holder == player
 }
 
-// The player holds each of these, and none is listed twice.
-spec fn holds_all(items: Map<Text, Item>, player: Text, ids: [Id]) -> Bool {
-  ids.all_distinct(id => id) and every id in ids { holds(items, player, id) }
-}
-
 // Each side is known to have traded for the other's items.
 pub spec fn remembers(items: Map<Text, Item>, trade: Trade) -> Bool {
   (every item in trade.first.items { has_traded_for(items, trade.second.player, item) })
@@ -105,9 +100,10 @@ pub fn Economy.holder_of(self, item: Str) -> Str? {
 }
 
 // Gives a player new coins, and returns the position of their source in the mint.
-pub fn Economy.issue(edit self, player: Str, coins: Int, event: Int) -> Size {
+pub fn Economy.issue(edit self, player: Str, coins: SomeCoins, event: Int) -> Size {
   proved require @is_sound()
   claim @is_sound()
+  claim succeeds == (old self).can_issue(coins)
   claim if fails { identical(self, old self) }
   claim if succeeds {
     result < @mint.sources.size and @mint.sources[result].coins == coins
@@ -122,6 +118,7 @@ pub fn Economy.issue(edit self, player: Str, coins: Int, event: Int) -> Size {
 pub fn Economy.spend(edit self, spend: Spend, event: Int) {
   proved require @is_sound()
   claim @is_sound()
+  claim succeeds == (old self).has(spend.player, spend.coins, [])
   claim if fails { identical(self, old self) }
 
   @check_coins(spend.player, spend.coins)
@@ -132,6 +129,7 @@ pub fn Economy.spend(edit self, spend: Spend, event: Int) {
 pub fn Economy.buy(edit self, buy: Buy, event: Int) {
   proved require @is_sound()
   claim @is_sound()
+  claim succeeds == (old self).can_make(buy.player, buy.item, buy.coins, [])
   claim if fails { identical(self, old self) }
 
   Buy { player, item, kind, coins } = buy
@@ -141,6 +139,7 @@ pub fn Economy.buy(edit self, buy: Buy, event: Int) {
 pub fn Economy.craft(edit self, craft: Craft, event: Int) {
   proved require @is_sound()
   claim @is_sound()
+  claim succeeds == (old self).can_make(craft.player, craft.item, craft.coins, craft.ingredients)
   claim if fails { identical(self, old self) }
 
   if @items.has(craft.item) { fail Refusal.item_exists(craft.item) }
@@ -189,6 +188,7 @@ fn add_item(edit items: Map<Text, Item>, craft: Craft, event: Int) {
 pub fn Economy.consume(edit self, consume: Consume, event: Int) {
   proved require @is_sound()
   claim @is_sound()
+  claim succeeds == holds(old @items, consume.player, consume.item)
   claim if fails { identical(self, old self) }
 
   @check_items(consume.player, [consume.item])
@@ -199,6 +199,7 @@ pub fn Economy.consume(edit self, consume: Consume, event: Int) {
 pub fn Economy.gift(edit self, gift: Gift, event: Int) {
   proved require @is_sound()
   claim @is_sound()
+  claim succeeds == (old self).can_give(gift.from, gift.to, gift.coins, gift.items)
   claim if fails { identical(self, old self) }
 
   if gift.from == gift.to { fail Refusal.same_player(gift.from) }
@@ -221,6 +222,7 @@ pub fn Economy.gift(edit self, gift: Gift, event: Int) {
 pub fn Economy.trade(edit self, trade: Trade, event: Int) {
   proved require @is_sound()
   claim @is_sound()
+  claim succeeds == (old self).can_trade(trade)
   claim if fails { identical(self, old self) }
   claim if succeeds { remembers(@items, trade) }
 
@@ -574,12 +576,12 @@ fn Economy.check_giver(self, player: Str, coins: Int, items: [Id]) {
 }
 
 fn Economy.check_items(self, player: Str, items: [Id]) {
-  claim if succeeds { holds_all(@items, player, items) }
+  claim succeeds == holds_all(@items, player, items)
 
   var seen = Set<Text>()
   for at, item in items {
     invariant holds_all(@items, player, items[..at])
-    invariant every earlier in items[..at] { seen.has(earlier) }
+    invariant every id: Text { seen.has(id) == lists(items[..at], id) }
 
     if @holder_of(item) != player { fail Refusal.item_not_held(player, item) }
     if not seen.add(item) { fail Refusal.item_repeated(item) }

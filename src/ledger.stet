@@ -47,6 +47,28 @@ pub type Ledger {
     }
   }
 
+// The event can have happened next.
+spec fn Ledger.allows(self, event: Event) -> Bool {
+  match event {
+    :purchase(e) => not @payments.has(e.purchase) and @economy.can_issue(e.coins)
+    :grant(e) => @economy.can_issue(e.coins)
+    :spend(e) => @economy.has(e.player, e.coins, [])
+    :buy(e) => @economy.can_make(e.player, e.item, e.coins, [])
+    :craft(e) => @economy.can_make(e.player, e.item, e.coins, e.ingredients)
+    :consume(e) => holds(@economy.items, e.player, e.item)
+    :gift(e) => @economy.can_give(e.from, e.to, e.coins, e.items)
+    :trade(e) => @economy.can_trade(e)
+    :reversal(e) => @allows_reversal(e)
+  }
+}
+
+// A first reversal is only refused for a name that isn't known, and a second one never is.
+spec fn Ledger.allows_reversal(self, reversal: Reversal) -> Bool {
+  @plans.has(reversal.purchase)
+    or (@payments.has(reversal.purchase)
+      and every player in reversal.bad_faith { @economy.has_player(player) })
+}
+
 // The plan keeps every promise, for a reversal of this ledger as it stands.
 spec fn Ledger.is_plan_for(self, reversal: Reversal, plan: Plan) -> Bool {
   payment = @payments.get(reversal.purchase) else return false
@@ -97,6 +119,7 @@ pub fn Ledger.plan_of(self, purchase: Str) -> read Plan? { @plans.get(purchase) 
 
 // Adds the next event of the history, or refuses it if it can't have happened.
 pub fn Ledger.record(edit self, take event: Event) {
+  claim succeeds == (old self).allows(old event)
   claim if fails { identical(self, old self) }
   claim if succeeds and old event is :trade(deal) { remembers(@economy.items, deal) }
   claim if succeeds and old event is :purchase(bought) {
@@ -141,6 +164,7 @@ pub fn Ledger.record(edit self, take event: Event) {
 
 // Returns what `reverse` would, without changing anything.
 pub fn Ledger.preview(self, reversal: Reversal) -> Outcome {
+  claim succeeds == @allows_reversal(reversal)
   claim if succeeds {
     (result is :already_reversed) == @is_reversed(reversal.purchase)
   }
@@ -153,17 +177,12 @@ pub fn Ledger.preview(self, reversal: Reversal) -> Outcome {
 // Plans a reversal, carries it out in the ledger, and adds it to the history. The caller then has
 // to carry the plan out in the game.
 pub fn Ledger.reverse(edit self, reversal: Reversal) -> Outcome {
+  claim succeeds == (old self).allows_reversal(reversal)
   claim if fails { identical(self, old self) }
   claim if succeeds { @is_reversed(reversal.purchase) }
   claim if (old self).preview(reversal) returns shown { succeeds and result == shown }
   claim if succeeds and result is :planned(plan) {
     @plan_of(reversal.purchase) == plan and @has_reversed(old self, reversal)
-  }
-
-  // It's only refused for a name that it doesn't know.
-  claim if fails {
-    @granted_by(reversal.purchase) is none
-      or reversal.bad_faith.any(player => not @economy.has_player(player))
   }
 
   // A second reversal takes nothing, whatever its policy.
