@@ -55,9 +55,9 @@ pub spec fn has_traded_for(items: Map<Text, Item>, player: Text, item: Text) -> 
   items.get(item) is some(found) and found.traders.has(player)
 }
 
-pub spec fn keeps_trades(before: Map<Text, Item>, after: Map<Text, Item>) -> Bool {
+pub spec fn same_traders(before: Map<Text, Item>, after: Map<Text, Item>) -> Bool {
   every player: Text, item: Text {
-    if has_traded_for(before, player, item) { has_traded_for(after, player, item) }
+    has_traded_for(after, player, item) == has_traded_for(before, player, item)
   }
 }
 
@@ -65,10 +65,14 @@ pub spec fn holds(items: Map<Text, Item>, player: Text, item: Text) -> Bool {
   items.get(item) is some(found) and found.state is :held(holder) and holder == player
 }
 
-// Each side is known to have traded for the other's items.
-pub spec fn remembers(items: Map<Text, Item>, trade: Trade) -> Bool {
-  (every item in trade.first.items { has_traded_for(items, trade.second.player, item) })
-    and (every item in trade.second.items { has_traded_for(items, trade.first.player, item) })
+// Each side is now known to have traded for the other's items, and that's all that's new.
+pub spec fn remembers(before: Map<Text, Item>, after: Map<Text, Item>, trade: Trade) -> Bool {
+  every player: Text, item: Text {
+    has_traded_for(after, player, item)
+      == (has_traded_for(before, player, item)
+        or (player == trade.second.player and lists(trade.first.items, item))
+        or (player == trade.first.player and lists(trade.second.items, item)))
+  }
 }
 
 pub type Economy {
@@ -81,8 +85,8 @@ pub type Economy {
 }
   claim every method { keeps_grants((old self).mint, @mint) }
 
-  // A trade is never forgotten.
-  claim every method { keeps_trades((old self).items, @items) }
+  // A trade is never forgotten, and nothing else counts as one.
+  claim every method except [trade, hand_over] { same_traders((old self).items, @items) }
 
 pub fn Economy.new() -> Economy {
   claim result.is_sound()
@@ -156,13 +160,13 @@ pub fn Economy.craft(edit self, craft: Craft, event: Int) {
 fn add_item(edit items: Map<Text, Item>, craft: Craft, event: Int) {
   proved require is_nested(items) and not items.has(craft.item)
   proved require holds_all(items, craft.player, craft.ingredients)
-  claim is_nested(items) and keeps_trades(old items, items) and same_parcels(old items, items)
+  claim is_nested(items) and same_traders(old items, items) and same_parcels(old items, items)
   claim every id: Text {
     worth_of(items, id) == if id == craft.item { Int(craft.coins) } else { worth_of(old items, id) }
   }
 
   for at, ingredient in craft.ingredients {
-    invariant same_recipes(old items, items) and keeps_trades(old items, items)
+    invariant same_recipes(old items, items) and same_traders(old items, items)
     invariant same_parcels(old items, items)
     invariant every id: Text {
       if lists(craft.ingredients[..at], id) {
@@ -224,7 +228,7 @@ pub fn Economy.trade(edit self, trade: Trade, event: Int) {
   claim @is_sound()
   claim succeeds == (old self).can_trade(trade)
   claim if fails { identical(self, old self) }
-  claim if succeeds { remembers(@items, trade) }
+  claim if succeeds { remembers(old @items, @items, trade) }
 
   Trade { first, second } = trade
   if first.player == second.player { fail Refusal.same_player(first.player) }
@@ -281,7 +285,7 @@ fn Economy.empty_out(edit self, side: Side, receiver: Str) -> Goods {
   ids = with_ingredients(side.items, @items, proof_only(side.player))
   for at, id in ids {
     invariant same_states(old @items, @items) and @is_filed()
-    invariant keeps_grants(old @mint, @mint) and keeps_trades(old @items, @items)
+    invariant keeps_grants(old @mint, @mint) and same_traders(old @items, @items)
     invariant @mint.is_listing(parcels, offer)
     invariant are_valid(slots) and @mint.coins_at(offer) == slots.sum(slot => slot.coins)
     invariant leaves_in_transit(old @mint, @mint, [offer])
@@ -406,7 +410,7 @@ fn Economy.refill(edit self, edit goods: Goods, edit payment: Payment, event: In
   var unused = payment.coins
   for at, slot in goods.slots {
     invariant same_states(old @items, @items) and @is_filed()
-    invariant keeps_grants(old @mint, @mint) and keeps_trades(old @items, @items)
+    invariant keeps_grants(old @mint, @mint) and same_traders(old @items, @items)
     invariant @mint.is_listing(goods.parcels.items(), offer)
       and @mint.is_listing(payment.parcels.items(), price)
     invariant @mint.coins_at(price) == unused >= 0
@@ -449,8 +453,11 @@ fn Economy.pour(
 
 fn Economy.hand_over(edit self, items: [Id], receiver: Str, event: Int) {
   proved require every item in items { state_of(@items, item) is some(:held(_)) }
-  claim every item in items {
-    holds(@items, receiver, item) and has_traded_for(@items, receiver, item)
+  claim every item in items { holds(@items, receiver, item) }
+
+  claim every player: Text, item: Text {
+    has_traded_for(@items, player, item)
+      == (has_traded_for(old @items, player, item) or (player == receiver and lists(items, item)))
   }
 
   claim same_recipes(old @items, @items) and same_parcels(old @items, @items)
@@ -484,7 +491,7 @@ pub fn Economy.carry_out(edit self, plan: Plan, source: Size, recovered: [Size],
   prove every each in revocations { start.coins_in_item(each.item) == each.coins_refunded }
   for at, revocation in plan.revocations {
     invariant is_nested(@items) and @is_filed() and is_at_rest(@mint)
-    invariant keeps_grants(old @mint, @mint) and keeps_trades(old @items, @items)
+    invariant keeps_grants(old @mint, @mint) and same_traders(old @items, @items)
     invariant are_taken_apart(revocations[..at], old @items, @items)
     invariant every id: ParcelId {
       is_kept_or_refunded(revocations[..at], start.mint, @mint, id)
@@ -548,14 +555,14 @@ fn Economy.revoke(edit self, player: Str, item: Str, event: Int) {
 // Revokes an item, and gives its ingredients to the player who held it.
 fn take_apart(edit items: Map<Text, Item>, player: Str, item: Str, event: Int) {
   proved require is_nested(items) and holds(items, player, item)
-  claim is_nested(items) and keeps_trades(old items, items)
+  claim is_nested(items) and same_traders(old items, items)
   claim is_taken_apart(player, item, old items, items) and same_parcels(old items, items)
 
   ingredients = copy items[item].ingredients
   prove every id: Text { lists(ingredients, id) == is_inside(items, id, item) }
   items[item].enter(:revoked, event)
   for at, ingredient in ingredients {
-    invariant keeps_trades(old items, items) and same_parcels(old items, items)
+    invariant same_traders(old items, items) and same_parcels(old items, items)
     invariant same_recipes(old items, items) and state_of(items, item) is some(:revoked)
     invariant every id: Text {
       if lists(ingredients[..at], id) {
@@ -626,7 +633,7 @@ fn Economy.put_all(edit self, parcels: [ParcelId], move: Move) {
   spec coins = @mint.coins_at(:in_hand)
   for at, parcel in parcels {
     invariant same_states(old @items, @items) and @is_filed()
-    invariant keeps_grants(old @mint, @mint) and keeps_trades(old @items, @items)
+    invariant keeps_grants(old @mint, @mint) and same_traders(old @items, @items)
     invariant @mint.is_listing(parcels[at..], :in_hand) and same_amounts(old @mint, @mint)
     invariant transfers(old @mint, @mint, :in_hand, :at(move.to), coins - @mint.coins_at(:in_hand))
 

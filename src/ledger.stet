@@ -2,7 +2,7 @@
 // and then ask it to reverse a purchase.
 import ./cases { Case }
 import ./coins { is_empty_without_coins }
-import ./economy { Economy, holds, keeps_trades, remembers }
+import ./economy { Economy, holds, same_traders, remembers }
 import ./effects {
   coins_follow_the_plan, items_follow_the_plan, keeps_clean_coins, keeps_other_items,
   moves_balances, moves_items, spares_traders,
@@ -37,8 +37,8 @@ pub type Ledger {
     }
   }
 
-  // A trade is never forgotten.
-  claim every method { keeps_trades((old self).economy.items, @economy.items) }
+  // A trade is never forgotten, and nothing else counts as one.
+  claim every method except [record] { same_traders((old self).economy.items, @economy.items) }
 
   // Whatever happens later, a reversed purchase stays reversed, and by the same plan.
   claim every method {
@@ -121,7 +121,12 @@ pub fn Ledger.plan_of(self, purchase: Str) -> read Plan? { @plans.get(purchase) 
 pub fn Ledger.record(edit self, take event: Event) {
   claim succeeds == (old self).allows(old event)
   claim if fails { identical(self, old self) }
-  claim if succeeds and old event is :trade(deal) { remembers(@economy.items, deal) }
+  claim if succeeds and old event is :trade(deal) {
+    remembers(old @economy.items, @economy.items, deal)
+  } else {
+    same_traders(old @economy.items, @economy.items)
+  }
+
   claim if succeeds and old event is :purchase(bought) {
     @granted_by(bought.purchase) == bought.coins
       and @payments[bought.purchase].payer == bought.player
