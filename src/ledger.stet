@@ -82,7 +82,8 @@ spec fn Ledger.has_reversed(self, earlier: Ledger, reversal: Reversal) -> Bool {
   plan = @plans.get(reversal.purchase) else return false
   payment = earlier.payments.get(reversal.purchase) else return false
   (before, after) = (earlier.economy, @economy)
-  earlier.is_plan_for(reversal, plan)
+  @events == earlier.events + [:reversal(reversal)]
+    and earlier.is_plan_for(reversal, plan)
     and moves_balances(plan, before, after)
     and moves_items(plan.revocations, before.items, after.items)
     and keeps_other_items(plan.revocations, before.items, after.items)
@@ -121,6 +122,7 @@ pub fn Ledger.plan_of(self, purchase: Str) -> read Plan? { @plans.get(purchase) 
 pub fn Ledger.record(edit self, take event: Event) {
   claim succeeds == (old self).allows(old event)
   claim if fails { identical(self, old self) }
+  claim if succeeds and old event is not :reversal(_) { @events == old @events + [old event] }
   claim if succeeds and old event is :trade(deal) {
     remembers(old @economy.items, @economy.items, deal)
   } else {
