@@ -171,10 +171,8 @@ pub fn Mint.take_front(
   claim @is_listing(queue.items(), from) and @is_listing(result, to)
   claim transfers(old self, self, from, to, coins)
 
-  proof is_empty_without_coins(self, to)
   var taken = List<ParcelId>(), needed = coins
   while needed > 0 {
-    invariant needed >= 0 and keeps_grants(old self, self)
     invariant @is_listing(queue.items(), from) and @is_listing(taken, to)
     invariant transfers(old self, self, from, to, coins - needed)
 

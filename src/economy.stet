@@ -409,8 +409,6 @@ fn Economy.refill(edit self, edit goods: Goods, edit payment: Payment, event: In
   proof is_empty_without_coins(@mint, price)
   var unused = payment.coins
   for at, slot in goods.slots {
-    invariant same_states(old @items, @items) and @is_filed()
-    invariant keeps_grants(old @mint, @mint) and same_traders(old @items, @items)
     invariant @mint.is_listing(goods.parcels.items(), offer)
       and @mint.is_listing(payment.parcels.items(), price)
     invariant @mint.coins_at(price) == unused >= 0
@@ -491,11 +489,7 @@ pub fn Economy.carry_out(edit self, plan: Plan, source: Size, recovered: [Size],
   prove every each in revocations { start.coins_in_item(each.item) == each.coins_refunded }
   for at, revocation in plan.revocations {
     invariant is_nested(@items) and @is_filed() and is_at_rest(@mint)
-    invariant keeps_grants(old @mint, @mint) and same_traders(old @items, @items)
     invariant are_taken_apart(revocations[..at], old @items, @items)
-    invariant every id: ParcelId {
-      is_kept_or_refunded(revocations[..at], start.mint, @mint, id)
-    }
 
     invariant every id: Text {
       @coins_in_item(id) == if revokes(revocations[..at], id) { 0 } else { start.coins_in_item(id) }
@@ -632,8 +626,6 @@ fn Economy.put_all(edit self, parcels: [ParcelId], move: Move) {
 
   spec coins = @mint.coins_at(:in_hand)
   for at, parcel in parcels {
-    invariant same_states(old @items, @items) and @is_filed()
-    invariant keeps_grants(old @mint, @mint) and same_traders(old @items, @items)
     invariant @mint.is_listing(parcels[at..], :in_hand) and same_amounts(old @mint, @mint)
     invariant transfers(old @mint, @mint, :in_hand, :at(move.to), coins - @mint.coins_at(:in_hand))
 

@@ -144,10 +144,6 @@ pub proof fn is_held_in_turn(
   require is_nested(before) and are_in_place(revocations, before) and 0 <= at < revocations.size
   require are_taken_apart(revocations[..at], before, now)
   claim holds(now, revocations[at].player, revocations[at].item)
-
-  nesting_of(before, revocations[at].item)
-  prove not revokes(revocations[..at], revocations[at].item)
-  if revocations[at].part_of is some(product) { prove revokes(revocations[..at], product) }
 }
 
 pub proof fn one_more_is_taken_apart(

@@ -102,8 +102,6 @@ pub proof fn nesting_of(items: Map<Text, Item>, id: Text) {
         if is_inside(items, part, id) { lists(items[id].ingredients, part) }
       }
   }
-
-  if state_of(items, id) is some(:inside(product)) { prove is_inside(items, id, product) }
 }
 
 pub proof fn same_owner(before: Map<Text, Item>, after: Map<Text, Item>, id: Text) {

@@ -112,13 +112,6 @@ pub proof fn is_empty_without_coins(mint: Mint, spot: Spot) {
   claim mint.coins_at(spot) >= 0
   claim (mint.coins_at(spot) == 0) == every id: ParcelId { mint.spot_of(id) != spot }
 
-  prove every source in mint.sources { source.coins_at(spot) >= 0 }
-  prove every id: ParcelId {
-    if mint.spot_of(id) == spot { mint.coins_at(spot) > 0 }
-  } by {
-    prove mint.sources[id.source].coins_at(spot) > 0
-  }
-
   if mint.sources.find_where(source => source.coins_at(spot) > 0) is some(source) {
     if mint.sources[source].parcels.find_where(parcel => parcel.spot == spot) is some(at) {
       prove mint.spot_of(ParcelId { source, at }) == spot

@@ -24,12 +24,7 @@ pub fn Trace.new(source: Source, case: Case) -> Trace {
   claim result.follows(source, case)
 
   var protectors = List<Text?>()
-  for at, move in source.moves {
-    invariant protectors.size == at
-    invariant every earlier, protector in protectors {
-      (protector is not none) == is_out_of_reach(source.moves, earlier, case)
-    }
-
+  for move in source.moves {
     if move.previous is some(previous) and protectors[previous] is some(earlier) {
       protectors.push(earlier)
     } else if move.traded_to is some(player)

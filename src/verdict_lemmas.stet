@@ -25,22 +25,6 @@ spec fn gain_of_parts(
   item.ingredients.sum(part => if done.has(part) { gain(source, items, case, part) } else { 0 })
 }
 
-proof fn total_gain_is_a_sum(
-  source: Source,
-  items: Map<Text, Item>,
-  case: Case,
-  parts: [Id],
-  product_serial: Int,
-) {
-  require every part in parts { 0 <= serial(items, part) < product_serial }
-  claim total_gain(source, items, case, parts, product_serial)
-    == parts.sum(part => gain(source, items, case, part))
-
-  if parts.size > 0 {
-    total_gain_is_a_sum(source, items, case, parts[..parts.size - 1], product_serial)
-  }
-}
-
 proof fn others_gain_nothing(
   source: Source,
   items: Map<Text, Item>,
@@ -57,8 +41,6 @@ proof fn others_gain_nothing(
   claim affected.has(id) or gain(source, items, case, id) == 0
 
   if not affected.has(id) and is_intact(items, id) {
-    nesting_of(items, id)
-    total_gain_is_a_sum(source, items, case, items[id].ingredients, serial(items, id))
     prove every part in items[id].ingredients { gain(source, items, case, part) == 0 } by {
       others_gain_nothing(source, items, case, affected, part)
     }
@@ -80,18 +62,8 @@ proof fn one_more_part(
       + if is_inside(items, affected[at], id) { gain(source, items, case, affected[at]) } else { 0 }
 
   nesting_of(items, id)
-  prove not affected[at + 1..].has(affected[at])
   prove every part: Text {
     affected[at..].has(part) == (part == affected[at] or affected[at + 1..].has(part))
-  }
-
-  if items[id].ingredients.find_where(part => part == affected[at]) is some(place) {
-    sum_differs_at(
-      items[id].ingredients,
-      place,
-      part => if affected[at..].has(part) { gain(source, items, case, part) } else { 0 },
-      part => if affected[at + 1..].has(part) { gain(source, items, case, part) } else { 0 },
-    )
   }
 }
 
@@ -118,8 +90,6 @@ proof fn all_parts_are_done(
       0
     }
 
-  nesting_of(items, id)
-  total_gain_is_a_sum(source, items, case, items[id].ingredients, serial(items, id))
   prove every part in items[id].ingredients {
     affected[at + 1..].has(part) or gain(source, items, case, part) == 0
   }
