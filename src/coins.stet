@@ -98,7 +98,9 @@ pub fn Mint.new() -> Mint {
 // Starts a new source, and returns its only parcel.
 pub fn Mint.issue(edit self, coins: Int, take first: Move) -> ParcelId {
   claim (old self).spot_of(result) is none and @amount_of(result) == coins
-  claim result.source < @sources.size and @sources[result.source].coins == coins
+  claim result.source == old @sources.size
+    and result.source < @sources.size
+    and @sources[result.source].coins == coins
   claim every id: ParcelId {
     @spot_of(id) == if id == result { Spot.at(old first.to) } else { (old self).spot_of(id) }
   }

@@ -110,7 +110,10 @@ pub fn Economy.issue(edit self, player: Str, coins: SomeCoins, event: Int) -> Si
   claim succeeds == (old self).can_issue(coins)
   claim if fails { identical(self, old self) }
   claim if succeeds {
-    result < @mint.sources.size and @mint.sources[result].coins == coins
+    result == old @mint.sources.size
+      and result < @mint.sources.size
+      and @mint.sources[result].coins == coins
+      and @balance_of(player) == (old self).balance_of(player) + coins
   }
 
   @issued = @issued.checked_add(coins) else fail Refusal.too_many_coins

@@ -129,9 +129,13 @@ pub fn Ledger.record(edit self, take event: Event) {
     same_traders(old @economy.items, @economy.items)
   }
 
+  // A purchase's coins are new ones, and go to its payer.
   claim if succeeds and old event is :purchase(bought) {
     @granted_by(bought.purchase) == bought.coins
       and @payments[bought.purchase].payer == bought.player
+      and @payments[bought.purchase].source == old @economy.mint.sources.size
+      and @economy.balance_of(bought.player)
+        == (old @economy).balance_of(bought.player) + bought.coins
   }
 
   claim if succeeds and old event is :reversal(asked) {
