@@ -2,7 +2,7 @@
 // and then ask it to reverse a purchase.
 import ./cases { Case }
 import ./coins { is_empty_without_coins }
-import ./economy { Economy, holds, same_traders, remembers }
+import ./economy { Economy, holds, remembers, same_traders }
 import ./effects {
   coins_follow_the_plan, items_follow_the_plan, keeps_clean_coins, keeps_other_items,
   moves_balances, moves_items, spares_traders,

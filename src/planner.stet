@@ -8,7 +8,7 @@ import ./promises {
   are_in_place, are_within_reach, is_recovered_by, is_right, removed_from, revokes,
   revokes_what_is_due, splits_costs,
 }
-import ./rules { due_from, is_protected, is_out_of_reach, keeps_gifts, tainted_in, tainted_part }
+import ./rules { due_from, is_out_of_reach, is_protected, keeps_gifts, tainted_in, tainted_part }
 import ./traces { Trace }
 import ./verdicts { Verdict, due_from_its_holder, judge_items, loser_of }
 

@@ -4,12 +4,11 @@ part verdict_lemmas
 import ./cases { Case }
 import ./coins { Source }
 import ./economy { Item }
-import ./events { Id }
 import ./nesting {
   is_inside, is_intact, is_nested, is_newest_first, nesting_of, owner_of, serial, state_of,
 }
 import ./plans { Cause, Reason }
-import ./rules { due_from, gain, liable_holder, tainted_in, total_gain }
+import ./rules { due_from, gain, liable_holder, tainted_in }
 import ./traces { Trace }
 
 pub type Verdict = revoke(player: Text) | keep(Cause)
