@@ -170,6 +170,7 @@ pub fn Mint.take_front(
 ) -> List<ParcelId> {
   proved require coins >= 0 and from != to and from != :at(:recovered) and to is not :at(_)
   proved require @is_listing(queue.items(), from) and @coins_at(to) == 0
+  proved require @coins_at(from) >= coins
   claim @is_listing(queue.items(), from) and @is_listing(result, to)
   claim transfers(old self, self, from, to, coins)
 
@@ -178,6 +179,8 @@ pub fn Mint.take_front(
     invariant @is_listing(queue.items(), from) and @is_listing(taken, to)
     invariant transfers(old self, self, from, to, coins - needed)
 
+    // So the panic below never happens.
+    prove queue.size > 0 by { is_empty_without_coins(self, from) }
     var id = queue.pop_front() else panic("the caller checked that there are enough coins")
     if @place_of(id) is :recovered { continue }
     if @coins_in(id) > needed {

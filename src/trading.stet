@@ -48,6 +48,7 @@ fn Economy.empty_out(edit self, side: Side, receiver: Str) -> Goods {
   spec offer = Spot.offered(side.player)
   proved require is_nested(@items) and holds_all(@items, side.player, side.items)
   proved require @is_filed() and @mint.coins_at(offer) == 0
+  proved require @balance_of(side.player) >= side.coins
   proved require every id: Text {
     owner_of(@items, id) != side.player or @coins_in_item(id) == worth_of(@items, id)
   }
@@ -56,6 +57,10 @@ fn Economy.empty_out(edit self, side: Side, receiver: Str) -> Goods {
   claim result.giver == side.player and @mint.is_listing(result.parcels.items(), offer)
   claim are_valid(result.slots) and @mint.coins_at(offer) == result.slots.sum(slot => slot.coins)
   claim leaves_in_transit(old @mint, @mint, [offer])
+  claim every player: Text {
+    player == side.player or @balance_of(player) == (old self).balance_of(player)
+  }
+
   claim every id: Text {
     @coins_in_item(id) + room_in(result.slots, id) == (old self).coins_in_item(id)
       and (owner_of(old @items, id) == side.player or room_in(result.slots, id) == 0)
@@ -70,6 +75,10 @@ fn Economy.empty_out(edit self, side: Side, receiver: Str) -> Goods {
     invariant @mint.is_listing(parcels, offer)
     invariant are_valid(slots) and @mint.coins_at(offer) == slots.sum(slot => slot.coins)
     invariant leaves_in_transit(old @mint, @mint, [offer])
+    invariant every player: Text {
+      player == side.player or @balance_of(player) == (old self).balance_of(player)
+    }
+
     invariant every each: Text {
       @coins_in_item(each) + room_in(slots, each) == (old self).coins_in_item(each)
         and (lists(ids[..at], each) or room_in(slots, each) == 0)
@@ -130,7 +139,7 @@ fn with_ingredients(ids: [Id], items: Map<Text, Item>, owner: ProofOnly<Text>) -
 fn Economy.set_aside(edit self, edit goods: Goods, coins: Int) -> Payment {
   spec from = Spot.offered((old goods).giver)
   spec to = Spot.paid((old goods).giver)
-  proved require @is_filed() and coins >= 0
+  proved require @is_filed() and 0 <= coins <= @mint.coins_at(from)
   proved require @mint.is_listing(goods.parcels.items(), from) and @mint.coins_at(to) == 0
   claim identical(@items, old @items) and @is_filed()
   claim goods.giver == old goods.giver and goods.slots == old goods.slots
@@ -172,6 +181,7 @@ fn Economy.refill(edit self, edit goods: Goods, edit payment: Payment, event: In
       @coins_in_item(id) == (old self).coins_in_item(id) + room_in(goods.slots[..at], id)
     }
 
+    proof is_empty_without_coins(@mint, offer)
     covered = min(slot.coins, unused)
     unused -= covered
     @pour(edit payment.parcels, covered, Move { event, to: slot.place }, proof_only(price))
@@ -192,7 +202,7 @@ fn Economy.pour(
 ) {
   proved require @is_filed()
     and @mint.coins_at(:in_hand) == 0
-    and coins >= 0
+    and 0 <= coins <= @mint.coins_at(from)
     and move.to is not :recovered
   proved require from is :offered(_) | :paid(_) and @mint.is_listing(queue.items(), from)
   claim same_states(old @items, @items) and @is_filed() and @mint.is_listing(queue.items(), from)

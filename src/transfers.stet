@@ -6,6 +6,7 @@ fn Economy.pay(edit self, player: Str, coins: Int, to: Place, event: Int) {
     and @mint.coins_at(:in_hand) == 0
     and coins >= 0
     and to is not :recovered
+  proved require @balance_of(player) >= coins
   claim same_states(old @items, @items) and @is_filed()
   claim shifts(old @mint, @mint, :at(:wallet(player)), :at(to), coins)
 
@@ -17,6 +18,7 @@ fn Economy.pay(edit self, player: Str, coins: Int, to: Place, event: Int) {
 fn Economy.withdraw(edit self, player: Str, coins: Int, to: ProofOnly<Spot>) -> List<ParcelId> {
   spec from = Spot.at(:wallet(player))
   proved require @is_filed() and to is not :at(_) and @mint.coins_at(to) == 0 and coins >= 0
+  proved require @balance_of(player) >= coins
   claim identical(@items, old @items) and @is_filed() and @mint.is_listing(result, to)
   claim transfers(old @mint, @mint, from, to, coins)
 
