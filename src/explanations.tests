@@ -1,6 +1,6 @@
 import ./histories {
-  buy, coins_from, consume, craft, give_coins, grant, item_from, ledger_of, plan_for, purchase,
-  spend, trade,
+  buy, coins_from, consume, craft, give_coins, give_item, grant, item_from, ledger_of, plan_for,
+  purchase, spend, trade,
 }
 import ./policy { Policy }
 
@@ -52,6 +52,36 @@ test "an explanation gives the trail, the actions, the reasons and the sum" {
       300 removed + 400 revoked + 250 debt + 50 written off = 1,000 coins
 
     """
+}
+
+test "an explanation says why each kept item is kept, and tells of an earlier reversal" {
+  var ledger = ledger_of([
+    purchase("p0", "ann", 5),
+    purchase("p1", "ann", 50),
+    buy("ann", "axe", 10),
+    buy("ann", "pass", 20),
+    buy("ann", "hat", 13),
+    give_item("ann", "cy", "hat"),
+    grant("bob", 11),
+    buy("bob", "bow", 11),
+    trade(coins_from("ann", 11), item_from("bob", "bow")),
+    grant("ann", 99),
+    buy("ann", "ship", 100),
+  ])
+  _ = plan_for(edit ledger, "p0")
+  policy = Policy { gifts: :leave, exempt_kinds: ["pass"], min_percent: 2 }
+  plan = plan_for(edit ledger, "p1", policy)
+  words = explain(ledger, plan)
+  expect words.contains(
+    each(
+      "  Event 12: purchase p0 was reversed, which undid an item that held these coins.\n",
+      "  Remove 5 coins from ann.\n",
+      "  20 coins in pass: ann keeps the item, as the policy never revokes its kind.\n",
+      "  13 coins in hat: cy got this as a gift, and the policy leaves gifts alone.\n",
+      "  11 coins in bow: ann traded for the item in good faith, and keeps it.\n",
+      "  1 coin in ship: ann keeps the item, as this is too small a share of its value.\n",
+    )
+  )
 }
 
 test "a name can't add a line to an explanation" {
