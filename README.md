@@ -105,17 +105,46 @@ events took 1 to 6 seconds and 0.6 to 2 GB. Each event costs more in a market wh
 for long without being spent, since they're cut into ever smaller parcels.
 
 ## What's proved, and what's tested
-Proved of the library, for every call that doesn't panic:
-- A plan's coins removed, value revoked, debt and write-off add up to exactly what the purchase
-  granted. None is negative, and they agree with the plan's lists.
-- A reversal never revokes an item from a player who traded for it and isn't named as in bad faith,
-  even as an ingredient. If they held it before, they hold it afterward. For that last part, it's
-  checked on every call that a revoked item is where the plan says, with its ingredients in it.
-- A reversed purchase stays reversed, and reversing it again changes nothing, under any policy.
-- An event or a reversal that's refused changes nothing.
+The proofs are about the library, for every call that doesn't panic. It isn't proved that none does.
+A coin is *tainted* if it came from the reversed purchase and is still within reach (see NOTES.md).
 
-Only tested:
-- That the right coins and items are found, that untainted ingredients and coins come back, and that
-  nobody loses more than the plan says. Random games are compared with a model that follows each coin.
-- Which events are refused, the trail of events, the explanation's words and the file formats.
+Proved of every plan, whether it comes from `preview`, `reverse` or a reversal given to `record`
+(src/promises.stet):
+- Its coins removed, value revoked, debt and write-off add up to exactly what the purchase granted.
+  None is negative, and they agree with the plan's lists.
+- It removes all the tainted coins from each wallet and no others, unless the policy leaves that
+  player's gifts alone.
+- It revokes just the items that the rules in src/rules.stet say, from the players who have them.
+  So it takes every item that it may, and none that's untainted, exempt, under `min_percent`, a gift
+  that the policy leaves, or traded for in good faith by the player who has it.
+- Of a revoked item, it refunds the untainted coins and returns each ingredient that isn't revoked.
+- The debt is never over `max_debt`. What can't be recovered is written off whole if it's within
+  `write_off_up_to`, and otherwise only as far as it's over `max_debt`.
+
+Proved of a reversal, by `reverse` or by `record` (src/effects.stet):
+- Each wallet changes by exactly the plan's removals and refunds.
+- The revoked items are gone, the returned ones are with the player named, and no other item moves.
+- Every untainted coin and every item that isn't revoked still belongs to the player who had it.
+- A player who has an item that they traded for, and isn't named as in bad faith, still has it. If
+  it was an ingredient of a revoked item, they get it back.
+- A reversed purchase stays reversed, by the same plan, and reversing it again changes nothing.
+- `reverse` returns what `preview` would have.
+
+Proved of every event (src/ledger.stet):
+- It's refused just if it can't have happened, and then it changes nothing. Otherwise it's added to
+  `events` as it was given, unless it's a repeated reversal.
+- A purchase's coins go to its payer. A trade makes each player a trader of the items that they got,
+  and nothing else does.
+- Every coin is in one place. Each balance is the coins in that wallet, and each item that isn't
+  revoked holds as many as it cost.
+
+The proofs start from the ledger's own record of where each coin went. These are only tested, mostly
+by random games against a model that follows each coin:
+- That this record is right: which coins an event moves and to whom, who then holds each item, what
+  an item is worth, and which coins pass to the other side of a trade.
+- The reason, player and item of each shortfall, the trail of events, which reason a refusal gives,
+  and which names count as players.
+- The explanation's words and the file formats.
+- That a long history gives the same plans when it's read back from its file, and that one kept
+  from an earlier version (src/golden) still does.
 - That the command records a reversal once, despite runs at the same time, crashes and power cuts.
