@@ -184,9 +184,14 @@ fn Economy.refill(edit self, edit goods: Goods, edit payment: Payment, event: In
     proof is_empty_without_coins(@mint, offer)
     covered = min(slot.coins, unused)
     unused -= covered
-    @pour(edit payment.parcels, covered, Move { event, to: slot.place }, proof_only(price))
-    move = Move { event, to: slot.place, traded_to: payment.payer }
-    @pour(edit goods.parcels, slot.coins - covered, move, proof_only(offer))
+    if covered > 0 {
+      @pour(edit payment.parcels, covered, Move { event, to: slot.place }, proof_only(price))
+    }
+
+    if covered < slot.coins {
+      move = Move { event, to: slot.place, traded_to: payment.payer }
+      @pour(edit goods.parcels, slot.coins - covered, move, proof_only(offer))
+    }
   }
 
   proof is_empty_without_coins(@mint, offer)
