@@ -177,6 +177,8 @@ fn Economy.refill(edit self, edit goods: Goods, edit payment: Payment, event: In
     invariant @mint.coins_at(price) == unused >= 0
     invariant @mint.coins_at(offer) + unused == goods.slots[at..].sum(each => each.coins)
     invariant leaves_in_transit(old @mint, @mint, [offer, price])
+
+    // Each item gets back as many coins as were taken out of it.
     invariant every id: Text {
       @coins_in_item(id) == (old self).coins_in_item(id) + room_in(goods.slots[..at], id)
     }
