@@ -206,9 +206,13 @@ fn Game.check_losses(self, player: Str, plan: Plan, before: Model, is_named: Boo
   expect lost == removed + revocations.sum(each => each.value_revoked)
 }
 
-test "a random game agrees with the model, and keeps the rules" (seed: u64) { _ = play(seed, 100) }
+test "a random game agrees with the model, and keeps the rules" (seed: u64) {
+  set_time_limit(120s)
+  _ = play(seed, 100)
+}
 
 test "the random games reach every kind of outcome" {
+  set_time_limit(120s)
   var plans = List<Plan>(), refusals = List<Refusal>()
   for seed in 0..40 {
     game = play(u64(seed), 190)

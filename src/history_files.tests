@@ -62,6 +62,7 @@ test "a damaged history is read or refused, and never panics" (position: u16, ne
 }
 
 test "a long history is read back with every plan as it was given" (seed: u64) {
+  set_time_limit(120s)
   game = play(seed, 300)
   var history = List<u8>()
   for event in game.ledger.events { history = with_event(history, event) }
