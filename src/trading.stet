@@ -169,7 +169,6 @@ fn Economy.refill(edit self, edit goods: Goods, edit payment: Payment, event: In
     @coins_in_item(id) == (old self).coins_in_item(id) + room_in((old goods).slots, id)
   }
 
-  proof is_empty_without_coins(@mint, price)
   var unused = payment.coins
   for at, slot in goods.slots {
     invariant @mint.is_listing(goods.parcels.items(), offer)
