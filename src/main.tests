@@ -1,4 +1,5 @@
 // These tests run the real main on a simulated machine.
+import file_details
 import json
 import server/scenarios {
   CommandResult, check_all_or_nothing, check_concurrent, read_file, run_command, start_command,
@@ -139,6 +140,20 @@ test "a mistake is reported, and records nothing" (mistake: Mistake) with scenar
     expect run_command(mistake.arguments)
       == CommandResult { exit_code: mistake.exit_code, stderr: "unwind: {mistake.message}\n" }
     expect read_file("game") == history and read_file("nothing") is none
+  })
+}
+
+test "a history with a hard link is refused, or its other name could reverse it again"
+    with scenarios {
+  with_tool(() => {
+    file_details.make_hard_link("game", "other")
+    expect run_command("reverse game p1") == CommandResult {
+      exit_code: 2,
+      stderr: "unwind: the history has a hard link, which wouldn't get the reversal. Use a symbolic link\n",
+    }
+
+    expect read_file("game") == history
+    expect run_command("preview other p1").stdout.ends_with(explanation)
   })
 }
 
