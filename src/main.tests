@@ -1,6 +1,7 @@
 // These tests run the real main on a simulated machine.
 import file_details
 import json
+import random
 import server/scenarios {
   CommandResult, check_all_or_nothing, check_concurrent, read_file, run_command, start_command,
   write_file,
@@ -154,6 +155,53 @@ test "a history with a hard link is refused, or its other name could reverse it 
 
     expect read_file("game") == history
     expect run_command("preview other p1").stdout.ends_with(explanation)
+  })
+}
+
+// A way to give a file one more name.
+type Alias = spelling | symbolic_link | linked_folder | hard_link
+type Aliases = List<Alias> where it.size <= 3
+
+// Returns the history's names. Each alias is of the name before it.
+fn make_names(aliases: Aliases) -> List<Text> {
+  var names: List<Text> = ["game"]
+  for at, alias in aliases {
+    known = system.any_path(names[at])
+    match alias {
+      :spelling => names.push("./{names[at]}")
+      :symbolic_link => {
+        file_details.make_symlink(known, "./link{at}")
+        names.push("link{at}")
+      }
+      :linked_folder => {
+        file_details.make_symlink(".", "./link{at}")
+        names.push("link{at}/{names[at]}")
+      }
+      :hard_link => {
+        file_details.make_hard_link(known, "./link{at}")
+        names.push("link{at}")
+      }
+    }
+  }
+
+  names
+}
+
+test "by whatever names a history is reached, a purchase is reversed once for all" (
+  aliases: Aliases,
+  seed: u64,
+) with scenarios {
+  with_tool(() => {
+    var names = make_names(aliases), rng = random.new(seed), plans_given = 0
+    rng.shuffle(edit names)
+    for name in names {
+      if run_command("reverse {name} p1").stdout.starts_with("Reversed.") { plans_given += 1 }
+      for other in names {
+        expect run_command("show {other} p1").stdout.ends_with(explanation) == (plans_given > 0)
+      }
+    }
+
+    expect plans_given == 1 or (plans_given == 0 and aliases.has(:hard_link))
   })
 }
 
