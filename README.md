@@ -50,7 +50,8 @@ request is refused, 2 for a wrong command line or trouble with a file, and 3 if 
 
 **Only ever add to the end of a history, and keep its reversals in it.** They're the only record of
 what has been taken, and each is worked out again from the lines above it. `reverse` replaces the
-file, so nothing but other runs of this command should write to it meanwhile.
+file, so nothing but other runs of this command should write to it meanwhile. It refuses a history
+that has a hard link, since the other name wouldn't get the reversal. Symbolic links are fine.
 
 ### The history
 One JSON object on each line, oldest first, as in example/game.jsonl. A `?` marks an optional field.

@@ -1,5 +1,6 @@
 // The command that drives the library, on a history that's kept in a file.
 import cli
+import file_details
 import io
 import json
 import system
@@ -56,10 +57,21 @@ fn reverse(history: Path, reversal: Reversal) -> Report {
     var ledger = replay(contents)
     outcome = ledger.reverse(reversal)
     report = Report.of_outcome(ledger, outcome, :reversed)
-    if outcome is :planned(_) { with_event(contents, :reversal(reversal)) } else { copy contents }
+    if outcome is :already_reversed { return copy contents }
+    refuse_hard_links(history)
+    with_event(contents, :reversal(reversal))
   })
 
   report else panic("an update that succeeds has run its closure")
+}
+
+data HardLinked {}
+
+// An update replaces the file. Its other names would keep the old lines, and the purchase could be
+// reversed again by each of them.
+fn refuse_hard_links(history: Path) {
+  details = file_details.metadata(history, follow: true) else fail io.error(history, :missing)
+  if details.links > 1 { fail HardLinked {} }
 }
 
 fn show(history: Path, purchase: Id) -> Report {
@@ -90,6 +102,10 @@ fn main() -> u8 {
       BadPolicy(e) => report_error(1, "the policy: {e.problem}")
       Refusal(e) => report_error(1, "{e}")
       NotReversed(e) => report_error(1, "no purchase {e.purchase} has been reversed")
+      HardLinked(_) => report_error(
+        2,
+        "the history has a hard link, which wouldn't get the reversal. Use a symbolic link",
+      )
       io.Error(e) => report_error(2, "{e}")
     }
   }
