@@ -48,6 +48,12 @@ test "a misspelled field is named, on the history's own line" {
   ) fails BadLine { number: 2, problem: "item isn't allowed here. Did you mean items?" }
 }
 
+test "a misspelled field of a policy is on the history's own line too" {
+  expect replay(
+    "{bought}\n" + `{"type":"reversal","purchase":"p1","policy":{"gift":"leave"}}`
+  ) fails BadLine { number: 2, problem: `"policy": gift isn't allowed here. Did you mean gifts?` }
+}
+
 test "a reversal is read back as it was written" (policy: Policy, ends_line: Bool) {
   reversal = Reversal { purchase: "p1", policy, bad_faith: ["ann"] }
   history = with_event(if ends_line { "{bought}\n" } else { bought }, :reversal(reversal))
