@@ -54,6 +54,23 @@ test "a misspelled field of a policy is on the history's own line too" {
   ) fails BadLine { number: 2, problem: `"policy": gift isn't allowed here. Did you mean gifts?` }
 }
 
+test "a mistake anywhere in an event names its own line, and no other" (seed: u64) {
+  var history = List<u8>()
+  for before, event in play(seed, 20).ledger.events {
+    line = json.encode(event)
+    for at in 0..line.size {
+      // An x after a quote changes a name or a value, or spoils the JSON itself.
+      if line[at] != '"' { continue }
+      _ = replay(concat([history, line[..at + 1], "x", line[at + 1..]])) catch e {
+        expect "{e}".starts_with("line {before + 1}: ") and "{e}".count("line ") == 1
+        continue
+      }
+    }
+
+    history = with_event(history, event)
+  }
+}
+
 test "a reversal is read back as it was written" (policy: Policy, ends_line: Bool) {
   reversal = Reversal { purchase: "p1", policy, bad_faith: ["ann"] }
   history = with_event(if ends_line { "{bought}\n" } else { bought }, :reversal(reversal))
