@@ -17,8 +17,9 @@ pub fn replay(history: [u8]) -> Ledger {
     number += 1
     if line.trim().is_empty() { continue }
     event = json.decode_strict<Event>(line) catch e {
-      // The decoder sees one line at a time, so its own line number would mislead.
-      fail BadLine { number, problem: "{e}".trim_prefix("line 1: ") }
+      // The decoder sees one line at a time, so its own line number would mislead. It comes after
+      // the path of a field that's nested.
+      fail BadLine { number, problem: "{e}".replace("line 1: ", "") }
     }
 
     ledger.record(event) catch e { fail BadLine { number, problem: "{e}" } }
