@@ -129,6 +129,7 @@ Proved of a reversal, by `reverse` or by `record` (src/effects.stet):
 - A player who has an item that they traded for, and isn't named as in bad faith, still has it. If
   it was an ingredient of a revoked item, they get it back.
 - A reversed purchase stays reversed, by the same plan, and reversing it again changes nothing.
+  Only its own reversal makes a purchase count as reversed.
 - `reverse` returns what `preview` would have.
 
 Proved of every event (src/ledger.stet):

@@ -146,6 +146,12 @@ pub fn Ledger.record(edit self, take event: Event) {
     }
   }
 
+  // Only its own reversal makes a purchase count as reversed.
+  claim every purchase: Text {
+    (old event is :reversal(asked) and asked.purchase == purchase)
+      or @plans.has(purchase) == old @plans.has(purchase)
+  }
+
   number = @events.size + 1
   match event {
     :purchase(purchase) => {
@@ -194,6 +200,11 @@ pub fn Ledger.reverse(edit self, reversal: Reversal) -> Outcome {
   claim if (old self).preview(reversal) returns shown { succeeds and result == shown }
   claim if succeeds and result is :planned(plan) {
     @plan_of(reversal.purchase) == plan and @has_reversed(old self, reversal)
+  }
+
+  // No other purchase counts as reversed because of it.
+  claim every other: Text {
+    other == reversal.purchase or @plans.has(other) == old @plans.has(other)
   }
 
   // A second reversal takes nothing, whatever its policy.
