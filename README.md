@@ -44,14 +44,22 @@ Build it with `stet build`, which writes tmp/main. Then:
 | `show HISTORY PURCHASE` | Prints the plan of an earlier reversal again. |
 
 The first two take `--policy FILE`, and `--bad-faith PLAYER` for each player who was in on a fraud.
-With `--json`, the output has a `status`, and any `plan` (see src/plans.stet) and `explanation`. Carry
-a plan out only if its status is `reversed`. The exit code is 1 if the history, the policy or the
-request is refused, 2 for a wrong command line or trouble with a file, and 3 if output was lost.
+With `--json`, the output has a `status`, and any `plan` (see src/plans.stet) and `explanation`. The
+exit code is 1 if the history, the policy or the request is refused, 2 for a wrong command line or
+trouble with a file, and 3 if output was lost.
+
+Carry a plan out when its status is `reversed`. If `reverse` fails or is killed, the reversal may be
+recorded though you never saw its plan. Run it again, and if it says that it's already reversed,
+carry out the plan from `show`, unless someone else has. Keep the players in a plan from spending or
+trading until it's carried out, since an event that uses what it took makes the history unreadable.
 
 **Only ever add to the end of a history, and keep its reversals in it.** They're the only record of
-what has been taken, and each is worked out again from the lines above it. `reverse` replaces the
-file, so nothing but other runs of this command should write to it meanwhile. It refuses a history
-that has a hard link, since the other name wouldn't get the reversal. Symbolic links are fine.
+what has been taken, and each is worked out again from the lines above it.
+
+**No other program may have the history open for writing while `reverse` runs.** `reverse` replaces
+the file, so whatever that program adds afterward is lost without warning, until it opens the file
+again. Other runs of this command are safe, and so are symbolic links. `reverse` refuses a history
+that has a hard link, since the other name wouldn't get the reversal.
 
 ### The history
 One JSON object on each line, oldest first, as in example/game.jsonl. A `?` marks an optional field.
@@ -102,8 +110,9 @@ fn main() {
 ```
 
 A ledger lives in memory, and `ledger.events` is all that's needed to build it again. A million
-events took 1 to 6 seconds and 0.6 to 2 GB. Each event costs more in a market where coins circulate
-for long without being spent, since they're cut into ever smaller parcels.
+events took 1 to 6 seconds and 0.6 to 2 GB. But coins that circulate without being spent are cut into
+ever smaller parcels, and the cost of that can grow with the square of the events. Two players who
+passed 100,000 coins back and forth in 16,000 gifts of random sizes took 5 GB.
 
 ## What's proved, and what's tested
 The proofs are about the library, for every call that doesn't panic. It isn't proved that none does.
@@ -112,7 +121,7 @@ A coin is *tainted* if it came from the reversed purchase and is still within re
 Proved of every plan, whether it comes from `preview`, `reverse` or a reversal given to `record`
 (src/promises.stet):
 - Its coins removed, value revoked, debt and write-off add up to exactly what the purchase granted.
-  None is negative, and they agree with the plan's lists.
+  None of the four is negative, and they agree with the plan's lists.
 - It removes all the tainted coins from each wallet and no others, unless the policy leaves that
   player's gifts alone.
 - It revokes just the items that the rules in src/rules.stet say, from the players who have them.
@@ -136,7 +145,7 @@ Proved of every event (src/ledger.stet):
 - It's refused just if it can't have happened, and then it changes nothing. Otherwise it's added to
   `events` as it was given, unless it's a repeated reversal.
 - A purchase's coins go to its payer. A trade makes each player a trader of the items that they got,
-  and nothing else does.
+  though not of their ingredients, and nothing else does.
 - Every coin is in one place. Each balance is the coins in that wallet, and each item that isn't
   revoked holds as many as it cost.
 
