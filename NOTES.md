@@ -3,13 +3,30 @@
 ## Open questions about the spec
 - **Who is in good faith?** The spec doesn't say, and a history can't show it. Everyone is presumed
   to be, even the payer, unless the publisher names them when it asks for the reversal. So a payer
-  who isn't named keeps an item that they traded for, and owes its value instead.
+  who isn't named keeps an item that they traded for, and owes its value instead. And coins that the
+  payer trades to an accomplice who isn't named stay out of reach, even once they're given back.
 - **Which coins does a player spend first?** The oldest, whether they were bought or free. A game
   that spends free coins first would get other plans.
 - **What is an item worth?** The coins that went into it: its price, or its ingredients and its
   crafting fee. A trade doesn't change that. Loot is worth 0, so coins that are traded for loot are
   followed to the seller, and never into the loot.
 - **Who owes the debt?** Only the payer, even for what someone else was given and used up.
+- **Does good faith belong to the player or to the trade?** To the player and the listed item, for
+  good. Someone who traded for a sword and sold it keeps it if it comes back as a tainted gift. Its
+  ingredients are protected only while they're in it. If one reversal takes it apart, because its
+  trader was named or had lent it, a later one can take an ingredient from that trader.
+- **Do the coins of an earlier reversal still count as tainted?** No, each reversal stands alone. So
+  an item that four reversed purchases paid for equally is kept under a `min_percent` of 30. And
+  coins that were written off are refunded if a later reversal revokes the item that they're in.
+- **Does the game write to the history while purchases are reversed?** It's assumed not to. `reverse`
+  replaces the file, which no crash can leave half written, but a game that has it open loses its
+  later events. Adding in place would keep those, and a power cut could then leave a broken line.
+- **May a history be changed or exported again?** No, but nothing notices if it is. An event that's
+  put above a reversal can change the plan that `show` gives, and a reversal that's left out can be
+  made again. Saving each plan in its line would catch the first.
+- **How much may coins circulate?** There's no limit, so two players can make a history too large for
+  memory with some tens of thousands of gifts (see README.md). Then no purchase in it can be
+  reversed. A cure needs a limit, or a way to follow coins that doesn't keep each parcel's moves.
 
 ## Rules that must always hold
 1. Coins removed, value revoked, debt recorded and value written off add up to exactly the coins
