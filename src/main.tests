@@ -6,6 +6,8 @@ import server/scenarios {
   CommandResult, check_all_or_nothing, check_concurrent, read_file, run_command, start_command,
   write_file,
 }
+import sim
+import unix { FileControl }
 import ./games { play }
 
 const history = """
@@ -221,4 +223,67 @@ test "two commands at once act as if one ran after the other" with scenarios {
 
 test "whatever fails, a reversal is recorded whole or not at all" with scenarios {
   with_tool(() => check_all_or_nothing("reverse game p1"))
+}
+
+// A game, which keeps the history "live" open for appending.
+data GameLog { handle: system.OpenFile }
+
+fn GameLog.open() -> GameLog {
+  :ok(handle) = FileControl.open_append(:path("live"), 0o644) else panic("the disk is working")
+  GameLog { handle }
+}
+
+fn GameLog.add(self, text: Str) { expect FileControl.append(@handle, text) is :done }
+
+// The lines of that history, apart from reversals and blank ones.
+fn logged_events() -> List<Text> {
+  contents = read_file("live") else panic("the game made it")
+  contents.lines()
+    .filter(line => not line.is_blank() and not line.contains("reversal"))
+    .map(line => Text(line))
+}
+
+const bought = `{"type":"purchase","purchase":"p1","player":"ann","coins":100}`
+const granted = `{"type":"grant","player":"ann","coins":50}`
+
+// More file operations than any command makes.
+const most_operations = 40
+
+// What the game may log during a reversal of p1, and the debt if that comes first.
+table News    | line: Str                                     | debt: Int {
+  unrelated   | `{"type":"grant","player":"bob","coins":5}`   | 0
+  small_spend | `{"type":"spend","player":"ann","coins":30}`  | 30
+  large_spend | `{"type":"spend","player":"ann","coins":120}` | 100
+  gift        | `{"type":"gift","from":"ann","to":"bob","coins":100}` | 0
+}
+
+test "whenever the game adds an event, it stays, and any plan agrees with the history"
+    with scenarios {
+  (news, operation) = (each(News.all), each(1..=most_operations))
+  with_tool(() => {
+    game = GameLog.open()
+    game.add("{bought}\n{granted}\n")
+    (run, added) = sim.pause_at_file_operation(
+      operation,
+      1m,
+      () => run_command("reverse live p1 --json"),
+      _ => game.add("{news.line}\n"),
+    )
+
+    if operation == most_operations { expect added is none }
+    if added is none { return }
+    game.add("{granted}\n")
+    expect logged_events() == [bought, granted, news.line, granted]
+
+    if run.exit_code != 0 {
+      expect run.exit_code == 2 and run.stdout.is_empty()
+      retry = report_from("reverse live p1")
+      expect retry.status is :reversed and retry.plan?.totals.debt == news.debt
+      return
+    }
+
+    report = json.decode_strict<Report>(run.stdout)
+    expect report.status is :reversed
+    expect report_from("show live p1") == Report { ..report, status: :earlier }
+  })
 }
