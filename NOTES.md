@@ -18,9 +18,6 @@
 - **Do the coins of an earlier reversal still count as tainted?** No, each reversal stands alone. So
   an item that four reversed purchases paid for equally is kept under a `min_percent` of 30. And
   coins that were written off are refunded if a later reversal revokes the item that they're in.
-- **Does the game write to the history while purchases are reversed?** It's assumed not to. `reverse`
-  replaces the file, which no crash can leave half written, but a game that has it open loses its
-  later events. Adding in place would keep those, and a power cut could then leave a broken line.
 - **May a history be changed or exported again?** No, but nothing notices if it is. An event that's
   put above a reversal can change the plan that `show` gives, and a reversal that's left out can be
   made again. Saving each plan in its line would catch the first.
@@ -36,6 +33,7 @@
 4. Nobody loses value that didn't come from the reversed purchase. When an item is revoked, its
    untainted ingredients and the other coins that paid for it come back.
 5. An event that can't have happened is refused, and changes nothing.
+6. `reverse` never removes or overwrites anything that the game wrote.
 
 ## Other rules
 - Coins are *tainted* if they came from the purchase that's being reversed.

@@ -45,8 +45,8 @@ Build it with `stet build`, which writes tmp/main. Then:
 
 The first two take `--policy FILE`, and `--bad-faith PLAYER` for each player who was in on a fraud.
 With `--json`, the output has a `status`, and any `plan` (see src/plans.stet) and `explanation`. The
-exit code is 1 if the history, the policy or the request is refused, 2 for a wrong command line or
-trouble with a file, and 3 if output was lost.
+exit code is 1 if the history, the policy or the request is refused, 2 for a wrong command line,
+trouble with a file or a history that changed during the run, and 3 if output was lost.
 
 Carry a plan out when its status is `reversed`. If `reverse` fails or is killed, the reversal may be
 recorded though you never saw its plan. Run it again, and if it says that it's already reversed,
@@ -56,10 +56,16 @@ trading until it's carried out, since an event that uses what it took makes the 
 **Only ever add to the end of a history, and keep its reversals in it.** They're the only record of
 what has been taken, and each is worked out again from the lines above it.
 
-**No other program may have the history open for writing while `reverse` runs.** `reverse` replaces
-the file, so whatever that program adds afterward is lost without warning, until it opens the file
-again. Other runs of this command are safe, and so are symbolic links. `reverse` refuses a history
-that has a hard link, since the other name wouldn't get the reversal.
+**The game may keep the history open for appending,** if it adds each line in one write and leaves
+the reversals to `reverse`. An event that comes during a run is taken into account. If it comes too
+late for that, the run exits with 2, prints no plan, and can be tried again. If it had already added
+its own line, it leaves that blank. Other runs of this command are safe too, and so are links.
+
+**A crash, a power cut or a full or failing disk may leave a reversal unfinished.** Its plan wasn't
+printed, and the history is refused at its line or just below it. Stop the game, and delete what
+there is of that reversal, which may be zeros. Keep any event that the game added on the same line.
+Then run `reverse` again. If the disk had failed, first replace the history with a copy of it, since
+a failed disk may also lose what's added next.
 
 ### The history
 One JSON object on each line, oldest first, as in example/game.jsonl. A `?` marks an optional field.
@@ -88,8 +94,8 @@ One JSON object on each line, oldest first, as in example/game.jsonl. A `?` mark
 NOTES.md has the finer rules, and the questions that the spec leaves open.
 
 ## The library
-Everything in src/ but main.stet is the library, and it reads and writes no files. From a module
-beside it:
+Everything in src/ but main.stet and live_histories.stet is the library, and it reads and writes no
+files. From a module beside it:
 
 ```stet
 import ./events { Buy, Purchase, Reversal }
@@ -158,4 +164,5 @@ by random games against a model that follows each coin:
 - The explanation's words and the file formats.
 - That a long history gives the same plans when it's read back from its file, and that one kept
   from an earlier version (src/golden) still does.
-- That the command records a reversal once, despite runs at the same time, crashes and power cuts.
+- That the command records a reversal once and keeps all that the game wrote, despite runs at the
+  same time, events that come meanwhile, crashes and power cuts.

@@ -9,11 +9,17 @@ pub BadLine is Shown {
   fn text(self) -> Text { "line {@number}: {@problem}" }
 }
 
+pub fn replay(history: [u8]) -> Ledger {
+  var ledger = Ledger.new()
+  record_lines(edit ledger, history)
+  ledger
+}
+
 // Stops at the first bad line, since every later event may depend on it. An unknown field is an
 // error too, or a misspelled "items" would turn into a gift of nothing but coins.
-pub fn replay(history: [u8]) -> Ledger {
-  var ledger = Ledger.new(), number = 0
-  for line in history.split('\n') {
+pub fn record_lines(edit ledger: Ledger, lines: [u8]) {
+  var number = 0
+  for line in lines.split('\n') {
     number += 1
     if line.trim().is_empty() { continue }
     event = json.decode_strict<Event>(line) catch e {
@@ -24,17 +30,13 @@ pub fn replay(history: [u8]) -> Ledger {
 
     ledger.record(event) catch e { fail BadLine { number, problem: "{e}" } }
   }
-
-  ledger
 }
 
-// Returns the history with one more event at its end.
-pub fn with_event(history: [u8], event: Event) -> List<u8> {
-  claim result.starts_with(history)
+// Returns what to add to the history, so that it ends with this event.
+pub fn line_after(history: [u8], event: Event) -> List<u8> {
+  concat([if ends_mid_line(history) { "\n" } else { "" }, json.encode(event), "\n"])
+}
 
-  var longer = copy history
-  if not history.is_empty() and not history.ends_with("\n") { longer.push('\n') }
-  longer.extend(json.encode(event))
-  longer.push('\n')
-  longer
+pub fn ends_mid_line(history: [u8]) -> Bool {
+  not history.is_empty() and not history.ends_with("\n")
 }

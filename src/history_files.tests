@@ -6,6 +6,10 @@ import ./policy { Policy }
 
 const bought = `{"type":"purchase","purchase":"p1","player":"ann","coins":100}`
 
+fn with_event(history: [u8], event: Event) -> List<u8> {
+  concat([history, line_after(history, event)])
+}
+
 test "every kind of event is read" {
   ledger = replay(
     [

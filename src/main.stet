@@ -1,11 +1,14 @@
 // The command that drives the library, on a history that's kept in a file.
+part live_histories
+
 import cli
-import file_details
 import io
 import json
 import system
+import unix { FileControl }
 import ./events { Id, Refusal, Reversal }
-import ./history_files { BadLine, replay, with_event }
+import ./history_files { BadLine, ends_mid_line, line_after, record_lines, replay }
+import ./ledger { Ledger }
 import ./policy { Policy }
 import ./reports { Report }
 
@@ -44,38 +47,25 @@ fn read_reversal(purchase: Id, terms: Terms) -> Reversal {
 }
 
 fn preview(history: Path, reversal: Reversal) -> Report {
-  ledger = replay(io.read(history))
+  ledger = replay(read_history(history))
   Report.of_outcome(ledger, ledger.preview(reversal), :preview)
 }
 
-// Updates take turns, so of two runs for one purchase only one gets a plan. It's printed only once
-// the reversal is safely in the file.
+// Runs take turns, so of two for one purchase only one gets a plan. It's printed only once the
+// reversal is safely in the file.
 fn reverse(history: Path, reversal: Reversal) -> Report {
-  var report: Report? = none
-  io.update(history, had => {
-    contents = had else fail io.error(history, :missing)
-    var ledger = replay(contents)
-    outcome = ledger.reverse(reversal)
-    report = Report.of_outcome(ledger, outcome, :reversed)
-    if outcome is :already_reversed { return copy contents }
-    refuse_hard_links(history)
-    with_event(contents, :reversal(reversal))
-  })
+  var turn = Turn.begin(history)
+  outcome = turn.ledger.reverse(reversal)
+  match outcome {
+    :planned(_) => turn.add_last_event()
+    :already_reversed => turn.file.sync()  // The run that added it may have been killed first.
+  }
 
-  report else panic("an update that succeeds has run its closure")
-}
-
-data HardLinked {}
-
-// An update replaces the file. Its other names would keep the old lines, and the purchase could be
-// reversed again by each of them.
-fn refuse_hard_links(history: Path) {
-  details = file_details.metadata(history, follow: true) else fail io.error(history, :missing)
-  if details.links > 1 { fail HardLinked {} }
+  Report.of_outcome(turn.ledger, outcome, :reversed)
 }
 
 fn show(history: Path, purchase: Id) -> Report {
-  ledger = replay(io.read(history))
+  ledger = replay(read_history(history))
   plan = ledger.plan_of(purchase) else fail NotReversed { purchase }
   Report.of_plan(ledger, plan, :earlier)
 }
@@ -102,10 +92,7 @@ fn main() -> u8 {
       BadPolicy(e) => report_error(1, "the policy: {e.problem}")
       Refusal(e) => report_error(1, "{e}")
       NotReversed(e) => report_error(1, "no purchase {e.purchase} has been reversed")
-      HardLinked(_) => report_error(
-        2,
-        "the history has a hard link, which wouldn't get the reversal. Use a symbolic link",
-      )
+      Overtaken(_) => report_error(2, "the history changed, so nothing was reversed. Try again")
       io.Error(e) => report_error(2, "{e}")
     }
   }

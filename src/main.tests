@@ -3,11 +3,10 @@ import file_details
 import json
 import random
 import server/scenarios {
-  CommandResult, check_all_or_nothing, check_concurrent, read_file, run_command, start_command,
-  write_file,
+  CommandResult, check_all_or_nothing, check_concurrent, power_loss, read_file, read_file_bytes,
+  run_command, start_command, write_file,
 }
 import sim
-import unix { FileControl }
 import ./games { play }
 
 const history = """
@@ -104,7 +103,8 @@ test "as a history grows, each plan is shown as it was given" with scenarios {
     var given = 0
     for event in game.ledger.events {
       :reversal(reversal) = event else {
-        write_file("game", with_event(read_file("game") else panic("it was written"), event))
+        so_far = read_file("game") else panic("it was written")
+        write_file("game", concat([so_far, line_after(so_far, event)]))
         continue
       }
 
@@ -146,17 +146,12 @@ test "a mistake is reported, and records nothing" (mistake: Mistake) with scenar
   })
 }
 
-test "a history with a hard link is refused, or its other name could reverse it again"
-    with scenarios {
+test "a hard link gets the reversal too" with scenarios {
   with_tool(() => {
     file_details.make_hard_link("game", "other")
-    expect run_command("reverse game p1") == CommandResult {
-      exit_code: 2,
-      stderr: "unwind: the history has a hard link, which wouldn't get the reversal. Use a symbolic link\n",
-    }
-
-    expect read_file("game") == history
-    expect run_command("preview other p1").stdout.ends_with(explanation)
+    expect run_command("reverse game p1").stdout.starts_with("Reversed.")
+    expect run_command("reverse other p1").stdout.starts_with("Already reversed.")
+    expect run_command("show other p1").stdout.ends_with(explanation)
   })
 }
 
@@ -203,7 +198,7 @@ test "by whatever names a history is reached, a purchase is reversed once for al
       }
     }
 
-    expect plans_given == 1 or (plans_given == 0 and aliases.has(:hard_link))
+    expect plans_given == 1
   })
 }
 
@@ -217,12 +212,33 @@ test "a plan whose output is lost can still be shown" with scenarios {
 }
 
 test "two commands at once act as if one ran after the other" with scenarios {
-  second = each("reverse game p1", "reverse game p2", "preview game p2")
+  second = each("reverse game p1", "reverse game p2", "preview game p2", "show game p1")
   with_tool(() => check_concurrent("reverse game p1", second))
 }
 
-test "whatever fails, a reversal is recorded whole or not at all" with scenarios {
-  with_tool(() => check_all_or_nothing("reverse game p1"))
+// The faults that are left out can tear a line, and the next test has them.
+test "after a kill or a clean power cut, a reversal is recorded whole or not at all"
+    with scenarios {
+  with_tool(() => check_all_or_nothing("reverse game p1", except: [:error, :torn_power_loss]))
+}
+
+test "whatever fails, the game's lines stay, and only a plan that was never printed is left in part"
+    with scenarios {
+  with_tool(() => {
+    run = simulate(() => run_command("reverse game p1"))
+    power_loss()
+    expect read_file_bytes("game") is some(contents) and contents.starts_with(history)
+
+    retry = run_command("reverse game p1")
+    if run.stdout.contains("Reversed.") { expect retry.stdout.starts_with("Already reversed.") }
+    if retry.exit_code != 0 {
+      expect retry.exit_code == 1 and retry.stderr.starts_with("unwind: the history's line 5: ")
+      write_file("game", history)  // as README.md says to
+      expect run_command("reverse game p1").stdout.starts_with("Reversed.")
+    }
+
+    expect run_command("show game p1").stdout.ends_with(explanation)
+  })
 }
 
 // A game, which keeps the history "live" open for appending.
@@ -246,44 +262,90 @@ fn logged_events() -> List<Text> {
 const bought = `{"type":"purchase","purchase":"p1","player":"ann","coins":100}`
 const granted = `{"type":"grant","player":"ann","coins":50}`
 
-// More file operations than any command makes.
-const most_operations = 40
+// A reversal's file operations, counting from 1. The last two come after its last read.
+const last_operation = 19
+const last_read = last_operation - 2
 
-// What the game may log during a reversal of p1, and the debt if that comes first.
-table News    | line: Str                                     | debt: Int {
-  unrelated   | `{"type":"grant","player":"bob","coins":5}`   | 0
-  small_spend | `{"type":"spend","player":"ann","coins":30}`  | 30
-  large_spend | `{"type":"spend","player":"ann","coins":120}` | 100
-  gift        | `{"type":"gift","from":"ann","to":"bob","coins":100}` | 0
+// What the game may log during a reversal of p1, the debt if that comes first, and whether it can
+// come after.
+table News    | line: Str                                     | debt: Int | can_follow: Bool {
+  unrelated   | `{"type":"grant","player":"bob","coins":5}`   | 0         | true
+  small_spend | `{"type":"spend","player":"ann","coins":30}`  | 30        | true
+  large_spend | `{"type":"spend","player":"ann","coins":120}` | 100       | false
+  gift        | `{"type":"gift","from":"ann","to":"bob","coins":100}` | 0 | false
+}
+
+// Reverses p1 in "live", and interrupts that before one of its file operations.
+fn reverse_despite(operation: Int, interruption: concurrent fn()) -> CommandResult {
+  (run, interrupted) = sim.pause_at_file_operation(
+    operation,
+    1m,
+    () => run_command("reverse live p1 --json"),
+    _ => interruption(),
+  )
+
+  expect (interrupted is none) == (operation > last_operation)
+  run
 }
 
 test "whenever the game adds an event, it stays, and any plan agrees with the history"
     with scenarios {
-  (news, operation) = (each(News.all), each(1..=most_operations))
+  (news, operation) = (each(News.all), each(1..=last_operation + 1))
   with_tool(() => {
     game = GameLog.open()
     game.add("{bought}\n{granted}\n")
-    (run, added) = sim.pause_at_file_operation(
-      operation,
-      1m,
-      () => run_command("reverse live p1 --json"),
-      _ => game.add("{news.line}\n"),
-    )
-
-    if operation == most_operations { expect added is none }
-    if added is none { return }
+    run = reverse_despite(operation, () => game.add("{news.line}\n"))
+    if operation > last_operation { return }
     game.add("{granted}\n")
     expect logged_events() == [bought, granted, news.line, granted]
 
     if run.exit_code != 0 {
-      expect run.exit_code == 2 and run.stdout.is_empty()
+      expect run == overtaken
       retry = report_from("reverse live p1")
       expect retry.status is :reversed and retry.plan?.totals.debt == news.debt
-      return
+    } else if operation > last_read and not news.can_follow {
+      // The run is over, and the game has used what its plan takes.
+      expect run_command("show live p1").stderr.starts_with("unwind: the history's line 4: ")
+    } else {
+      report = json.decode_strict<Report>(run.stdout)
+      expect report.status is :reversed
+      expect report_from("show live p1") == Report { ..report, status: :earlier }
     }
+  })
+}
 
-    report = json.decode_strict<Report>(run.stdout)
-    expect report.status is :reversed
-    expect report_from("show live p1") == Report { ..report, status: :earlier }
+const overtaken = CommandResult {
+  exit_code: 2,
+  stderr: "unwind: the history changed, so nothing was reversed. Try again\n",
+}
+
+test "an event that comes while the history is being read doesn't hold a reversal up"
+    with scenarios {
+  with_tool(() => {
+    game = GameLog.open()
+    game.add("{bought}\n")
+    run = reverse_despite(each(1..=7), () => game.add("{News.small_spend.line}\n"))
+    expect json.decode_strict<Report>(run.stdout).plan?.totals.debt == 30
+  })
+}
+
+test "a line that the game is halfway through is left for it to finish" with scenarios {
+  with_tool(() => {
+    game = GameLog.open()
+    game.add("{bought}\n")
+    expect reverse_despite(each(8..=10), () => game.add(granted[..9])) == overtaken
+    game.add("{granted[9..]}\n")
+    expect read_file("live") == "{bought}\n{granted}\n"
+  })
+}
+
+test "a history that's replaced during the run has any reversal whose plan is printed"
+    with scenarios {
+  with_tool(() => {
+    write_file("live", "{bought}\n")
+    run = reverse_despite(each(1..=13), () => io.save("live", "{bought}\n{granted}\n"))
+    expect logged_events() == [bought, granted]
+    if run.exit_code != 0 { expect run.exit_code == 2 and run.stdout.is_empty() }
+    expect (run_command("show live p1").exit_code == 0) == (run.exit_code == 0)
   })
 }

@@ -1,0 +1,89 @@
+// Reads and adds to a history that a game may be appending to. Runs of this command take turns by a
+// lock on the file. The game takes none, so what it has added is looked for instead.
+part of main
+
+fn read_history(path: Path) -> List<u8> {
+  file = io.open(path)
+  file.lock(shared: true)  // A reversal's line may be half written, or about to be withdrawn.
+  file.read_all()
+}
+
+// One run's turn at adding to a history. `ledger` has the events of the bytes in `seen`.
+data Turn { path: Path, file: io.File, seen: List<u8>, ledger: Ledger }
+
+// The history has changed in a way that this run can't take into account.
+data Overtaken {}
+
+fn Turn.begin(path: Path) -> Turn {
+  file = io.open_to_write(path, create: false)
+  if file.stat().kind is not :file { fail file.error(:not_file) }
+  file.lock()
+  seen = file.read_all()
+  ledger = replay(seen) catch e {
+    // The game may have been halfway through the last line.
+    if ends_mid_line(seen) and file.size() != seen.size { fail Overtaken {} }
+    fail e
+  }
+
+  // A replay can take seconds, and a busy game is never quiet for so long.
+  var turn = Turn { path, file, seen, ledger }
+  turn.catch_up(turn.read_from(turn.seen.size))
+  turn
+}
+
+fn Turn.read_from(self, at: Size) -> List<u8> {
+  var bytes = List<u8>()
+  @file.read_with(at: at, piece => bytes.extend(piece))
+  bytes
+}
+
+// Records the events that the game has added. If one is bad, the next run says why.
+fn Turn.catch_up(edit self, added: [u8]) {
+  if ends_mid_line(@seen) and not added.is_empty() { fail Overtaken {} }
+  record_lines(edit @ledger, added) catch BadLine(_) { fail Overtaken {} }
+  @seen.extend(added)
+}
+
+// Adds the ledger's last event to the file, durably.
+fn Turn.add_last_event(edit self) {
+  line = line_after(@seen, @ledger.events[@ledger.events.size - 1])
+  start = @seen.size
+  @append(line)
+  @confirm(line) catch e {
+    @withdraw(line, start)
+    fail e
+  }
+}
+
+// An `io.Appender` would fail whenever the game had added anything, and without saying whether it
+// had written the line.
+fn Turn.append(self, line: [u8]) {
+  end = match FileControl.open_append(:path(@path), 0o600) {
+    :ok(handle) => io.File.of(handle, @file.name)
+    :failed(reason) => fail @file.error(reason)
+  }
+
+  now = end.stat()
+  if not now.is_same_file(@file.stat()) or now.size != @seen.size { fail Overtaken {} }
+  if FileControl.append(end.handle, line) is :failed(reason) { fail @file.error(reason) }
+}
+
+// Fails unless the line is on the disk just below the events that were seen, and those that the
+// game has added since can follow it.
+fn Turn.confirm(edit self, line: [u8]) {
+  @file.sync()
+  if not (io.stat(@path) is some(named) and named.is_same_file(@file.stat())) { fail Overtaken {} }
+  added = @read_from(@seen.size)
+  later = added.strip_prefix(line) else fail Overtaken {}
+  @seen.extend(line)
+  @catch_up(later)
+}
+
+// Turns the line, which is at `start` or later, into a blank one. Cutting it off could take the
+// game's next event with it.
+fn Turn.withdraw(self, line: [u8], start: Size) {
+  event = line.trim()
+  at = @read_from(start).find_bytes(event) else return
+  @file.write_at(start + at, " ".repeat(event.size))
+  @file.sync()
+}
