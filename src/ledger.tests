@@ -79,3 +79,18 @@ test "removed coins can't be spent, and the others still can" {
   ledger.record(spend("ann", 15))
   expect plan_for(edit ledger, "p2").totals.debt == 15
 }
+
+// How many entries the ledger keeps about where coins are and have been.
+fn Ledger.coin_records(self) -> Int {
+  @economy.mint.sources.sum(source => source.parcels.size + source.moves.size)
+}
+
+test "gifts back and forth take memory in step with their number" {
+  var ledger = ledger_of([purchase("p1", "ann", 100_000)])
+  for k in 1..=2000 {
+    (from, to) = if k % 2 == 1 { ("ann", "bob") } else { ("bob", "ann") }
+    ledger.record(give_coins(from, to, 1 + k * k * 7919 % ledger.balance(from)))
+  }
+
+  expect ledger.coin_records() <= 3 * ledger.events.size
+}
