@@ -1,8 +1,9 @@
+import ./circulations { circulation }
 import ./events { Gift }
 import ./histories {
   buy, consume, give_coins, give_item, grant, ledger_of, plan_for, purchase, spend,
 }
-import ./policy { Policy }
+import ./policy { Percent, Policy }
 
 test "balances follow purchases, grants, spending and gifts" {
   ledger = ledger_of([
@@ -93,4 +94,17 @@ test "gifts back and forth take memory in step with their number" {
   }
 
   expect ledger.coin_records() <= 3 * ledger.events.size
+}
+
+test "however a few players pass their coins round, memory grows in step with the events" (
+  seed: u64,
+  is_three: Bool,
+  trade_percent: Percent,
+) {
+  set_time_limit(120s)
+  ledger = ledger_of(circulation(seed, if is_three { 3 } else { 2 }, 100_000, 800, trade_percent))
+
+  // Three purchases' coins can differ in 48 ways: by their purchase, and by whom they were sold to,
+  // in what order. An event should need at most one entry for each, and a few more for its cuts.
+  expect ledger.coin_records() <= 50 * ledger.events.size
 }
