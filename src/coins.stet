@@ -3,44 +3,57 @@
 // why a reversal can account for every coin.
 part spots
 
+import ./routes { Routes, Stay }
+
 pub type Place =
   | wallet(player: Text)
   | item(item: Text)
   | spent(player: Text)  // on something that isn't an item
   | recovered            // by a reversal
 
-// One step on the way that some coins took. The two halves of a split share their earlier moves.
+// What an event does to some coins.
 pub data Move {
   event: Int,
   to: Place,
   // Set if a trade left the coins with the other player, because it wasn't an even one.
   traded_to: Text? = none,
-  previous: Size? = none,  // An earlier position in the same source's moves.
 }
 
 // Coins from one source that have stayed together so far.
-pub type Parcel { pub readonly coins: Int, pub readonly last_move: Size, spot: ProofOnly<Spot> }
+pub type Parcel {
+  pub readonly coins: Int,
+  pub readonly place: Place,
+  pub readonly since: Int,        // The event that put them there.
+  pub readonly last_sale: Size?,  // A position in the source's sales.
+  spot: ProofOnly<Spot>,
+}
 
 // `spot` isn't stored, and would otherwise leave a Ledger without `==`.
 Parcel is Equal {
-  fn equals(self, other: Parcel) -> Bool { @coins == other.coins and @last_move == other.last_move }
+  fn equals(self, other: Parcel) -> Bool {
+    @coins == other.coins
+      and @place == other.place
+      and @since == other.since
+      and @last_sale == other.last_sale
+  }
+}
+
+// If the coins are in an item, their stay there up to this event.
+pub fn Parcel.stay_until(self, until: Int) -> Stay? {
+  :item(item) = @place else return none
+  Stay { item, since: @since, until }
 }
 
 pub type Source {
   pub readonly coins: Int,
   pub readonly parcels: List<Parcel>,
-  pub readonly moves: List<Move>,
+  pub readonly routes: Routes,
 }
   // Every coin is in exactly one parcel.
   claim @parcels.sum(parcel => parcel.coins) == @coins
   claim every parcel in @parcels { parcel.coins > 0 }
   claim every parcel in @parcels {
-    parcel.last_move < @moves.size
-      and if parcel.spot is :at(place) {
-        place == @moves[parcel.last_move].to
-      } else {
-        @moves[parcel.last_move].to is not :recovered
-      }
+    if parcel.spot is :at(place) { place == parcel.place } else { parcel.place is not :recovered }
   }
   claim every method { @coins == old @coins }
 
@@ -48,8 +61,10 @@ fn Source.new(coins: Int, take first: Move) -> Source {
   require coins > 0
   claim result.coins == coins
 
-  parcel = Parcel { coins, last_move: 0, spot: proof_only(:at(first.to)) }
-  Source { coins, parcels: [parcel], moves: [first] }
+  Move { event, to, .. } = take first
+  spec spot = Spot.at(to)
+  parcel = Parcel { coins, place: to, since: event, last_sale: none, spot: proof_only(spot) }
+  Source { coins, parcels: [parcel], routes: Routes.new(event) }
 }
 
 // Cuts a new parcel out of the one at `at`, and returns its position.
@@ -62,9 +77,15 @@ fn Source.split(edit self, at: Size, coins: Int) -> Size {
 }
 
 fn Source.move(edit self, at: Size, take move: Move) {
-  @moves.push(Move { ..move, previous: @parcels[at].last_move })
-  @parcels[at].last_move = @moves.size - 1
-  @parcels[at].spot = proof_only(:at(@moves[@moves.size - 1].to))
+  edit parcel = @parcels[at]
+  @routes.add_move(parcel.last_sale, move.event, parcel.stay_until(move.event))
+  if move.traded_to is some(player) {
+    parcel.last_sale = @routes.add_sale(parcel.last_sale, player)
+  }
+
+  parcel.since = move.event
+  parcel.spot = proof_only(:at(move.to))
+  parcel.place = take move.to
 }
 
 fn Source.pick_up(edit self, at: Size, to: ProofOnly<Spot>) {
@@ -73,8 +94,6 @@ fn Source.pick_up(edit self, at: Size, to: ProofOnly<Spot>) {
   @parcels[at].spot =
     proof_only(if @parcels[at].spot is :at(:recovered) { @parcels[at].spot } else { to })
 }
-
-pub fn Source.place_of(self, parcel: Parcel) -> read Place { @moves[parcel.last_move].to }
 
 pub data ParcelId { source: Size, at: Size }
 
@@ -123,8 +142,7 @@ pub fn Mint.place_of(self, id: ParcelId) -> read Place {
   claim @spot_of(id) is some(spot)
     and if spot is :at(place) { result == place } else { result is not :recovered }
 
-  source = @sources[id.source]
-  source.place_of(source.parcels[id.at])
+  @sources[id.source].parcels[id.at].place
 }
 
 pub fn Mint.move(edit self, id: ParcelId, take move: Move) {

@@ -65,7 +65,7 @@ spec fn is_tainted(mint: Mint, source: Size, case: Case, id: ParcelId) -> Bool {
   id.source == source
     and mint.sources.get(source) is some(coins)
     and coins.parcels.get(id.at) is some(parcel)
-    and not is_out_of_reach(coins.moves, parcel.last_move, case)
+    and not is_out_of_reach(coins, parcel, case)
 }
 
 // Every untainted coin belongs to the same player as before. It stays where it was, unless that was

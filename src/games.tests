@@ -1,13 +1,14 @@
 // Plays random games, and checks every event against the model and against the rules. Some of the
 // events have a slip in them, so that they can't have happened.
 import random { Rng }
+import ./circulations { circulation }
 import ./events { Buy, Craft, Event, Gift, Id, Refusal, Reversal, Side }
 import ./explanations { explain }
-import ./histories { consume, grant, purchase, spend, trade }
+import ./histories { consume, grant, ledger_of, purchase, spend, trade }
 import ./ledger { Ledger, Outcome }
 import ./model { Model }
 import ./plans { Plan, Reason }
-import ./policy { Policy }
+import ./policy { Percent, Policy }
 
 const players: List<Id> = ["ann", "bob", "cy"]
 
@@ -209,6 +210,33 @@ fn Game.check_losses(self, player: Str, plan: Plan, before: Model, is_named: Boo
 test "a random game agrees with the model, and keeps the rules" (seed: u64) {
   set_time_limit(120s)
   _ = play(seed, 100)
+}
+
+test "coins that circulate stay with their purchase, and with a trader in good faith" (
+  seed: u64,
+  trade_percent: Percent,
+) {
+  set_time_limit(120s)
+  var rng = random.new(seed), model = Model.new()
+
+  // With 30 players, some coins come back to a seller after more sales than the ledger looks over.
+  count = [2, 3, 5, 30][rng.below(4)]
+  history = circulation(seed, count, 120 / count, 40 + 12 * count, trade_percent)
+  var ledger = ledger_of(history)
+  for event in history { _ = model.apply(event) }
+
+  for at in 0..2 {
+    names = List.filled_by(count, player => Id("u{player}"))
+    var bad_faith = List<Id>()
+    for name in names {
+      if rng.below(count) > 1 - at { bad_faith.push(name) }
+    }
+
+    reversal = Reversal { purchase: "p{at}", bad_faith }
+    expect ledger.reverse(reversal) is :planned(plan)
+      and in_order(plan) == model.apply(:reversal(reversal)).map(each => in_order(each))
+    for name in names { expect ledger.balance(name) == model.balance(name) }
+  }
 }
 
 test "the random games reach every kind of outcome" {

@@ -83,7 +83,10 @@ test "removed coins can't be spent, and the others still can" {
 
 // How many entries the ledger keeps about where coins are and have been.
 fn Ledger.coin_records(self) -> Int {
-  @economy.mint.sources.sum(source => source.parcels.size + source.moves.size)
+  @economy.mint.sources.sum(source => {
+    legs = source.routes.sales.values() + [source.routes.unsold]
+    source.parcels.size + legs.sum(leg => 1 + leg.events.size + leg.stays.size)
+  })
 }
 
 test "gifts back and forth take memory in step with their number" {

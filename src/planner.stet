@@ -155,7 +155,7 @@ fn fate_of(parcel: Parcel, trace: Trace, verdicts: Map<Text, Verdict>, case: Cas
     return :left(Cause { reason: :traded_away, player })
   }
 
-  match trace.source.place_of(parcel) {
+  match parcel.place {
     :wallet(player) if case.leaves_gifts_with(player) => :left(Cause { reason: :gift_kept, player })
     :wallet(player) => :removed(player)
     :item(item) => if verdicts[item] is :keep(cause) { :left(cause) } else { :revoked(item) }

@@ -133,7 +133,6 @@ pub spec fn is_recovered_by(
 
 pub spec fn are_within_reach(source: Source, positions: [Size], case: Case) -> Bool {
   every at in positions {
-    source.parcels.get(at) is some(parcel)
-      and not is_out_of_reach(source.moves, parcel.last_move, case)
+    source.parcels.get(at) is some(parcel) and not is_out_of_reach(source, parcel, case)
   }
 }

@@ -1,10 +1,11 @@
 // Which coins and items a reversal should take. These definitions are never run. The planner is
 // proved to agree with them, and they share none of its logic, so that one slip can't change both.
 import ./cases { Case }
-import ./coins { Move, Parcel, Place, Source }
+import ./coins { Parcel, Place, Source }
 import ./economy { Item, has_traded_for }
 import ./events { Id, Reversal }
 import ./nesting { serial, state_of }
+import ./routes { Leg, Sale }
 
 pub spec fn traded_in_good_faith(
   items: Map<Text, Item>,
@@ -29,28 +30,25 @@ pub spec fn is_protected(items: Map<Text, Item>, case: Case, player: Text, item:
     or (items.get(item) is some(found) and case.reversal.policy.exempt_kinds.has(found.kind))
 }
 
-// At this move or before it, a trade left the coins with a player in good faith who isn't the
-// payer.
-pub spec fn is_out_of_reach(moves: [Move], at: Int, case: Case) -> Bool {
+// This sale or one before it left the coins with a player in good faith who isn't the payer.
+pub spec fn is_protected_sale(sales: Map<Sale, Leg>, at: Int, case: Case) -> Bool {
   decreases max(at, 0)
 
-  move = moves.get(at) else return false
-  (move.traded_to is some(player)
-      and player != case.payer
-      and every named in case.reversal.bad_faith { named != player })
-    or (move.previous is some(previous)
+  if at < 0 or at >= sales.size { return false }
+  sale = sales.key_at(at)
+  (sale.player != case.payer and every named in case.reversal.bad_faith { named != sale.player })
+    or (sale.previous is some(previous)
       and previous < at
-      and is_out_of_reach(moves, previous, case))
+      and is_protected_sale(sales, previous, case))
+}
+
+pub spec fn is_out_of_reach(source: Source, parcel: Parcel, case: Case) -> Bool {
+  parcel.last_sale is some(at) and is_protected_sale(source.routes.sales, at, case)
 }
 
 // The parcel's coins if they're in this place and within reach, and otherwise 0.
 pub spec fn tainted_part(source: Source, case: Case, parcel: Parcel, place: Place) -> Int {
-  last = source.moves.get(parcel.last_move) else return 0
-  if last.to == place and not is_out_of_reach(source.moves, parcel.last_move, case) {
-    parcel.coins
-  } else {
-    0
-  }
+  if parcel.place == place and not is_out_of_reach(source, parcel, case) { parcel.coins } else { 0 }
 }
 
 // How many of the purchase's coins are in this place, and within reach.

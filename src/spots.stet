@@ -1,7 +1,7 @@
 // Where each parcel is, as the proofs see it. Nothing here is ever run or stored.
 part of coins
 
-// Between events, every parcel is at the place of its last move. During one, it may be on its way.
+// Between events, every parcel is at its `place`. During one, it may be on its way.
 pub type Spot =
   | at(Place)
   | in_hand                // about to be put somewhere
@@ -104,8 +104,7 @@ pub spec fn Source.coins_among(self, positions: [Size], place: Place) -> Int {
 
 pub spec fn Source.coins_if_in(self, at: Int, place: Place) -> Int {
   parcel = @parcels.get(at) else return 0
-  last = @moves.get(parcel.last_move) else return 0
-  if last.to == place { parcel.coins } else { 0 }
+  if parcel.place == place { parcel.coins } else { 0 }
 }
 
 pub proof fn is_empty_without_coins(mint: Mint, spot: Spot) {

@@ -3,20 +3,21 @@
 import ./cases { Case }
 import ./coins { Parcel, Source }
 import ./economy { Item }
-import ./rules { is_out_of_reach, tainted_in, tainted_part }
+import ./routes { Stay }
+import ./rules { is_protected_sale, tainted_in, tainted_part }
 
 pub type Trace {
   pub readonly source: read Source,
-  // For each of the source's moves, the player at whom the trail had ended by then, if it had.
+  // For each of the source's sales, the player at whom the trail had ended by then, if it had.
   protectors: List<Text?>,
 }
 
 // The trail ends just where the rules say.
 pub spec fn Trace.follows(self, source: Source, case: Case) -> Bool {
   identical(@source, source)
-    and @protectors.size == source.moves.size
+    and @protectors.size == source.routes.sales.size
     and every at, protector in @protectors {
-      (protector is not none) == is_out_of_reach(source.moves, at, case)
+      (protector is not none) == is_protected_sale(source.routes.sales, at, case)
     }
 }
 
@@ -24,13 +25,11 @@ pub fn Trace.new(source: Source, case: Case) -> Trace {
   claim result.follows(source, case)
 
   var protectors = List<Text?>()
-  for move in source.moves {
-    if move.previous is some(previous) and protectors[previous] is some(earlier) {
+  for sale, _ in source.routes.sales {
+    if sale.previous is some(previous) and protectors[previous] is some(earlier) {
       protectors.push(earlier)
-    } else if move.traded_to is some(player)
-        and player != case.payer
-        and case.is_in_good_faith(player) {
-      protectors.push(player)
+    } else if sale.player != case.payer and case.is_in_good_faith(sale.player) {
+      protectors.push(sale.player)
     } else {
       protectors.push(none)
     }
@@ -39,7 +38,7 @@ pub fn Trace.new(source: Source, case: Case) -> Trace {
   Trace { source, protectors }
 }
 
-pub fn Trace.protector_of(self, parcel: Parcel) -> Str? { try @protectors[parcel.last_move] }
+pub fn Trace.protector_of(self, parcel: Parcel) -> Str? { try @protectors[try parcel.last_sale] }
 
 // Returns how many coins that are within reach are in each item that has any.
 pub fn Trace.tainted_items(self, case: ProofOnly<Case>) -> Map<Text, Int> {
@@ -55,7 +54,7 @@ pub fn Trace.tainted_items(self, case: ProofOnly<Case>) -> Map<Text, Int> {
         == @source.parcels[..at].sum(each => tainted_part(@source, case, each, :item(item)))
     }
 
-    if @protector_of(parcel) is none and @source.place_of(parcel) is :item(item) {
+    if @protector_of(parcel) is none and parcel.place is :item(item) {
       tainted.get_or_insert(item, 0) += parcel.coins
     }
   }
@@ -63,33 +62,24 @@ pub fn Trace.tainted_items(self, case: ProofOnly<Case>) -> Map<Text, Int> {
   tainted
 }
 
-// Some coins were in an item's cost after event `since`, and before event `until`.
-data Stay { item: Text, since: Int, until: Int }
-
 // Returns the numbers of the events that moved the coins, or an item while they were in it.
 pub fn Trace.trail(self, items: Map<Text, Item>) -> List<Int> {
-  var events = Set<Int>(), stays = List<Stay>()
-  for move in @source.moves {
-    if move.previous is some(previous) {
-      if @protectors[previous] is not none { continue }
-      if @stay_after(previous, move.event) is some(stay) { stays.push(stay) }
-    }
-
-    events.add(move.event)
+  routes = @source.routes
+  var events = Set.of(routes.unsold.events), stays = routes.unsold.stays
+  for at, protector in @protectors {
+    if protector is not none { continue }
+    events.extend(routes.sales.value_at(at).events)
+    stays.extend(routes.sales.value_at(at).stays)
   }
 
   for parcel in @source.parcels {
-    if @stay_after(parcel.last_move, Int.max_value()) is some(stay) { stays.push(stay) }
+    if @protector_of(parcel) is none and parcel.stay_until(Int.max_value()) is some(stay) {
+      stays.push(stay)
+    }
   }
 
   events.extend(changes_during(stays, items))
   events.keys().sorted()
-}
-
-fn Trace.stay_after(self, move: Size, until: Int) -> Stay? {
-  if @protectors[move] is not none { return none }
-  :item(item) = @source.moves[move].to else return none
-  Stay { item, since: @source.moves[move].event, until }
 }
 
 // Returns the events that changed these items during their stays, or what they were crafted into.
