@@ -21,9 +21,6 @@
 - **May a history be changed or exported again?** No, but nothing notices if it is. An event that's
   put above a reversal can change the plan that `show` gives, and a reversal that's left out can be
   made again. Saving each plan in its line would catch the first.
-- **How much may coins circulate?** There's no limit, so two players can make a history too large for
-  memory with some tens of thousands of gifts (see README.md). Then no purchase in it can be
-  reversed. A cure needs a limit, or a way to follow coins that doesn't keep each parcel's moves.
 
 ## Rules that must always hold
 1. Coins removed, value revoked, debt recorded and value written off add up to exactly the coins
@@ -34,6 +31,8 @@
    untainted ingredients and the other coins that paid for it come back.
 5. An event that can't have happened is refused, and changes nothing.
 6. `reverse` never removes or overwrites anything that the game wrote.
+7. However coins circulate, they stay with the purchase that they came from, and a trader in good
+   faith keeps them.
 
 ## Other rules
 - Coins are *tainted* if they came from the purchase that's being reversed.
@@ -55,5 +54,6 @@
 - Other coins in the payer's wallet are never taken to cover a debt. The publisher collects it, and
   records a repayment as a `spend`.
 - An id of a purchase or an item can be used only once. Both sides of a trade have to give something.
+- A plan's removals and shortfalls come in a fixed order that means nothing.
 - Events are numbered from 1, and blank lines don't count. Nor does a repeated reversal.
 - A history is refused at its first bad line, or once more than 2^63 - 1 coins have been issued.

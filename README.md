@@ -116,9 +116,19 @@ fn main() {
 ```
 
 A ledger lives in memory, and `ledger.events` is all that's needed to build it again. A million
-events took 1 to 6 seconds and 0.6 to 2 GB. But coins that circulate without being spent are cut into
-ever smaller parcels, and the cost of that can grow with the square of the events. Two players who
-passed 100,000 coins back and forth in 16,000 gifts of random sizes took 5 GB.
+events took 1 to 6 seconds and 0.6 to 2 GB. Two players who passed 100,000 coins back and forth in
+64,000 gifts took 0.1 seconds and 30 MB. These histories still cost more than in step with their
+length, at worst by its square:
+- **Coins of many origins that circulate unspent,** in time and memory. An event costs as much as the
+  purchases and grants that its coins came from, and the different orders in which they were sold to
+  players. Those 64,000 gifts took 1.4 seconds and 300 MB when the coins came from 1,000 purchases.
+- **Coins of even two origins that three or more players shuffle,** in time alone, as they're mixed
+  ever finer. 16,000 random gifts took 0.4 seconds, and 64,000 took 6.
+- **An item with many ingredients that's traded often,** in time and memory, as each trade moves the
+  coins in all of them. 1,000 trades of an item that was upgraded 1,000 times took 220 MB.
+- **Many reversals that share a long trail,** in time and memory, as when many purchases paid for one
+  item that's often given away or upgraded. 2,000 reversals with 2,000 events each took 150 MB.
+- **A long `bad_faith` or `exempt_kinds`,** in time, as it's searched for each sale, wallet and item.
 
 ## What's proved, and what's tested
 The proofs are about the library, for every call that doesn't panic. It isn't proved that none does.

@@ -1,6 +1,6 @@
 // Keeps track of where every coin is. Each purchase or free grant is a Source, whose coins are cut
-// into Parcels as they're spent. A parcel can be split or moved, but never made or lost, which is
-// why a reversal can account for every coin.
+// into Parcels as they're spent. A parcel can be split, joined or moved, but never made or lost,
+// which is why a reversal can account for every coin.
 part spots
 
 import ./routes { Routes, Stay }
@@ -10,6 +10,7 @@ pub type Place =
   | item(item: Text)
   | spent(player: Text)  // on something that isn't an item
   | recovered            // by a reversal
+  | in_transit           // cut out of a wallet by the event that's under way
 
 // What an event does to some coins.
 pub data Move {
@@ -19,7 +20,9 @@ pub data Move {
   traded_to: Text? = none,
 }
 
-// Coins from one source that have stayed together so far.
+// Coins from one source that are next to each other in one place, and were sold to the same
+// players. A parcel that has been joined to another stays behind with no coins, so that no position
+// changes.
 pub type Parcel {
   pub readonly coins: Int,
   pub readonly place: Place,
@@ -38,10 +41,19 @@ Parcel is Equal {
   }
 }
 
+fn Parcel.item(self) -> Str? {
+  if @place is :item(item) { item } else { none }
+}
+
 // If the coins are in an item, their stay there up to this event.
 pub fn Parcel.stay_until(self, until: Int) -> Stay? {
-  :item(item) = @place else return none
-  Stay { item, since: @since, until }
+  Stay { item: try @item(), since: @since, until }
+}
+
+// A reversal couldn't tell these two apart, if they went on together. Parcels in one item came at
+// the same event, since a trade empties an item before it fills it again.
+fn Parcel.is_like(self, other: Parcel) -> Bool {
+  @last_sale == other.last_sale and @item() == other.item()
 }
 
 pub type Source {
@@ -51,7 +63,7 @@ pub type Source {
 }
   // Every coin is in exactly one parcel.
   claim @parcels.sum(parcel => parcel.coins) == @coins
-  claim every parcel in @parcels { parcel.coins > 0 }
+  claim every parcel in @parcels { parcel.coins >= 0 }
   claim every parcel in @parcels {
     if parcel.spot is :at(place) { place == parcel.place } else { parcel.place is not :recovered }
   }
@@ -67,13 +79,27 @@ fn Source.new(coins: Int, take first: Move) -> Source {
   Source { coins, parcels: [parcel], routes: Routes.new(event) }
 }
 
-// Cuts a new parcel out of the one at `at`, and returns its position.
-fn Source.split(edit self, at: Size, coins: Int) -> Size {
+// Cuts a new parcel out of the one at `at`, picks it up, and returns its position.
+fn Source.split(edit self, at: Size, coins: Int, to: ProofOnly<Spot>) -> Size {
   require at < @parcels.size and 0 < coins < @parcels[at].coins
+  proved require to is not :at(_) and @parcels[at].place is not :recovered
 
-  @parcels[at].coins -= coins
-  @parcels.push(Parcel { ..@parcels[at], coins })
+  edit whole = @parcels[at]
+  whole.coins -= coins
+
+  // An item is needed for the trail, but copying a wallet's name would only slow each payment down.
+  place: Place = if whole.place is :item(_) { whole.place } else { :in_transit }
+  part = Parcel { coins, place, since: whole.since, last_sale: whole.last_sale, spot: to }
+  @parcels.push(part)
   @parcels.size - 1
+}
+
+// Adds the coins of the parcel at `from` to the one at `at`.
+fn Source.join(edit self, at: Size, from: Size) {
+  require at != from
+
+  coins = replace(edit @parcels[from].coins, 0)
+  @parcels[at].coins += coins
 }
 
 fn Source.move(edit self, at: Size, take move: Move) {
@@ -164,21 +190,32 @@ pub fn Mint.pick_up(edit self, id: ParcelId, to: ProofOnly<Spot>) {
   @sources[id.source].pick_up(id.at, to)
 }
 
-// Cuts a new parcel out of this one, and leaves it in the same spot.
-fn Mint.split(edit self, id: ParcelId, coins: Int) -> ParcelId {
+// Cuts a new parcel out of this one, and picks it up.
+fn Mint.split(edit self, id: ParcelId, coins: Int, to: ProofOnly<Spot>) -> ParcelId {
+  proved require to is not :at(_) and not @is_recovered(id)
   claim (old self).spot_of(result) is none and @amount_of(result) == coins
   claim every other: ParcelId {
-    @spot_of(other) == (old self).spot_of(if other == result { id } else { other })
+    @spot_of(other) == if other == result { to } else { (old self).spot_of(other) }
   }
 
-  claim every spot: Spot { @coins_at(spot) == (old self).coins_at(spot) }
+  claim (old self).spot_of(id) is some(from) and shifts(old self, self, from, to, coins)
 
-  ParcelId { ..id, at: @sources[id.source].split(id.at, coins) }
+  ParcelId { ..id, at: @sources[id.source].split(id.at, coins, to) }
+}
+
+// Joins the second parcel to the first if they're alike, and returns whether it did.
+fn Mint.join(edit self, first: ParcelId, second: ParcelId) -> Bool {
+  if first.source != second.source { return false }
+  edit source = @sources[first.source]
+  if not source.parcels[first.at].is_like(source.parcels[second.at]) { return false }
+  source.join(first.at, second.at)
+  true
 }
 
 // Takes exactly `coins` from the front of a queue that has that many, splitting the last parcel if
 // it's too large. A reversal leaves the parcels that it recovers in their queues, so that it
-// needn't search them, and they're dropped here.
+// needn't search them, and they're dropped here. Neighbors that are alike are joined, or coins that
+// circulate would be cut ever finer.
 pub fn Mint.take_front(
   edit self,
   edit queue: Deque<ParcelId>,
@@ -200,15 +237,21 @@ pub fn Mint.take_front(
     // So the panic below never happens.
     prove queue.size > 0 by { is_empty_without_coins(self, from) }
     var id = queue.pop_front() else panic("the caller checked that there are enough coins")
+
+    // In a large game, most of this loop's time goes to waiting for memory.
+    @sources.prefetch(id.source)
+    if queue.first() is some(next) { @sources.prefetch(next.source) }
     if @place_of(id) is :recovered { continue }
     if @coins_in(id) > needed {
       queue.push_front(id)
-      id = @split(id, needed)
+      id = @split(id, needed, to)
+    } else {
+      @pick_up(id, to)
     }
 
     needed -= @coins_in(id)
-    @pick_up(id, to)
-    taken.push(id)
+    is_joined = taken.last() is some(last) and @join(last, id)
+    if not is_joined { taken.push(id) }
   }
 
   taken

@@ -35,3 +35,18 @@ test "recovered coins can't be taken" {
   expect mint.take_from_ann(edit queue, 20) == [ParcelId { source: 1, at: 0 }]
   expect queue.is_empty()
 }
+
+test "neighbors are joined unless one of them was sold" (is_sold: Bool) {
+  var mint = Mint.new()
+  var queue = mint.queue_of([10])
+  part = mint.take_from_ann(edit queue, 4)[0]
+  mint.move(part, Move {
+    event: 2,
+    to: :wallet("ann"),
+    traded_to: if is_sold { "ann" } else { none },
+  })
+
+  queue.push_back(part)
+  taken = mint.take_from_ann(edit queue, 10).map(id => mint.coins_in(id))
+  expect taken == if is_sold { [6, 4] } else { [10] }
+}

@@ -97,6 +97,9 @@ test "gifts back and forth take memory in step with their number" {
   }
 
   expect ledger.coin_records() <= 3 * ledger.events.size
+
+  // So a gift has only a few parcels to move, however many came before it.
+  expect ledger.economy.mint.sources[0].parcels.count(parcel => parcel.coins > 0) <= 20
 }
 
 test "however a few players pass their coins round, memory grows in step with the events" (

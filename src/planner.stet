@@ -115,6 +115,7 @@ fn tally(trace: Trace, verdicts: Map<Text, Verdict>, case: Case) -> Tally {
         and coins == source.parcels[..at].sum(each => tainted_part(source, case, each, :item(item)))
     }
 
+    if parcel.coins == 0 { continue }
     fate = fate_of(parcel, trace, verdicts, case)
     if fate is not :left(_) { recovered.push(at) }
     match fate {
@@ -161,6 +162,7 @@ fn fate_of(parcel: Parcel, trace: Trace, verdicts: Map<Text, Verdict>, case: Cas
     :item(item) => if verdicts[item] is :keep(cause) { :left(cause) } else { :revoked(item) }
     :spent(player) => :left(Cause { reason: :spent, player })
     :recovered => panic("only its own reversal recovers a purchase's coins")
+    :in_transit => panic("an event puts down all the coins that it picks up")
   }
 }
 

@@ -8,11 +8,11 @@ pub type Spot =
   | offered(player: Text)  // taken out of this player's side of a trade
   | paid(player: Text)     // the part of that which pays for what the player gets
 
-// This is none for a parcel that doesn't exist yet.
+// This is none for a parcel that doesn't exist yet, or has been joined to another.
 pub spec fn Mint.spot_of(self, id: ParcelId) -> Spot? {
   source = try @sources.get(id.source)
   parcel = try source.parcels.get(id.at)
-  parcel.spot
+  if parcel.coins > 0 { parcel.spot } else { none }
 }
 
 pub spec fn Mint.amount_of(self, id: ParcelId) -> Int {
@@ -55,11 +55,13 @@ pub spec fn relocates(before: Mint, after: Mint, id: ParcelId, to: Spot) -> Bool
     }
 }
 
-// This many coins have moved, in parcels that were at `from` or were cut from one that was.
+// This many coins have moved, in parcels that were at `from` or were cut from one that was. Some
+// may have been joined to others on the way.
 pub spec fn transfers(before: Mint, after: Mint, from: Spot, to: Spot, coins: Int) -> Bool {
   shifts(before, after, from, to, coins) and every id: ParcelId {
     after.spot_of(id) == before.spot_of(id)
-      or (after.spot_of(id) == to and (before.spot_of(id) is none or before.spot_of(id) == from))
+      or ((after.spot_of(id) is none or after.spot_of(id) == to)
+        and (before.spot_of(id) is none or before.spot_of(id) == from))
   }
 }
 

@@ -40,6 +40,10 @@ pub fn Trace.new(source: Source, case: Case) -> Trace {
 
 pub fn Trace.protector_of(self, parcel: Parcel) -> Str? { try @protectors[try parcel.last_sale] }
 
+fn Trace.is_tainted(self, parcel: Parcel) -> Bool {
+  parcel.coins > 0 and @protector_of(parcel) is none
+}
+
 // Returns how many coins that are within reach are in each item that has any.
 pub fn Trace.tainted_items(self, case: ProofOnly<Case>) -> Map<Text, Int> {
   proved require @follows(@source, case)
@@ -54,7 +58,7 @@ pub fn Trace.tainted_items(self, case: ProofOnly<Case>) -> Map<Text, Int> {
         == @source.parcels[..at].sum(each => tainted_part(@source, case, each, :item(item)))
     }
 
-    if @protector_of(parcel) is none and parcel.place is :item(item) {
+    if @is_tainted(parcel) and parcel.place is :item(item) {
       tainted.get_or_insert(item, 0) += parcel.coins
     }
   }
@@ -73,9 +77,7 @@ pub fn Trace.trail(self, items: Map<Text, Item>) -> List<Int> {
   }
 
   for parcel in @source.parcels {
-    if @protector_of(parcel) is none and parcel.stay_until(Int.max_value()) is some(stay) {
-      stays.push(stay)
-    }
+    if @is_tainted(parcel) and parcel.stay_until(Int.max_value()) is some(stay) { stays.push(stay) }
   }
 
   events.extend(changes_during(stays, items))

@@ -1,6 +1,6 @@
 #!/bin/sh
-# Runs large histories through the built program: a busy game, and three shapes that would take
-# quadratic time or a deep stack if they were handled carelessly.
+# Runs large histories through the built program: a busy game, and four shapes that would take
+# quadratic time or memory, or a deep stack, if they were handled carelessly.
 set -eu
 
 events=${EVENTS:-100000}
@@ -18,6 +18,9 @@ history() {
     function sell(seller, item, buyer, coins) {
       printf "{\"type\":\"trade\",\"first\":{\"player\":\"%s\",\"items\":[\"%s\"]},", seller, item
       printf "\"second\":{\"player\":\"%s\",\"coins\":%d}}\n", buyer, coins
+    }
+    function gift(from, to, coins) {
+      printf "{\"type\":\"gift\",\"from\":\"%s\",\"to\":\"%s\",\"coins\":%d}\n", from, to, coins
     }
     function reversal(id) { printf "{\"type\":\"reversal\",\"purchase\":\"%s\"}\n", id }
     BEGIN { '"$1"' }' > game.jsonl
@@ -56,3 +59,21 @@ history '
   purchase("p0", "ann", 50); craft("ann", "i0", "", 50); purchase("q0", "bob", 50)
   for (i = 0; i < n / 2; i++) { sell("ann", "i0", "bob", 50); sell("bob", "i0", "ann", 50) }'
 expect_account "0 removed + 0 revoked + 50 debt + 0 written off = 50 coins"
+
+# Two players give coins back and forth, in amounts that keep cutting them in new places.
+back_and_forth='
+  purchase("p0", "ann", 100000); has["ann"] = 100000
+  for (k = 1; k <= n; k++) {
+    from = k % 2 ? "ann" : "bob"; to = k % 2 ? "bob" : "ann"
+    coins = 1 + k * k % has[from] * 7919 % has[from]
+    gift(from, to, coins); has[from] -= coins; has[to] += coins
+  }'
+history "$back_and_forth"
+expect_account "100000 removed + 0 revoked + 0 debt + 0 written off = 100000 coins"
+
+events=16000
+history "$back_and_forth"
+"$PROGRAM" preview game.jsonl p0 > out
+grep -Fx '  Remove 48,841 coins from ann.' out
+grep -Fx '  Remove 51,159 coins from bob.' out
+test "$(grep -c '^  Event ' out)" = 16001
