@@ -349,3 +349,18 @@ test "a history that's replaced during the run has any reversal whose plan is pr
     expect (run_command("show live p1").exit_code == 0) == (run.exit_code == 0)
   })
 }
+
+const spent = `{"type":"spend","player":"ann","coins":30}`
+
+test "a late event can't rewrite what was taken" with scenarios {
+  with_tool(() => {
+    write_file("game", "{bought}\n")
+    expect run_command("reverse game p1").stdout.contains("Remove 100 coins from ann.")
+    recorded = read_file("game") else panic("it was written")
+    write_file("game", recorded.replace(bought, "{bought}\n{spent}"))
+
+    shown = run_command("show game p1")
+    expect shown.exit_code == 1 and shown.stdout.is_empty()
+    expect shown.stderr.contains("line 3") and shown.stderr.contains("no longer matches")
+  })
+}
