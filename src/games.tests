@@ -176,7 +176,7 @@ fn Game.reverse(edit self, reversal: Reversal) {
 }
 
 // The model lists things in an order of its own. `check_losses` tries the order of the revocations.
-fn in_order(take plan: Plan) -> Plan {
+pub fn in_order(take plan: Plan) -> Plan {
   plan.removals.sort_by(each => each.player[..])
   plan.revocations.sort_by(each => each.item[..])
   plan.shortfalls.sort_by(each => "{each.cause}")

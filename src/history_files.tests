@@ -1,6 +1,8 @@
+import random
 import ./events { Reversal }
 import ./explanations { explain }
-import ./games { play }
+import ./games { in_order, play }
+import ./histories { give_coins, grant, spend }
 import ./plans { Plan, Reason }
 import ./policy { Policy }
 
@@ -99,6 +101,40 @@ test "a long history is read back with every plan as it was given" (seed: u64) {
   for at, plan in game.plans {
     expect ledger.plan_of(plan.purchase) == plan
     expect explain(ledger, plan) == game.explanations[at]
+  }
+}
+
+// Adds, drops, repeats or moves one event that isn't a reversal.
+fn tamper(edit events: List<Event>, seed: u64) {
+  var rng = random.new(seed)
+  (at, to) = (rng.below(events.size), rng.below(events.size))
+  event = events[at]
+  if event is :reversal(_) { return }
+  match rng.below(6) {
+    0 => events.insert(to, grant("ann", 2))
+    1 => events.insert(to, spend("bob", 1))
+    2 => events.insert(to, give_coins("cy", "ann", 1))
+    3 => events.insert(to, event)
+    4 => _ = events.remove(at)
+    else => events.insert(to, events.remove(at))
+  }
+}
+
+test "however a history is edited, what a plan took reads back the same, or it's refused" (
+  seed: u64,
+  edit_seed: u64,
+) {
+  game = play(seed, 60)
+  var events = game.ledger.events, history = List<u8>()
+  tamper(edit events, edit_seed)
+  for event in events { history = with_event(history, event) }
+
+  ledger = replay(history) catch BadLine(_) { return }
+  for plan in game.plans {
+    given = in_order(plan)
+    shown = in_order(ledger.plan_of(plan.purchase) else panic("its reversal was left in"))
+    expect shown.totals == given.totals
+    expect shown.removals == given.removals and shown.revocations == given.revocations
   }
 }
 
