@@ -18,9 +18,6 @@
 - **Do the coins of an earlier reversal still count as tainted?** No, each reversal stands alone. So
   an item that four reversed purchases paid for equally is kept under a `min_percent` of 30. And
   coins that were written off are refunded if a later reversal revokes the item that they're in.
-- **May a history be changed or exported again?** No, but nothing notices if it is. An event that's
-  put above a reversal can change the plan that `show` gives, and a reversal that's left out can be
-  made again. Saving each plan in its line would catch the first.
 
 ## Rules that must always hold
 1. Coins removed, value revoked, debt recorded and value written off add up to exactly the coins
@@ -33,6 +30,8 @@
 6. `reverse` never removes or overwrites anything that the game wrote.
 7. However coins circulate, they stay with the purchase that they came from, and a trader in good
    faith keeps them.
+8. Once a plan has been printed as `reversed`, its totals, removals and revocations read back the
+   same, or the history is refused.
 
 ## Other rules
 - Coins are *tainted* if they came from the purchase that's being reversed.
@@ -54,6 +53,8 @@
 - Other coins in the payer's wallet are never taken to cover a debt. The publisher collects it, and
   records a repayment as a `spend`.
 - An id of a purchase or an item can be used only once. Both sides of a trade have to give something.
+- An event above a reversal that changes only its trail or its shortfalls' reasons is accepted.
+- A repeated reversal is ignored whatever it says was taken, though its line has to be well formed.
 - A plan's removals and shortfalls come in a fixed order that means nothing.
 - Events are numbered from 1, and blank lines don't count. Nor does a repeated reversal.
 - A history is refused at its first bad line, or once more than 2^63 - 1 coins have been issued.

@@ -54,7 +54,10 @@ carry out the plan from `show`, unless someone else has. Keep the players in a p
 trading until it's carried out, since an event that uses what it took makes the history unreadable.
 
 **Only ever add to the end of a history, and keep its reversals in it.** They're the only record of
-what has been taken, and each is worked out again from the lines above it.
+what has been taken, and each is worked out again from the lines above it. If that gives anything
+but the `taken` that `reverse` put in its line, the history is refused there, as it "no longer
+matches". A reversal that's left out can't be noticed, and could be made again. Nor can a change
+above one that has no `taken`, or another reversal of the same purchase that's put above it.
 
 **The game may keep the history open for appending,** if it adds each line in one write and leaves
 the reversals to `reverse`. An event that comes during a run is taken into account. If it comes too
@@ -80,7 +83,9 @@ One JSON object on each line, oldest first, as in example/game.jsonl. A `?` mark
 | `consume` | `player`, `item` | An item used up or lost |
 | `gift` | `from`, `to`, `coins?`, `items?` | Something for nothing |
 | `trade` | `first`, `second`, each with `player`, `coins?`, `items?` | What each player hands over |
-| `reversal` | `purchase`, `policy?`, `bad_faith?` | An earlier reversal |
+| `reversal` | `purchase`, `policy?`, `bad_faith?`, `taken?` | An earlier reversal |
+
+`taken` has the plan's `totals`, `removals` and `revocations`, as `--json` prints them, in any order.
 
 ### The policy
 | Field | Default | Meaning |
@@ -115,10 +120,10 @@ fn main() {
 }
 ```
 
-A ledger lives in memory, and `ledger.events` is all that's needed to build it again. A million
-events took 1 to 6 seconds and 0.6 to 2 GB. Two players who passed 100,000 coins back and forth in
-64,000 gifts took 0.1 seconds and 30 MB. These histories still cost more than in step with their
-length, at worst by its square:
+A ledger lives in memory, and `ledger.events` is all that's needed to build it again. Each reversal
+in it has `taken`, which `record` checks. A million events took 1 to 6 seconds and 0.6 to 2 GB. Two
+players who passed 100,000 coins back and forth in 64,000 gifts took 0.1 seconds and 30 MB. These
+histories still cost more than in step with their length, at worst by its square:
 - **Coins of many origins that circulate unspent,** in time and memory. An event costs as much as the
   purchases and grants that its coins came from, and the different orders in which they were sold to
   players. Those 64,000 gifts took 1.4 seconds and 300 MB when the coins came from 1,000 purchases.

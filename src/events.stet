@@ -1,5 +1,6 @@
 // What a publisher tells the library: the events of a game's history, and why one may be refused.
 import json { Json }
+import ./plans { Taken }
 import ./policy { Policy }
 
 // The publisher's own name for a player, a purchase or an item.
@@ -58,6 +59,9 @@ pub data Reversal {
   // The players whom the publisher has found to be in on a fraud, which may include the payer.
   // Everyone else is in good faith.
   bad_faith: List<Id> = [],
+  // What its plan took, which the ledger fills in. The reversal is refused if the events before it
+  // give anything else. It's boxed, or it would make every event larger.
+  taken: Box<Taken>? = none,
 }
 
 pub type Refusal =
@@ -71,6 +75,7 @@ pub type Refusal =
   | item_repeated(item: Text)
   | same_player(player: Text)
   | nothing_given(player: Text)
+  | no_longer_matches(purchase: Text)
 
 pub Refusal is Shown {
   fn text(self) -> Text {
@@ -86,6 +91,8 @@ pub Refusal is Shown {
       :item_repeated(item) => "{item} is listed twice"
       :same_player(player) => "{player} is on both sides"
       :nothing_given(player) => "{player} gives nothing"
+      :no_longer_matches(purchase) =>
+        "what the reversal of {purchase} took no longer matches the events before it"
     }
   }
 }

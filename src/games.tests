@@ -7,7 +7,7 @@ import ./explanations { explain }
 import ./histories { consume, grant, ledger_of, purchase, spend, trade }
 import ./ledger { Ledger, Outcome }
 import ./model { Model }
-import ./plans { Plan, Reason }
+import ./plans { Plan, Reason, Removal, Taken }
 import ./policy { Percent, Policy }
 
 const players: List<Id> = ["ann", "bob", "cy"]
@@ -104,7 +104,37 @@ fn Game.random_reversal(edit self) -> Reversal? {
 
   if @slips() { bad_faith.push("nobody") }
   id = if @slips() { @random_name() } else { @purchases[@rng.below(@purchases.size)] }
-  Reversal { purchase: id, policy, bad_faith }
+  var reversal = Reversal { purchase: id, policy, bad_faith }
+  if @rng.below(2) == 0 and @model.objections(:reversal(reversal)).is_empty() {
+    // A repeated reversal has no plan of its own, and may hold any.
+    plan = @model.preview(reversal) else @plans[@rng.below(@plans.size)]
+    reversal.taken = Box.of(@random_taken(plan))
+  }
+
+  reversal
+}
+
+// What the plan takes, in any order, and sometimes with one thing wrong.
+fn Game.random_taken(edit self, plan: Plan) -> Taken {
+  var taken = Taken { totals: plan.totals, removals: plan.removals, revocations: plan.revocations }
+  @rng.shuffle(edit taken.removals)
+  @rng.shuffle(edit taken.revocations)
+  for edit each in taken.revocations { @rng.shuffle(edit each.returned) }
+
+  has_item = not taken.revocations.is_empty()
+  match @rng.below(24) {
+    0 => taken.totals.written_off += 1
+    1 => taken.removals.push(taken.removals.first() else Removal { player: "ann", coins: 0 })
+    2 => _ = taken.removals.pop()
+    3 if not taken.removals.is_empty() => taken.removals[0].player = "nobody"
+    4 if has_item => taken.revocations.push(taken.revocations[0])
+    5 if has_item => taken.revocations[0].player = "nobody"
+    6 if has_item => taken.revocations[0].coins_refunded += 1
+    7 if has_item => taken.revocations[0].returned.push("nothing")
+    else => {}
+  }
+
+  taken
 }
 
 fn Game.items_made(self) -> List<Id> { @ledger.events.filter_map(event => item_made_by(event)) }
@@ -257,7 +287,7 @@ test "the random games reach every kind of outcome" {
   expect revocations.any(each => each.coins_refunded > 0)
 
   // That's every kind but `too_many_coins`, which ledger.tests tries.
-  expect Set.of(refusals.map(refusal => kind_of(refusal))).size == 9
+  expect Set.of(refusals.map(refusal => kind_of(refusal))).size == 10
 }
 
 fn kind_of(refusal: Refusal) -> Int {
@@ -272,5 +302,6 @@ fn kind_of(refusal: Refusal) -> Int {
     :item_repeated(_) => 7
     :same_player(_) => 8
     :nothing_given(_) => 9
+    :no_longer_matches(_) => 10
   }
 }

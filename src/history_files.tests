@@ -2,8 +2,8 @@ import random
 import ./events { Reversal }
 import ./explanations { explain }
 import ./games { in_order, play }
-import ./histories { give_coins, grant, spend }
-import ./plans { Plan, Reason }
+import ./histories { give_coins, grant, spend, totals }
+import ./plans { Plan, Reason, Removal, Taken }
 import ./policy { Policy }
 
 const bought = `{"type":"purchase","purchase":"p1","player":"ann","coins":100}`
@@ -77,14 +77,27 @@ test "a mistake anywhere in an event names its own line, and no other" (seed: u6
   }
 }
 
-test "a reversal is read back as it was written" (policy: Policy, ends_line: Bool) {
-  reversal = Reversal { purchase: "p1", policy, bad_faith: ["ann"] }
-  history = with_event(if ends_line { "{bought}\n" } else { bought }, :reversal(reversal))
+test "a reversal is read back as it was written, with what it took" (
+  policy: Policy,
+  ends_line: Bool,
+  has_taken: Bool,
+) {
+  removals: List<Removal> = [Removal { player: "ann", coins: 100 }]
+  taken = Taken { totals: totals(100, 0, 0, 0), removals, revocations: [] }
+  asked = Reversal { purchase: "p1", policy, bad_faith: ["ann"] }
+  reversal = Reversal { ..asked, taken: Box.of(taken) }
+  written = if has_taken { reversal } else { asked }
+  history = with_event(if ends_line { "{bought}\n" } else { bought }, :reversal(written))
   expect replay(history).events[1..] == [:reversal(reversal)]
 }
 
-test "a damaged history is read or refused, and never panics" (position: u16, new_byte: u8?) {
+test "a damaged history is read or refused, and never panics" (
+  position: u16,
+  new_byte: u8?,
+  has_taken: Bool,
+) {
   var history = with_event(bought, :reversal(Reversal { purchase: "p1" }))
+  if has_taken { history = with_event(bought, replay(history).events[1]) }
   at = Int(position) % history.size
   if new_byte is some(byte) { history[at] = byte } else { history.truncate(at) }
   _ = replay(history) catch BadLine(_) { return }

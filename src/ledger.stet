@@ -9,7 +9,7 @@ import ./effects {
 }
 import ./events { Event, Refusal, Reversal }
 import ./planner
-import ./plans { Plan }
+import ./plans { Plan, takes_the_same }
 import ./promises { are_within_reach, is_recovered_by, is_right }
 
 pub type Outcome = planned(Plan) | already_reversed
@@ -62,11 +62,18 @@ spec fn Ledger.allows(self, event: Event) -> Bool {
   }
 }
 
-// A first reversal is only refused for a name that isn't known, and a second one never is.
+// A first reversal is only refused for a name that isn't known, or for having taken something other
+// than its plan does. A second one never is.
 spec fn Ledger.allows_reversal(self, reversal: Reversal) -> Bool {
-  @plans.has(reversal.purchase)
-    or (@payments.has(reversal.purchase)
-      and every player in reversal.bad_faith { @economy.has_player(player) })
+  if @plans.has(reversal.purchase) { return true }
+  if not @knows_names(reversal) { return false }
+  taken = reversal.taken else return true
+  @decide(reversal) returns decision and taken.matches(decision.plan)
+}
+
+spec fn Ledger.knows_names(self, reversal: Reversal) -> Bool {
+  @payments.has(reversal.purchase)
+    and every player in reversal.bad_faith { @economy.has_player(player) }
 }
 
 // The plan keeps every promise, for a reversal of this ledger as it stands.
@@ -77,13 +84,19 @@ spec fn Ledger.is_plan_for(self, reversal: Reversal, plan: Plan) -> Bool {
     and is_right(plan, source, @economy.items, Case { payer: payment.payer, reversal })
 }
 
+// If the reversal says what it took, the plan takes just that.
+spec fn agrees_with(reversal: Reversal, plan: Plan) -> Bool {
+  if reversal.taken is some(taken) { takes_the_same(taken, plan) } else { true }
+}
+
 // This ledger is the earlier one, after a first reversal of the purchase.
 spec fn Ledger.has_reversed(self, earlier: Ledger, reversal: Reversal) -> Bool {
   plan = @plans.get(reversal.purchase) else return false
   payment = earlier.payments.get(reversal.purchase) else return false
   (before, after) = (earlier.economy, @economy)
-  @events == earlier.events + [:reversal(reversal)]
+  @events == earlier.events + [:reversal(recorded(reversal, plan))]
     and earlier.is_plan_for(reversal, plan)
+    and agrees_with(reversal, plan)
     and moves_balances(plan, before, after)
     and moves_items(plan.revocations, before.items, after.items)
     and keeps_other_items(plan.revocations, before.items, after.items)
@@ -186,13 +199,18 @@ pub fn Ledger.preview(self, reversal: Reversal) -> Outcome {
     (result is :already_reversed) == @is_reversed(reversal.purchase)
   }
 
-  claim if succeeds and result is :planned(plan) { @is_plan_for(reversal, plan) }
+  claim if succeeds and result is :planned(plan) {
+    @is_plan_for(reversal, plan) and agrees_with(reversal, plan)
+  }
 
-  if @is_reversed(reversal.purchase) { :already_reversed } else { :planned(@decide(reversal).plan) }
+  if @is_reversed(reversal.purchase) { return :already_reversed }
+  plan = @decide(reversal).plan
+  check_taken(reversal, plan)
+  :planned(plan)
 }
 
-// Plans a reversal, carries it out in the ledger, and adds it to the history. The caller then has
-// to carry the plan out in the game.
+// Plans a reversal, carries it out in the ledger, and adds it to the history with what it took.
+// The caller then has to carry the plan out in the game.
 pub fn Ledger.reverse(edit self, reversal: Reversal) -> Outcome {
   claim succeeds == (old self).allows_reversal(reversal)
   claim if fails { identical(self, old self) }
@@ -216,6 +234,7 @@ pub fn Ledger.reverse(edit self, reversal: Reversal) -> Outcome {
 
   if @is_reversed(reversal.purchase) { return :already_reversed }
   decision = @decide(reversal)
+  check_taken(reversal, decision.plan)
   source = @payments[reversal.purchase].source
   @economy.carry_out(decision.plan, source, decision.recovered, @events.size + 1)
   proof items_follow_the_plan(
@@ -234,12 +253,30 @@ pub fn Ledger.reverse(edit self, reversal: Reversal) -> Outcome {
     @economy,
   )
 
-  @events.push(:reversal(reversal))
+  @events.push(:reversal(recorded(reversal, decision.plan)))
   @plans[reversal.purchase] = decision.plan
   :planned(decision.plan)
 }
 
+fn check_taken(reversal: Reversal, plan: Plan) {
+  if reversal.taken is some(taken) and not taken.matches(plan) {
+    fail Refusal.no_longer_matches(reversal.purchase)
+  }
+}
+
+// A reversal as the history keeps it.
+fn recorded(reversal: Reversal, plan: Plan) -> Reversal {
+  claim result.taken is some(taken)
+    and taken.totals == plan.totals
+    and taken.removals == plan.removals
+    and taken.revocations == plan.revocations
+  claim Reversal { ..result, taken: reversal.taken } == reversal
+
+  Reversal { ..reversal, taken: Box.of(plan.taken()) }
+}
+
 fn Ledger.decide(self, reversal: Reversal) -> planner.Decision {
+  claim succeeds == @knows_names(reversal)
   claim if succeeds { @is_plan_for(reversal, result.plan) }
   claim if succeeds {
     @payments.get(reversal.purchase) is some(paid)

@@ -364,3 +364,14 @@ test "a late event can't rewrite what was taken" with scenarios {
     expect shown.stderr.contains("line 3") and shown.stderr.contains("no longer matches")
   })
 }
+
+test "the line that's added has what was taken, as --json prints it" with scenarios {
+  with_tool(() => {
+    plan = json.parse(run_command("reverse game p1 --json").stdout).at("plan")
+    added = (read_file("game") else panic("it was written")).lines()[4]
+    taken = json.parse(added).at("taken")
+    for field in ["totals", "removals", "revocations"] {
+      expect taken.at(field).equals(plan.at(field))
+    }
+  })
+}

@@ -1,7 +1,7 @@
 // A slow, plain version of the rules, which shares no logic with the library. Every coin is a value
 // of its own, and an item holds its coins and its ingredients directly.
 import ./events { Event, Id, Refusal, Reversal, Side }
-import ./plans { Cause, Plan, Reason, Removal, Revocation, Shortfall, Totals }
+import ./plans { Cause, Plan, Reason, Removal, Revocation, Shortfall, Taken, Totals }
 
 // `purchase` is empty for a free coin. `steps` are the events that moved it, or an item that it
 // was in.
@@ -54,9 +54,38 @@ pub fn Model.objections(self, event: Event) -> List<Refusal> {
     :gift(e) => @cant_give(Side { player: e.from, coins: e.coins, items: e.items }, e.to)
     :trade(e) => @cant_give(e.first, e.second.player) + @cant_give(e.second, e.first.player)
     :reversal(e) if @reversed.has(e.purchase) => []
-    :reversal(e) => only_if(not @purchases.has(e.purchase), :unknown_purchase(e.purchase))
-      + e.bad_faith.flat_map(name => only_if(not @players.has(name), :unknown_player(name)))
+    :reversal(e) => @cant_reverse(e)
   }
+}
+
+fn Model.cant_reverse(self, reversal: Reversal) -> List<Refusal> {
+  id = reversal.purchase
+  unknown = only_if(not @purchases.has(id), :unknown_purchase(id))
+    + reversal.bad_faith.flat_map(name => only_if(not @players.has(name), :unknown_player(name)))
+  if not unknown.is_empty() { return unknown }
+  taken = reversal.taken else return []
+  only_if(not is_as_taken(@preview(reversal), taken), :no_longer_matches(id))
+}
+
+pub fn Model.preview(self, reversal: Reversal) -> Plan? {
+  var trial = copy self
+  trial.apply(:reversal(reversal))
+}
+
+fn is_as_taken(given: Plan?, taken: Taken) -> Bool {
+  plan = given else panic("it's a first reversal")
+  plan.totals == taken.totals
+    and pair_off(plan.removals, taken.removals, (a, b) => a == b)
+    and pair_off(plan.revocations, taken.revocations, (a, b) => {
+      Revocation { ..a, returned: b.returned } == b
+        and pair_off(a.returned, b.returned, (x, y) => x == y)
+    })
+}
+
+// The lists have the same entries, each as often, in any order.
+fn pair_off<T>(first: [T], second: [T], same: fn(T, T) -> Bool) -> Bool {
+  first.size == second.size
+    and first.all(a => first.count(b => same(a, b)) == second.count(b => same(a, b)))
 }
 
 fn only_if(applies: Bool, refusal: Refusal) -> List<Refusal> {

@@ -19,6 +19,31 @@ pub data Plan {
 
 pub Plan is Json
 
+// The part of a plan that's carried out. It's kept with its reversal, to notice a changed history.
+pub data Taken { totals: Totals, removals: List<Removal>, revocations: List<Revocation> }
+
+pub fn Plan.taken(self) -> Taken {
+  Taken { totals: @totals, removals: @removals, revocations: @revocations }
+}
+
+// The order within lists doesn't matter.
+pub fn Taken.matches(self, plan: Plan) -> Bool {
+  claim if result { takes_the_same(self, plan) }
+
+  @totals == plan.totals
+    and by_player(@removals) == by_player(plan.removals)
+    and by_item(@revocations) == by_item(plan.revocations)
+}
+
+// A plan has one removal for a player and one revocation for an item, so it has no ties.
+fn by_player(removals: [Removal]) -> List<Removal> { removals.sorted_by(each => each.player[..]) }
+
+fn by_item(revocations: [Revocation]) -> List<Revocation> {
+  var sorted = revocations.map(each => Revocation { ..each, returned: each.returned.sorted() })
+  sorted.sort_by(each => each.item[..])
+  sorted
+}
+
 // The debt is the payer's.
 pub data Totals { coins_removed: Int, value_revoked: Int, debt: Int, written_off: Int }
 
@@ -66,4 +91,21 @@ pub spec fn accounts_for_every_coin(plan: Plan) -> Bool {
     and totals.value_revoked >= 0
     and totals.debt >= 0
     and totals.written_off >= 0
+}
+
+pub spec fn takes_the_same(taken: Taken, plan: Plan) -> Bool {
+  taken.totals == plan.totals
+    and is_permutation(taken.removals, plan.removals)
+    and taken.revocations.size == plan.revocations.size
+    and are_among(taken.revocations, plan.revocations)
+    and are_among(plan.revocations, taken.revocations)
+}
+
+spec fn are_among(revocations: [Revocation], others: [Revocation]) -> Bool {
+  every each in revocations {
+    any other in others {
+      Revocation { ..each, returned: [] } == Revocation { ..other, returned: [] }
+        and is_permutation(each.returned, other.returned)
+    }
+  }
 }
