@@ -8,6 +8,7 @@ import server/scenarios {
 }
 import sim
 import ./games { play }
+import ./reports { Status }
 
 const history = """
   \{"type":"purchase","purchase":"p1","player":"ann","coins":60}
@@ -373,5 +374,170 @@ test "the line that's added has what was taken, as --json prints it" with scenar
     for field in ["totals", "removals", "revocations"] {
       expect taken.at(field).equals(plan.at(field))
     }
+  })
+}
+
+// Runs a command on a history of these lines.
+fn run_on(lines: [Str], command: Str) -> CommandResult {
+  write_file("game", lines.map(line => "{line}\n").join(""))
+  run_command(command)
+}
+
+fn printed(status: Status, words: Str) -> CommandResult {
+  CommandResult { stdout: "{status.headline}\n\n{words}" }
+}
+
+fn mismatch_at(line: Int) -> CommandResult {
+  problem = "what the reversal of p1 took no longer matches the events before it"
+  CommandResult { exit_code: 1, stderr: "unwind: the history's line {line}: {problem}\n" }
+}
+
+test "a reversal that took other coins than the events give is refused" with scenarios {
+  lines: List<Str> = [
+    bought,
+    spent,
+    `{"type":"reversal","purchase":"p1","taken":{"totals":{"coins_removed":100,"value_revoked":0,"debt":0,"written_off":0},"removals":[{"player":"ann","coins":100}],"revocations":[]}}`,
+  ]
+
+  with_tool(() => { expect run_on(lines, "show game p1") == mismatch_at(3) })
+}
+
+test "an event that changes only the trail is accepted, and a repeated reversal is ignored"
+    with scenarios {
+  lines: List<Str> = [
+    `{"type":"grant","player":"cy","coins":5}`,
+    bought,
+    `{"type":"buy","player":"ann","item":"s1","kind":"Sword","coins":60}`,
+    `{"type":"reversal","purchase":"p1","taken":{"totals":{"coins_removed":40,"value_revoked":60,"debt":0,"written_off":0},"removals":[{"player":"ann","coins":40}],"revocations":[{"player":"ann","item":"s1","kind":"Sword","value_revoked":60,"coins_refunded":0,"returned":[]}]}}`,
+    `{"type":"reversal","purchase":"p1","taken":{"totals":{"coins_removed":100,"value_revoked":0,"debt":0,"written_off":0},"removals":[{"player":"ann","coins":100}],"revocations":[]}}`,
+  ]
+
+  words = """
+    Purchase p1 gave ann 100 coins.
+
+    Where the coins went
+      Event 2: ann bought 100 coins.
+      Event 3: ann bought Sword (s1) for 60 coins.
+
+    What to do
+      Remove 40 coins from ann.
+      Remove Sword (s1) from ann. The purchase paid 60 coins toward it.
+
+    The account
+      40 removed + 60 revoked + 0 debt + 0 written off = 100 coins
+
+    """
+
+  with_tool(() => {
+    expect run_on(lines, "show game p1") == printed(:earlier, words)
+  })
+}
+
+test "a reversal whose item had been given away is refused" with scenarios {
+  lines: List<Str> = [
+    bought,
+    `{"type":"buy","player":"ann","item":"s1","kind":"Sword","coins":60}`,
+    `{"type":"gift","from":"ann","to":"bob","items":["s1"]}`,
+    `{"type":"reversal","purchase":"p1","taken":{"totals":{"coins_removed":40,"value_revoked":60,"debt":0,"written_off":0},"removals":[{"player":"ann","coins":40}],"revocations":[{"player":"ann","item":"s1","kind":"Sword","value_revoked":60,"coins_refunded":0,"returned":[]}]}}`,
+    `{"type":"purchase","purchase":"p2","player":"cy","coins":10}`,
+  ]
+
+  with_tool(() => { expect run_on(lines, "reverse game p2") == mismatch_at(4) })
+}
+
+test "a reversal that doesn't say what it took is worked out from the events" with scenarios {
+  lines: List<Str> = [bought, spent, `{"type":"reversal","purchase":"p1"}`]
+
+  words = """
+    Purchase p1 gave ann 100 coins.
+
+    Where the coins went
+      Event 1: ann bought 100 coins.
+      Event 2: ann spent 30 coins.
+
+    What to do
+      Remove 70 coins from ann.
+      Record a debt of 30 coins for ann.
+
+    What isn't taken back
+      30 coins: ann spent this on something that can't be taken back.
+
+    The account
+      70 removed + 0 revoked + 30 debt + 0 written off = 100 coins
+
+    """
+
+  with_tool(() => {
+    expect run_on(lines, "show game p1") == printed(:earlier, words)
+  })
+}
+
+test "the order of what was taken doesn't matter" with scenarios {
+  lines: List<Str> = [
+    bought,
+    `{"type":"gift","from":"ann","to":"bob","coins":30}`,
+    `{"type":"reversal","purchase":"p1","taken":{"totals":{"coins_removed":100,"value_revoked":0,"debt":0,"written_off":0},"removals":[{"player":"bob","coins":30},{"player":"ann","coins":70}],"revocations":[]}}`,
+    `{"type":"purchase","purchase":"p2","player":"cy","coins":10}`,
+  ]
+
+  words = """
+    Purchase p2 gave cy 10 coins.
+
+    Where the coins went
+      Event 4: cy bought 10 coins.
+
+    What to do
+      Remove 10 coins from cy.
+
+    The account
+      10 removed + 0 revoked + 0 debt + 0 written off = 10 coins
+
+    """
+
+  with_tool(() => {
+    expect run_on(lines, "preview game p2") == printed(:preview, words)
+  })
+}
+
+test "coins that a trader got in good faith stay out of reach among others that circulate"
+    with scenarios {
+  lines: List<Str> = [
+    bought,
+    granted,
+    `{"type":"buy","player":"bob","item":"k1","kind":"Stick","coins":0}`,
+    `{"type":"trade","first":{"player":"ann","coins":30},"second":{"player":"bob","items":["k1"]}}`,
+    `{"type":"gift","from":"ann","to":"bob","coins":40}`,
+    `{"type":"gift","from":"bob","to":"ann","coins":20}`,
+    `{"type":"gift","from":"bob","to":"ann","coins":50}`,
+    `{"type":"gift","from":"ann","to":"bob","coins":60}`,
+    `{"type":"gift","from":"bob","to":"ann","coins":60}`,
+  ]
+
+  words = """
+    Purchase p1 gave ann 100 coins.
+
+    Where the coins went
+      Event 1: ann bought 100 coins.
+      Event 4: ann traded 30 coins to bob for Stick (k1).
+      Event 5: ann gave 40 coins to bob.
+      Event 7: bob gave 50 coins to ann.
+      Event 8: ann gave 60 coins to bob.
+      Event 9: bob gave 60 coins to ann.
+
+    What to do
+      Remove 70 coins from ann.
+      Record a debt of 30 coins for ann.
+
+    What isn't taken back
+      30 coins: this value passed to bob, who traded in good faith.
+
+    The account
+      70 removed + 0 revoked + 30 debt + 0 written off = 100 coins
+
+    """
+
+  with_tool(() => {
+    expect run_on(lines, "reverse game p1") == printed(:reversed, words)
+    expect run_command("show game p1") == printed(:earlier, words)
   })
 }
