@@ -69,6 +69,11 @@ pub type Source {
   }
   claim every method { @coins == old @coins }
 
+  // Cutting and joining parcels never changes how many coins were sold to whom.
+  claim every method except [move] {
+    every sale: Size? { @coins_last_sold(sale) == (old self).coins_last_sold(sale) }
+  }
+
 fn Source.new(coins: Int, take first: Move) -> Source {
   require coins > 0
   claim result.coins == coins
@@ -96,7 +101,7 @@ fn Source.split(edit self, at: Size, coins: Int, to: ProofOnly<Spot>) -> Size {
 
 // Adds the coins of the parcel at `from` to the one at `at`.
 fn Source.join(edit self, at: Size, from: Size) {
-  require at != from
+  require at != from and @parcels[at].is_like(@parcels[from])
 
   coins = replace(edit @parcels[from].coins, 0)
   @parcels[at].coins += coins
@@ -165,6 +170,7 @@ pub fn Mint.coins_in(self, id: ParcelId) -> Int {
 }
 
 pub fn Mint.place_of(self, id: ParcelId) -> read Place {
+  proved require @spot_of(id) is not none
   claim @spot_of(id) is some(spot)
     and if spot is :at(place) { result == place } else { result is not :recovered }
 
@@ -172,6 +178,7 @@ pub fn Mint.place_of(self, id: ParcelId) -> read Place {
 }
 
 pub fn Mint.move(edit self, id: ParcelId, take move: Move) {
+  proved require @spot_of(id) is not none
   claim relocates(old self, self, id, :at(old move.to))
 
   @sources[id.source].move(id.at, move)
@@ -179,7 +186,7 @@ pub fn Mint.move(edit self, id: ParcelId, take move: Move) {
 
 // Notes, just for the proofs, that a parcel is on its way somewhere. A recovered one stays put.
 pub fn Mint.pick_up(edit self, id: ParcelId, to: ProofOnly<Spot>) {
-  proved require to is not :at(_)
+  proved require to is not :at(_) and @spot_of(id) is not none
   claim relocates(
     old self,
     self,
@@ -192,7 +199,7 @@ pub fn Mint.pick_up(edit self, id: ParcelId, to: ProofOnly<Spot>) {
 
 // Cuts a new parcel out of this one, and picks it up.
 fn Mint.split(edit self, id: ParcelId, coins: Int, to: ProofOnly<Spot>) -> ParcelId {
-  proved require to is not :at(_) and not @is_recovered(id)
+  proved require to is not :at(_) and @spot_of(id) is not none and not @is_recovered(id)
   claim (old self).spot_of(result) is none and @amount_of(result) == coins
   claim every other: ParcelId {
     @spot_of(other) == if other == result { to } else { (old self).spot_of(other) }
@@ -205,6 +212,13 @@ fn Mint.split(edit self, id: ParcelId, coins: Int, to: ProofOnly<Spot>) -> Parce
 
 // Joins the second parcel to the first if they're alike, and returns whether it did.
 fn Mint.join(edit self, first: ParcelId, second: ParcelId) -> Bool {
+  proved require first != second and @spot_of(first) is not none
+  proved require @spot_of(first) == @spot_of(second)
+  claim every spot: Spot { @coins_at(spot) == (old self).coins_at(spot) }
+  claim every id: ParcelId {
+    @spot_of(id) == if result and id == second { none } else { (old self).spot_of(id) }
+  }
+
   if first.source != second.source { return false }
   edit source = @sources[first.source]
   if not source.parcels[first.at].is_like(source.parcels[second.at]) { return false }
@@ -233,6 +247,7 @@ pub fn Mint.take_front(
   while needed > 0 {
     invariant @is_listing(queue.items(), from) and @is_listing(taken, to)
     invariant transfers(old self, self, from, to, coins - needed)
+    invariant if taken.last() is some(last) { @spot_of(last) == to }
 
     // So the panic below never happens.
     prove queue.size > 0 by { is_empty_without_coins(self, from) }

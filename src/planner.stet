@@ -65,7 +65,7 @@ spec fn lists_parcels(
   removed: Map<Text, Int>,
   revoked: Map<Text, Int>,
 ) -> Bool {
-  recovered.all_distinct(at => at) and every name: Text {
+  recovered.all_distinct(at => at) and source.has_coins_in(recovered) and every name: Text {
     source.coins_among(recovered, :wallet(name)) == (removed.get(name) else 0)
       and source.coins_among(recovered, :item(name)) == (revoked.get(name) else 0)
   }

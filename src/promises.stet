@@ -119,6 +119,7 @@ pub spec fn is_recovered_by(
   items: Map<Text, Item>,
 ) -> Bool {
   recovered.all_distinct(at => at)
+    and source.has_coins_in(recovered)
     and (every player: Text {
       source.coins_among(recovered, :wallet(player)) == removed_from(plan.removals, player)
     })

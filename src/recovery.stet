@@ -41,6 +41,7 @@ pub fn Economy.carry_out(edit self, plan: Plan, source: Size, recovered: [Size],
 fn Economy.recover(edit self, source: Size, parcels: [Size], event: Int) {
   proved require @is_filed() and is_at_rest(@mint)
   proved require source < @mint.sources.size and parcels.all_distinct(at => at)
+  proved require @mint.sources[source].has_coins_in(parcels)
   claim identical(@items, old @items) and @is_filed() and is_at_rest(@mint)
   claim recovers(old @mint, @mint, source, parcels)
 

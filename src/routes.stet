@@ -17,6 +17,7 @@ pub data Leg {
 }
 
 pub type Routes { pub readonly unsold: Leg, pub readonly sales: Map<Sale, Leg> }
+  claim every at in 0..@sales.size { (@sales.key_at(at).previous else -1) < at }
 
 // `event` issued the coins.
 pub fn Routes.new(event: Int) -> Routes {
@@ -35,8 +36,23 @@ pub fn Routes.add_move(edit self, last_sale: Size?, event: Int, take ended: Stay
 // Returns some coins' last sale, once they've been sold to this player. Only a player's first sale
 // can put coins out of reach, so coins that go round the same players stay on one leg.
 pub fn Routes.add_sale(edit self, last_sale: Size?, player: Str) -> Size? {
+  require (last_sale else -1) < @sales.size
+
+  // No seller is forgotten, and none is made up.
+  claim every name: Text {
+    was_sold_to(@sales, result, name)
+      == (was_sold_to(old @sales, last_sale, name) or name == player)
+  }
+
   if @was_lately_sold_to(last_sale, player) { return last_sale }
-  @sales.position_or_insert(Sale { player, previous: last_sale }, Leg {})
+  at = @sales.position_or_insert(Sale { player, previous: last_sale }, Leg {})
+  prove every name: Text {
+    was_sold_to(@sales, last_sale, name) == was_sold_to(old @sales, last_sale, name)
+  } by {
+    keeps_sellers(old @sales, @sales, last_sale, name)
+  }
+
+  at
 }
 
 // Looking all the way back would be slow for coins that have passed through a great many players.
@@ -44,12 +60,43 @@ pub fn Routes.add_sale(edit self, last_sale: Size?, player: Str) -> Size? {
 const sales_recalled = 16
 
 fn Routes.was_lately_sold_to(self, last_sale: Size?, player: Str) -> Bool {
+  claim if result { was_sold_to(@sales, last_sale, player) }
+
   var next = last_sale
   for _ in 0..sales_recalled {
+    invariant if was_sold_to(@sales, next, player) { was_sold_to(@sales, last_sale, player) }
+
     sale = @sales.key_at(next else return false)
     if sale.player == player { return true }
     next = sale.previous
   }
 
   false
+}
+
+// This sale, or one before it, left the coins with the player.
+spec fn was_sold_to(sales: Map<Sale, Leg>, last_sale: Size?, player: Text) -> Bool {
+  decreases (last_sale else -1) + 1
+
+  at = last_sale else return false
+  if at >= sales.size { return false }
+  sale = sales.key_at(at)
+  sale.player == player
+    or ((sale.previous else -1) < at and was_sold_to(sales, sale.previous, player))
+}
+
+proof fn keeps_sellers(
+  before: Map<Sale, Leg>,
+  after: Map<Sale, Leg>,
+  last_sale: Size?,
+  player: Text,
+) {
+  require (last_sale else -1) < before.size <= after.size
+  require every at in 0..before.size { after.key_at(at) == before.key_at(at) }
+  decreases (last_sale else -1) + 1
+  claim was_sold_to(after, last_sale, player) == was_sold_to(before, last_sale, player)
+
+  if last_sale is some(at) and (before.key_at(at).previous else -1) < at {
+    keeps_sellers(before, after, before.key_at(at).previous, player)
+  }
 }

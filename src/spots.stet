@@ -26,6 +26,10 @@ spec fn Source.coins_at(self, spot: Spot) -> Int {
   @parcels.sum(parcel => if parcel.spot == spot { parcel.coins } else { 0 })
 }
 
+spec fn Source.coins_last_sold(self, sale: Size?) -> Int {
+  @parcels.sum(parcel => if parcel.last_sale == sale { parcel.coins } else { 0 })
+}
+
 pub spec fn Mint.coins_at(self, spot: Spot) -> Int { @sources.sum(source => source.coins_at(spot)) }
 
 // The list has each parcel that's in this spot once, and no others but recovered ones.
@@ -99,6 +103,10 @@ pub spec fn recovers(before: Mint, after: Mint, source: Size, positions: [Size])
     }
 }
 
+pub spec fn Source.has_coins_in(self, positions: [Size]) -> Bool {
+  every at in positions { @parcels.get(at) is some(parcel) and parcel.coins > 0 }
+}
+
 // How many coins these parcels of a source have in a place.
 pub spec fn Source.coins_among(self, positions: [Size], place: Place) -> Int {
   positions.sum(at => @coins_if_in(at, place))
@@ -114,7 +122,8 @@ pub proof fn is_empty_without_coins(mint: Mint, spot: Spot) {
   claim (mint.coins_at(spot) == 0) == every id: ParcelId { mint.spot_of(id) != spot }
 
   if mint.sources.find_where(source => source.coins_at(spot) > 0) is some(source) {
-    if mint.sources[source].parcels.find_where(parcel => parcel.spot == spot) is some(at) {
+    if mint.sources[source].parcels.find_where(parcel => parcel.spot == spot and parcel.coins > 0)
+        is some(at) {
       prove mint.spot_of(ParcelId { source, at }) == spot
     }
   }
