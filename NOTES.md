@@ -1,23 +1,9 @@
 # Notes
 
 ## Open questions about the spec
-- **Who is in good faith?** The spec doesn't say, and a history can't show it. Everyone is presumed
-  to be, even the payer, unless the publisher names them when it asks for the reversal. So a payer
-  who isn't named keeps an item that they traded for, and owes its value instead. And coins that the
-  payer trades to an accomplice who isn't named stay out of reach, even once they're given back.
-- **Which coins does a player spend first?** The oldest, whether they were bought or free. A game
-  that spends free coins first would get other plans.
-- **What is an item worth?** The coins that went into it: its price, or its ingredients and its
-  crafting fee. A trade doesn't change that. Loot is worth 0, so coins that are traded for loot are
-  followed to the seller, and never into the loot.
-- **Who owes the debt?** Only the payer, even for what someone else was given and used up.
-- **Does good faith belong to the player or to the trade?** To the player and the listed item, for
-  good. Someone who traded for a sword and sold it keeps it if it comes back as a tainted gift. Its
-  ingredients are protected only while they're in it. If one reversal takes it apart, because its
-  trader was named or had lent it, a later one can take an ingredient from that trader.
-- **Do the coins of an earlier reversal still count as tainted?** No, each reversal stands alone. So
-  an item that four reversed purchases paid for equally is kept under a `min_percent` of 30. And
-  coins that were written off are refunded if a later reversal revokes the item that they're in.
+- **Should a repeated reversal's `taken` be checked?** It's ignored, as the owner asked. So if another
+  reversal of the same purchase is put above a printed one, its plan is shown instead, and nothing is
+  refused. That's the one edit that gets past rule 8, apart from leaving the reversal out.
 
 ## Rules that must always hold
 1. Coins removed, value revoked, debt recorded and value written off add up to exactly the coins
@@ -35,6 +21,22 @@
 
 ## Other rules
 - Coins are *tainted* if they came from the purchase that's being reversed.
+- Each reversal stands alone, and an earlier one's coins don't count as tainted. So an item that four
+  reversed purchases paid for equally is kept under a `min_percent` of 30. And coins that were
+  written off are refunded if a later reversal revokes the item that they're in.
+- A player spends their oldest coins first, whether those were bought or free.
+- An item is worth the coins that went into it: its price, or its ingredients and its crafting fee.
+  A trade doesn't change that. Loot is worth 0, so coins that are traded for loot are followed to the
+  seller, and never into the loot.
+- Only the payer owes the debt, even for what someone else was given and used up.
+- Everyone is in good faith, even the payer, unless the publisher names them when it asks for the
+  reversal. So a payer who isn't named keeps an item that they traded for, and owes its value
+  instead. And coins that the payer trades to an accomplice who isn't named stay out of reach, even
+  once they're given back.
+- Good faith belongs to the player and the listed item, for good. Someone who traded for a sword and
+  sold it keeps it if it comes back as a tainted gift. Its ingredients are protected only while
+  they're in it. If one reversal takes it apart, because its trader was named or had lent it, a later
+  one can take an ingredient from that trader.
 - In a trade, coins follow their value. As far as the two sides are worth the same, each player's
   coins move into what that player got. The surplus of the more valuable side changes hands.
 - For that, a side's coins are counted in order: loose coins, then each item as listed, its own cost

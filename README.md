@@ -96,7 +96,7 @@ One JSON object on each line, oldest first, as in example/game.jsonl. A `?` mark
 | `write_off_up_to` | 0 | If no more than this can't be recovered, all of it is written off |
 | `max_debt` | none | The most debt for one reversal. The rest is written off |
 
-NOTES.md has the finer rules, and the questions that the spec leaves open.
+NOTES.md has the finer rules.
 
 ## The library
 Everything in src/ but main.stet and live_histories.stet is the library, and it reads and writes no
@@ -161,14 +161,17 @@ Proved of a reversal, by `reverse` or by `record` (src/effects.stet):
 - A reversed purchase stays reversed, by the same plan, and reversing it again changes nothing.
   Only its own reversal makes a purchase count as reversed.
 - `reverse` returns what `preview` would have.
+- It's added to `events` with its plan's totals, removals and revocations as `taken`. If it came with
+  a `taken`, it's accepted only if its plan has the same three, in some order.
 
 Proved of every event (src/ledger.stet):
-- It's refused just if it can't have happened, and then it changes nothing. Otherwise it's added to
-  `events` as it was given, unless it's a repeated reversal.
+- It's refused just if it can't have happened, or is a first reversal whose `taken` is found not to
+  match, and then it changes nothing. Otherwise it's added to `events` as it was given, apart from a
+  reversal's `taken`, unless it's a repeated reversal.
 - A purchase's coins go to its payer. A trade makes each player a trader of the items that they got,
   though not of their ingredients, and nothing else does.
 - Every coin is in one place. Each balance is the coins in that wallet, and each item that isn't
-  revoked holds as many as it cost.
+  revoked holds as many as it cost. No coin passes from one purchase or grant to another.
 
 The proofs start from the ledger's own record of where each coin went. These are only tested, mostly
 by random games against a model that follows each coin:
@@ -176,6 +179,8 @@ by random games against a model that follows each coin:
   an item is worth, and which coins pass to the other side of a trade.
 - The reason, player and item of each shortfall, the trail of events, which reason a refusal gives,
   and which names count as players.
+- That a `taken` which is right is accepted, in any order.
+- That memory keeps in step with the events when a few players circulate their coins.
 - The explanation's words and the file formats.
 - That a long history gives the same plans when it's read back from its file, and that one kept
   from an earlier version (src/golden) still does.
