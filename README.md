@@ -171,7 +171,7 @@ Proved of every event (src/ledger.stet):
 - A purchase's coins go to its payer. A trade makes each player a trader of the items that they got,
   though not of their ingredients, and nothing else does.
 - Every coin is in one place. Each balance is the coins in that wallet, and each item that isn't
-  revoked holds as many as it cost. No coin passes from one purchase or grant to another.
+  revoked holds as many as it cost.
 
 The proofs start from the ledger's own record of where each coin went. These are only tested, mostly
 by random games against a model that follows each coin:

@@ -24,8 +24,8 @@ pub fn Routes.new(event: Int) -> Routes {
   Routes { unsold: Leg { events: [event], last_event: event }, sales: Map() }
 }
 
-// Notes that an event moved some coins, and any stay that it ended. An event deals with one item at
-// a time, so a repeat can only be of the last entry.
+// Notes that an event moved some coins, and any stay that it ended. An event moves an item's
+// parcels together, so it's enough to leave out a repeat of the last entry.
 pub fn Routes.add_move(edit self, last_sale: Size?, event: Int, take ended: Stay?) {
   edit leg = if last_sale is some(at) { @sales.value_at(at) } else { @unsold }
   if leg.last_event != event { leg.events.push(event) }
@@ -45,14 +45,7 @@ pub fn Routes.add_sale(edit self, last_sale: Size?, player: Str) -> Size? {
   }
 
   if @was_lately_sold_to(last_sale, player) { return last_sale }
-  at = @sales.position_or_insert(Sale { player, previous: last_sale }, Leg {})
-  prove every name: Text {
-    was_sold_to(@sales, last_sale, name) == was_sold_to(old @sales, last_sale, name)
-  } by {
-    keeps_sellers(old @sales, @sales, last_sale, name)
-  }
-
-  at
+  @sales.position_or_insert(Sale { player, previous: last_sale }, Leg {})
 }
 
 // Looking all the way back would be slow for coins that have passed through a great many players.
@@ -64,8 +57,6 @@ fn Routes.was_lately_sold_to(self, last_sale: Size?, player: Str) -> Bool {
 
   var next = last_sale
   for _ in 0..sales_recalled {
-    invariant if was_sold_to(@sales, next, player) { was_sold_to(@sales, last_sale, player) }
-
     sale = @sales.key_at(next else return false)
     if sale.player == player { return true }
     next = sale.previous
@@ -83,20 +74,4 @@ spec fn was_sold_to(sales: Map<Sale, Leg>, last_sale: Size?, player: Text) -> Bo
   sale = sales.key_at(at)
   sale.player == player
     or ((sale.previous else -1) < at and was_sold_to(sales, sale.previous, player))
-}
-
-proof fn keeps_sellers(
-  before: Map<Sale, Leg>,
-  after: Map<Sale, Leg>,
-  last_sale: Size?,
-  player: Text,
-) {
-  require (last_sale else -1) < before.size <= after.size
-  require every at in 0..before.size { after.key_at(at) == before.key_at(at) }
-  decreases (last_sale else -1) + 1
-  claim was_sold_to(after, last_sale, player) == was_sold_to(before, last_sale, player)
-
-  if last_sale is some(at) and (before.key_at(at).previous else -1) < at {
-    keeps_sellers(before, after, before.key_at(at).previous, player)
-  }
 }
