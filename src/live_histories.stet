@@ -58,6 +58,7 @@ fn Turn.add_last_event(edit self) {
 // An `io.Appender` would fail whenever the game had added anything, and without saying whether it
 // had written the line.
 fn Turn.append(self, line: [u8]) {
+  @check_name()  // Or a history that was moved away would get an empty file in its place.
   end = match FileControl.open_append(:path(@path), 0o600) {
     :ok(handle) => io.File.of(handle, @file.name)
     :failed(reason) => fail @file.error(reason)
@@ -72,11 +73,15 @@ fn Turn.append(self, line: [u8]) {
 // game has added since can follow it.
 fn Turn.confirm(edit self, line: [u8]) {
   @file.sync()
-  if not (io.stat(@path) is some(named) and named.is_same_file(@file.stat())) { fail Overtaken {} }
+  @check_name()
   added = @read_from(@seen.size)
   later = added.strip_prefix(line) else fail Overtaken {}
   @seen.extend(line)
   @catch_up(later)
+}
+
+fn Turn.check_name(self) {
+  if not (io.stat(@path) is some(named) and named.is_same_file(@file.stat())) { fail Overtaken {} }
 }
 
 // Turns the line, which is at `start` or later, into a blank one. Cutting it off could take the

@@ -54,6 +54,17 @@ fn preview(history: Path, reversal: Reversal) -> Report {
 // Runs take turns, so of two for one purchase only one gets a plan. It's printed only once the
 // reversal is safely in the file.
 fn reverse(history: Path, reversal: Reversal) -> Report {
+  // No file is ever replaced, cut or removed, and only `withdraw` writes over anything.
+  claim never uses files except [
+    files.read,
+    io.open_to_write,
+    io.File.lock,
+    io.File.sync,
+    FileControl.open_append,
+    FileControl.append,
+    Turn.withdraw,
+  ]
+
   var turn = Turn.begin(history)
   outcome = turn.ledger.reverse(reversal)
   match outcome {

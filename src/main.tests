@@ -263,9 +263,13 @@ fn logged_events() -> List<Text> {
 const bought = `{"type":"purchase","purchase":"p1","player":"ann","coins":100}`
 const granted = `{"type":"grant","player":"ann","coins":50}`
 
-// A reversal's file operations, counting from 1. The last two come after its last read.
-const last_operation = 19
-const last_read = last_operation - 2
+// Some of a reversal's file operations, counting from 1.
+const catch_up = 7  // It reads what was added during the replay.
+const first_name_check = 8
+const size_check = 12  // The line is added next.
+const last_name_check = 15
+const last_read = 19
+const last_operation = 21
 
 // What the game may log during a reversal of p1, the debt if that comes first, and whether it can
 // come after.
@@ -325,7 +329,7 @@ test "an event that comes while the history is being read doesn't hold a reversa
   with_tool(() => {
     game = GameLog.open()
     game.add("{bought}\n")
-    run = reverse_despite(each(1..=7), () => game.add("{News.small_spend.line}\n"))
+    run = reverse_despite(each(1..=catch_up), () => game.add("{News.small_spend.line}\n"))
     expect json.decode_strict<Report>(run.stdout).plan?.totals.debt == 30
   })
 }
@@ -334,7 +338,8 @@ test "a line that the game is halfway through is left for it to finish" with sce
   with_tool(() => {
     game = GameLog.open()
     game.add("{bought}\n")
-    expect reverse_despite(each(8..=10), () => game.add(granted[..9])) == overtaken
+    expect reverse_despite(each(catch_up + 1..=size_check), () => game.add(granted[..9]))
+      == overtaken
     game.add("{granted[9..]}\n")
     expect read_file("live") == "{bought}\n{granted}\n"
   })
@@ -344,10 +349,18 @@ test "a history that's replaced during the run has any reversal whose plan is pr
     with scenarios {
   with_tool(() => {
     write_file("live", "{bought}\n")
-    run = reverse_despite(each(1..=13), () => io.save("live", "{bought}\n{granted}\n"))
+    run = reverse_despite(each(1..=last_name_check), () => io.save("live", "{bought}\n{granted}\n"))
     expect logged_events() == [bought, granted]
     if run.exit_code != 0 { expect run.exit_code == 2 and run.stdout.is_empty() }
     expect (run_command("show live p1").exit_code == 0) == (run.exit_code == 0)
+  })
+}
+
+test "a history that's moved away while it's read gets nothing in its place" with scenarios {
+  with_tool(() => {
+    write_file("live", "{bought}\n")
+    expect reverse_despite(each(2..=first_name_check), () => io.rename("live", "old")) == overtaken
+    expect read_file("live") is none and read_file("old") == "{bought}\n"
   })
 }
 
