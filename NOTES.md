@@ -1,9 +1,10 @@
 # Notes
 
 ## Open questions about the spec
-- **Should a repeated reversal's `taken` be checked?** It's ignored, as the owner asked. So if another
-  reversal of the same purchase is put above a printed one, its plan is shown instead, and nothing is
-  refused. That's the one edit that gets past rule 8, apart from leaving the reversal out.
+- **Should a repeated reversal's `taken` be checked?** It's ignored, as the owner asked. So if
+  another reversal of the same purchase is put above a printed one, its plan is shown instead, and
+  nothing is refused. That's the one edit that gets past rule 8 without touching the reversal's own
+  line.
 
 ## Rules that must always hold
 1. Coins removed, value revoked, debt recorded and value written off add up to exactly the coins
@@ -21,13 +22,13 @@
 
 ## Other rules
 - Coins are *tainted* if they came from the purchase that's being reversed.
-- Each reversal stands alone, and an earlier one's coins don't count as tainted. So an item that four
-  reversed purchases paid for equally is kept under a `min_percent` of 30. And coins that were
+- Each reversal stands alone, and an earlier one's coins don't count as tainted. So an item that
+  four reversed purchases paid for equally is kept under a `min_percent` of 30. And coins that were
   written off are refunded if a later reversal revokes the item that they're in.
 - A player spends their oldest coins first, whether those were bought or free.
 - An item is worth the coins that went into it: its price, or its ingredients and its crafting fee.
-  A trade doesn't change that. Loot is worth 0, so coins that are traded for loot are followed to the
-  seller, and never into the loot.
+  A trade doesn't change that. Loot is worth 0, so coins that are traded for loot are followed to
+  the seller, and never into the loot.
 - Only the payer owes the debt, even for what someone else was given and used up.
 - Everyone is in good faith, even the payer, unless the publisher names them when it asks for the
   reversal. So a payer who isn't named keeps an item that they traded for, and owes its value
@@ -35,8 +36,8 @@
   once they're given back.
 - Good faith belongs to the player and the listed item, for good. Someone who traded for a sword and
   sold it keeps it if it comes back as a tainted gift. Its ingredients are protected only while
-  they're in it. If one reversal takes it apart, because its trader was named or had lent it, a later
-  one can take an ingredient from that trader.
+  they're in it. If one reversal takes it apart, because its trader was named or had lent it, a
+  later one can take an ingredient from that trader.
 - In a trade, coins follow their value. As far as the two sides are worth the same, each player's
   coins move into what that player got. The surplus of the more valuable side changes hands.
 - For that, a side's coins are counted in order: loose coins, then each item as listed, its own cost
@@ -54,7 +55,8 @@
   traded for or under `min_percent` is given back, and stays in an item that's kept.
 - Other coins in the payer's wallet are never taken to cover a debt. The publisher collects it, and
   records a repayment as a `spend`.
-- An id of a purchase or an item can be used only once. Both sides of a trade have to give something.
+- An id of a purchase or an item can be used only once. Both sides of a trade have to give
+  something.
 - An event above a reversal that changes only its trail or its shortfalls' reasons is accepted.
 - A repeated reversal is ignored whatever it says was taken, though its line has to be well formed.
 - A plan's removals and shortfalls come in a fixed order that means nothing.

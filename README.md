@@ -60,9 +60,10 @@ matches". A reversal that's left out can't be noticed, and could be made again. 
 above one that has no `taken`, or another reversal of the same purchase that's put above it.
 
 **The game may keep the history open for appending,** if it adds each line in one write and leaves
-the reversals to `reverse`. An event that comes during a run is taken into account. If it comes too
-late for that, the run exits with 2, prints no plan, and can be tried again. If it had already added
-its own line, it leaves that blank. Other runs of this command are safe too, and so are links.
+the reversals to `reverse`. An event that comes during a run goes into the plan, or else follows the
+reversal. If it can do neither, the run exits with 2, prints no plan, and can be tried again. If it
+had already added its own line, it leaves that blank. Other runs of this command are safe too, and
+so are links.
 
 **A crash, a power cut or a full or failing disk may leave a reversal unfinished.** Its plan wasn't
 printed, and the history is refused at its line or just below it. Stop the game, and delete what
@@ -124,16 +125,18 @@ A ledger lives in memory, and `ledger.events` is all that's needed to build it a
 in it has `taken`, which `record` checks. A million events took 1 to 6 seconds and 0.6 to 2 GB. Two
 players who passed 100,000 coins back and forth in 64,000 gifts took 0.1 seconds and 30 MB. These
 histories still cost more than in step with their length, at worst by its square:
-- **Coins of many origins that circulate unspent,** in time and memory. An event costs as much as the
-  purchases and grants that its coins came from, and the different orders in which they were sold to
-  players. Those 64,000 gifts took 1.4 seconds and 300 MB when the coins came from 1,000 purchases.
+- **Coins of many origins that circulate unspent,** in time and memory. An event costs as much as
+  the purchases and grants that its coins came from, and the different orders in which they were
+  sold to players. Those 64,000 gifts took 2 seconds and 300 MB when the coins came from 1,000
+  purchases.
 - **Coins of even two origins that three or more players shuffle,** in time alone, as they're mixed
   ever finer. 16,000 random gifts took 0.4 seconds, and 64,000 took 6.
 - **An item with many ingredients that's traded often,** in time and memory, as each trade moves the
   coins in all of them. 1,000 trades of an item that was upgraded 1,000 times took 220 MB.
-- **Many reversals that share a long trail,** in time and memory, as when many purchases paid for one
-  item that's often given away or upgraded. 2,000 reversals with 2,000 events each took 150 MB.
-- **A long `bad_faith` or `exempt_kinds`,** in time, as it's searched for each sale, wallet and item.
+- **Many reversals that share a long trail,** in time and memory, as when many purchases paid for
+  one item that's often given away or upgraded. 2,000 reversals with 2,000 events each took 35 MB.
+- **A long `bad_faith` or `exempt_kinds`,** in time, as it's searched for each sale, wallet and
+  item.
 
 ## What's proved, and what's tested
 The proofs are about the library, for every call that doesn't panic. It isn't proved that none does.
@@ -161,8 +164,8 @@ Proved of a reversal, by `reverse` or by `record` (src/effects.stet):
 - A reversed purchase stays reversed, by the same plan, and reversing it again changes nothing.
   Only its own reversal makes a purchase count as reversed.
 - `reverse` returns what `preview` would have.
-- It's added to `events` with its plan's totals, removals and revocations as `taken`. If it came with
-  a `taken`, it's accepted only if its plan has the same three, in some order.
+- It's added to `events` with its plan's totals, removals and revocations as `taken`. If it came
+  with a `taken`, it's accepted only if its plan has the same three, in some order.
 
 Proved of every event (src/ledger.stet):
 - It's refused just if it can't have happened, or is a first reversal whose `taken` is found not to
