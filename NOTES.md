@@ -1,24 +1,27 @@
 # Notes
 
 ## Open questions about the spec
-- **Should a repeated reversal's `taken` be checked?** It's ignored, as the owner asked. So if
-  another reversal of the same purchase is put above a printed one, its plan is shown instead, and
-  nothing is refused. That's the one edit that gets past rule 8 without touching the reversal's own
-  line.
+None.
 
 ## Rules that must always hold
 1. Coins removed, value revoked, debt recorded and value written off add up to exactly the coins
    that the reversed purchase granted.
 2. A player who traded for an item in good faith never loses it.
 3. Reversing the same purchase twice takes nothing more.
-4. Nobody loses value that didn't come from the reversed purchase. When an item is revoked, its
-   untainted ingredients and the other coins that paid for it come back.
+4. A reversal takes no value that didn't come from the reversed purchase. When an item is revoked,
+   its untainted ingredients and the other coins that paid for it come back.
 5. An event that can't have happened is refused, and changes nothing.
-6. `reverse` never removes or overwrites anything that the game wrote.
-7. However coins circulate, they stay with the purchase that they came from, and a trader in good
-   faith keeps them.
-8. Once a plan has been printed as `reversed`, its totals, removals and revocations read back the
-   same, or the history is refused.
+6. `reverse`, `collect` and `waive` never remove or overwrite anything that the game wrote.
+7. However coins circulate, they stay with the purchase that they came from, and no reversal takes
+   them from a trader in good faith.
+8. Once a plan has been printed as `reversed`, its totals, removals, revocations and reopened debts
+   read back the same, or the history is refused. The one exception, which the owner has accepted,
+   is another reversal of the same purchase that's put above it.
+9. A player owes exactly their debts and reopenings, less their repayments and waivers, and never
+   less than 0.
+10. No coin is collected that isn't owed, even by runs at the same time.
+11. A payer who repaid with tainted coins owes them again once that purchase is reversed, whatever
+    the policy, and the plan still adds up to the grant.
 
 ## Other rules
 - Coins are *tainted* if they came from the purchase that's being reversed.
@@ -29,7 +32,7 @@
 - An item is worth the coins that went into it: its price, or its ingredients and its crafting fee.
   A trade doesn't change that. Loot is worth 0, so coins that are traded for loot are followed to
   the seller, and never into the loot.
-- Only the payer owes the debt, even for what someone else was given and used up.
+- Only the payer owes a reversal's `debt`, even for what someone else was given and used up.
 - Everyone is in good faith, even the payer, unless the publisher names them when it asks for the
   reversal. So a payer who isn't named keeps an item that they traded for, and owes its value
   instead. And coins that the payer trades to an accomplice who isn't named stay out of reach, even
@@ -53,8 +56,15 @@
   to the purchase or grant that they came from.
 - An item is never taken apart unless that recovers something. A tainted ingredient that's exempt,
   traded for or under `min_percent` is given back, and stays in an item that's kept.
-- Other coins in the payer's wallet are never taken to cover a debt. The publisher collects it, and
-  records a repayment as a `spend`.
+- A debt blocks no event. A reversal never collects one, and a `spend` never lowers one.
+- A repayment takes the oldest coins in the wallet, however the player got them, even by an honest
+  trade. It's refused if it's more than they owe or hold, and a waiver if it's more than they owe.
+- A repayment's tainted coins *reopen* that much debt for whoever repaid, payer or not. That's value
+  revoked, so `min_percent`, `write_off_up_to` and `max_debt` don't touch it. If the policy leaves
+  that player's gifts alone, the coins join their `gift_kept` shortfall instead. Coins that are out
+  of reach stay so.
+- A statement leaves out changes of 0. Within one reversal, `reopened` comes before `debt`.
+- Names are put in order by their bytes, so `Zed` comes before `ann`.
 - An id of a purchase or an item can be used only once. Both sides of a trade have to give
   something.
 - An event above a reversal that changes only its trail or its shortfalls' reasons is accepted.
