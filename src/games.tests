@@ -2,6 +2,7 @@
 // events have a slip in them, so that they can't have happened.
 import random { Rng }
 import ./circulations { circulation }
+import ./debts { Debtors, Standing, Statement }
 import ./events { Buy, Craft, Event, Gift, Id, Refusal, Reversal, Side }
 import ./explanations { explain }
 import ./histories { consume, grant, ledger_of, purchase, spend, trade }
@@ -42,9 +43,26 @@ pub fn play(seed: u64, turns: Int) -> Game {
       expect game.ledger.balance(player) == game.model.balance(player)
       expect game.inventory(player) == game.model.inventory(player).sorted()
     }
+
+    game.check_debts()
   }
 
   game
+}
+
+fn Game.check_debts(self) {
+  var debts = List<Standing>()
+  for player in players {
+    standing = Standing { player, owes: @model.owes(player), holds: @model.balance(player) }
+    expect @ledger.statement(player) == Statement { standing, entries: @model.statement(player) }
+
+    // The players come by name, so each goes after all who owe as much.
+    if standing.owes > 0 {
+      debts.insert(debts.count(each => each.owes >= standing.owes), standing)
+    }
+  }
+
+  expect @ledger.debts() == Debtors { debts, total: players.sum(player => @model.owes(player)) }
 }
 
 fn Game.slips(edit self) -> Bool { @rng.below(16) == 0 }

@@ -49,6 +49,8 @@ pub fn consume(player: Str, item: Str) -> Event { :consume(Consume { player, ite
 
 pub fn trade(first: Side, second: Side) -> Event { :trade(Trade { first, second }) }
 
+pub fn reversal(id: Str) -> Event { :reversal(Reversal { purchase: id }) }
+
 pub fn coins_from(player: Str, coins: Int) -> Side { Side { player, coins } }
 
 pub fn item_from(player: Str, item: Str) -> Side { Side { player, items: [item] } }

@@ -1,7 +1,10 @@
 // The library's entry point. Record a game's events in a Ledger in the order that they happened,
-// and then ask it to reverse a purchase.
+// and then ask it to reverse a purchase, or about a player's debt.
+part debtors
+
 import ./cases { Case }
 import ./coins { is_empty_without_coins }
+import ./debts { Debtors, Debts, Standing, Statement, charged_to }
 import ./economy { Economy, holds, remembers, same_traders }
 import ./effects {
   coins_follow_the_plan, items_follow_the_plan, keeps_clean_coins, keeps_other_items,
@@ -23,12 +26,15 @@ pub type Ledger {
   economy: Economy,
   payments: Map<Text, Payment>,
   plans: Map<Text, Plan>,
+  book: Debts,
 }
   claim @economy.is_sound()
   claim every _, payment in @payments {
     payment.source < @economy.mint.sources.size
       and @economy.mint.sources[payment.source].coins == payment.coins
   }
+
+  claim every player: Text { @book.owed_by(player) == @owed_by_history(player) }
 
   // What a purchase granted never changes, and nor does who paid for it.
   claim every method {
@@ -105,7 +111,7 @@ spec fn Ledger.has_reversed(self, earlier: Ledger, reversal: Reversal) -> Bool {
 }
 
 pub fn Ledger.new() -> Ledger {
-  Ledger { events: [], economy: Economy.new(), payments: Map(), plans: Map() }
+  Ledger { events: [], economy: Economy.new(), payments: Map(), plans: Map(), book: Debts.new() }
 }
 
 pub fn Ledger.balance(self, player: Str) -> Int {
@@ -253,6 +259,7 @@ pub fn Ledger.reverse(edit self, reversal: Reversal) -> Outcome {
     @economy,
   )
 
+  @book.charge(decision.plan, @events.size + 1)
   @events.push(:reversal(recorded(reversal, decision.plan)))
   @plans[reversal.purchase] = decision.plan
   :planned(decision.plan)

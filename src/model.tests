@@ -1,5 +1,6 @@
 // A slow, plain version of the rules, which shares no logic with the library. Every coin is a value
 // of its own, and an item holds its coins and its ingredients directly.
+import ./debts { Entry }
 import ./events { Event, Id, Refusal, Reversal, Side }
 import ./plans { Cause, Plan, Reason, Removal, Revocation, Shortfall, Taken, Totals }
 
@@ -28,7 +29,8 @@ pub type Model {
   purchases: Map<Text, (Text, Int)> = Map(),  // The payer and the coins.
   reversed: List<Text> = [],
   things_made: List<Text> = [],
-  event: Int = 0,  // The latest event's number.
+  entries: List<(Text, Entry)> = [],  // Each change to anyone's debt.
+  event: Int = 0,                     // The latest event's number.
 }
 
 pub fn Model.new() -> Model { Model {} }
@@ -41,6 +43,12 @@ pub fn Model.inventory(self, player: Str) -> List<Text> {
 
 // A player's coins, and the value of their items.
 pub fn Model.wealth(self, player: Str) -> Int { all_coins(@players.get(player) else return 0).size }
+
+pub fn Model.statement(self, player: Str) -> List<Entry> {
+  @entries.filter(each => each.0 == player).map(each => each.1)
+}
+
+pub fn Model.owes(self, player: Str) -> Int { @statement(player).sum(entry => entry.coins) }
 
 // Every reason why an event can't have happened. The coins of a game are too few to overflow.
 pub fn Model.objections(self, event: Event) -> List<Refusal> {
@@ -373,6 +381,12 @@ fn Model.reverse(edit self, reversal: Reversal) -> Plan {
     value_revoked: plan.revocations.sum(each => each.value_revoked),
     debt,
     written_off: causes.size - debt,
+  }
+
+  if debt > 0 {
+    @entries.push(
+      (payer, Entry { event: @event, kind: :debt, coins: debt, purchase: plan.purchase })
+    )
   }
 
   plan

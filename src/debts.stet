@@ -1,0 +1,68 @@
+// What each player owes, and how that came about.
+import ./plans { Plan }
+
+pub table EntryKind | raises_debt: Bool | words: Str {
+  debt              | true              | "debt from"
+}
+
+// One change to a player's debt. `purchase` is the one that was reversed, if a reversal made it.
+pub data Entry { event: Int, kind: EntryKind, coins: Int, purchase: Text? = none }
+
+pub fn Entry.change(self) -> Int {
+  if @kind.raises_debt { @coins } else { -@coins }
+}
+
+// `holds` is the coins in the player's wallet.
+pub data Standing { player: Text, owes: Int, holds: Int }
+
+// Everyone who owes, largest debt first and then by name.
+pub data Debtors { debts: List<Standing>, total: Int }
+
+// The entries are oldest first.
+pub data Statement { standing: Standing, entries: List<Entry> }
+
+pub type Account { pub readonly owes: Int = 0, pub readonly entries: List<Entry> = [] }
+  claim @owes >= 0 and @owes == @entries.sum(entry => entry.change())
+  claim every entry in @entries { entry.coins > 0 }
+
+fn Account.add(edit self, take entry: Entry) {
+  proved require entry.coins > 0 and @owes + entry.change() >= 0
+
+  @owes += entry.change()
+  @entries.push(entry)
+}
+
+// Only a player who has ever owed anything has an account. A purchase adds no more debt than it
+// granted coins, so even the total can't overflow.
+pub type Debts { pub readonly accounts: Map<Text, Account> }
+
+pub fn Debts.new() -> Debts { Debts { accounts: Map() } }
+
+pub fn Debts.owed_by(self, player: Str) -> Int { @accounts.get(player)?.owes else 0 }
+
+pub fn Debts.entries_of(self, player: Str) -> [Entry] {
+  (@accounts.get(player) else return []).entries
+}
+
+// What a reversal adds to this player's debt.
+pub spec fn charged_to(plan: Plan, player: Text) -> Int {
+  if player == plan.payer { plan.totals.debt } else { 0 }
+}
+
+// `event` is the reversal's number.
+pub fn Debts.charge(edit self, plan: Plan, event: Int) {
+  proved require plan.totals.debt >= 0
+  claim every player: Text {
+    @owed_by(player) == (old self).owed_by(player) + charged_to(plan, player)
+  }
+
+  if plan.totals.debt > 0 {
+    @add(plan.payer, Entry { event, kind: :debt, coins: plan.totals.debt, purchase: plan.purchase })
+  }
+}
+
+fn Debts.add(edit self, player: Str, take entry: Entry) {
+  proved require entry.coins > 0 and @owed_by(player) + entry.change() >= 0
+
+  @accounts.get_or_insert(player, Account {}).add(entry)
+}

@@ -1,0 +1,46 @@
+import ./events { Event }
+import ./histories { give_coins, grant, ledger_of, plan_for, purchase, reversal, spend }
+import ./policy { Policy }
+
+// The player spends a purchase, which is then reversed. That's three events.
+fn run_up(player: Str, id: Str, coins: Int) -> List<Event> {
+  [purchase(id, player, coins), spend(player, coins), reversal(id)]
+}
+
+test "each reversal's debt adds to what its payer owes, and only once" {
+  var ledger = ledger_of(run_up("ann", "p1", 30) + [reversal("p1"), purchase("p2", "ann", 50)])
+  ledger.record(give_coins("ann", "bob", 50))
+  _ = plan_for(edit ledger, "p2", Policy { gifts: :leave, max_debt: 45 })
+  expect ledger.statement("ann") == Statement {
+    standing: Standing { player: "ann", owes: 75, holds: 0 },
+    entries: [
+      Entry { event: 3, kind: :debt, coins: 30, purchase: "p1" },
+      Entry { event: 6, kind: :debt, coins: 45, purchase: "p2" },
+    ],
+  }
+
+  expect ledger.standing("bob") == Standing { player: "bob", owes: 0, holds: 50 }
+  expect ledger.statement("cy") fails :unknown_player("cy")
+}
+
+test "a debt blocks no event, and neither a spend nor a reversal collects it" {
+  ledger = ledger_of(
+    run_up("ann", "p1", 30)
+      + [grant("ann", 50), spend("ann", 9), purchase("p2", "ann", 5), reversal("p2")]
+  )
+  expect ledger.standing("ann") == Standing { player: "ann", owes: 30, holds: 41 }
+  expect ledger.statement("ann").entries.size == 1
+}
+
+test "the largest debt is listed first, and equal ones by name" {
+  ledger = ledger_of(
+    run_up("cy", "p1", 3) + run_up("bob", "p2", 9) + run_up("ann", "p3", 3) + run_up("Zed", "p4", 3)
+  )
+  expect ledger.debts().debts.map(each => each.player) == ["bob", "Zed", "ann", "cy"]
+  expect ledger.debts().total == 18
+}
+
+test "every coin that can be issued can be owed" {
+  ledger = ledger_of(run_up("ann", "p1", Int.max_value() - 1) + run_up("bob", "p2", 1))
+  expect ledger.debts().total == Int.max_value()
+}
