@@ -1,4 +1,5 @@
 // What each player owes, and how that came about.
+import json { Json }
 import ./plans { Plan }
 
 pub table EntryKind | raises_debt: Bool | words: Str {
@@ -7,6 +8,8 @@ pub table EntryKind | raises_debt: Bool | words: Str {
 
 // One change to a player's debt. `purchase` is the one that was reversed, if a reversal made it.
 pub data Entry { event: Int, kind: EntryKind, coins: Int, purchase: Text? = none }
+
+pub Entry is Json
 
 pub fn Entry.change(self) -> Int {
   if @kind.raises_debt { @coins } else { -@coins }
@@ -17,6 +20,8 @@ pub data Standing { player: Text, owes: Int, holds: Int }
 
 // Everyone who owes, largest debt first and then by name.
 pub data Debtors { debts: List<Standing>, total: Int }
+
+pub Debtors is Json
 
 // The entries are oldest first.
 pub data Statement { standing: Standing, entries: List<Entry> }

@@ -1,11 +1,5 @@
-import ./events { Event }
-import ./histories { give_coins, grant, ledger_of, plan_for, purchase, reversal, spend }
+import ./histories { give_coins, grant, ledger_of, plan_for, purchase, reversal, run_up, spend }
 import ./policy { Policy }
-
-// The player spends a purchase, which is then reversed. That's three events.
-fn run_up(player: Str, id: Str, coins: Int) -> List<Event> {
-  [purchase(id, player, coins), spend(player, coins), reversal(id)]
-}
 
 test "each reversal's debt adds to what its payer owes, and only once" {
   var ledger = ledger_of(run_up("ann", "p1", 30) + [reversal("p1"), purchase("p2", "ann", 50)])

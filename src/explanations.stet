@@ -16,8 +16,11 @@ pub fn explain(ledger: Ledger, plan: Plan) -> Text {
   lines += section("What to do", instructions(ledger, plan))
   lines += section("What isn't taken back", plan.shortfalls.map(each => reason(ledger, each)))
   lines += section("The account", [account(plan)])
+  paragraph(lines)
+}
 
-  // Players choose some of these names, and mustn't be able to add a line of their own.
+// Players choose some of the names in these lines, and mustn't be able to add a line of their own.
+pub fn paragraph(lines: [Text]) -> Text {
   lines.map(line => "{printf.replace_control_chars(line)}\n").join("")
 }
 
@@ -114,7 +117,7 @@ fn account(plan: Plan) -> Text {
     + coins(plan.coins)
 }
 
-fn coins(count: Int) -> Text { count.with_noun("coin") }
+pub fn coins(count: Int) -> Text { count.with_noun("coin") }
 
 fn label(ledger: Ledger, item: Str) -> Text {
   kind = ledger.kind_of(item) else panic("the plan is from another ledger")

@@ -51,6 +51,11 @@ pub fn trade(first: Side, second: Side) -> Event { :trade(Trade { first, second 
 
 pub fn reversal(id: Str) -> Event { :reversal(Reversal { purchase: id }) }
 
+// The player spends a purchase, which is then reversed. That's three events.
+pub fn run_up(player: Str, id: Str, coins: Int) -> List<Event> {
+  [purchase(id, player, coins), spend(player, coins), reversal(id)]
+}
+
 pub fn coins_from(player: Str, coins: Int) -> Side { Side { player, coins } }
 
 pub fn item_from(player: Str, item: Str) -> Side { Side { player, items: [item] } }

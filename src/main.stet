@@ -1,18 +1,20 @@
 // The command that drives the library, on a history that's kept in a file.
-part live_histories
+part debt_commands, live_histories
 
 import cli
 import io
 import json
 import system
 import unix { FileControl }
+import ./debt_reports { DebtReport }
 import ./events { Id, Refusal, Reversal }
 import ./history_files { BadLine, ends_mid_line, line_after, record_lines, replay }
 import ./ledger { Ledger }
 import ./policy { Policy }
 import ./reports { Report }
 
-// Works out what to take back when the payment for some game coins is reversed.
+// Works out what to take back when the payment for some game coins is reversed, and keeps the
+// debts.
 data Options {
   json: Bool,  // print JSON in place of words
   command: Command,
@@ -22,7 +24,9 @@ type Command =
   | preview(history: cli.File, purchase: Id, Terms)  // print the plan, and record nothing
   // add the reversal to the history, and print the plan
   | reverse(history: cli.File, purchase: Id, Terms)
-  | show(history: cli.File, purchase: Id)  // print the plan of an earlier reversal again
+  | show(history: cli.File, purchase: Id)     // print the plan of an earlier reversal again
+  | debts(history: cli.File)                  // list everyone who owes
+  | statement(history: cli.File, player: Id)  // print each change to a player's debt
 
 data Terms {
   policy: cli.File?,    // the recovery policy, as JSON
@@ -83,11 +87,33 @@ fn show(history: Path, purchase: Id) -> Report {
 
 data NotReversed { purchase: Text }
 
-fn run(command: Command) -> Report {
+type Answer = plan(Report) | debts(DebtReport)
+
+fn Answer.render(self, as_json: Bool) -> Text {
+  match self {
+    :plan(report) => report.render(as_json)
+    :debts(report) => report.render(as_json)
+  }
+}
+
+// What to add to the message that the output was lost.
+fn Answer.advice(self) -> Str {
+  match self {
+    :plan(report) if report.status is :reversed =>
+      " The reversal is recorded, and `show` prints its plan."
+    else => ""
+  }
+}
+
+fn run(command: Command) -> Answer {
   match command {
-    :preview(history, purchase, terms) => preview(history.path(), read_reversal(purchase, terms))
-    :reverse(history, purchase, terms) => reverse(history.path(), read_reversal(purchase, terms))
-    :show(history, purchase) => show(history.path(), purchase)
+    :preview(history, purchase, terms) =>
+      :plan(preview(history.path(), read_reversal(purchase, terms)))
+    :reverse(history, purchase, terms) =>
+      :plan(reverse(history.path(), read_reversal(purchase, terms)))
+    :show(history, purchase) => :plan(show(history.path(), purchase))
+    :debts(history) => :debts(list_debts(history.path()))
+    :statement(history, player) => :debts(statement(history.path(), player))
   }
 }
 
@@ -97,7 +123,7 @@ fn report_error(exit_code: u8, message: Str) -> u8 {
 
 fn main() -> u8 {
   options = cli.read<Options>("unwind") catch e { return cli.report(e) }
-  report = run(options.command) catch failure {
+  answer = run(options.command) catch failure {
     return match failure {
       BadLine(e) => report_error(1, "the history's {e}")
       BadPolicy(e) => report_error(1, "the policy: {e.problem}")
@@ -108,14 +134,8 @@ fn main() -> u8 {
     }
   }
 
-  io.write_stdout(report.render(options.json)) catch e {
-    advice = if report.status is :reversed {
-      " The reversal is recorded, and `show` prints its plan."
-    } else {
-      ""
-    }
-
-    return report_error(3, "the output was lost: {e}.{advice}")
+  io.write_stdout(answer.render(options.json)) catch e {
+    return report_error(3, "the output was lost: {e}.{answer.advice()}")
   }
 
   0

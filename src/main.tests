@@ -8,6 +8,7 @@ import server/scenarios {
 }
 import sim
 import ./games { play }
+import ./histories { run_up }
 import ./reports { Status }
 
 const history = """
@@ -132,6 +133,7 @@ table Mistake      | arguments: Str                    | exit_code: u8 | message
   unknown_purchase | "reverse game p9"                 | 1             | "there's no purchase p9"
   unknown_player   | "reverse game p1 --bad-faith rob" | 1             | "there's no player rob"
   not_reversed     | "show game p1"                    | 1             | "no purchase p1 has been reversed"
+  no_statement     | "statement game rob"              | 1             | "there's no player rob"
   bad_history      | "reverse broken p1"               | 1             | "the history's line 5: ann doesn't hold s1"
   bad_policy       | "reverse game p1 --policy typo"   | 1             | "the policy: line 1: gift isn't allowed here. Did you mean gifts?"
   missing_history  | "reverse nothing p1"              | 2             | "\"nothing\": no such file or folder"
@@ -552,5 +554,47 @@ test "coins that a trader got in good faith stay out of reach among others that 
   with_tool(() => {
     expect run_on(lines, "reverse game p1") == printed(:reversed, words)
     expect run_command("show game p1") == printed(:earlier, words)
+  })
+}
+
+// The player spends a purchase, which is then reversed. That's three lines.
+fn debt_lines(player: Str, id: Str, coins: Int) -> List<Text> {
+  run_up(player, id, coins).map(event => json.encode(event))
+}
+
+// What a command prints with --json, on one line.
+fn json_from(command: Str) -> Text { json.parse(run_command("{command} --json").stdout).json() }
+
+test "debts and statements are printed in words or as JSON" with scenarios {
+  lines = debt_lines("bob", "p1", 1)
+    + debt_lines("ann", "p2", 1250)
+    + [`{"type":"grant","player":"ann","coins":4000}`, `{"type":"grant","player":"cy","coins":1}`]
+  with_tool(() => {
+    expect run_command("debts game") == CommandResult { stdout: "Total owed: 0 coins.\n" }
+    expect json_from("debts game") == `{"debts":[],"total":0}`
+
+    write_file("game", lines.join("\n"))
+    ann = "ann owes 1,250 coins and holds 4,000.\n"
+    expect run_command("debts game").stdout
+      == "{ann}bob owes 1 coin and holds 0.\nTotal owed: 1,251 coins.\n"
+    expect json_from("debts game")
+      == `{"debts":[{"player":"ann","owes":1250,"holds":4000},{"player":"bob","owes":1,"holds":0}],"total":1251}`
+
+    expect run_command("statement game ann").stdout == "Event 6: +1,250, debt from p2\n{ann}"
+    expect json_from("statement game bob")
+      == `{"player":"bob","owes":1,"holds":0,"entries":[{"event":3,"kind":"debt","coins":1,"purchase":"p1"}]}`
+    expect run_command("statement game cy").stdout == "cy owes 0 coins and holds 1.\n"
+    expect json_from("statement game cy") == `{"player":"cy","owes":0,"holds":1,"entries":[]}`
+  })
+}
+
+test "a name can't add a line to the debts or a statement" with scenarios {
+  with_tool(() => {
+    write_file(
+      "game",
+      (debt_lines("ann", "p1\nEvent 4", 5) + debt_lines("x\nbob", "p2", 5)).join("\n"),
+    )
+    expect run_command("debts game").stdout.count("\n") == 3
+    expect run_command("statement game ann").stdout.count("\n") == 2
   })
 }
