@@ -37,7 +37,15 @@ pub fn Ledger.debts(self) -> Debtors {
   Debtors { total: debts.sum(each => each.owes), debts }
 }
 
-// What a player should owe, going by the reversals' plans.
+// What a player should owe, going by the reversals' plans and the other events.
 spec fn Ledger.owed_by_history(self, player: Text) -> Int {
   @plans.values().sum(plan => charged_to(plan, player))
+    - @events.sum(event => settled_by(event, player))
+}
+
+spec fn settled_by(event: Event, player: Text) -> Int {
+  match event {
+    :waiver(e) if e.player == player => e.coins
+    else => 0
+  }
 }

@@ -1,9 +1,11 @@
 // What each player owes, and how that came about.
 import json { Json }
+import ./events { Refusal, SomeCoins }
 import ./plans { Plan }
 
 pub table EntryKind | raises_debt: Bool | words: Str {
   debt              | true              | "debt from"
+  waived            | false             | "waived"
 }
 
 // One change to a player's debt. `purchase` is the one that was reversed, if a reversal made it.
@@ -64,6 +66,20 @@ pub fn Debts.charge(edit self, plan: Plan, event: Int) {
   if plan.totals.debt > 0 {
     @add(plan.payer, Entry { event, kind: :debt, coins: plan.totals.debt, purchase: plan.purchase })
   }
+}
+
+pub fn Debts.check_owed(self, player: Str, coins: Int) {
+  owes = @owed_by(player)
+  if coins > owes { fail Refusal.more_than_owed(player, owes) }
+}
+
+pub fn Debts.settle(edit self, player: Str, coins: SomeCoins, kind: EntryKind, event: Int) {
+  proved require coins <= @owed_by(player) and not kind.raises_debt
+  claim every other: Text {
+    @owed_by(other) == (old self).owed_by(other) - if other == player { Int(coins) } else { 0 }
+  }
+
+  @add(player, Entry { event, kind, coins })
 }
 
 fn Debts.add(edit self, player: Str, take entry: Entry) {

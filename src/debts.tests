@@ -1,4 +1,6 @@
-import ./histories { give_coins, grant, ledger_of, plan_for, purchase, reversal, run_up, spend }
+import ./histories {
+  give_coins, grant, ledger_of, plan_for, purchase, reversal, run_up, spend, waiver,
+}
 import ./policy { Policy }
 
 test "each reversal's debt adds to what its payer owes, and only once" {
@@ -37,4 +39,13 @@ test "the largest debt is listed first, and equal ones by name" {
 test "every coin that can be issued can be owed" {
   ledger = ledger_of(run_up("ann", "p1", Int.max_value() - 1) + run_up("bob", "p2", 1))
   expect ledger.debts().total == Int.max_value()
+}
+
+test "a waiver lowers a debt as far as 0, and takes no coins" {
+  var ledger = ledger_of(run_up("ann", "p1", 30) + [grant("ann", 50), waiver("ann", 10)])
+  expect ledger.record(waiver("ann", 21)) fails :more_than_owed("ann", 20)
+  expect ledger.record(waiver("bob", 1)) fails :more_than_owed("bob", 0)
+  ledger.record(waiver("ann", 20))
+  expect ledger.standing("ann") == Standing { player: "ann", owes: 0, holds: 50 }
+  expect ledger.debts() == Debtors { debts: [], total: 0 }
 }

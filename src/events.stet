@@ -19,6 +19,7 @@ pub type Event =
   | gift(Gift)
   | trade(Trade)
   | reversal(Reversal)
+  | waiver(Waiver)
 
 pub Event is Json {
   tag = :member("type")
@@ -31,7 +32,7 @@ pub data Purchase { purchase: Id, player: Id, coins: SomeCoins }
 // Free coins, such as a quest's reward.
 pub data Grant { player: Id, coins: SomeCoins }
 
-// Coins that paid for something that can't be taken back, such as a repair or a debt.
+// Coins that paid for something that can't be taken back, such as a repair. It never lowers a debt.
 pub data Spend { player: Id, coins: SomeCoins }
 
 // A new item from the shop, or loot if it costs nothing. `item` names this one copy, and `kind` is
@@ -64,6 +65,9 @@ pub data Reversal {
   taken: Box<Taken>? = none,
 }
 
+// Some of a debt was forgiven, or was settled outside the game. No coins are taken.
+pub data Waiver { player: Id, coins: SomeCoins }
+
 pub type Refusal =
   | unknown_purchase(purchase: Text)
   | unknown_player(player: Text)
@@ -76,6 +80,7 @@ pub type Refusal =
   | same_player(player: Text)
   | nothing_given(player: Text)
   | no_longer_matches(purchase: Text)
+  | more_than_owed(player: Text, owes: Int)
 
 pub Refusal is Shown {
   fn text(self) -> Text {
@@ -93,6 +98,8 @@ pub Refusal is Shown {
       :nothing_given(player) => "{player} gives nothing"
       :no_longer_matches(purchase) =>
         "what the reversal of {purchase} took no longer matches the events before it"
+      :more_than_owed(player, owes) =>
+        "that's more than the {owes.with_noun("coin")} that {player} owes"
     }
   }
 }

@@ -47,6 +47,7 @@ fn tell(ledger: Ledger, event: Event) -> Text {
       "{e.first.player} traded {given} to {e.second.player} for {got}"
     }
     :reversal(e) => "purchase {e.purchase} was reversed, which undid an item that held these coins"
+    :waiver(e) => "{e.player} had {coins(e.coins)} of debt waived"
   }
 }
 

@@ -5,7 +5,7 @@ import ./circulations { circulation }
 import ./debts { Debtors, Standing, Statement }
 import ./events { Buy, Craft, Event, Gift, Id, Refusal, Reversal, Side }
 import ./explanations { explain }
-import ./histories { consume, grant, ledger_of, purchase, spend, trade }
+import ./histories { consume, grant, ledger_of, purchase, spend, trade, waiver }
 import ./ledger { Ledger, Outcome }
 import ./model { Model }
 import ./plans { Plan, Reason, Removal, Taken }
@@ -75,7 +75,7 @@ fn Game.random_event(edit self, unused: Str) -> Event? {
   Side { player, coins, items } = mine
   id: Id = if @slips() { @random_name() } else { unused }
   kind: Id = if @rng.below(5) == 0 { "pass" } else { "gear" }
-  match @rng.below(20) {
+  match @rng.below(21) {
     0..=2 => purchase(id, player, 1 + @rng.below(20))
     3 => grant(player, 1 + @rng.below(9))
     4 if coins > 0 => spend(player, coins)
@@ -85,8 +85,15 @@ fn Game.random_event(edit self, unused: Str) -> Event? {
     12..=13 => :gift(Gift { from: player, to: theirs.player, coins, items })
     14..=17 => trade(mine, theirs)
     18..=19 => :reversal(try @random_reversal())
+    20 => waiver(player, try @random_part(@model.owes(player)))
     else => none
   }
+}
+
+// Some or all of these coins, or now and then one too many.
+fn Game.random_part(edit self, coins: Int) -> Int? {
+  if @slips() { return coins + 1 }
+  if coins == 0 { none } else { 1 + @rng.below(coins) }
 }
 
 // The name of a purchase, of an item in any state, or of nothing at all.
@@ -305,7 +312,7 @@ test "the random games reach every kind of outcome" {
   expect revocations.any(each => each.coins_refunded > 0)
 
   // That's every kind but `too_many_coins`, which ledger.tests tries.
-  expect Set.of(refusals.map(refusal => kind_of(refusal))).size == 10
+  expect Set.of(refusals.map(refusal => kind_of(refusal))).size == 11
 }
 
 fn kind_of(refusal: Refusal) -> Int {
@@ -321,5 +328,6 @@ fn kind_of(refusal: Refusal) -> Int {
     :same_player(_) => 8
     :nothing_given(_) => 9
     :no_longer_matches(_) => 10
+    :more_than_owed(_, _) => 11
   }
 }

@@ -1,6 +1,6 @@
 // Short ways to write a history in a test.
 import ./events {
-  Buy, Consume, Craft, Event, Gift, Grant, Id, Purchase, Reversal, Side, Spend, Trade,
+  Buy, Consume, Craft, Event, Gift, Grant, Id, Purchase, Reversal, Side, Spend, Trade, Waiver,
 }
 import ./ledger { Ledger }
 import ./plans { Plan, Reason, Totals }
@@ -50,6 +50,8 @@ pub fn consume(player: Str, item: Str) -> Event { :consume(Consume { player, ite
 pub fn trade(first: Side, second: Side) -> Event { :trade(Trade { first, second }) }
 
 pub fn reversal(id: Str) -> Event { :reversal(Reversal { purchase: id }) }
+
+pub fn waiver(player: Str, coins: Int) -> Event { :waiver(Waiver { player, coins }) }
 
 // The player spends a purchase, which is then reversed. That's three events.
 pub fn run_up(player: Str, id: Str, coins: Int) -> List<Event> {

@@ -42,6 +42,8 @@ test "a bad line is named by its number" {
     `{"type":"gift","from":"ann","to":"bob","coins":1,"item":"hat"}`,
     `{"type":"spend","player":"ann","coins":101}`,
     `{"type":"reversal","purchase":"p1","policy":{"min_percent":101}}`,
+    `{"type":"waiver","player":"ann","coins":0}`,
+    `{"type":"waiver","player":"ann","coins":1}`,
     `{"type":"steal"}`,
     `{"type":"gra`,
   )

@@ -65,6 +65,7 @@ spec fn Ledger.allows(self, event: Event) -> Bool {
     :gift(e) => @economy.can_give(e.from, e.to, e.coins, e.items)
     :trade(e) => @economy.can_trade(e)
     :reversal(e) => @allows_reversal(e)
+    :waiver(e) => e.coins <= @owed_by_history(e.player)
   }
 }
 
@@ -165,6 +166,8 @@ pub fn Ledger.record(edit self, take event: Event) {
     }
   }
 
+  claim if old event is :waiver(_) { identical(@economy, old @economy) }
+
   // Only its own reversal makes a purchase count as reversed.
   claim every purchase: Text {
     (old event is :reversal(asked) and asked.purchase == purchase)
@@ -192,6 +195,10 @@ pub fn Ledger.record(edit self, take event: Event) {
     :reversal(reversal) => {
       _ = @reverse(reversal)  // This adds the event itself.
       return
+    }
+    :waiver(waiver) => {
+      @book.check_owed(waiver.player, waiver.coins)
+      @book.settle(waiver.player, waiver.coins, :waived, number)
     }
   }
 

@@ -48,7 +48,9 @@ pub fn Model.statement(self, player: Str) -> List<Entry> {
   @entries.filter(each => each.0 == player).map(each => each.1)
 }
 
-pub fn Model.owes(self, player: Str) -> Int { @statement(player).sum(entry => entry.coins) }
+pub fn Model.owes(self, player: Str) -> Int {
+  @statement(player).sum(entry => if entry.kind is :waived { -entry.coins } else { entry.coins })
+}
 
 // Every reason why an event can't have happened. The coins of a game are too few to overflow.
 pub fn Model.objections(self, event: Event) -> List<Refusal> {
@@ -63,7 +65,12 @@ pub fn Model.objections(self, event: Event) -> List<Refusal> {
     :trade(e) => @cant_give(e.first, e.second.player) + @cant_give(e.second, e.first.player)
     :reversal(e) if @reversed.has(e.purchase) => []
     :reversal(e) => @cant_reverse(e)
+    :waiver(e) => @cant_settle(e.player, e.coins)
   }
+}
+
+fn Model.cant_settle(self, player: Str, coins: Int) -> List<Refusal> {
+  only_if(coins > @owes(player), :more_than_owed(player, @owes(player)))
 }
 
 fn Model.cant_reverse(self, reversal: Reversal) -> List<Refusal> {
@@ -147,6 +154,7 @@ pub fn Model.apply(edit self, event: Event) -> Plan? {
       @receive(e.second.player, first, all_coins(second))
     }
     :reversal(e) => return @reverse(e)
+    :waiver(e) => @entries.push((e.player, Entry { event: @event, kind: :waived, coins: e.coins }))
   }
 
   none
