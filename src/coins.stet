@@ -8,9 +8,10 @@ import ./routes { Routes, Stay }
 pub type Place =
   | wallet(player: Text)
   | item(item: Text)
-  | spent(player: Text)  // on something that isn't an item
-  | recovered            // by a reversal
-  | in_transit           // cut out of a wallet by the event that's under way
+  | spent(player: Text)   // on something that isn't an item
+  | repaid(player: Text)  // toward this player's debt
+  | recovered             // by a reversal
+  | in_transit            // cut out of a wallet by the event that's under way
 
 // What an event does to some coins.
 pub data Move {

@@ -45,6 +45,7 @@ spec fn Ledger.owed_by_history(self, player: Text) -> Int {
 
 spec fn settled_by(event: Event, player: Text) -> Int {
   match event {
+    :repayment(e) if e.player == player => e.coins
     :waiver(e) if e.player == player => e.coins
     else => 0
   }

@@ -2,9 +2,12 @@
 import json { Json }
 import ./events { Refusal, SomeCoins }
 import ./plans { Plan }
+import ./promises { reopened_for }
 
 pub table EntryKind | raises_debt: Bool | words: Str {
   debt              | true              | "debt from"
+  reopened          | true              | "reopened by"
+  repaid            | false             | "repaid"
   waived            | false             | "waived"
 }
 
@@ -53,14 +56,18 @@ pub fn Debts.entries_of(self, player: Str) -> [Entry] {
 
 // What a reversal adds to this player's debt.
 pub spec fn charged_to(plan: Plan, player: Text) -> Int {
-  if player == plan.payer { plan.totals.debt } else { 0 }
+  reopened_for(plan.reopened, player) + if player == plan.payer { plan.totals.debt } else { 0 }
 }
 
 // `event` is the reversal's number.
 pub fn Debts.charge(edit self, plan: Plan, event: Int) {
-  proved require plan.totals.debt >= 0
+  proved require plan.totals.debt >= 0 and every each in plan.reopened { each.coins > 0 }
   claim every player: Text {
     @owed_by(player) == (old self).owed_by(player) + charged_to(plan, player)
+  }
+
+  for each in plan.reopened {
+    @add(each.player, Entry { event, kind: :reopened, coins: each.coins, purchase: plan.purchase })
   }
 
   if plan.totals.debt > 0 {

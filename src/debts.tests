@@ -1,6 +1,8 @@
 import ./histories {
-  give_coins, grant, ledger_of, plan_for, purchase, reversal, run_up, spend, waiver,
+  give_coins, grant, ledger_of, plan_for, purchase, reasons, repayment, reversal, run_up, spend,
+  totals, waiver,
 }
+import ./plans { Reopening }
 import ./policy { Policy }
 
 test "each reversal's debt adds to what its payer owes, and only once" {
@@ -48,4 +50,42 @@ test "a waiver lowers a debt as far as 0, and takes no coins" {
   ledger.record(waiver("ann", 20))
   expect ledger.standing("ann") == Standing { player: "ann", owes: 0, holds: 50 }
   expect ledger.debts() == Debtors { debts: [], total: 0 }
+}
+
+test "a repayment is refused if it's more than the player owes or holds" {
+  var ledger = ledger_of(run_up("ann", "p1", 30) + [grant("ann", 20)])
+  expect ledger.record(repayment("ann", 21)) fails :not_enough_coins("ann", 20, 21)
+  ledger.record(grant("ann", 20))
+  expect ledger.record(repayment("ann", 31)) fails :more_than_owed("ann", 30)
+  ledger.record(repayment("ann", 30))
+  expect ledger.standing("ann") == Standing { player: "ann", owes: 0, holds: 10 }
+}
+
+test "a debt that's repaid by small purchases comes back with them, whatever the policy" (
+  policy: Policy,
+) {
+  var ledger = ledger_of(run_up("ann", "p0", 240))
+  for at in 1..=12 {
+    ledger.record(purchase("p{at}", "ann", 20))
+    ledger.record(repayment("ann", 20))
+  }
+
+  for at in 1..=12 {
+    expect ledger.standing("ann").owes == 20 * (at - 1)
+    expect plan_for(edit ledger, "p{at}", policy).totals == totals(0, 20, 0, 0)
+  }
+
+  expect ledger.standing("ann").owes == 240
+}
+
+test "a repayment with a gift is reopened, unless the policy leaves that player's gifts alone" {
+  history = run_up("bob", "p0", 50)
+    + [purchase("p1", "ann", 60), give_coins("ann", "bob", 60), repayment("bob", 45)]
+  var lenient = ledger_of(history), named = ledger_of(history)
+  expect reasons(plan_for(edit lenient, "p1", Policy { gifts: :leave })) == [(:gift_kept, 60)]
+  expect lenient.standing("bob") == Standing { player: "bob", owes: 5, holds: 15 }
+
+  expect plan_for(edit named, "p1", Policy { gifts: :leave }, bad_faith: ["bob"]).reopened
+    == [Reopening { player: "bob", coins: 45 }]
+  expect named.standing("bob") == Standing { player: "bob", owes: 50, holds: 0 }
 }

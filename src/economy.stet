@@ -10,7 +10,7 @@ import ./effects {
   are_taken_apart, is_held_in_turn, is_kept_or_refunded, is_taken_apart, moves_balances,
   one_more_is_taken_apart,
 }
-import ./events { Buy, Consume, Craft, Gift, Id, Refusal, Side, SomeCoins, Spend, Trade }
+import ./events { Buy, Consume, Craft, Gift, Id, Refusal, Repayment, Side, SomeCoins, Spend, Trade }
 import ./nesting {
   is_inside, is_intact, is_nested, lists, nesting_of, owner_of, same_nesting, same_owner,
   same_recipes, same_states, state_of, stays_nested,
@@ -131,6 +131,27 @@ pub fn Economy.spend(edit self, spend: Spend, event: Int) {
   @check_coins(spend.player, spend.coins)
   @pay(spend.player, spend.coins, :spent(spend.player), event)
   proof stays_nested(old @items, @items)
+}
+
+pub fn Economy.repay(edit self, repayment: Repayment, event: Int) {
+  spec player = repayment.player
+  proved require @is_sound()
+  claim @is_sound()
+  claim succeeds == (old self).has(player, repayment.coins, [])
+  claim if fails { identical(self, old self) }
+  claim if succeeds { moves_repaid_coins(repayment, old self, self) }
+
+  @check_coins(repayment.player, repayment.coins)
+  @pay(repayment.player, repayment.coins, :repaid(repayment.player), event)
+  proof stays_nested(old @items, @items)
+}
+
+// The coins have gone from the player's wallet toward their debt, and nothing else has moved.
+pub spec fn moves_repaid_coins(repayment: Repayment, before: Economy, after: Economy) -> Bool {
+  Repayment { player, coins } = repayment
+  shifts(before.mint, after.mint, :at(:wallet(player)), :at(:repaid(player)), coins)
+    and after.balance_of(player) == before.balance_of(player) - coins
+    and same_states(before.items, after.items)
 }
 
 pub fn Economy.buy(edit self, buy: Buy, event: Int) {

@@ -19,6 +19,7 @@ pub type Event =
   | gift(Gift)
   | trade(Trade)
   | reversal(Reversal)
+  | repayment(Repayment)
   | waiver(Waiver)
 
 pub Event is Json {
@@ -64,6 +65,9 @@ pub data Reversal {
   // give anything else. It's boxed, or it would make every event larger.
   taken: Box<Taken>? = none,
 }
+
+// Coins from the player's wallet that pay off some of their debt.
+pub data Repayment { player: Id, coins: SomeCoins }
 
 // Some of a debt was forgiven, or was settled outside the game. No coins are taken.
 pub data Waiver { player: Id, coins: SomeCoins }

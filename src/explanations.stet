@@ -47,6 +47,7 @@ fn tell(ledger: Ledger, event: Event) -> Text {
       "{e.first.player} traded {given} to {e.second.player} for {got}"
     }
     :reversal(e) => "purchase {e.purchase} was reversed, which undid an item that held these coins"
+    :repayment(e) => "{e.player} repaid {coins(e.coins)}"
     :waiver(e) => "{e.player} had {coins(e.coins)} of debt waived"
   }
 }
@@ -54,6 +55,9 @@ fn tell(ledger: Ledger, event: Event) -> Text {
 fn instructions(ledger: Ledger, plan: Plan) -> List<Text> {
   var lines = plan.removals.map(each => "Remove {coins(each.coins)} from {each.player}.")
   for revocation in plan.revocations { lines += revoking(ledger, revocation) }
+  for each in plan.reopened {
+    lines.push("Reopen {coins(each.coins)} of {each.player}'s debt, which the purchase had repaid.")
+  }
 
   totals = plan.totals
   if totals.debt > 0 {

@@ -5,10 +5,12 @@ import ./circulations { circulation }
 import ./debts { Debtors, Standing, Statement }
 import ./events { Buy, Craft, Event, Gift, Id, Refusal, Reversal, Side }
 import ./explanations { explain }
-import ./histories { consume, grant, ledger_of, purchase, spend, trade, waiver }
+import ./histories {
+  consume, give_coins, grant, ledger_of, purchase, repayment, run_up, spend, trade, waiver,
+}
 import ./ledger { Ledger, Outcome }
 import ./model { Model }
-import ./plans { Plan, Reason, Removal, Taken }
+import ./plans { Plan, Reason, Removal, Reopening, Taken }
 import ./policy { Percent, Policy }
 
 const players: List<Id> = ["ann", "bob", "cy"]
@@ -29,25 +31,53 @@ pub type Game {
 pub fn play(seed: u64, turns: Int) -> Game {
   var game = Game { rng: random.new(seed) }
   for player in players { game.record(grant(player, 3)) }
+  for turn in 0..turns { game.take_turn(game.random_event("n{turn}") else continue) }
+  game
+}
+
+// In `play`, a purchase's coins seldom repay more than one player's debt. Here everyone starts deep
+// in debt, and the coins change hands many times before they're reversed.
+pub fn play_in_debt(seed: u64, turns: Int) -> Game {
+  var game = play(seed, 0)
+  for player in players {
+    for event in run_up(player, "debt of {player}", 60) { game.take_turn(event) }
+  }
+
+  for player in players { game.record(purchase("coins of {player}", player, 30)) }
   for turn in 0..turns {
-    event = game.random_event("n{turn}") else continue
-    if not game.model.objections(event).is_empty() {
-      game.refuse(event)
-    } else if event is :reversal(reversal) {
-      game.reverse(reversal)
-    } else {
-      game.record(event)
+    from = players[game.rng.below(players.size)]
+    coins = game.random_part(min(game.model.balance(from), 9)) else continue
+    event = match game.rng.below(3) {
+      0 => repayment(from, coins)
+      1 => give_coins(from, players[game.rng.below(players.size)], coins)
+      else => game.random_event("n{turn}") else continue
     }
 
-    for player in players {
-      expect game.ledger.balance(player) == game.model.balance(player)
-      expect game.inventory(player) == game.model.inventory(player).sorted()
-    }
+    game.take_turn(event)
+  }
 
-    game.check_debts()
+  for _ in 0..12 {
+    game.take_turn(:reversal(game.random_reversal() else continue))
   }
 
   game
+}
+
+fn Game.take_turn(edit self, event: Event) {
+  if not @model.objections(event).is_empty() {
+    @refuse(event)
+  } else if event is :reversal(reversal) {
+    @reverse(reversal)
+  } else {
+    @record(event)
+  }
+
+  for player in players {
+    expect @ledger.balance(player) == @model.balance(player)
+    expect @inventory(player) == @model.inventory(player).sorted()
+  }
+
+  @check_debts()
 }
 
 fn Game.check_debts(self) {
@@ -75,7 +105,7 @@ fn Game.random_event(edit self, unused: Str) -> Event? {
   Side { player, coins, items } = mine
   id: Id = if @slips() { @random_name() } else { unused }
   kind: Id = if @rng.below(5) == 0 { "pass" } else { "gear" }
-  match @rng.below(21) {
+  match @rng.below(24) {
     0..=2 => purchase(id, player, 1 + @rng.below(20))
     3 => grant(player, 1 + @rng.below(9))
     4 if coins > 0 => spend(player, coins)
@@ -86,6 +116,7 @@ fn Game.random_event(edit self, unused: Str) -> Event? {
     14..=17 => trade(mine, theirs)
     18..=19 => :reversal(try @random_reversal())
     20 => waiver(player, try @random_part(@model.owes(player)))
+    21..=23 => repayment(player, try @random_part(min(@model.owes(player), @model.balance(player))))
     else => none
   }
 }
@@ -141,7 +172,14 @@ fn Game.random_reversal(edit self) -> Reversal? {
 
 // What the plan takes, in any order, and sometimes with one thing wrong.
 fn Game.random_taken(edit self, plan: Plan) -> Taken {
-  var taken = Taken { totals: plan.totals, removals: plan.removals, revocations: plan.revocations }
+  var taken = Taken {
+    totals: plan.totals,
+    removals: plan.removals,
+    revocations: plan.revocations,
+    reopened: plan.reopened,
+  }
+
+  @rng.shuffle(edit taken.reopened)
   @rng.shuffle(edit taken.removals)
   @rng.shuffle(edit taken.revocations)
   for edit each in taken.revocations { @rng.shuffle(edit each.returned) }
@@ -156,6 +194,9 @@ fn Game.random_taken(edit self, plan: Plan) -> Taken {
     5 if has_item => taken.revocations[0].player = "nobody"
     6 if has_item => taken.revocations[0].coins_refunded += 1
     7 if has_item => taken.revocations[0].returned.push("nothing")
+    8 => taken.reopened.push(taken.reopened.first() else Reopening { player: "ann", coins: 0 })
+    9..=10 => _ = taken.reopened.pop()
+    11..=12 if not taken.reopened.is_empty() => taken.reopened[0].player = "nobody"
     else => {}
   }
 
@@ -267,6 +308,11 @@ test "a random game agrees with the model, and keeps the rules" (seed: u64) {
   _ = play(seed, 100)
 }
 
+test "a random game among debtors agrees with the model, and keeps the rules" (seed: u64) {
+  set_time_limit(120s)
+  _ = play_in_debt(seed, 50)
+}
+
 test "coins that circulate stay with their purchase, and with a trader in good faith" (
   seed: u64,
   trade_percent: Percent,
@@ -313,6 +359,15 @@ test "the random games reach every kind of outcome" {
 
   // That's every kind but `too_many_coins`, which ledger.tests tries.
   expect Set.of(refusals.map(refusal => kind_of(refusal))).size == 11
+}
+
+test "the games among debtors reopen several debts at once, and beside a new one" {
+  set_time_limit(120s)
+  plans = List.filled_by(10, seed => play_in_debt(u64(seed), 50).plans).flat_map(each => each)
+  expect plans.any(plan => plan.reopened.size == 3)
+  expect plans.any(plan => {
+    plan.totals.debt > 0 and plan.reopened.any(each => each.player == plan.payer)
+  })
 }
 
 fn kind_of(refusal: Refusal) -> Int {

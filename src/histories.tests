@@ -1,6 +1,7 @@
 // Short ways to write a history in a test.
 import ./events {
-  Buy, Consume, Craft, Event, Gift, Grant, Id, Purchase, Reversal, Side, Spend, Trade, Waiver,
+  Buy, Consume, Craft, Event, Gift, Grant, Id, Purchase, Repayment, Reversal, Side, Spend, Trade,
+  Waiver,
 }
 import ./ledger { Ledger }
 import ./plans { Plan, Reason, Totals }
@@ -50,6 +51,8 @@ pub fn consume(player: Str, item: Str) -> Event { :consume(Consume { player, ite
 pub fn trade(first: Side, second: Side) -> Event { :trade(Trade { first, second }) }
 
 pub fn reversal(id: Str) -> Event { :reversal(Reversal { purchase: id }) }
+
+pub fn repayment(player: Str, coins: Int) -> Event { :repayment(Repayment { player, coins }) }
 
 pub fn waiver(player: Str, coins: Int) -> Event { :waiver(Waiver { player, coins }) }
 

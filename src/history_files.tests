@@ -1,7 +1,7 @@
 import random
 import ./events { Reversal }
 import ./explanations { explain }
-import ./games { in_order, play }
+import ./games { in_order, play, play_in_debt }
 import ./histories { give_coins, grant, spend, totals }
 import ./plans { Plan, Reason, Removal, Taken }
 import ./policy { Policy }
@@ -26,10 +26,17 @@ test "every kind of event is read" {
       `{"type":"gift","from":"ann","to":"cy","items":["axe-1"]}`,
       `{"type":"trade","first":{"player":"cy","items":["axe-1"]},"second":{"player":"bob","coins":8}}`,
       `{"type":"reversal","purchase":"p1","policy":{"gifts":"leave"}}`,
+      `{"type":"purchase","purchase":"p2","player":"di","coins":5}`,
+      `{"type":"spend","player":"di","coins":5}`,
+      `{"type":"reversal","purchase":"p2"}`,
+      `{"type":"grant","player":"di","coins":5}`,
+      `{"type":"repayment","player":"di","coins":3}`,
+      `{"type":"waiver","player":"di","coins":1}`,
     ].join("\r\n")
   )
-  expect ledger.events.size == 10 and ledger.holder_of("axe-1") == "bob"
+  expect ledger.events.size == 16 and ledger.holder_of("axe-1") == "bob"
   expect ledger.balance("ann") == 0 and ledger.balance("cy") == 8
+  expect ledger.balance("di") == 2 and ledger.standing("di").owes == 1
 }
 
 test "a bad line is named by its number" {
@@ -42,6 +49,7 @@ test "a bad line is named by its number" {
     `{"type":"gift","from":"ann","to":"bob","coins":1,"item":"hat"}`,
     `{"type":"spend","player":"ann","coins":101}`,
     `{"type":"reversal","purchase":"p1","policy":{"min_percent":101}}`,
+    `{"type":"repayment","player":"ann","coins":0}`,
     `{"type":"waiver","player":"ann","coins":0}`,
     `{"type":"waiver","player":"ann","coins":1}`,
     `{"type":"steal"}`,
@@ -139,7 +147,8 @@ test "however a history is edited, what a plan took reads back the same, or it's
   seed: u64,
   edit_seed: u64,
 ) {
-  game = play(seed, 60)
+  set_time_limit(120s)
+  game = if each(false, true) { play_in_debt(seed, 30) } else { play(seed, 60) }
   var events = game.ledger.events, history = List<u8>()
   tamper(edit events, edit_seed)
   for event in events { history = with_event(history, event) }
@@ -148,7 +157,7 @@ test "however a history is edited, what a plan took reads back the same, or it's
   for plan in game.plans {
     given = in_order(plan)
     shown = in_order(ledger.plan_of(plan.purchase) else panic("its reversal was left in"))
-    expect shown.totals == given.totals
+    expect shown.totals == given.totals and shown.reopened == given.reopened
     expect shown.removals == given.removals and shown.revocations == given.revocations
   }
 }

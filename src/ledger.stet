@@ -5,7 +5,7 @@ part debtors
 import ./cases { Case }
 import ./coins { is_empty_without_coins }
 import ./debts { Debtors, Debts, Standing, Statement, charged_to }
-import ./economy { Economy, holds, remembers, same_traders }
+import ./economy { Economy, holds, moves_repaid_coins, remembers, same_traders }
 import ./effects {
   coins_follow_the_plan, items_follow_the_plan, keeps_clean_coins, keeps_other_items,
   moves_balances, moves_items, spares_traders,
@@ -65,6 +65,7 @@ spec fn Ledger.allows(self, event: Event) -> Bool {
     :gift(e) => @economy.can_give(e.from, e.to, e.coins, e.items)
     :trade(e) => @economy.can_trade(e)
     :reversal(e) => @allows_reversal(e)
+    :repayment(e) => e.coins <= @owed_by_history(e.player) and @economy.has(e.player, e.coins, [])
     :waiver(e) => e.coins <= @owed_by_history(e.player)
   }
 }
@@ -166,6 +167,10 @@ pub fn Ledger.record(edit self, take event: Event) {
     }
   }
 
+  claim if succeeds and old event is :repayment(paid) {
+    moves_repaid_coins(paid, old @economy, @economy)
+  }
+
   claim if old event is :waiver(_) { identical(@economy, old @economy) }
 
   // Only its own reversal makes a purchase count as reversed.
@@ -195,6 +200,11 @@ pub fn Ledger.record(edit self, take event: Event) {
     :reversal(reversal) => {
       _ = @reverse(reversal)  // This adds the event itself.
       return
+    }
+    :repayment(repayment) => {
+      @book.check_owed(repayment.player, repayment.coins)
+      @economy.repay(repayment, number)
+      @book.settle(repayment.player, repayment.coins, :repaid, number)
     }
     :waiver(waiver) => {
       @book.check_owed(waiver.player, waiver.coins)
@@ -284,6 +294,7 @@ fn recorded(reversal: Reversal, plan: Plan) -> Reversal {
     and taken.totals == plan.totals
     and taken.removals == plan.removals
     and taken.revocations == plan.revocations
+    and taken.reopened == plan.reopened
   claim Reversal { ..result, taken: reversal.taken } == reversal
 
   Reversal { ..reversal, taken: Box.of(plan.taken()) }

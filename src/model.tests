@@ -2,7 +2,7 @@
 // of its own, and an item holds its coins and its ingredients directly.
 import ./debts { Entry }
 import ./events { Event, Id, Refusal, Reversal, Side }
-import ./plans { Cause, Plan, Reason, Removal, Revocation, Shortfall, Taken, Totals }
+import ./plans { Cause, Plan, Reason, Removal, Reopening, Revocation, Shortfall, Taken, Totals }
 
 // `purchase` is empty for a free coin. `steps` are the events that moved it, or an item that it
 // was in.
@@ -25,7 +25,8 @@ data Holdings { coins: List<Coin> = [], things: List<Thing> = [] }
 
 pub type Model {
   players: Map<Text, Holdings> = Map(),
-  used_up: Map<Text, Holdings> = Map(),       // What each player has spent or consumed.
+  used_up: Map<Text, Holdings> = Map(),  // What each player has spent or consumed.
+  repaid: Map<Text, List<Coin>> = Map(),
   purchases: Map<Text, (Text, Int)> = Map(),  // The payer and the coins.
   reversed: List<Text> = [],
   things_made: List<Text> = [],
@@ -49,7 +50,8 @@ pub fn Model.statement(self, player: Str) -> List<Entry> {
 }
 
 pub fn Model.owes(self, player: Str) -> Int {
-  @statement(player).sum(entry => if entry.kind is :waived { -entry.coins } else { entry.coins })
+  @statement(player)
+    .sum(entry => if entry.kind is :repaid | :waived { -entry.coins } else { entry.coins })
 }
 
 // Every reason why an event can't have happened. The coins of a game are too few to overflow.
@@ -65,6 +67,8 @@ pub fn Model.objections(self, event: Event) -> List<Refusal> {
     :trade(e) => @cant_give(e.first, e.second.player) + @cant_give(e.second, e.first.player)
     :reversal(e) if @reversed.has(e.purchase) => []
     :reversal(e) => @cant_reverse(e)
+    :repayment(e) =>
+      @cant_settle(e.player, e.coins) + @lacks(Side { player: e.player, coins: e.coins })
     :waiver(e) => @cant_settle(e.player, e.coins)
   }
 }
@@ -91,6 +95,7 @@ fn is_as_taken(given: Plan?, taken: Taken) -> Bool {
   plan = given else panic("it's a first reversal")
   plan.totals == taken.totals
     and pair_off(plan.removals, taken.removals, (a, b) => a == b)
+    and pair_off(plan.reopened, taken.reopened, (a, b) => a == b)
     and pair_off(plan.revocations, taken.revocations, (a, b) => {
       Revocation { ..a, returned: b.returned } == b
         and pair_off(a.returned, b.returned, (x, y) => x == y)
@@ -154,6 +159,11 @@ pub fn Model.apply(edit self, event: Event) -> Plan? {
       @receive(e.second.player, first, all_coins(second))
     }
     :reversal(e) => return @reverse(e)
+    :repayment(e) => {
+      paid = @remove(Side { player: e.player, coins: e.coins })
+      @repaid.get_or_insert(e.player, []).extend(paid.coins)
+      @entries.push((e.player, Entry { event: @event, kind: :repaid, coins: e.coins }))
+    }
     :waiver(e) => @entries.push((e.player, Entry { event: @event, kind: :waived, coins: e.coins }))
   }
 
@@ -332,13 +342,14 @@ fn Search.take_from(self, take had: Holdings, event: Int, edit plan: Plan) -> Ho
   kept
 }
 
-// One cause for each coin of the purchase that stays in what a player has or has used up.
-fn Search.causes(self, had: Holdings, used: Holdings) -> List<Cause> {
+// One cause for each coin of the purchase that stays in what a player has, has used up or has
+// repaid.
+fn Search.causes(self, had: Holdings, used: Holdings, repaid: List<Coin>) -> List<Cause> {
   var causes = @blame(used.coins, :spent)
-  if @leaves_gifts() { causes += @blame(had.coins, :gift_kept) }
+  if @leaves_gifts() { causes += @blame(had.coins + repaid, :gift_kept) }
   for thing in used.things { causes += @blame(coins_in(thing), :consumed, thing.id) }
   for thing in had.things { causes += @causes_in(thing, none) }
-  for coin in all_coins(had) + all_coins(used) {
+  for coin in all_coins(had) + all_coins(used) + repaid {
     if coin.purchase == @reversal.purchase and @escape(coin) is some(at) {
       causes.push(Cause { reason: :traded_away, player: coin.steps[at].seller else panic("found") })
     }
@@ -369,13 +380,22 @@ fn Model.reverse(edit self, reversal: Reversal) -> Plan {
   }
 
   var causes = List<Cause>(), trail = Set<Int>()
-  for player in @players.keys() {
+  for player in @players.keys().sorted() {
     search = Search { reversal, payer, player }
     had = @players[player]
     used = @used_up.get(player) else Holdings {}
-    causes += search.causes(had, used)
-    for coin in all_coins(had) + all_coins(used) { trail.extend(search.trail(coin)) }
+    repaid = @repaid.get(player) else List<Coin>()
+    causes += search.causes(had, used, repaid)
+    for coin in all_coins(had) + all_coins(used) + repaid { trail.extend(search.trail(coin)) }
     @players[player] = search.take_from(had, @event, edit plan)
+
+    coins = repaid.count(coin => search.wants(coin))
+    if coins > 0 and not search.leaves_gifts() {
+      plan.reopened.push(Reopening { player, coins })
+      @entries.push(
+        (player, Entry { event: @event, kind: :reopened, coins, purchase: plan.purchase })
+      )
+    }
   }
 
   plan.trail = trail.keys().sorted()
@@ -386,7 +406,8 @@ fn Model.reverse(edit self, reversal: Reversal) -> Plan {
   if reversal.policy.max_debt is some(limit) and debt > limit { debt = limit }
   plan.totals = Totals {
     coins_removed: plan.removals.sum(each => each.coins),
-    value_revoked: plan.revocations.sum(each => each.value_revoked),
+    value_revoked: plan.revocations.sum(each => each.value_revoked)
+      + plan.reopened.sum(each => each.coins),
     debt,
     written_off: causes.size - debt,
   }

@@ -3,9 +3,9 @@ import ./cases { Case }
 import ./coins { Parcel, Source }
 import ./economy { Item }
 import ./nesting { is_inside, is_nested, is_newest_first, lists, nesting_of, owner_of }
-import ./plans { Cause, Plan, Removal, Revocation, Shortfall, Totals }
+import ./plans { Cause, Plan, Removal, Reopening, Revocation, Shortfall, Totals, by_debtor }
 import ./promises {
-  are_in_place, are_within_reach, is_recovered_by, is_right, removed_from, revokes,
+  are_in_place, are_within_reach, is_recovered_by, is_right, removed_from, reopened_for, revokes,
   revokes_what_is_due, splits_costs,
 }
 import ./rules { due_from, is_out_of_reach, is_protected, keeps_gifts, tainted_in, tainted_part }
@@ -15,7 +15,7 @@ import ./verdicts { Verdict, due_from_its_holder, judge_items, loser_of }
 // `recovered` has the positions of the source's parcels that the plan takes back.
 pub data Decision { plan: Plan, recovered: List<Size> }
 
-type Fate = removed(player: Text) | revoked(item: Text) | left(Cause)
+type Fate = removed(player: Text) | revoked(item: Text) | reopened(player: Text) | left(Cause)
 
 pub fn decide(source: Source, items: Map<Text, Item>, case: Case) -> Decision {
   proved require is_nested(items)
@@ -25,7 +25,7 @@ pub fn decide(source: Source, items: Map<Text, Item>, case: Case) -> Decision {
 
   trace = Trace.new(source, case)
   verdicts = judge_items(trace, items, case)
-  Tally { removed, revoked, left, recovered } = tally(trace, verdicts, case)
+  Tally { removed, revoked, reopened, left, recovered } = tally(trace, verdicts, case)
   revocations = revocations_of(revoked, items, verdicts, proof_only(source), proof_only(case))
   shortfall = left.values().sum()
   debt = case.reversal.policy.debt_for(shortfall)
@@ -36,12 +36,13 @@ pub fn decide(source: Source, items: Map<Text, Item>, case: Case) -> Decision {
     bad_faith: case.reversal.bad_faith,
     totals: Totals {
       coins_removed: removed.values().sum(),
-      value_revoked: revoked.values().sum(),
+      value_revoked: revoked.values().sum() + reopened.values().sum(),
       debt,
       written_off: shortfall - debt,
     },
     removals: removals_of(removed),
     revocations,
+    reopened: reopenings_of(reopened),
     shortfalls: left.map((cause, coins) => Shortfall { coins, cause }),
     trail: trace.trail(items),
   }
@@ -49,11 +50,12 @@ pub fn decide(source: Source, items: Map<Text, Item>, case: Case) -> Decision {
   Decision { plan, recovered }
 }
 
-// The purchase's coins, added up by the wallet or the item that they're taken from, or by the cause
-// for which they're left.
+// The purchase's coins, added up by the wallet or the item that they're taken from, by the player
+// whose debt they reopen, or by the cause for which they're left.
 data Tally {
   removed: Map<Text, Int>,
   revoked: Map<Text, Int>,
+  reopened: Map<Text, Int>,
   left: Map<Cause, Int>,
   recovered: List<Size>,
 }
@@ -74,7 +76,10 @@ spec fn lists_parcels(
 fn tally(trace: Trace, verdicts: Map<Text, Verdict>, case: Case) -> Tally {
   spec source = trace.source
   proved require trace.follows(source, case)
-  claim result.removed.values().sum() + result.revoked.values().sum() + result.left.values().sum()
+  claim result.removed.values().sum()
+      + result.revoked.values().sum()
+      + result.reopened.values().sum()
+      + result.left.values().sum()
     == source.coins
   claim result.removed.values().sum() >= 0
     and result.revoked.values().sum() >= 0
@@ -85,6 +90,12 @@ fn tally(trace: Trace, verdicts: Map<Text, Verdict>, case: Case) -> Tally {
       or (result.removed.get(player) else 0) == tainted_in(source, case, :wallet(player))
   }
 
+  claim every _, coins in result.reopened { coins > 0 }
+  claim every player: Text {
+    (result.reopened.get(player) else 0)
+      == if keeps_gifts(case, player) { 0 } else { tainted_in(source, case, :repaid(player)) }
+  }
+
   claim result.revoked.keys() == verdicts.keys().filter(id => loser_of(verdicts, id) is not none)
   claim every item, coins in result.revoked { coins == tainted_in(source, case, :item(item)) }
   claim are_within_reach(source, result.recovered, case)
@@ -92,9 +103,13 @@ fn tally(trace: Trace, verdicts: Map<Text, Verdict>, case: Case) -> Tally {
 
   var revoked = items_to_revoke(verdicts)
   spec chosen = revoked.keys()
-  var removed = Map<Text, Int>(), left = Map<Cause, Int>(), recovered = List<Size>()
+  var removed = Map<Text, Int>(), reopened = Map<Text, Int>()
+  var left = Map<Cause, Int>(), recovered = List<Size>()
   for at, parcel in trace.source.parcels {
-    invariant removed.values().sum() + revoked.values().sum() + left.values().sum()
+    invariant removed.values().sum()
+        + revoked.values().sum()
+        + reopened.values().sum()
+        + left.values().sum()
       == source.parcels[..at].sum(each => each.coins)
     invariant removed.values().sum() >= 0
       and revoked.values().sum() >= 0
@@ -104,6 +119,16 @@ fn tally(trace: Trace, verdicts: Map<Text, Verdict>, case: Case) -> Tally {
       keeps_gifts(case, player)
         or (removed.get(player) else 0)
           == source.parcels[..at].sum(each => tainted_part(source, case, each, :wallet(player)))
+    }
+
+    invariant every _, coins in reopened { coins > 0 }
+    invariant every player: Text {
+      (reopened.get(player) else 0)
+        == if keeps_gifts(case, player) {
+          0
+        } else {
+          source.parcels[..at].sum(each => tainted_part(source, case, each, :repaid(player)))
+        }
     }
 
     invariant every earlier in recovered { earlier < at }
@@ -121,11 +146,12 @@ fn tally(trace: Trace, verdicts: Map<Text, Verdict>, case: Case) -> Tally {
     match fate {
       :removed(player) => removed.get_or_insert(player, 0) += parcel.coins
       :revoked(item) => revoked[item] += parcel.coins
+      :reopened(player) => reopened.get_or_insert(player, 0) += parcel.coins
       :left(cause) => left.get_or_insert(cause, 0) += parcel.coins
     }
   }
 
-  Tally { removed, revoked, left, recovered }
+  Tally { removed, revoked, reopened, left, recovered }
 }
 
 // Returns the items whose verdict is to revoke them, with no coins counted yet.
@@ -151,14 +177,24 @@ fn removals_of(removed: Map<Text, Int>) -> List<Removal> {
   removed.map((player, coins) => Removal { player, coins })
 }
 
+fn reopenings_of(reopened: Map<Text, Int>) -> List<Reopening> {
+  claim every player: Text {
+    reopened_for(result, player) == (reopened.get(player) else 0)
+  }
+
+  by_debtor(reopened.map((player, coins) => Reopening { player, coins }))
+}
+
 fn fate_of(parcel: Parcel, trace: Trace, verdicts: Map<Text, Verdict>, case: Case) -> Fate {
   if trace.protector_of(parcel) is some(player) {
     return :left(Cause { reason: :traded_away, player })
   }
 
   match parcel.place {
-    :wallet(player) if case.leaves_gifts_with(player) => :left(Cause { reason: :gift_kept, player })
+    :wallet(player) | :repaid(player) if case.leaves_gifts_with(player) =>
+      :left(Cause { reason: :gift_kept, player })
     :wallet(player) => :removed(player)
+    :repaid(player) => :reopened(player)
     :item(item) => if verdicts[item] is :keep(cause) { :left(cause) } else { :revoked(item) }
     :spent(player) => :left(Cause { reason: :spent, player })
     :recovered => panic("only its own reversal recovers a purchase's coins")

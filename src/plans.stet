@@ -11,19 +11,28 @@ pub data Plan {
   removals: List<Removal>,
   // A crafted item comes before its ingredients.
   revocations: List<Revocation>,
+  // By name. These count as value revoked.
+  reopened: List<Reopening> = [],
   // What makes up the debt and the write-off.
   shortfalls: List<Shortfall>,
   // The numbers of the events that moved the coins or what they were in, in order.
   trail: List<Int>,
 }
 
-pub Plan is Json
+pub Plan is Json { omits_defaults = true }
 
 // The part of a plan that's carried out. It's kept with its reversal, to notice a changed history.
-pub data Taken { totals: Totals, removals: List<Removal>, revocations: List<Revocation> }
+pub data Taken {
+  totals: Totals,
+  removals: List<Removal>,
+  revocations: List<Revocation>,
+  reopened: List<Reopening> = [],
+}
+
+pub Taken is Json { omits_defaults = true }
 
 pub fn Plan.taken(self) -> Taken {
-  Taken { totals: @totals, removals: @removals, revocations: @revocations }
+  Taken { totals: @totals, removals: @removals, revocations: @revocations, reopened: @reopened }
 }
 
 // The order within lists doesn't matter.
@@ -33,10 +42,16 @@ pub fn Taken.matches(self, plan: Plan) -> Bool {
   @totals == plan.totals
     and by_player(@removals) == by_player(plan.removals)
     and by_item(@revocations) == by_item(plan.revocations)
+    and by_debtor(@reopened) == by_debtor(plan.reopened)
 }
 
-// A plan has one removal for a player and one revocation for an item, so it has no ties.
+// A plan has one removal and one reopening for a player and one revocation for an item, so it has
+// no ties.
 fn by_player(removals: [Removal]) -> List<Removal> { removals.sorted_by(each => each.player[..]) }
+
+pub fn by_debtor(reopened: [Reopening]) -> List<Reopening> {
+  reopened.sorted_by(each => each.player[..])
+}
 
 fn by_item(revocations: [Revocation]) -> List<Revocation> {
   var sorted = revocations.map(each => Revocation { ..each, returned: each.returned.sorted() })
@@ -66,6 +81,9 @@ pub data Revocation {
   returned: List<Id> = [],
 }
 
+// Debt that a player owes again, because they repaid it with the purchase's coins.
+pub data Reopening { player: Text, coins: Int }
+
 // Coins that aren't taken back.
 pub data Shortfall { coins: Int, cause: Cause }
 
@@ -85,7 +103,9 @@ pub spec fn accounts_for_every_coin(plan: Plan) -> Bool {
   totals = plan.totals
   totals.coins_removed + totals.value_revoked + totals.debt + totals.written_off == plan.coins
     and totals.coins_removed == plan.removals.sum(removal => removal.coins)
-    and totals.value_revoked == plan.revocations.sum(revocation => revocation.value_revoked)
+    and totals.value_revoked
+      == plan.revocations.sum(revocation => revocation.value_revoked)
+        + plan.reopened.sum(reopening => reopening.coins)
     and totals.debt + totals.written_off == plan.shortfalls.sum(shortfall => shortfall.coins)
     and totals.coins_removed >= 0
     and totals.value_revoked >= 0
@@ -96,6 +116,7 @@ pub spec fn accounts_for_every_coin(plan: Plan) -> Bool {
 pub spec fn takes_the_same(taken: Taken, plan: Plan) -> Bool {
   taken.totals == plan.totals
     and is_permutation(taken.removals, plan.removals)
+    and is_permutation(taken.reopened, plan.reopened)
     and taken.revocations.size == plan.revocations.size
     and are_among(taken.revocations, plan.revocations)
     and are_among(plan.revocations, taken.revocations)

@@ -4,7 +4,7 @@ import ./cases { Case }
 import ./coins { Source }
 import ./economy { Item, holds }
 import ./nesting { is_inside, lists, owner_of, serial }
-import ./plans { Plan, Removal, Revocation, accounts_for_every_coin }
+import ./plans { Plan, Removal, Reopening, Revocation, accounts_for_every_coin }
 import ./policy { Policy }
 import ./rules { due_from, is_out_of_reach, is_protected, keeps_gifts, tainted_in }
 
@@ -17,6 +17,7 @@ pub spec fn is_right(plan: Plan, source: Source, items: Map<Text, Item>, case: C
     and limits_debt(plan, case.reversal.policy)
     and spares_the_protected(plan, items, case)
     and empties_wallets(plan, source, case)
+    and reopens_debts(plan.reopened, source, case)
     and splits_costs(plan.revocations, source, items, case)
     and revokes_what_is_due(plan.revocations, source, items, case)
     and are_in_place(plan.revocations, items)
@@ -46,6 +47,19 @@ pub spec fn empties_wallets(plan: Plan, source: Source, case: Case) -> Bool {
   every player: Text {
     removed_from(plan.removals, player)
       == if keeps_gifts(case, player) { 0 } else { tainted_in(source, case, :wallet(player)) }
+  }
+}
+
+pub spec fn reopened_for(reopened: [Reopening], player: Text) -> Int {
+  reopened.sum(each => if each.player == player { each.coins } else { 0 })
+}
+
+// Each player owes again all the tainted coins that they repaid and no others, unless the policy
+// leaves their gifts alone.
+pub spec fn reopens_debts(reopened: [Reopening], source: Source, case: Case) -> Bool {
+  (every each in reopened { each.coins > 0 }) and every player: Text {
+    reopened_for(reopened, player)
+      == if keeps_gifts(case, player) { 0 } else { tainted_in(source, case, :repaid(player)) }
   }
 }
 

@@ -79,7 +79,7 @@ fn Economy.put(edit self, parcel: ParcelId, take move: Move) {
   match move.to {
     :wallet(player) => @deposit(player, parcel)
     :item(item) => @items[item].parcels.push(parcel)
-    :spent(_) | :recovered | :in_transit => {}
+    :spent(_) | :repaid(_) | :recovered | :in_transit => {}
   }
 
   @mint.move(parcel, move)
