@@ -1,11 +1,19 @@
-// What a ledger says about the players' debts.
+// What a ledger says about the players' debts, and how they're collected or waived.
 part of ledger
 
 pub fn Ledger.standing(self, player: Str) -> Standing {
   claim succeeds == @economy.has_player(player)
   claim if succeeds { @is_standing_of(player, result) }
 
+  @check_player(player)
+  @standing_of(player)
+}
+
+fn Ledger.check_player(self, player: Str) {
   if not @economy.has_player(player) { fail Refusal.unknown_player(player) }
+}
+
+fn Ledger.standing_of(self, player: Str) -> Standing {
   Standing { player, owes: @book.owed_by(player), holds: @balance(player) }
 }
 
@@ -30,11 +38,48 @@ pub fn Ledger.debts(self) -> Debtors {
   claim every each in result.debts { each.owes > 0 and @is_standing_of(each.player, each) }
   claim result.total == result.debts.sum(each => each.owes)
 
-  var debts = @book.accounts
-    .map((player, account) => Standing { player, owes: account.owes, holds: @balance(player) })
-    .filter(each => each.owes > 0)
+  var debts = @book.accounts.map((player, _) => @standing_of(player)).filter(each => each.owes > 0)
   debts.sort_by(each => (-each.owes, each.player[..]))
   Debtors { total: debts.sum(each => each.owes), debts }
+}
+
+// Records a repayment of as much as the player both owes and holds, unless that's 0. The caller
+// then has to remove those coins in the game.
+pub fn Ledger.collect(edit self, player: Id) -> Settlement {
+  claim succeeds == (old self).economy.has_player(player)
+  claim if fails or result.coins == 0 { identical(self, old self) }
+  claim if succeeds {
+    result.coins == min((old self).owed_by_history(player), (old @economy).balance_of(player))
+      and @is_standing_of(player, result.standing)
+      and result.standing.owes == (old self).owed_by_history(player) - result.coins
+      and result.standing.holds == (old @economy).balance_of(player) - result.coins
+  }
+
+  claim if succeeds and result.coins > 0 {
+    @events == old @events + [:repayment(Repayment { player, coins: result.coins })]
+  }
+
+  before = @standing(player)
+  coins = min(before.owes, before.holds)
+  if coins > 0 { @record(:repayment(Repayment { player, coins })) }
+  Settlement { coins, standing: @standing_of(player) }
+}
+
+pub fn Ledger.waive(edit self, player: Id, coins: SomeCoins) -> Settlement {
+  claim succeeds
+    == ((old self).economy.has_player(player) and coins <= (old self).owed_by_history(player))
+  claim if fails { identical(self, old self) }
+  claim if succeeds {
+    @events == old @events + [:waiver(Waiver { player, coins })]
+      and identical(@economy, old @economy)
+      and result.coins == coins
+      and @is_standing_of(player, result.standing)
+      and result.standing.owes == (old self).owed_by_history(player) - coins
+  }
+
+  @check_player(player)
+  @record(:waiver(Waiver { player, coins }))
+  Settlement { coins, standing: @standing_of(player) }
 }
 
 // What a player should owe, going by the reversals' plans and the other events.

@@ -31,6 +31,9 @@ pub Debtors is Json
 // The entries are oldest first.
 pub data Statement { standing: Standing, entries: List<Entry> }
 
+// How many coins were just collected or waived, and the player's standing after that.
+pub data Settlement { coins: Int, standing: Standing }
+
 pub type Account { pub readonly owes: Int = 0, pub readonly entries: List<Entry> = [] }
   claim @owes >= 0 and @owes == @entries.sum(entry => entry.change())
   claim every entry in @entries { entry.coins > 0 }

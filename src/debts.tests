@@ -1,6 +1,6 @@
 import ./histories {
-  give_coins, grant, ledger_of, plan_for, purchase, reasons, repayment, reversal, run_up, spend,
-  totals, waiver,
+  buy, coins_from, give_coins, grant, item_from, ledger_of, plan_for, purchase, reasons, repayment,
+  reversal, run_up, spend, totals, trade, waiver,
 }
 import ./plans { Reopening }
 import ./policy { Policy }
@@ -88,4 +88,27 @@ test "a repayment with a gift is reopened, unless the policy leaves that player'
   expect plan_for(edit named, "p1", Policy { gifts: :leave }, bad_faith: ["bob"]).reopened
     == [Reopening { player: "bob", coins: 45 }]
   expect named.standing("bob") == Standing { player: "bob", owes: 50, holds: 0 }
+}
+
+test "collecting takes as much as is both owed and held, even coins from an honest trade" {
+  var ledger = ledger_of(run_up("ann", "p1", 30) + [buy("ann", "stick", 0), grant("bob", 25)])
+  expect ledger.collect("ann").coins == 0 and ledger.events.size == 5
+
+  ledger.record(trade(item_from("ann", "stick"), coins_from("bob", 25)))
+  expect ledger.collect("ann")
+    == Settlement { coins: 25, standing: Standing { player: "ann", owes: 5, holds: 0 } }
+  ledger.record(grant("ann", 9))
+  expect ledger.collect("ann")
+    == Settlement { coins: 5, standing: Standing { player: "ann", owes: 0, holds: 4 } }
+  expect ledger.collect("ann").coins == 0 and ledger.events.last() == repayment("ann", 5)
+  expect ledger.collect("cy") fails :unknown_player("cy")
+}
+
+test "waiving records a waiver, for a player who is known and owes that much" {
+  var ledger = ledger_of(run_up("ann", "p1", 30) + [grant("ann", 9)])
+  expect ledger.waive("ann", 31) fails :more_than_owed("ann", 30)
+  expect ledger.waive("cy", 1) fails :unknown_player("cy")
+  expect ledger.waive("ann", 20)
+    == Settlement { coins: 20, standing: Standing { player: "ann", owes: 10, holds: 9 } }
+  expect ledger.events[4..] == [waiver("ann", 20)]
 }

@@ -4,13 +4,13 @@ part debtors
 
 import ./cases { Case }
 import ./coins { is_empty_without_coins }
-import ./debts { Debtors, Debts, Standing, Statement, charged_to }
+import ./debts { Debtors, Debts, Settlement, Standing, Statement, charged_to }
 import ./economy { Economy, holds, moves_repaid_coins, remembers, same_traders }
 import ./effects {
   coins_follow_the_plan, items_follow_the_plan, keeps_clean_coins, keeps_other_items,
   moves_balances, moves_items, spares_traders,
 }
-import ./events { Event, Refusal, Reversal }
+import ./events { Event, Id, Refusal, Repayment, Reversal, SomeCoins, Waiver }
 import ./planner
 import ./plans { Plan, takes_the_same }
 import ./promises { are_within_reach, is_recovered_by, is_right }
@@ -313,9 +313,7 @@ fn Ledger.decide(self, reversal: Reversal) -> planner.Decision {
   payment = @payments.get(reversal.purchase) else fail Refusal.unknown_purchase(reversal.purchase)
 
   // A misspelled name would quietly protect the player that it was meant for.
-  for player in reversal.bad_faith {
-    if not @economy.has_player(player) { fail Refusal.unknown_player(player) }
-  }
+  for player in reversal.bad_faith { @check_player(player) }
 
   case = Case { payer: payment.payer, reversal }
   planner.decide(@economy.mint.sources[payment.source], @economy.items, case)
