@@ -1,9 +1,13 @@
 // What the commands about debts print, in words or as JSON.
 import json { Json }
-import ./debts { Debtors, Entry, Standing, Statement }
+import ./debts { Debtors, Entry, Settlement, Standing, Statement }
 import ./explanations { coins, paragraph }
 
-pub type DebtReport = debtors(Debtors) | statement(Statement)
+pub type DebtReport =
+  | debtors(Debtors)
+  | statement(Statement)
+  | collected(Settlement)
+  | waived(Settlement)
 
 pub fn DebtReport.render(self, as_json: Bool) -> Text {
   if as_json { "{json.pretty(@to_json())}\n" } else { paragraph(@lines()) }
@@ -15,7 +19,14 @@ fn DebtReport.lines(self) -> List<Text> {
       debtors.debts.map(each => tell_standing(each)) + ["Total owed: {coins(debtors.total)}."]
     :statement(statement) =>
       statement.entries.map(each => tell_entry(each)) + [tell_standing(statement.standing)]
+    :collected(done) => [tell_collected(done), tell_standing(done.standing)]
+    :waived(done) => ["Waived {coins(done.coins)}.", tell_standing(done.standing)]
   }
+}
+
+fn tell_collected(settlement: Settlement) -> Text {
+  if settlement.coins == 0 { return "Nothing to collect." }
+  "Collected. Remove {coins(settlement.coins)} from {settlement.standing.player}."
 }
 
 fn tell_standing(standing: Standing) -> Text {
@@ -32,6 +43,8 @@ fn DebtReport.to_json(self) -> Text {
   match self {
     :debtors(debtors) => json.encode(debtors)
     :statement(statement) => standing_with(statement.standing, "entries", statement.entries)
+    :collected(done) => standing_with(done.standing, "collected", done.coins)
+    :waived(done) => standing_with(done.standing, "waived", done.coins)
   }
 }
 

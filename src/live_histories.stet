@@ -4,7 +4,7 @@ part of main
 
 fn read_history(path: Path) -> List<u8> {
   file = io.open(path)
-  file.lock(shared: true)  // A reversal's line may be half written, or about to be withdrawn.
+  file.lock(shared: true)  // Another run's line may be half written, or about to be withdrawn.
   file.read_all()
 }
 

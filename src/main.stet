@@ -27,6 +27,18 @@ type Command =
   | show(history: cli.File, purchase: Id)     // print the plan of an earlier reversal again
   | debts(history: cli.File)                  // list everyone who owes
   | statement(history: cli.File, player: Id)  // print each change to a player's debt
+  // add a repayment of as much as the player both owes and holds
+  | collect(history: cli.File, player: Id)
+  | waive(history: cli.File, player: Id, coins: Amount)  // add a waiver of some of a player's debt
+
+// What a run that adds to the history does, to say that it wasn't done.
+fn Command.deed(self) -> Str {
+  match self {
+    :collect(_, _) => "collected"
+    :waive(_, _, _) => "waived"
+    else => "reversed"
+  }
+}
 
 data Terms {
   policy: cli.File?,    // the recovery policy, as JSON
@@ -58,17 +70,6 @@ fn preview(history: Path, reversal: Reversal) -> Report {
 // Runs take turns, so of two for one purchase only one gets a plan. It's printed only once the
 // reversal is safely in the file.
 fn reverse(history: Path, reversal: Reversal) -> Report {
-  // No file is ever replaced, cut or removed, and only `withdraw` writes over anything.
-  claim never uses files except [
-    files.read,
-    io.open_to_write,
-    io.File.lock,
-    io.File.sync,
-    FileControl.open_append,
-    FileControl.append,
-    Turn.withdraw,
-  ]
-
   var turn = Turn.begin(history)
   outcome = turn.ledger.reverse(reversal)
   match outcome {
@@ -101,11 +102,25 @@ fn Answer.advice(self) -> Str {
   match self {
     :plan(report) if report.status is :reversed =>
       " The reversal is recorded, and `show` prints its plan."
+    :debts(:collected(settlement)) if settlement.coins > 0 =>
+      " The repayment is recorded, and `statement` shows how many coins to remove."
+    :debts(:waived(_)) => " The waiver is recorded, so don't make it again."
     else => ""
   }
 }
 
 fn run(command: Command) -> Answer {
+  // No file is ever replaced, cut or removed, and only `withdraw` writes over anything.
+  claim never uses files except [
+    files.read,
+    io.open_to_write,
+    io.File.lock,
+    io.File.sync,
+    FileControl.open_append,
+    FileControl.append,
+    Turn.withdraw,
+  ]
+
   match command {
     :preview(history, purchase, terms) =>
       :plan(preview(history.path(), read_reversal(purchase, terms)))
@@ -114,6 +129,8 @@ fn run(command: Command) -> Answer {
     :show(history, purchase) => :plan(show(history.path(), purchase))
     :debts(history) => :debts(list_debts(history.path()))
     :statement(history, player) => :debts(statement(history.path(), player))
+    :collect(history, player) => :debts(collect(history.path(), player))
+    :waive(history, player, coins) => :debts(waive(history.path(), player, coins))
   }
 }
 
@@ -129,7 +146,8 @@ fn main() -> u8 {
       BadPolicy(e) => report_error(1, "the policy: {e.problem}")
       Refusal(e) => report_error(1, "{e}")
       NotReversed(e) => report_error(1, "no purchase {e.purchase} has been reversed")
-      Overtaken(_) => report_error(2, "the history changed, so nothing was reversed. Try again")
+      Overtaken(_) =>
+        report_error(2, "the history changed, so nothing was {options.command.deed()}. Try again")
       io.Error(e) => report_error(2, "{e}")
     }
   }

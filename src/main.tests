@@ -129,14 +129,19 @@ test "as a history grows, each plan is shown as it was given" with scenarios {
   })
 }
 
-table Mistake      | arguments: Str                    | exit_code: u8 | message: Str {
-  unknown_purchase | "reverse game p9"                 | 1             | "there's no purchase p9"
-  unknown_player   | "reverse game p1 --bad-faith rob" | 1             | "there's no player rob"
-  not_reversed     | "show game p1"                    | 1             | "no purchase p1 has been reversed"
-  no_statement     | "statement game rob"              | 1             | "there's no player rob"
-  bad_history      | "reverse broken p1"               | 1             | "the history's line 5: ann doesn't hold s1"
-  bad_policy       | "reverse game p1 --policy typo"   | 1             | "the policy: line 1: gift isn't allowed here. Did you mean gifts?"
-  missing_history  | "reverse nothing p1"              | 2             | "\"nothing\": no such file or folder"
+table Mistake      | arguments: Str                       | exit_code: u8 | message: Str {
+  unknown_purchase | "reverse game p9"                    | 1             | "there's no purchase p9"
+  unknown_player   | "reverse game p1 --bad-faith rob"    | 1             | "there's no player rob"
+  not_reversed     | "show game p1"                       | 1             | "no purchase p1 has been reversed"
+  no_statement     | "statement game rob"                 | 1             | "there's no player rob"
+  no_collection    | "collect game rob"                   | 1             | "there's no player rob"
+  no_waiver        | "waive game rob 1"                   | 1             | "there's no player rob"
+  not_owed         | "waive game ann 1"                   | 1             | "that's more than the 0 coins that ann owes"
+  never_owed       | "waive game ann 9223372036854775808" | 1             | "that's more than the 0 coins that ann owes"
+  no_debts_file    | "collect nothing ann"                | 2             | "\"nothing\": no such file or folder"
+  bad_history      | "reverse broken p1"                  | 1             | "the history's line 5: ann doesn't hold s1"
+  bad_policy       | "reverse game p1 --policy typo"      | 1             | "the policy: line 1: gift isn't allowed here. Did you mean gifts?"
+  missing_history  | "reverse nothing p1"                 | 2             | "\"nothing\": no such file or folder"
 }
 
 test "a mistake is reported, and records nothing" (mistake: Mistake) with scenarios {
@@ -817,5 +822,127 @@ test "a plan that reopens nothing is written without that list, and with its oth
     }
 
     expect plan.contains(`"bad_faith":[]`) and plan.contains(`"shortfalls":[]`)
+  })
+}
+
+test "what's held is collected, even from a trade, and the rest can be waived" with scenarios {
+  lines: List<Str> = [
+    `{"type":"purchase","purchase":"p1","player":"ann","coins":100}`,
+    `{"type":"spend","player":"ann","coins":100}`,
+    `{"type":"reversal","purchase":"p1"}`,
+    `{"type":"buy","player":"ann","item":"k1","kind":"Stick","coins":0}`,
+    `{"type":"grant","player":"bob","coins":25}`,
+    `{"type":"trade","first":{"player":"ann","items":["k1"]},"second":{"player":"bob","coins":25}}`,
+    `{"type":"grant","player":"ann","coins":5}`,
+  ]
+
+  with_tool(() => {
+    expect run_on(lines, "collect game ann") == CommandResult {
+      stdout: "Collected. Remove 30 coins from ann.\nann owes 70 coins and holds 0.\n",
+    }
+
+    recorded = read_file("game")
+    expect run_command("collect game ann")
+      == CommandResult { stdout: "Nothing to collect.\nann owes 70 coins and holds 0.\n" }
+    expect run_command("waive game ann 71").exit_code == 1 and read_file("game") == recorded
+    expect run_command("waive game ann 70")
+      == CommandResult { stdout: "Waived 70 coins.\nann owes 0 coins and holds 0.\n" }
+  })
+}
+
+test "a history with a repayment of more than is owed is refused at that line" with scenarios {
+  lines: List<Str> = [
+    `{"type":"purchase","purchase":"p1","player":"ann","coins":30}`,
+    `{"type":"spend","player":"ann","coins":30}`,
+    `{"type":"reversal","purchase":"p1"}`,
+    `{"type":"grant","player":"ann","coins":100}`,
+    `{"type":"waiver","player":"ann","coins":10}`,
+    `{"type":"repayment","player":"ann","coins":21}`,
+  ]
+
+  with_tool(() => {
+    expect run_on(lines, "collect game ann") == CommandResult {
+      exit_code: 1,
+      stderr: "unwind: the history's line 6: that's more than the 20 coins that ann owes\n",
+    }
+  })
+}
+
+// Ann owes 80 coins, and holds 50.
+const in_debt = """
+  \{"type":"purchase","purchase":"p0","player":"ann","coins":80}
+  \{"type":"spend","player":"ann","coins":80}
+  \{"type":"reversal","purchase":"p0"}
+  \{"type":"purchase","purchase":"p1","player":"ann","coins":50}
+
+  """
+
+fn with_debtor(scene: fn()) {
+  with_tool(() => {
+    write_file("game", in_debt)
+    scene()
+  })
+}
+
+test "JSON has the standing, and what was collected or waived" with scenarios {
+  with_debtor(() => {
+    expect json_from("collect game ann") == `{"player":"ann","owes":30,"holds":0,"collected":50}`
+    expect json_from("collect game ann") == `{"player":"ann","owes":30,"holds":0,"collected":0}`
+    expect json_from("waive game ann 1") == `{"player":"ann","owes":29,"holds":0,"waived":1}`
+  })
+}
+
+test "only a positive whole number can be waived" with scenarios {
+  amount = each("0", "000", "-3", "1.5", "1e1", "1,000", "ten", "+", "++1", "")
+  with_debtor(() => {
+    expect run_command("waive game ann {amount}") is CommandResult { exit_code: 2, stdout: "", .. }
+    expect read_file("game") == in_debt
+  })
+}
+
+test "a repayment or a waiver whose output is lost is in the statement" with scenarios {
+  (command, entry) = each(("collect game ann", "-50, repaid"), ("waive game ann 5", "-5, waived"))
+  with_debtor(() => {
+    process = start_command(command)
+    process.close_output()
+    expect process.wait_for_exit(1m) == 3
+    expect run_command("statement game ann").stdout.contains("Event 5: {entry}\n")
+  })
+}
+
+test "runs at the same time never collect or waive the same coins" with scenarios {
+  first = each("collect game ann", "waive game ann 60")
+  second = each(
+    "collect game ann",
+    "waive game ann 60",
+    "reverse game p1",
+    "statement game ann",
+    "debts game",
+  )
+  with_debtor(() => check_concurrent(first, second))
+}
+
+test "after a kill or a clean power cut, a repayment or a waiver is recorded whole or not at all"
+    with scenarios {
+  command = each("collect game ann", "waive game ann 80")
+  with_debtor(() => check_all_or_nothing(command, except: [:error, :torn_power_loss]))
+}
+
+test "whatever fails, the game's lines stay, and so does a repayment or a waiver that was printed"
+    with scenarios {
+  command = each("collect game ann", "waive game ann 50")
+  with_debtor(() => {
+    run = simulate(() => run_command(command))
+    power_loss()
+    expect read_file_bytes("game") is some(contents) and contents.starts_with(in_debt)
+
+    after = run_command("debts game")
+    if not run.stdout.is_empty() {
+      expect after.stdout.ends_with("Total owed: 30 coins.\n")
+    } else if after.exit_code != 0 {
+      expect after.exit_code == 1 and after.stderr.starts_with("unwind: the history's line 5: ")
+    } else {
+      expect after.stdout.lines().last() is some("Total owed: 30 coins." | "Total owed: 80 coins.")
+    }
   })
 }
