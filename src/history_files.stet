@@ -32,9 +32,10 @@ pub fn record_lines(edit ledger: Ledger, lines: [u8]) {
   }
 }
 
-// Returns what to add to the history, so that it ends with this event.
-pub fn line_after(history: [u8], event: Event) -> List<u8> {
-  concat([if ends_mid_line(history) { "\n" } else { "" }, json.encode(event), "\n"])
+// Returns what to add to the history, so that it ends with this event. `mark` is white space to end
+// its line with.
+pub fn line_after(history: [u8], event: Event, mark: Str = "") -> List<u8> {
+  concat([if ends_mid_line(history) { "\n" } else { "" }, json.encode(event), mark, "\n"])
 }
 
 pub fn ends_mid_line(history: [u8]) -> Bool {

@@ -46,7 +46,11 @@ fn Turn.catch_up(edit self, added: [u8]) {
 
 // Adds the ledger's last event to the file, durably.
 fn Turn.add_last_event(edit self) {
-  line = line_after(@seen, @ledger.events[@ledger.events.size - 1])
+  event = @ledger.events[@ledger.events.size - 1]
+
+  // The game writes no reversals, but it may log the very same repayment or waiver meanwhile. The
+  // tab keeps its line from being confirmed or withdrawn in place of this one.
+  line = line_after(@seen, event, mark: if event is :reversal(_) { "" } else { "\t" })
   start = @seen.size
   @append(line)
   @confirm(line) catch e {
@@ -87,7 +91,7 @@ fn Turn.check_name(self) {
 // Turns the line, which is at `start` or later, into a blank one. Cutting it off could take the
 // game's next event with it.
 fn Turn.withdraw(self, line: [u8], start: Size) {
-  event = line.trim()
+  event = line.trim_chars("\n")
   at = @read_from(start).find_bytes(event) else return
   @file.write_at(start + at, " ".repeat(event.size))
   @file.sync()

@@ -270,7 +270,7 @@ fn logged_events() -> List<Text> {
 const bought = `{"type":"purchase","purchase":"p1","player":"ann","coins":100}`
 const granted = `{"type":"grant","player":"ann","coins":50}`
 
-// Some of a reversal's file operations, counting from 1.
+// Some of the file operations of a run that adds a line, counting from 1.
 const catch_up = 7  // It reads what was added during the replay.
 const first_name_check = 8
 const size_check = 12  // The line is added next.
@@ -287,14 +287,14 @@ table News    | line: Str                                     | debt: Int | can_
   gift        | `{"type":"gift","from":"ann","to":"bob","coins":100}` | 0 | false
 }
 
-// Reverses p1 in "live", and interrupts that before one of its file operations.
 fn reverse_despite(operation: Int, interruption: concurrent fn()) -> CommandResult {
-  (run, interrupted) = sim.pause_at_file_operation(
-    operation,
-    1m,
-    () => run_command("reverse live p1 --json"),
-    _ => interruption(),
-  )
+  run_despite("reverse live p1 --json", operation, interruption)
+}
+
+// Runs a command that adds a line, and interrupts it before one of its file operations.
+fn run_despite(command: Str, operation: Int, interruption: concurrent fn()) -> CommandResult {
+  (run, interrupted) =
+    sim.pause_at_file_operation(operation, 1m, () => run_command(command), _ => interruption())
 
   expect (interrupted is none) == (operation > last_operation)
   run
@@ -943,6 +943,39 @@ test "whatever fails, the game's lines stay, and so does a repayment or a waiver
       expect after.exit_code == 1 and after.stderr.starts_with("unwind: the history's line 5: ")
     } else {
       expect after.stdout.lines().last() is some("Total owed: 30 coins." | "Total owed: 80 coins.")
+    }
+  })
+}
+
+const repaid = `{"type":"repayment","player":"ann","coins":50}`
+const waived = `{"type":"waiver","player":"ann","coins":50}`
+
+test "whatever the game adds while a debt is settled stays in its place, even the run's own event"
+    with scenarios {
+  (command, own) = each(("collect live ann", repaid), ("waive live ann 50", waived))
+  other = News.unrelated.line
+  news = each(other, spent, own, "{own}\n{other}", "{other}\n{own}")
+  operation = each(1..=last_read)
+  with_tool(() => {
+    game = GameLog.open()
+    game.add(in_debt)
+    run = run_despite(command, operation, () => game.add("{news}\n"))
+    added = (read_file("live") else panic("the game made it")).trim_prefix(in_debt)
+    expect added.contains("{news}\n")
+
+    // Apart from that, there's one line if the run says that it added one, and otherwise none.
+    is_settled = run.stdout.starts_with("Collected.") or run.stdout.starts_with("Waived")
+    lines = added.lines().count(line => not line.is_blank())
+    expect lines == news.lines().size + if is_settled { 1 } else { 0 }
+    expect run_command("debts live").exit_code == 0
+
+    // Catching up takes two operations. News that it reads may leave too little to waive.
+    if operation <= catch_up + 1 {
+      expect run.exit_code == if own == waived and news.contains(own) { 1 } else { 0 }
+    } else if not is_settled {
+      deed = if own == waived { "waived" } else { "collected" }
+      expect run
+        == CommandResult { ..overtaken, stderr: overtaken.stderr.replace("reversed", deed) }
     }
   })
 }
