@@ -3,7 +3,7 @@ part of ledger
 
 pub fn Ledger.standing(self, player: Str) -> Standing {
   claim succeeds == @economy.has_player(player)
-  claim if succeeds { @is_standing_of(player, result) }
+  claim if succeeds { @is_standing_of(player, result) and result.owes >= 0 }
 
   @check_player(player)
   @standing_of(player)
@@ -28,7 +28,6 @@ pub fn Ledger.statement(self, player: Str) -> Statement {
   claim if succeeds {
     @is_standing_of(player, result.standing)
       and result.entries.sum(entry => entry.change()) == result.standing.owes
-      and every entry in result.entries { entry.coins > 0 }
   }
 
   Statement { standing: @standing(player), entries: @book.entries_of(player) }
@@ -36,6 +35,11 @@ pub fn Ledger.statement(self, player: Str) -> Statement {
 
 pub fn Ledger.debts(self) -> Debtors {
   claim every each in result.debts { each.owes > 0 and @is_standing_of(each.player, each) }
+  claim every player: Text {
+    @owed_by_history(player) == 0 or any each in result.debts { each.player == player }
+  }
+
+  claim result.debts.all_distinct(each => each.player[..])
   claim result.total == result.debts.sum(each => each.owes)
 
   var debts = @book.accounts.map((player, _) => @standing_of(player)).filter(each => each.owes > 0)
@@ -80,6 +84,13 @@ pub fn Ledger.waive(edit self, player: Id, coins: SomeCoins) -> Settlement {
   @check_player(player)
   @record(:waiver(Waiver { player, coins }))
   Settlement { coins, standing: @standing_of(player) }
+}
+
+// The payer owes again every tainted coin that they had repaid, on top of what they owed before.
+spec fn Ledger.owes_again(self, earlier: Ledger, source: Size, case: Case) -> Bool {
+  coins = earlier.economy.mint.sources.get(source) else return false
+  @book.owed_by(case.payer)
+    >= earlier.book.owed_by(case.payer) + tainted_in(coins, case, :repaid(case.payer))
 }
 
 // What a player should owe, going by the reversals' plans and the other events.

@@ -12,7 +12,7 @@ pub table EntryKind | raises_debt: Bool | words: Str {
 }
 
 // One change to a player's debt. `purchase` is the one that was reversed, if a reversal made it.
-pub data Entry { event: Int, kind: EntryKind, coins: Int, purchase: Text? = none }
+pub data Entry { event: Int, kind: EntryKind, coins: SomeCoins, purchase: Text? = none }
 
 pub Entry is Json
 
@@ -36,10 +36,9 @@ pub data Settlement { coins: Int, standing: Standing }
 
 pub type Account { pub readonly owes: Int = 0, pub readonly entries: List<Entry> = [] }
   claim @owes >= 0 and @owes == @entries.sum(entry => entry.change())
-  claim every entry in @entries { entry.coins > 0 }
 
 fn Account.add(edit self, take entry: Entry) {
-  proved require entry.coins > 0 and @owes + entry.change() >= 0
+  proved require @owes + entry.change() >= 0
 
   @owes += entry.change()
   @entries.push(entry)
@@ -69,7 +68,11 @@ pub fn Debts.charge(edit self, plan: Plan, event: Int) {
     @owed_by(player) == (old self).owed_by(player) + charged_to(plan, player)
   }
 
-  for each in plan.reopened {
+  for at, each in plan.reopened {
+    invariant every player: Text {
+      @owed_by(player) == (old self).owed_by(player) + reopened_for(plan.reopened[..at], player)
+    }
+
     @add(each.player, Entry { event, kind: :reopened, coins: each.coins, purchase: plan.purchase })
   }
 
@@ -93,7 +96,7 @@ pub fn Debts.settle(edit self, player: Str, coins: SomeCoins, kind: EntryKind, e
 }
 
 fn Debts.add(edit self, player: Str, take entry: Entry) {
-  proved require entry.coins > 0 and @owed_by(player) + entry.change() >= 0
+  proved require @owed_by(player) + entry.change() >= 0
 
   @accounts.get_or_insert(player, Account {}).add(entry)
 }

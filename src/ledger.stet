@@ -14,6 +14,7 @@ import ./events { Event, Id, Refusal, Repayment, Reversal, SomeCoins, Waiver }
 import ./planner
 import ./plans { Plan, takes_the_same }
 import ./promises { are_within_reach, is_recovered_by, is_right }
+import ./rules { tainted_in }
 
 pub type Outcome = planned(Plan) | already_reversed
 
@@ -110,6 +111,7 @@ spec fn Ledger.has_reversed(self, earlier: Ledger, reversal: Reversal) -> Bool {
     and keeps_other_items(plan.revocations, before.items, after.items)
     and keeps_clean_coins(payment.source, Case { payer: payment.payer, reversal }, before, after)
     and spares_traders(reversal, before.items, after.items)
+    and @owes_again(earlier, payment.source, Case { payer: payment.payer, reversal })
 }
 
 pub fn Ledger.new() -> Ledger {

@@ -90,7 +90,7 @@ fn tally(trace: Trace, verdicts: Map<Text, Verdict>, case: Case) -> Tally {
       or (result.removed.get(player) else 0) == tainted_in(source, case, :wallet(player))
   }
 
-  claim every _, coins in result.reopened { coins > 0 }
+  claim result.reopened.values().sum() >= 0 and every _, coins in result.reopened { coins > 0 }
   claim every player: Text {
     (result.reopened.get(player) else 0)
       == if keeps_gifts(case, player) { 0 } else { tainted_in(source, case, :repaid(player)) }
@@ -178,6 +178,9 @@ fn removals_of(removed: Map<Text, Int>) -> List<Removal> {
 }
 
 fn reopenings_of(reopened: Map<Text, Int>) -> List<Reopening> {
+  proved require every _, coins in reopened { coins > 0 }
+  claim result.sum(each => each.coins) == reopened.values().sum()
+  claim every each in result { each.coins > 0 }
   claim every player: Text {
     reopened_for(result, player) == (reopened.get(player) else 0)
   }

@@ -41,8 +41,16 @@ pub fn Taken.matches(self, plan: Plan) -> Bool {
 
   @totals == plan.totals
     and by_player(@removals) == by_player(plan.removals)
-    and by_item(@revocations) == by_item(plan.revocations)
+    and are_same_revocations(@revocations, plan.revocations)
     and by_debtor(@reopened) == by_debtor(plan.reopened)
+}
+
+fn are_same_revocations(first: [Revocation], second: [Revocation]) -> Bool {
+  claim if result {
+    first.size == second.size and are_among(first, second) and are_among(second, first)
+  }
+
+  by_item(first) == by_item(second)
 }
 
 // A plan has one removal and one reopening for a player and one revocation for an item, so it has
