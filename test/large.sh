@@ -1,5 +1,5 @@
 #!/bin/sh
-# Runs large histories through the built program: a busy game, and four shapes that would take
+# Runs large histories through the built program: a busy game, and five shapes that would take
 # quadratic time or memory, or a deep stack, if they were handled carelessly.
 set -eu
 
@@ -21,6 +21,9 @@ history() {
     }
     function gift(from, to, coins) {
       printf "{\"type\":\"gift\",\"from\":\"%s\",\"to\":\"%s\",\"coins\":%d}\n", from, to, coins
+    }
+    function simple(type, player, count) {
+      printf "{\"type\":\"%s\",\"player\":\"%s\",\"coins\":%d}\n", type, player, count
     }
     function reversal(id) { printf "{\"type\":\"reversal\",\"purchase\":\"%s\"}\n", id }
     BEGIN { '"$1"' }' > game.jsonl
@@ -59,6 +62,21 @@ history '
   purchase("p0", "ann", 50); craft("ann", "i0", "", 50); purchase("q0", "bob", 50)
   for (i = 0; i < n / 2; i++) { sell("ann", "i0", "bob", 50); sell("bob", "i0", "ann", 50) }'
 expect_account "0 removed + 0 revoked + 50 debt + 0 written off = 50 coins"
+
+# Many players owe, and each repays a coin of one purchase. Ann's own debt changes again and again.
+history '
+  purchase("p0", "ann", n / 10)
+  for (i = 0; i < n / 10; i++) {
+    purchase("q" i, "u" i, 2); simple("spend", "u" i, 2); reversal("q" i)
+    gift("ann", "u" i, 1); simple("repayment", "u" i, 1)
+  }
+  purchase("r", "ann", n); simple("spend", "ann", n); reversal("r")
+  for (i = 0; i < n / 5; i++) { purchase("r" i, "ann", 1); simple("repayment", "ann", 1); reversal("r" i) }'
+expect_account "0 removed + $((events / 10)) revoked + 0 debt + 0 written off = $((events / 10)) coins"
+"$PROGRAM" waive game.jsonl ann "$events" | grep -Fx 'ann owes 0 coins and holds 0.'
+"$PROGRAM" collect game.jsonl u0 | grep -Fx 'Nothing to collect.'
+"$PROGRAM" debts game.jsonl | tail -n 1 | tr -d , | grep -Fx "Total owed: $((events / 5)) coins."
+test "$("$PROGRAM" statement game.jsonl ann | wc -l)" = $((2 * events / 5 + 3))
 
 # Two players give coins back and forth, in amounts that keep cutting them in new places.
 back_and_forth='
