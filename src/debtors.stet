@@ -23,14 +23,40 @@ spec fn Ledger.is_standing_of(self, player: Text, standing: Standing) -> Bool {
     and standing.holds == @economy.balance_of(player)
 }
 
+// The entries are looked for in the events, since keeping them would slow every reversal down.
 pub fn Ledger.statement(self, player: Str) -> Statement {
   claim succeeds == @economy.has_player(player)
-  claim if succeeds {
-    @is_standing_of(player, result.standing)
-      and result.entries.sum(entry => entry.change()) == result.standing.owes
+  claim if succeeds { @is_standing_of(player, result.standing) }
+
+  standing = @standing(player)
+  var entries = List<Entry>()
+  for at, happened in @events {
+    event = at + 1
+    match happened {
+      :reversal(e) => entries += charges(@plans[e.purchase], player, event)
+      :repayment(e) if e.player == player =>
+        entries.push(Entry { event, kind: :repaid, coins: e.coins })
+      :waiver(e) if e.player == player =>
+        entries.push(Entry { event, kind: :waived, coins: e.coins })
+      else => {}
+    }
   }
 
-  Statement { standing: @standing(player), entries: @book.entries_of(player) }
+  Statement { standing, entries }
+}
+
+// The entries that a reversal makes in a player's statement.
+fn charges(plan: Plan, player: Str, event: Int) -> List<Entry> {
+  var entries = List<Entry>()
+  if plan.reopened.first_where(each => each.player == player) is some(reopening) {
+    entries.push(Entry { event, kind: :reopened, coins: reopening.coins, purchase: plan.purchase })
+  }
+
+  if plan.payer == player and plan.totals.debt > 0 {
+    entries.push(Entry { event, kind: :debt, coins: plan.totals.debt, purchase: plan.purchase })
+  }
+
+  entries
 }
 
 pub fn Ledger.debts(self) -> Debtors {
@@ -42,7 +68,7 @@ pub fn Ledger.debts(self) -> Debtors {
   claim result.debts.all_distinct(each => each.player[..])
   claim result.total == result.debts.sum(each => each.owes)
 
-  var debts = @book.accounts.map((player, _) => @standing_of(player)).filter(each => each.owes > 0)
+  var debts = @book.owed.map((player, _) => @standing_of(player)).filter(each => each.owes > 0)
   debts.sort_by(each => (-each.owes, each.player[..]))
   Debtors { total: debts.sum(each => each.owes), debts }
 }

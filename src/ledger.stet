@@ -4,7 +4,7 @@ part debtors
 
 import ./cases { Case }
 import ./coins { is_empty_without_coins }
-import ./debts { Debtors, Debts, Settlement, Standing, Statement, charged_to }
+import ./debts { Debtors, Debts, Entry, Settlement, Standing, Statement, charged_to }
 import ./economy { Economy, holds, moves_repaid_coins, remembers, same_traders }
 import ./effects {
   coins_follow_the_plan, items_follow_the_plan, keeps_clean_coins, keeps_other_items,
@@ -200,17 +200,18 @@ pub fn Ledger.record(edit self, take event: Event) {
     :gift(gift) => @economy.gift(gift, number)
     :trade(trade) => @economy.trade(trade, number)
     :reversal(reversal) => {
-      _ = @reverse(reversal)  // This adds the event itself.
+      // This adds the event itself.
+      if not @is_reversed(reversal.purchase) { @add_reversal(reversal) }
       return
     }
     :repayment(repayment) => {
       @book.check_owed(repayment.player, repayment.coins)
       @economy.repay(repayment, number)
-      @book.settle(repayment.player, repayment.coins, :repaid, number)
+      @book.settle(repayment.player, repayment.coins)
     }
     :waiver(waiver) => {
       @book.check_owed(waiver.player, waiver.coins)
-      @book.settle(waiver.player, waiver.coins, :waived, number)
+      @book.settle(waiver.player, waiver.coins)
     }
   }
 
@@ -258,6 +259,23 @@ pub fn Ledger.reverse(edit self, reversal: Reversal) -> Outcome {
   }
 
   if @is_reversed(reversal.purchase) { return :already_reversed }
+  @add_reversal(reversal)
+  :planned(@plans[reversal.purchase])
+}
+
+// It returns no copy of the plan, which would slow down reading a history.
+fn Ledger.add_reversal(edit self, reversal: Reversal) {
+  proved require not @is_reversed(reversal.purchase)
+  claim succeeds == (old self).allows_reversal(reversal)
+  claim if fails { identical(self, old self) } else { @has_reversed(old self, reversal) }
+  claim if (old self).decide(reversal) returns decided and succeeds {
+    @plan_of(reversal.purchase) == decided.plan
+  }
+
+  claim every other: Text {
+    other == reversal.purchase or @plans.has(other) == old @plans.has(other)
+  }
+
   decision = @decide(reversal)
   check_taken(reversal, decision.plan)
   source = @payments[reversal.purchase].source
@@ -278,10 +296,9 @@ pub fn Ledger.reverse(edit self, reversal: Reversal) -> Outcome {
     @economy,
   )
 
-  @book.charge(decision.plan, @events.size + 1)
+  @book.charge(decision.plan)
   @events.push(:reversal(recorded(reversal, decision.plan)))
   @plans[reversal.purchase] = decision.plan
-  :planned(decision.plan)
 }
 
 fn check_taken(reversal: Reversal, plan: Plan) {
