@@ -64,7 +64,11 @@ None.
   that player's gifts alone, the coins join their `gift_kept` shortfall instead. Coins that are out
   of reach stay so.
 - A statement leaves out changes of 0. Within one reversal, `reopened` comes before `debt`.
-- Names are put in order by their bytes, so `Zed` comes before `ann`.
+- `debts` breaks ties by name, and a plan's `reopened` is by name. Names are compared by their
+  bytes, so `Zed` comes before `ann`.
+- `waive` takes digits, with or without a `+`. A number of any size that's more than is owed exits
+  with 1.
+- The standing that `collect` or `waive` prints is as of its own line, whatever the game adds next.
 - An id of a purchase or an item can be used only once. Both sides of a trade have to give
   something.
 - An event above a reversal that changes only its trail or its shortfalls' reasons is accepted.

@@ -2,7 +2,8 @@
 
 A library, with a small command, for when a game's player has a card payment reversed after spending
 the coins. It follows those coins through items, crafting, gifts and trades. Then it gives a plan of
-what to take back, the debt that remains, and an explanation for the support agent.
+what to take back, the debt that remains, and an explanation for the support agent. It also keeps
+what each player owes, and collects it.
 
 ## The command
 Build it with `stet build`, which writes tmp/main. Then:
@@ -42,11 +43,16 @@ Build it with `stet build`, which writes tmp/main. Then:
 | `preview HISTORY PURCHASE` | Prints the plan, and changes nothing. |
 | `reverse HISTORY PURCHASE` | Adds the reversal to the history file, and then prints the plan. A second run takes nothing more. |
 | `show HISTORY PURCHASE` | Prints the plan of an earlier reversal again. |
+| `debts HISTORY` | Lists everyone who owes, largest debt first and then by name, and the total. |
+| `statement HISTORY PLAYER` | Prints each change to a player's debt, oldest first. |
+| `collect HISTORY PLAYER` | Adds a repayment of as much as they both owe and hold, and says how many coins to remove. |
+| `waive HISTORY PLAYER COINS` | Adds a waiver, for a debt that's forgiven or was settled some other way. |
 
 The first two take `--policy FILE`, and `--bad-faith PLAYER` for each player who was in on a fraud.
-With `--json`, the output has a `status`, and any `plan` (see src/plans.stet) and `explanation`. The
-exit code is 1 if the history, the policy or the request is refused, 2 for a wrong command line,
-trouble with a file or a history that changed during the run, and 3 if output was lost.
+With `--json`, the first three print a `status`, and any `plan` (see src/plans.stet) and
+`explanation`. Every command exits with 1 if the history, the policy or the request is refused, 2
+for a wrong command line, trouble with a file or a history that changed during the run, and 3 if
+output was lost.
 
 Carry a plan out when its status is `reversed`. If `reverse` fails or is killed, the reversal may be
 recorded though you never saw its plan. Run it again, and if it says that it's already reversed,
@@ -57,19 +63,56 @@ trading until it's carried out, since an event that uses what it took makes the 
 what has been taken, and each is worked out again from the lines above it. If that gives anything
 but the `taken` that `reverse` put in its line, the history is refused there, as it "no longer
 matches". A reversal that's left out can't be noticed, and could be made again. Nor can a change
-above one that has no `taken`, or another reversal of the same purchase that's put above it.
+above one that has no `taken`, or another reversal of the same purchase that's put above it. Nor can
+a repayment or a waiver that's left out or repeated, so long as the history can still have happened.
 
 **The game may keep the history open for appending,** if it adds each line in one write and leaves
 the reversals to `reverse`. An event that comes during a run goes into the plan, or else follows the
 reversal. If it can do neither, the run exits with 2, prints no plan, and can be tried again. If it
 had already added its own line, it leaves that blank. Other runs of this command are safe too, and
-so are links.
+so are links. All of this goes for `collect` and `waive` too. The game may log repayments and
+waivers of its own, but mustn't end their lines with a tab, which is how a run knows its own line.
 
 **A crash, a power cut or a full or failing disk may leave a reversal unfinished.** Its plan wasn't
 printed, and the history is refused at its line or just below it. Stop the game, and delete what
 there is of that reversal, which may be zeros. Keep any event that the game added on the same line.
 Then run `reverse` again. If the disk had failed, first replace the history with a copy of it, since
-a failed disk may also lose what's added next.
+a failed disk may also lose what's added next. Mend an unfinished repayment or waiver the same way.
+
+### Debts
+Each reversal's `debt` adds to what its payer owes, and only a repayment or a waiver lowers that.
+Old reversals count too, so **waive any debt that was already collected by hand,** even as a
+`spend`, before you collect from that player. If p1 above is reversed, and ann is then granted 40
+coins:
+
+    $ tmp/main collect game.jsonl ann
+    Collected. Remove 40 coins from ann.
+    ann owes 210 coins and holds 0.
+    $ tmp/main waive game.jsonl ann 10
+    Waived 10 coins.
+    ann owes 200 coins and holds 0.
+    $ tmp/main statement game.jsonl ann
+    Event 12: +250, debt from p1
+    Event 14: -40, repaid
+    Event 15: -10, waived
+    ann owes 200 coins and holds 0.
+
+Each ends with the player's *standing*, and exits with 1 for an unknown player. As with a plan, keep
+the player from spending or trading until the collected coins are removed, and don't log that
+removal. If a purchase's coins repaid a debt, reversing it *reopens* that debt, which counts as
+value revoked. The plan and its `taken` then list those players in `reopened`, with `player` and
+`coins`.
+
+With `--json`, a standing has `player`, `owes` and `holds`. `debts` prints a list of them as
+`debts`, and `total`. The others print the standing with `entries`, `collected` or `waived`. An
+entry has `event`, `kind` (`debt`, `reopened`, `repaid` or `waived`), positive `coins`, and any
+`purchase`.
+
+**If you never saw the output of `collect` or `waive`, don't just run it again.** Its line may be
+recorded. A second `collect` wouldn't tell you of those coins, and a second `waive` would waive
+more. Run the system's `sync HISTORY`, in case the run was killed before its line reached the disk,
+and then `statement`. If the repayment is there, remove its coins in the game, unless someone else
+has. If the waiver is there, you're done. If it isn't there, run the command again.
 
 ### The history
 One JSON object on each line, oldest first, as in example/game.jsonl. A `?` marks an optional field.
@@ -78,15 +121,18 @@ One JSON object on each line, oldest first, as in example/game.jsonl. A `?` mark
 |-|-|-|
 | `purchase` | `purchase`, `player`, `coins` | Coins bought with money |
 | `grant` | `player`, `coins` | Free coins |
-| `spend` | `player`, `coins` | Coins spent on anything but an item |
+| `spend` | `player`, `coins` | Coins spent on anything but an item or a debt |
 | `buy` | `player`, `item`, `kind`, `coins` | A new item, whose id is `item`. Loot costs 0 |
 | `craft` | `player`, `item`, `kind`, `ingredients`, `coins?` | A new item made of others, for a fee |
 | `consume` | `player`, `item` | An item used up or lost |
 | `gift` | `from`, `to`, `coins?`, `items?` | Something for nothing |
 | `trade` | `first`, `second`, each with `player`, `coins?`, `items?` | What each player hands over |
 | `reversal` | `purchase`, `policy?`, `bad_faith?`, `taken?` | An earlier reversal |
+| `repayment` | `player`, `coins` | Coins from the wallet, oldest first, that pay off a debt |
+| `waiver` | `player`, `coins` | Debt that's dropped, with no coins taken |
 
-`taken` has the plan's `totals`, `removals` and `revocations`, as `--json` prints them, in any order.
+`taken` has the plan's `totals`, `removals`, `revocations` and any `reopened`, as `--json` prints
+them, in any order.
 
 ### The policy
 | Field | Default | Meaning |
@@ -100,8 +146,8 @@ One JSON object on each line, oldest first, as in example/game.jsonl. A `?` mark
 NOTES.md has the finer rules.
 
 ## The library
-Everything in src/ but main.stet and live_histories.stet is the library, and it reads and writes no
-files. From a module beside it:
+Everything in src/ but main.stet, debt_commands.stet and live_histories.stet is the library, and it
+reads and writes no files. From a module beside it:
 
 ```stet
 import ./events { Buy, Purchase, Reversal }
@@ -120,6 +166,9 @@ fn main() {
   }
 }
 ```
+
+A ledger also has `debts()`, `statement(player)`, `collect(player)`, `waive(player, coins)` and
+`standing(player)`, whose results are in src/debts.stet. Each `statement` reads all the events.
 
 A ledger lives in memory, and `ledger.events` is all that's needed to build it again. Each reversal
 in it has `taken`, which `record` checks. A million events took 1 to 6 seconds and 0.6 to 2 GB. Two
@@ -152,6 +201,8 @@ Proved of every plan, whether it comes from `preview`, `reverse` or a reversal g
   So it takes every item that it may, and none that's untainted, exempt, under `min_percent`, a gift
   that the policy leaves, or traded for in good faith by the player who has it.
 - Of a revoked item, it refunds the untainted coins and returns each ingredient that isn't revoked.
+- It reopens just the tainted coins that each player repaid, unless the policy leaves that player's
+  gifts alone.
 - The debt is never over `max_debt`. What can't be recovered is written off whole if it's within
   `write_off_up_to`, and otherwise only as far as it's over `max_debt`.
 
@@ -163,9 +214,10 @@ Proved of a reversal, by `reverse` or by `record` (src/effects.stet):
   it was an ingredient of a revoked item, they get it back.
 - A reversed purchase stays reversed, by the same plan, and reversing it again changes nothing.
   Only its own reversal makes a purchase count as reversed.
+- The payer owes again every tainted coin that they had repaid, whatever the policy.
 - `reverse` returns what `preview` would have.
-- It's added to `events` with its plan's totals, removals and revocations as `taken`. If it came
-  with a `taken`, it's accepted only if its plan has the same three, in some order.
+- It's added to `events` with its plan's totals, removals, revocations and reopenings as `taken`. If
+  it came with a `taken`, it's accepted only if its plan has the same four, in some order.
 
 Proved of every event (src/ledger.stet):
 - It's refused just if it can't have happened, or is a first reversal whose `taken` is found not to
@@ -176,16 +228,26 @@ Proved of every event (src/ledger.stet):
 - Every coin is in one place. Each balance is the coins in that wallet, and each item that isn't
   revoked holds as many as it cost.
 
+Proved of debts (src/debtors.stet):
+- A player owes exactly the debts and reopenings in the reversals' plans, less their repayments and
+  waivers, and never less than 0. A standing gives that and their balance.
+- A repayment or a waiver is refused just if it's more than they owe, or a repayment more than they
+  hold. A repayment takes that many coins from their wallet and no other, and a waiver takes none.
+- `collect` records a repayment of just as much as they both owe and hold, or nothing if that's 0.
+  `waive` records just the waiver that was asked for.
+- `debts` lists everyone who owes, once, and nobody else. Its total is what they add up to.
+
 The proofs start from the ledger's own record of where each coin went. These are only tested, mostly
 by random games against a model that follows each coin:
 - That this record is right: which coins an event moves and to whom, who then holds each item, what
   an item is worth, and which coins pass to the other side of a trade.
 - The reason, player and item of each shortfall, the trail of events, which reason a refusal gives,
   and which names count as players.
+- A statement's entries, and the order of `debts` and of `reopened`.
 - That a `taken` which is right is accepted, in any order.
 - That memory keeps in step with the events when a few players circulate their coins.
-- The explanation's words and the file formats.
+- The words and the JSON that are printed, and the file formats.
 - That a long history gives the same plans when it's read back from its file, and that one kept
   from an earlier version (src/golden) still does.
-- That the command records a reversal once and keeps all that the game wrote, despite runs at the
-  same time, events that come meanwhile, crashes and power cuts.
+- That the command records a reversal once, collects no coin twice and keeps all that the game
+  wrote, despite runs at the same time, events that come meanwhile, crashes and power cuts.
