@@ -1,7 +1,11 @@
 # Notes
 
 ## Open questions about the spec
-None.
+- Should `always_revoke_kinds` reach a player who traded for the item in good faith? Its ticket says
+  "whoever has it now", but SPEC.md and rule 2 say that such a player never loses it, and the ticket
+  doesn't name that rule. So they keep it, and get back an ingredient that they traded for. A cheat
+  who sells ranked gear to a second account, even for 1 coin, keeps it unless that account is named
+  with `--bad-faith`.
 
 ## Rules that must always hold
 1. Coins removed, value revoked, debt recorded and value written off add up to exactly the coins
@@ -22,6 +26,9 @@ None.
 10. No coin is collected that isn't owed, even by runs at the same time.
 11. A payer who repaid with tainted coins owes them again once that purchase is reversed, whatever
     the policy, and the plan still adds up to the grant.
+12. Neither `gifts` nor `min_percent` saves a listed item that a player holds by itself.
+13. Without `always_revoke_kinds`, every plan is as it was before that field, and old histories read
+    back the same.
 
 ## Other rules
 - Coins are *tainted* if they came from the purchase that's being reversed.
@@ -55,7 +62,14 @@ None.
 - Refunded coins count as the newest in the wallet, with the newest item's first, and still belong
   to the purchase or grant that they came from.
 - An item is never taken apart unless that recovers something. A tainted ingredient that's exempt,
-  traded for or under `min_percent` is given back, and stays in an item that's kept.
+  traded for or spared by `min_percent` is given back, and stays in an item that's kept.
+- An item is *listed* if its kind is in `always_revoke_kinds` and not in `exempt_kinds`. Kinds match
+  exactly. `gifts` and `min_percent` don't apply to a listed item, or to what's in it at any depth.
+- An exempt ingredient of a listed item is given back with all that's in it, even another listed
+  item. Its reason is `exempt` even in a gift that the policy would leave, unless it was traded for.
+- A listed item inside an unlisted one is taken only if that one is revoked, and what it would
+  recover counts toward that one's share.
+- A reversal's line has `always_revoke_kinds` only if the list isn't empty.
 - A debt blocks no event. A reversal never collects one, and a `spend` never lowers one.
 - A repayment takes the oldest coins in the wallet, however the player got them, even by an honest
   trade. It's refused if it's more than they owe or hold, and a waiver if it's more than they owe.
