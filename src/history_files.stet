@@ -35,7 +35,10 @@ pub fn record_lines(edit ledger: Ledger, lines: [u8]) {
 // Returns what to add to the history, so that it ends with this event. `mark` is white space to end
 // its line with.
 pub fn line_after(history: [u8], event: Event, mark: Str = "") -> List<u8> {
-  concat([if ends_mid_line(history) { "\n" } else { "" }, json.encode(event), mark, "\n"])
+  // A build from before this field would refuse the line, so it's only written where it's used. A
+  // name can't match this, since its quotes are escaped.
+  line = json.encode(event).replace(`,"always_revoke_kinds":[]`, "")
+  concat([if ends_mid_line(history) { "\n" } else { "" }, line, mark, "\n"])
 }
 
 pub fn ends_mid_line(history: [u8]) -> Bool {

@@ -49,6 +49,7 @@ test "a bad line is named by its number" {
     `{"type":"gift","from":"ann","to":"bob","coins":1,"item":"hat"}`,
     `{"type":"spend","player":"ann","coins":101}`,
     `{"type":"reversal","purchase":"p1","policy":{"min_percent":101}}`,
+    `{"type":"reversal","purchase":"p1","policy":{"always_revoke_kinds":"Bow"}}`,
     `{"type":"repayment","player":"ann","coins":0}`,
     `{"type":"waiver","player":"ann","coins":0}`,
     `{"type":"waiver","player":"ann","coins":1}`,
@@ -99,6 +100,15 @@ test "a reversal is read back as it was written, with what it took" (
   written = if has_taken { reversal } else { asked }
   history = with_event(if ends_line { "{bought}\n" } else { bought }, :reversal(written))
   expect replay(history).events[1..] == [:reversal(reversal)]
+}
+
+test "a reversal's line has the kinds that are always revoked only if there are any" {
+  line = `{"type":"reversal","purchase":"p1","policy":{"gifts":"take_back","exempt_kinds":[],"min_percent":0,"write_off_up_to":0},"bad_faith":[]}`
+  expect line_after("", :reversal(Reversal { purchase: "p1" })).utf8() == "{line}\n"
+
+  policy = Policy { always_revoke_kinds: ["Bow", `,"always_revoke_kinds":[]`] }
+  history = with_event(bought, :reversal(Reversal { purchase: "p1", policy }))
+  expect replay(history).events[1] is :reversal(read_back) and read_back.policy == policy
 }
 
 test "a damaged history is read or refused, and never panics" (

@@ -154,6 +154,17 @@ test "a mistake is reported, and records nothing" (mistake: Mistake) with scenar
   })
 }
 
+test "the kinds that are always revoked have to be a list of strings" with scenarios {
+  kinds = each(`"Ranked Blade"`, "null", "true", "1", `{}`, "[1]", `["Bow",null]`, `[["Bow"]]`)
+  with_tool(() => {
+    write_file("policy", `{"always_revoke_kinds":` + kinds + "}")
+    run = run_command("reverse game p1 --policy policy")
+    expect run.exit_code == 1 and run.stdout.is_empty()
+    expect run.stderr.starts_with("unwind: the policy: ")
+    expect run.stderr.contains("always_revoke_kinds") and read_file("game") == history
+  })
+}
+
 test "a hard link gets the reversal too" with scenarios {
   with_tool(() => {
     file_details.make_hard_link("game", "other")

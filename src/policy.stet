@@ -13,6 +13,10 @@ pub data Policy {
   // Kinds of item that are never taken back, such as a season pass.
   exempt_kinds: List<Text> = [],
 
+  // Kinds of item that neither `gifts` nor `min_percent` saves, such as ranked gear. The same goes
+  // for their ingredients.
+  always_revoke_kinds: List<Text> = [],
+
   // An item is only revoked if that recovers at least this share of its value.
   min_percent: Percent = 0,
 
