@@ -6,14 +6,16 @@ import ./debts { Debtors, Standing, Statement }
 import ./events { Buy, Craft, Event, Gift, Id, Refusal, Reversal, Side }
 import ./explanations { explain }
 import ./histories {
-  consume, give_coins, grant, ledger_of, purchase, repayment, run_up, spend, trade, waiver,
+  coins_from, consume, give_coins, give_item, grant, item_from, ledger_of, purchase, repayment,
+  run_up, spend, trade, waiver,
 }
 import ./ledger { Ledger, Outcome }
 import ./model { Model }
 import ./plans { Plan, Reason, Removal, Reopening, Taken }
-import ./policy { Percent, Policy }
+import ./policy { GiftRule, Percent, Policy }
 
 const players: List<Id> = ["ann", "bob", "cy"]
+const kinds: List<Id> = ["pass", "blade", "blade", "gear", "gear"]
 
 pub type Game {
   rng: Rng,
@@ -104,7 +106,7 @@ fn Game.random_event(edit self, unused: Str) -> Event? {
   theirs = @random_side(players[other])
   Side { player, coins, items } = mine
   id: Id = if @slips() { @random_name() } else { unused }
-  kind: Id = if @rng.below(5) == 0 { "pass" } else { "gear" }
+  kind = kinds[@rng.below(kinds.size)]
   match @rng.below(24) {
     0..=2 => purchase(id, player, 1 + @rng.below(20))
     3 => grant(player, 1 + @rng.below(9))
@@ -151,6 +153,8 @@ fn Game.random_reversal(edit self) -> Reversal? {
   var policy = Policy {}, bad_faith = List<Id>()
   if @rng.below(4) == 0 { policy.gifts = :leave }
   if @rng.below(3) == 0 { policy.exempt_kinds = ["pass"] }
+  if @rng.below(3) == 0 { policy.always_revoke_kinds.push("blade") }
+  if @rng.below(6) == 0 { policy.always_revoke_kinds.push("pass") }
   if @rng.below(3) == 0 { policy.min_percent = @rng.below(101) }
   if @rng.below(3) == 0 { policy.write_off_up_to = @rng.below(5) }
   if @rng.below(3) == 0 { policy.max_debt = @rng.below(9) }
@@ -338,6 +342,44 @@ test "coins that circulate stay with their purchase, and with a trader in good f
       and in_order(plan) == model.apply(:reversal(reversal)).map(each => in_order(each))
     for name in names { expect ledger.balance(name) == model.balance(name) }
   }
+}
+
+// In `play`, a listed item is seldom deep inside others, or under a lenient policy. Here one
+// purchase pays for part of each item, and they're crafted together, given away and now and then
+// sold.
+test "listed items agree with the model, however they're nested and whoever has them" (
+  seed: u64,
+  min_percent: Percent,
+) {
+  set_time_limit(120s)
+  var game = play(seed, 0)
+  game.record(purchase("p", "cy", 100))
+  for turn in 0..12 {
+    game.take_turn(give_coins("cy", "ann", game.rng.below(3)))
+    game.take_turn(grant("ann", 1 + game.rng.below(4)))
+    Side { player, items, .. } = game.random_side("ann")
+    item: Id = "n{turn}"
+    kind = kinds[game.rng.below(kinds.size)]
+    coins = game.model.balance(player) * game.rng.below(2)
+    game.take_turn(:craft(Craft { player, item, kind, ingredients: items, coins }))
+    if game.rng.below(8) == 0 {
+      game.take_turn(give_item("ann", "bob", item))
+      game.take_turn(trade(item_from("bob", item), coins_from("ann", 1)))
+    }
+  }
+
+  for item in game.model.inventory("ann") {
+    if game.rng.below(3) == 0 { game.take_turn(give_item("ann", "cy", item)) }
+  }
+
+  policy = Policy {
+    gifts: each(GiftRule.all),
+    exempt_kinds: ["pass"],
+    always_revoke_kinds: ["blade", "pass"],
+    min_percent,
+  }
+
+  game.take_turn(:reversal(Reversal { purchase: "p", policy }))
 }
 
 test "the random games reach every kind of outcome" {

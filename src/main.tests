@@ -98,7 +98,7 @@ fn report_from(command: Str) -> Report {
 }
 
 test "as a history grows, each plan is shown as it was given" with scenarios {
-  game = play(each(u64(1), 2, 3), 250)
+  game = play(each(u64(1), 2, 3), 400)
   expect game.plans.size >= 8
   with_tool(() => {
     write_file("game", "")

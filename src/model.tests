@@ -275,21 +275,36 @@ fn Search.protection(self, thing: Thing) -> Reason? {
   if @reversal.policy.exempt_kinds.has(thing.kind) { :exempt } else { none }
 }
 
-// What revoking this item would recover, or 0 if it's to be kept.
-fn Search.gain(self, thing: Thing) -> Int {
-  if @protection(thing) is not none { return 0 }
-  gain = thing.coins.count(coin => @wants(coin)) + thing.parts.sum(part => @gain(part))
-  if gain * 100 < coins_in(thing).size * @reversal.policy.min_percent { 0 } else { gain }
+// A listed item and all that's in it are judged as if the policy took back gifts, and any share.
+fn Search.inside(self, thing: Thing) -> Search {
+  policy = @reversal.policy
+  var search = copy self
+  if policy.always_revoke_kinds.has(thing.kind) and not policy.exempt_kinds.has(thing.kind) {
+    search.reversal.policy.gifts = :take_back
+    search.reversal.policy.min_percent = 0
+  }
+
+  search
 }
 
-// An item to revoke, and the one that it was in.
-data Find { thing: Thing, part_of: Text? }
+// What revoking this item would recover, or 0 if it's to be kept.
+fn Search.gain(self, thing: Thing) -> Int {
+  inner = @inside(thing)
+  if inner.protection(thing) is not none { return 0 }
+  gain = thing.coins.count(coin => @wants(coin)) + thing.parts.sum(part => inner.gain(part))
+  if gain * 100 < coins_in(thing).size * inner.reversal.policy.min_percent { 0 } else { gain }
+}
+
+// An item to revoke, the one that it was in, and the ingredients that come back.
+data Find { thing: Thing, part_of: Text?, returned: List<Id> = [] }
 
 fn Search.sift(self, find: Find, edit kept: List<Thing>, edit revoked: List<Find>) {
   if @gain(find.thing) == 0 { return kept.push(find.thing) }
-  revoked.push(find)
+  inner = @inside(find.thing)
+  returned = find.thing.parts.filter(part => inner.gain(part) == 0).map(part => Id(part.id))
+  revoked.push(Find { ..find, returned })
   for part in find.thing.parts {
-    @sift(Find { thing: part, part_of: find.thing.id }, edit kept, edit revoked)
+    inner.sift(Find { thing: part, part_of: find.thing.id }, edit kept, edit revoked)
   }
 }
 
@@ -301,7 +316,8 @@ fn Search.blame(self, coins: [Coin], reason: Reason, item: Text? = none) -> List
 // Why each wanted coin in an item stays there. That's the outermost item around it that's
 // protected, or else the innermost that isn't worth revoking, which so far is `too_clean`.
 fn Search.causes_in(self, thing: Thing, too_clean: Text?) -> List<Cause> {
-  if @protection(thing) is some(reason) { return @blame(coins_in(thing), reason, thing.id) }
+  inner = @inside(thing)
+  if inner.protection(thing) is some(reason) { return @blame(coins_in(thing), reason, thing.id) }
   innermost: Text? = if @gain(thing) == 0 { thing.id } else { too_clean }
   own: List<Cause> = if innermost is none {
     []
@@ -309,7 +325,7 @@ fn Search.causes_in(self, thing: Thing, too_clean: Text?) -> List<Cause> {
     @blame(thing.coins, :small_share, innermost)
   }
 
-  own + thing.parts.flat_map(part => @causes_in(part, innermost))
+  own + thing.parts.flat_map(part => inner.causes_in(part, innermost))
 }
 
 // Returns what the player is left with, and adds what's taken to the plan.
@@ -335,7 +351,7 @@ fn Search.take_from(self, take had: Holdings, event: Int, edit plan: Plan) -> Ho
       part_of: find.part_of,
       value_revoked: find.thing.coins.size - refund.size,
       coins_refunded: refund.size,
-      returned: find.thing.parts.filter(part => @gain(part) == 0).map(part => Id(part.id)),
+      returned: find.returned,
     })
   }
 

@@ -29,6 +29,10 @@ pub data Policy {
 
 pub Policy is Json
 
+pub fn Policy.always_revokes(self, kind: Text) -> Bool {
+  @always_revoke_kinds.has(kind) and not @exempt_kinds.has(kind)
+}
+
 pub fn Policy.is_worth_revoking(self, recovered: Int, value: Int) -> Bool {
   claim result == (recovered > 0 and recovered * 100 >= value * @min_percent)
 

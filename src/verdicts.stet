@@ -33,8 +33,17 @@ pub fn judge_items(trace: Trace, items: Map<Text, Item>, case: Case) -> Map<Text
     others_gain_nothing(trace.source, items, case, affected, id)
   }
 
-  var verdicts = judge_holders(affected, items, case)
-  spare_small_shares(edit verdicts, affected, tainted, items, case, proof_only(trace.source))
+  strict = within_listed(affected, items, case)
+  var verdicts = judge_holders(affected, strict, items, case)
+  spare_small_shares(
+    edit verdicts,
+    affected,
+    strict,
+    tainted,
+    items,
+    case,
+    proof_only(trace.source),
+  )
   spare_ingredients(edit verdicts, affected, items, proof_only(case), proof_only(trace.source))
   verdicts
 }
@@ -69,8 +78,29 @@ fn with_products(ids: [Text], items: Map<Text, Item>) -> List<Text> {
   found.keys().sorted_by(id => -(items.position(id) else panic("items are never forgotten")))
 }
 
+// Returns the items that are judged strictly, so that neither `gifts` nor `min_percent` saves them.
+// Each is of a kind that's always revoked, or is inside one at any depth.
+fn within_listed(affected: [Text], items: Map<Text, Item>, case: Case) -> Set<Text> {
+  var strict = Set<Text>()
+  if case.reversal.policy.always_revoke_kinds.is_empty() { return strict }
+  for id in affected {
+    item = items[id]
+    if case.reversal.policy.always_revokes(item.kind)
+        or (item.product() is some(product) and strict.has(product)) {
+      strict.add(id)
+    }
+  }
+
+  strict
+}
+
 // Judges each item by what it is and who has it, and by the verdict on what it's in.
-fn judge_holders(affected: [Text], items: Map<Text, Item>, case: Case) -> Map<Text, Verdict> {
+fn judge_holders(
+  affected: [Text],
+  strict: Set<Text>,
+  items: Map<Text, Item>,
+  case: Case,
+) -> Map<Text, Verdict> {
   proved require is_nested(items) and is_ready_to_judge(items, affected)
   claim result.keys() == affected
   claim every id in affected { loser_of(result, id) == liable_holder(items, case, id) }
@@ -85,9 +115,9 @@ fn judge_holders(affected: [Text], items: Map<Text, Item>, case: Case) -> Map<Te
     proof nesting_of(items, id)
     item = items[id]
     verdict = match item.state {
-      :held(player) => judge_held(id, item, player, case)
+      :held(player) => judge_held(id, item, player, strict.has(id), case)
       :inside(product) => match verdicts[product] {
-        :revoke(player) => judge_held(id, item, player, case)
+        :revoke(player) => judge_held(id, item, player, strict.has(id), case)
         :keep(cause) => :keep(cause)
       }
       :consumed(player) => keep(:consumed, player, id)
@@ -105,6 +135,7 @@ fn judge_holders(affected: [Text], items: Map<Text, Item>, case: Case) -> Map<Te
 fn spare_small_shares(
   edit verdicts: Map<Text, Verdict>,
   affected: [Text],
+  strict: Set<Text>,
   tainted: Map<Text, Int>,
   items: Map<Text, Item>,
   case: Case,
@@ -156,7 +187,13 @@ fn spare_small_shares(
     :revoke(player) = verdicts[id] else continue
     proof all_parts_are_done(source, items, case, affected, at)
     coins = recoverable.get(id) else 0
-    if not case.reversal.policy.is_worth_revoking(coins, items[id].value) {
+    is_enough = if strict.has(id) {
+      coins > 0
+    } else {
+      case.reversal.policy.is_worth_revoking(coins, items[id].value)
+    }
+
+    if not is_enough {
       verdicts[id] = keep(:small_share, player, id)
     } else if items[id].product() is some(product) {
       recoverable.get_or_insert(product, 0) += coins
@@ -203,12 +240,12 @@ fn spare_ingredients(
 }
 
 // Judges an item by what it is and who has it, whatever its share of tainted coins.
-fn judge_held(id: Str, item: Item, player: Str, case: Case) -> Verdict {
+fn judge_held(id: Str, item: Item, player: Str, is_strict: Bool, case: Case) -> Verdict {
   if item.traders.has(player) and case.is_in_good_faith(player) {
     return keep(:traded_for, player, id)
   }
 
-  if case.leaves_gifts_with(player) { return keep(:gift_kept, player, id) }
+  if not is_strict and case.leaves_gifts_with(player) { return keep(:gift_kept, player, id) }
   if case.reversal.policy.exempt_kinds.has(item.kind) { return keep(:exempt, player, id) }
   :revoke(player)
 }

@@ -1,6 +1,7 @@
 import ./events { Event }
 import ./histories {
-  buy, consume, craft, give_coins, give_item, grant, ledger_of, plan_for, purchase, reasons, totals,
+  buy, coins_from, consume, craft, give_coins, give_item, grant, item_from, ledger_of, plan_for,
+  purchase, reasons, totals, trade,
 }
 import ./plans { Revocation }
 import ./policy { Policy }
@@ -118,4 +119,76 @@ test "the ingredients of a consumed item are gone" {
   var ledger = ledger_of(crown_history() + [consume("ann", "crown")])
   expect reasons(plan_for(edit ledger, "p1")) == [(:consumed, 45)]
   expect ledger.holder_of("gold") is none
+}
+
+// As lenient as a policy can be, except about these kinds.
+fn listing(kinds: List<Text>, exempt_kinds: List<Text> = []) -> Policy {
+  Policy { gifts: :leave, min_percent: 100, always_revoke_kinds: kinds, exempt_kinds }
+}
+
+test "a listed item is revoked with its tainted ingredients, though it's a mostly clean gift" {
+  var ledger = ledger_of(crown_history() + [give_item("ann", "cy", "crown")])
+  plan = plan_for(edit ledger, "p1", listing(["crown"]))
+  expect plan.totals == totals(0, 45, 0, 0)
+  expect plan.revocations.map(each => (each.item, each.returned))
+    == [("crown", ["gold"]), ("ring", ["band"]), ("gem", [])]
+  expect ledger.balance("cy") == 5
+}
+
+test "a kind that's exempt too, or that doesn't match exactly, changes no plan" {
+  ledger = ledger_of(crown_history() + [give_item("ann", "cy", "crown")])
+  var with_list = copy ledger, without = copy ledger
+  exempt: List<Text> = ["crown"]
+  expect plan_for(edit with_list, "p1", listing(["crown"], exempt))
+    == plan_for(edit without, "p1", listing([], exempt))
+
+  var misspelled = copy ledger
+  expect reasons(plan_for(edit misspelled, "p1", listing(["Crown", "crow", "crown ", ""])))
+    == [(:gift_kept, 45)]
+}
+
+test "a listed item is kept if all that's tainted is in an exempt ingredient" {
+  var ledger = ledger_of(crown_history() + [give_item("ann", "cy", "crown")])
+  plan = plan_for(edit ledger, "p1", listing(["crown", "gem"], ["ring"]))
+  expect plan.revocations.is_empty() and ledger.holder_of("crown") == "cy"
+  expect plan.shortfalls.map(each => each.cause)
+    == [Cause { reason: :exempt, player: "cy", item: "ring" }]
+}
+
+test "a listed ingredient goes only if the item that it's in does, and counts toward its share" {
+  var exact = ledger_of(crown_history()), under = ledger_of(crown_history())
+  policy = Policy { always_revoke_kinds: ["ring"], min_percent: 45 }
+  expect plan_for(edit exact, "p1", policy).totals == totals(0, 45, 0, 0)
+  expect reasons(plan_for(edit under, "p1", Policy { ..policy, min_percent: 46 }))
+    == [(:small_share, 45)]
+}
+
+test "a listed item stays with a player who traded for it, unless they're in bad faith" {
+  history = [
+    purchase("p1", "ann", 100),
+    buy("ann", "blade", 100),
+    grant("bob", 1),
+    trade(item_from("ann", "blade"), coins_from("bob", 1)),
+  ]
+
+  var honest = ledger_of(history), named = ledger_of(history)
+  expect plan_for(edit honest, "p1", listing(["blade"])).totals == totals(1, 0, 99, 0)
+  expect plan_for(edit named, "p1", listing(["blade"]), ["bob"]).totals == totals(1, 99, 0, 0)
+  expect honest.holder_of("blade") == "bob" and named.holder_of("blade") is none
+}
+
+test "a listed item or an ingredient that was traded for with tainted coins stays with its trader" {
+  history = [
+    grant("bob", 50),
+    buy("bob", "gem", 50),
+    purchase("p1", "ann", 60),
+    trade(coins_from("ann", 50), item_from("bob", "gem")),
+  ]
+
+  var alone = ledger_of(history)
+  var crafted = ledger_of(history + [craft("ann", "blade", ["gem"], fee: 10)])
+  expect reasons(plan_for(edit alone, "p1", listing(["gem"]))) == [(:traded_for, 50)]
+  plan = plan_for(edit crafted, "p1", listing(["blade", "gem"]))
+  expect plan.totals == totals(0, 10, 50, 0) and reasons(plan) == [(:traded_for, 50)]
+  expect alone.holder_of("gem") == "ann" and crafted.holder_of("gem") == "ann"
 }
