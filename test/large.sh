@@ -1,5 +1,5 @@
 #!/bin/sh
-# Runs large histories through the built program: a busy game, and five shapes that would take
+# Runs large histories through the built program: a busy game, and six shapes that would take
 # quadratic time or memory, or a deep stack, if they were handled carelessly.
 set -eu
 
@@ -29,10 +29,13 @@ history() {
     BEGIN { '"$1"' }' > game.jsonl
 }
 
-# Reverses p0, and checks the plan's account and that a second reversal takes nothing.
+# Reverses p0, with any options that follow the account. Then checks the plan's account, and that a
+# second reversal takes nothing.
 expect_account() {
-  "$PROGRAM" reverse game.jsonl p0 > out
-  tail -n 1 out | tr -d , | grep -Fx "  $1" || { tail -n 1 out; exit 1; }
+  account=$1
+  shift
+  "$PROGRAM" reverse game.jsonl p0 "$@" > out
+  tail -n 1 out | tr -d , | grep -Fx "  $account" || { tail -n 1 out; exit 1; }
   "$PROGRAM" reverse game.jsonl p0 | grep -Fx 'Already reversed. Nothing more is taken. Use show to see the earlier plan.'
 }
 
@@ -50,6 +53,17 @@ history '
   purchase("p0", "ann", n); craft("ann", "i0", "", 1)
   for (i = 1; i < n; i++) craft("ann", "i" i, "i" (i - 1), 1)'
 expect_account "0 removed + $events revoked + 0 debt + 0 written off = $events coins"
+
+# One tainted coin is at the bottom of such an item, which is then made ranked gear and given away.
+history '
+  purchase("p0", "ann", 1); simple("grant", "ann", n); craft("ann", "i0", "", 1)
+  for (i = 1; i < n; i++) craft("ann", "i" i, "i" (i - 1), 1)'
+cat >> game.jsonl <<END
+{"type":"craft","player":"ann","item":"b","kind":"Ranked Blade","ingredients":["i$((events - 1))"]}
+{"type":"gift","from":"ann","to":"bob","items":["b"]}
+END
+echo '{"gifts":"leave","min_percent":100,"always_revoke_kinds":["Ranked Blade"]}' > policy.json
+expect_account "0 removed + 1 revoked + 0 debt + 0 written off = 1 coin" --policy policy.json
 
 # One wallet holds many purchases, and all the others have been reversed.
 history '
