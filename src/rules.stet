@@ -23,10 +23,27 @@ pub spec fn keeps_gifts(case: Case, player: Text) -> Bool {
     and every named in case.reversal.bad_faith { named != player }
 }
 
+// The policy always revokes this kind of item, and doesn't exempt it too.
+pub spec fn is_listed(items: Map<Text, Item>, case: Case, id: Text) -> Bool {
+  items.get(id) is some(found)
+    and case.reversal.policy.always_revoke_kinds.has(found.kind)
+    and not case.reversal.policy.exempt_kinds.has(found.kind)
+}
+
+// The item is listed, or is an ingredient of a listed one at any depth.
+pub spec fn is_within_listed(items: Map<Text, Item>, case: Case, id: Text) -> Bool {
+  decreases items.size - serial(items, id)
+
+  is_listed(items, case, id)
+    or (state_of(items, id) is some(:inside(product))
+      and serial(items, product) > serial(items, id)
+      and is_within_listed(items, case, product))
+}
+
 // The item can't be taken from this player, however much of it the purchase paid for.
 pub spec fn is_protected(items: Map<Text, Item>, case: Case, player: Text, item: Text) -> Bool {
   traded_in_good_faith(items, case.reversal, player, item)
-    or keeps_gifts(case, player)
+    or (keeps_gifts(case, player) and not is_within_listed(items, case, item))
     or (items.get(item) is some(found) and case.reversal.policy.exempt_kinds.has(found.kind))
 }
 
@@ -71,8 +88,16 @@ pub spec fn liable_holder(items: Map<Text, Item>, case: Case, id: Text) -> Text?
   if is_protected(items, case, player, id) { none } else { player }
 }
 
+// Recovering this many coins is a reason to revoke the item.
+pub spec fn is_enough(items: Map<Text, Item>, case: Case, id: Text, coins: Int) -> Bool {
+  item = items.get(id) else return false
+  coins > 0
+    and (is_within_listed(items, case, id)
+      or coins * 100 >= item.value * case.reversal.policy.min_percent)
+}
+
 // What revoking this item would recover, from its own cost and from its ingredients. It's 0 if the
-// item is protected, or if that's under the policy's share of its value.
+// item is protected, or if that isn't enough.
 pub spec fn gain(source: Source, items: Map<Text, Item>, case: Case, id: Text) -> Int {
   decreases (max(serial(items, id), 0) + 1, 0)
   claim result >= 0
@@ -81,7 +106,7 @@ pub spec fn gain(source: Source, items: Map<Text, Item>, case: Case, id: Text) -
   if liable_holder(items, case, id) is none { return 0 }
   coins = tainted_in(source, case, :item(id))
     + total_gain(source, items, case, item.ingredients, serial(items, id))
-  if coins > 0 and coins * 100 >= item.value * case.reversal.policy.min_percent { coins } else { 0 }
+  if is_enough(items, case, id, coins) { coins } else { 0 }
 }
 
 // The sum of these items' gains. An ingredient is always older than its product, and saying so here

@@ -1,4 +1,4 @@
-// Why three passes over a list give the verdicts that rules.stet defines by recursion.
+// Why a few passes over a list give the verdicts that rules.stet defines by recursion.
 part of verdicts
 
 // These items exist and are newest first, and each one's product is among them.
@@ -6,6 +6,10 @@ spec fn is_ready_to_judge(items: Map<Text, Item>, ids: [Text]) -> Bool {
   is_newest_first(items, ids) and every id in ids {
     items.has(id) and if state_of(items, id) is some(:inside(product)) { ids.has(product) }
   }
+}
+
+spec fn marks_listed(strict: Set<Text>, items: Map<Text, Item>, case: Case, ids: [Text]) -> Bool {
+  every id in ids { strict.has(id) == is_within_listed(items, case, id) }
 }
 
 // Who would lose this item, if all that it's in were revoked.
@@ -23,6 +27,16 @@ spec fn gain_of_parts(
 ) -> Int {
   item = items.get(id) else return 0
   item.ingredients.sum(part => if done.has(part) { gain(source, items, case, part) } else { 0 })
+}
+
+proof fn empty_list_covers_nothing(items: Map<Text, Item>, case: Case, id: Text) {
+  require case.reversal.policy.always_revoke_kinds.is_empty()
+  decreases items.size - serial(items, id)
+  claim not is_within_listed(items, case, id)
+
+  if state_of(items, id) is some(:inside(product)) and serial(items, product) > serial(items, id) {
+    empty_list_covers_nothing(items, case, product)
+  }
 }
 
 proof fn others_gain_nothing(
@@ -83,12 +97,7 @@ proof fn all_parts_are_done(
   spec coins =
     tainted_in(source, case, :item(id)) + gain_of_parts(source, items, case, id, affected[at + 1..])
   claim is_intact(items, id)
-  claim gain(source, items, case, id)
-    == if coins > 0 and coins * 100 >= items[id].value * case.reversal.policy.min_percent {
-      coins
-    } else {
-      0
-    }
+  claim gain(source, items, case, id) == if is_enough(items, case, id, coins) { coins } else { 0 }
 
   prove every part in items[id].ingredients {
     affected[at + 1..].has(part) or gain(source, items, case, part) == 0

@@ -8,7 +8,7 @@ import ./nesting {
   is_inside, is_intact, is_nested, is_newest_first, nesting_of, owner_of, serial, state_of,
 }
 import ./plans { Cause, Reason }
-import ./rules { due_from, gain, liable_holder, tainted_in }
+import ./rules { due_from, gain, is_enough, is_within_listed, liable_holder, tainted_in }
 import ./traces { Trace }
 
 pub type Verdict = revoke(player: Text) | keep(Cause)
@@ -81,9 +81,23 @@ fn with_products(ids: [Text], items: Map<Text, Item>) -> List<Text> {
 // Returns the items that are judged strictly, so that neither `gifts` nor `min_percent` saves them.
 // Each is of a kind that's always revoked, or is inside one at any depth.
 fn within_listed(affected: [Text], items: Map<Text, Item>, case: Case) -> Set<Text> {
+  proved require is_nested(items) and is_ready_to_judge(items, affected)
+  claim marks_listed(result, items, case, affected)
+
   var strict = Set<Text>()
-  if case.reversal.policy.always_revoke_kinds.is_empty() { return strict }
-  for id in affected {
+  if case.reversal.policy.always_revoke_kinds.is_empty() {
+    prove every id in affected { not is_within_listed(items, case, id) } by {
+      empty_list_covers_nothing(items, case, id)
+    }
+
+    return strict
+  }
+
+  for at, id in affected {
+    invariant every done in strict { affected[..at].has(done) }
+    invariant marks_listed(strict, items, case, affected[..at])
+
+    proof nesting_of(items, id)
     item = items[id]
     if case.reversal.policy.always_revokes(item.kind)
         or (item.product() is some(product) and strict.has(product)) {
@@ -102,6 +116,7 @@ fn judge_holders(
   case: Case,
 ) -> Map<Text, Verdict> {
   proved require is_nested(items) and is_ready_to_judge(items, affected)
+  proved require marks_listed(strict, items, case, affected)
   claim result.keys() == affected
   claim every id in affected { loser_of(result, id) == liable_holder(items, case, id) }
 
@@ -142,7 +157,7 @@ fn spare_small_shares(
   source: ProofOnly<Source>,
 ) {
   proved require is_nested(items) and is_ready_to_judge(items, affected)
-  proved require verdicts.keys() == affected
+  proved require verdicts.keys() == affected and marks_listed(strict, items, case, affected)
   proved require every id in affected { loser_of(verdicts, id) == liable_holder(items, case, id) }
   proved require every id: Text {
     (tainted.get(id) else 0) == tainted_in(source, case, :item(id))
@@ -187,13 +202,13 @@ fn spare_small_shares(
     :revoke(player) = verdicts[id] else continue
     proof all_parts_are_done(source, items, case, affected, at)
     coins = recoverable.get(id) else 0
-    is_enough = if strict.has(id) {
+    is_worth_it = if strict.has(id) {
       coins > 0
     } else {
       case.reversal.policy.is_worth_revoking(coins, items[id].value)
     }
 
-    if not is_enough {
+    if not is_worth_it {
       verdicts[id] = keep(:small_share, player, id)
     } else if items[id].product() is some(product) {
       recoverable.get_or_insert(product, 0) += coins
