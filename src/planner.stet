@@ -2,6 +2,7 @@
 import ./cases { Case }
 import ./coins { Parcel, Source }
 import ./economy { Item }
+import ./listed_items { rules_take_listed_items }
 import ./nesting { is_inside, is_nested, is_newest_first, lists, nesting_of, owner_of }
 import ./plans { Cause, Plan, Removal, Reopening, Revocation, Shortfall, Totals, by_debtor }
 import ./promises {
@@ -27,6 +28,7 @@ pub fn decide(source: Source, items: Map<Text, Item>, case: Case) -> Decision {
   verdicts = judge_items(trace, items, case)
   Tally { removed, revoked, reopened, left, recovered } = tally(trace, verdicts, case)
   revocations = revocations_of(revoked, items, verdicts, proof_only(source), proof_only(case))
+  proof rules_take_listed_items(revocations, source, items, case)
   shortfall = left.values().sum()
   debt = case.reversal.policy.debt_for(shortfall)
   plan = Plan {

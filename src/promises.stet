@@ -3,6 +3,7 @@
 import ./cases { Case }
 import ./coins { Source }
 import ./economy { Item, holds }
+import ./listed_items { takes_listed_items }
 import ./nesting { is_inside, lists, owner_of, serial }
 import ./plans { Plan, Removal, Reopening, Revocation, accounts_for_every_coin }
 import ./policy { Policy }
@@ -20,6 +21,7 @@ pub spec fn is_right(plan: Plan, source: Source, items: Map<Text, Item>, case: C
     and reopens_debts(plan.reopened, source, case)
     and splits_costs(plan.revocations, source, items, case)
     and revokes_what_is_due(plan.revocations, source, items, case)
+    and takes_listed_items(plan.revocations, source, items, case)
     and are_in_place(plan.revocations, items)
 }
 
