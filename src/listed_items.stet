@@ -64,7 +64,6 @@ pub proof fn rules_take_listed_items(
     }
   } by {
     is_unprotected(items, case, player, id)
-    gains_from_each(source, items, case, items[id].ingredients, serial(items, id), id)
     is_due_with_products(source, items, case, player, id)
   }
 }

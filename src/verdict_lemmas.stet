@@ -98,10 +98,6 @@ proof fn all_parts_are_done(
     tainted_in(source, case, :item(id)) + gain_of_parts(source, items, case, id, affected[at + 1..])
   claim is_intact(items, id)
   claim gain(source, items, case, id) == if is_enough(items, case, id, coins) { coins } else { 0 }
-
-  prove every part in items[id].ingredients {
-    affected[at + 1..].has(part) or gain(source, items, case, part) == 0
-  }
 }
 
 pub proof fn due_from_its_holder(source: Source, items: Map<Text, Item>, case: Case, id: Text) {

@@ -97,7 +97,6 @@ fn within_listed(affected: [Text], items: Map<Text, Item>, case: Case) -> Set<Te
     invariant every done in strict { affected[..at].has(done) }
     invariant marks_listed(strict, items, case, affected[..at])
 
-    proof nesting_of(items, id)
     item = items[id]
     if case.reversal.policy.always_revokes(item.kind)
         or (item.product() is some(product) and strict.has(product)) {
