@@ -139,9 +139,19 @@ them, in any order.
 |-|-|-|
 | `gifts` | `"take_back"` | Or `"leave"`, to take only from the payer and from players in bad faith |
 | `exempt_kinds` | `[]` | Kinds of item that are never revoked |
+| `always_revoke_kinds` | `[]` | Kinds of item that neither `gifts` nor `min_percent` saves, unless they're exempt too |
 | `min_percent` | 0 | An item is revoked only if that recovers at least this share of its value |
 | `write_off_up_to` | 0 | If no more than this can't be recovered, all of it is written off |
 | `max_debt` | none | The most debt for one reversal. The rest is written off |
+
+An item of a kind in `always_revoke_kinds` is *listed*, unless that kind is exempt too. One tainted
+coin in it or its ingredients is enough to revoke it, and its tainted ingredients go with it. An
+exempt ingredient is still given back, and if that leaves nothing to recover, the item is kept. A
+listed item that was crafted into an unlisted one is taken only if that one is.
+
+**A player who traded for a listed item in good faith still keeps it,** however little they paid,
+and gets back an ingredient that they traded for. So name a cheat's other accounts with
+`--bad-faith`.
 
 NOTES.md has the finer rules.
 
@@ -171,7 +181,7 @@ A ledger also has `debts()`, `statement(player)`, `collect(player)`, `waive(play
 `standing(player)`, whose results are in src/debts.stet. Each `statement` reads all the events.
 
 A ledger lives in memory, and `ledger.events` is all that's needed to build it again. Each reversal
-in it has `taken`, which `record` checks. A million events took 1 to 6 seconds and 0.6 to 2 GB. Two
+in it has `taken`, which `record` checks. A million events took 1 to 8 seconds and 0.7 to 2.4 GB. Two
 players who passed 100,000 coins back and forth in 64,000 gifts took 0.1 seconds and 30 MB. These
 histories still cost more than in step with their length, at worst by its square:
 - **Coins of many origins that circulate unspent,** in time and memory. An event costs as much as
@@ -184,8 +194,8 @@ histories still cost more than in step with their length, at worst by its square
   coins in all of them. 1,000 trades of an item that was upgraded 1,000 times took 220 MB.
 - **Many reversals that share a long trail,** in time and memory, as when many purchases paid for
   one item that's often given away or upgraded. 2,000 reversals with 2,000 events each took 35 MB.
-- **A long `bad_faith` or `exempt_kinds`,** in time, as it's searched for each sale, wallet and
-  item.
+- **A long `bad_faith`, `exempt_kinds` or `always_revoke_kinds`,** in time, as it's searched for
+  each sale, wallet or item.
 
 ## What's proved, and what's tested
 The proofs are about the library, for every call that doesn't panic. It isn't proved that none does.
@@ -198,8 +208,13 @@ Proved of every plan, whether it comes from `preview`, `reverse` or a reversal g
 - It removes all the tainted coins from each wallet and no others, unless the policy leaves that
   player's gifts alone.
 - It revokes just the items that the rules in src/rules.stet say, from the players who have them.
-  So it takes every item that it may, and none that's untainted, exempt, under `min_percent`, a gift
-  that the policy leaves, or traded for in good faith by the player who has it.
+  So it takes every item that it may, and none that's untainted, exempt, or traded for in good faith
+  by the player who has it. Nor does it take one that's under `min_percent` or a gift that the
+  policy leaves, unless that's listed or is inside a listed item.
+- Whatever `gifts` and `min_percent` are, it revokes a listed item that a player holds by itself, if
+  a tainted coin is in it at any depth, and the ingredient that the coin is in. That leaves out only
+  a coin inside something that's exempt, or that the player traded for in good faith
+  (src/listed_items.stet).
 - Of a revoked item, it refunds the untainted coins and returns each ingredient that isn't revoked.
 - It reopens just the tainted coins that each player repaid, unless the policy leaves that player's
   gifts alone.
