@@ -198,8 +198,13 @@ histories still cost more than in step with their length, at worst by its square
   each sale, wallet or item.
 
 ## What's proved, and what's tested
-The proofs are about the library, for every call that doesn't panic. It isn't proved that none does.
-A coin is *tainted* if it came from the reversed purchase and is still within reach (see NOTES.md).
+The proofs are about the library, for every call that doesn't crash. That none crashes isn't proved.
+They start from the ledger's own record of the coins and items. **That this record follows the events
+rightly is only tested,** apart from what's under "Proved of every event".
+
+A coin is *tainted* if it came from the reversed purchase. It stops being tainted for good once a
+trade passes it to a player in good faith other than the payer. A trade also moves coins between its
+two sides, so an item that's sold for its full value has the buyer's coins in it (see NOTES.md).
 
 Proved of every plan, whether it comes from `preview`, `reverse` or a reversal given to `record`
 (src/promises.stet):
@@ -208,20 +213,21 @@ Proved of every plan, whether it comes from `preview`, `reverse` or a reversal g
 - It removes all the tainted coins from each wallet and no others, unless the policy leaves that
   player's gifts alone.
 - It revokes just the items that the rules in src/rules.stet say, from the players who have them.
-  So it takes every item that it may, and none that's untainted, exempt, or traded for in good faith
-  by the player who has it. Nor does it take one that's under `min_percent` or a gift that the
-  policy leaves, unless that's listed or is inside a listed item.
-- Whatever `gifts` and `min_percent` are, it revokes a listed item that a player holds by itself, if
-  a tainted coin is in it at any depth, and the ingredient that the coin is in. That leaves out only
-  a coin inside something that's exempt, or that the player traded for in good faith
+  So it takes none that has no tainted coins, is exempt, is inside an item that's kept, or was traded
+  for in good faith by the player who has it. Nor does it take one that's under `min_percent` or a
+  gift that the policy leaves, unless that's listed in `always_revoke_kinds` or is inside a listed
+  item.
+- Whatever `gifts` and `min_percent` are, one tainted coin at any depth revokes a listed item that a
+  player holds and hasn't crafted into another. The ingredient that the coin is in goes too. A coin
+  doesn't count if it's in something that's exempt, or that the player traded for in good faith
   (src/listed_items.stet).
-- Of a revoked item, it refunds the untainted coins and returns each ingredient that isn't revoked.
+- Whoever loses an item gets its untainted coins, and each ingredient that isn't revoked.
 - It reopens just the tainted coins that each player repaid, unless the policy leaves that player's
   gifts alone.
 - The debt is never over `max_debt`. What can't be recovered is written off whole if it's within
   `write_off_up_to`, and otherwise only as far as it's over `max_debt`.
 
-Proved of a reversal, by `reverse` or by `record` (src/effects.stet):
+Proved of a purchase's first reversal, by `reverse` or by `record` (src/effects.stet):
 - Each wallet changes by exactly the plan's removals and refunds.
 - The revoked items are gone, the returned ones are with the player named, and no other item moves.
 - Every untainted coin and every item that isn't revoked still belongs to the player who had it.
@@ -238,8 +244,9 @@ Proved of every event (src/ledger.stet):
 - It's refused just if it can't have happened, or is a first reversal whose `taken` is found not to
   match, and then it changes nothing. Otherwise it's added to `events` as it was given, apart from a
   reversal's `taken`, unless it's a repeated reversal.
-- A purchase's coins go to its payer. A trade makes each player a trader of the items that they got,
-  though not of their ingredients, and nothing else does.
+- A purchase's coins go to its payer.
+- A player counts as having traded for just the items that they got in a trade, and not for those
+  items' ingredients.
 - Every coin is in one place. Each balance is the coins in that wallet, and each item that isn't
   revoked holds as many as it cost.
 
@@ -252,10 +259,9 @@ Proved of debts (src/debtors.stet):
   `waive` records just the waiver that was asked for.
 - `debts` lists everyone who owes, once, and nobody else. Its total is what they add up to.
 
-The proofs start from the ledger's own record of where each coin went. These are only tested, mostly
-by random games against a model that follows each coin:
-- That this record is right: which coins an event moves and to whom, who then holds each item, what
-  an item is worth, and which coins pass to the other side of a trade.
+These are only tested, mostly by random games against a model that follows each coin:
+- That the ledger's record is right: which coins an event moves and to whom, which pass to the other
+  side of a trade, who holds each item, and an item's kind, cost, ingredients and worth.
 - The reason, player and item of each shortfall, the trail of events, which reason a refusal gives,
   and which names count as players.
 - A statement's entries, and the order of `debts` and of `reopened`.
