@@ -86,3 +86,84 @@ of 600 coins, which paid for one, is reversed.
     and pay each other for loot at random, a million events took 26 seconds and 2.3 GB.
 12. A reversal's line that's dropped from the history isn't noticed, and `reverse` gives the plan
     again. A waiver's line that's repeated counts twice.
+
+## 2027-01-07, a second review, of 1d4dc56
+Two more bugs, and no wrong plan. The code is the same as above, so those two bugs still stand.
+
+**Tried,** where the review above didn't look:
+- 12,900 random games with 87,700 reversals, each carried out from its words alone, as an agent
+  would. Balances and debts then agreed with the program, and each player held the items expected.
+- Two thirds of those games were reversed by earlier builds (9271005, 352bba5, b717296, f71d1aa).
+  Today's build gave the same plans and words, apart from the order of removals and shortfalls.
+- In the rest, one thing was changed at a time. A stricter policy or one more name in `--bad-faith`
+  never recovered less. Swapping a trade's sides, or splitting a payment in two, took just the same.
+- 3,000 runs of `reverse` that were sent a signal, 152 of them in time to kill it. Running it again
+  always left one reversal. And a write that's cut at each byte of the line, for all three commands.
+- The library from a caller: README.md's example, copies, a refused event, a ledger built again from
+  its events, and 200,000 reversals between other events, which took under 3 seconds.
+- Options in any order, names that look like options, closed standard files, a plan of a million
+  items, and README.md's slow histories in combination.
+
+### Bug 3: 8,002 events make every command take minutes, and the time grows by the cube
+A sword is upgraded with many small purchases and sold back and forth, and the purchases are then
+reversed. The input is what this prints:
+
+```python
+import json
+def put(type, **fields): print(json.dumps({"type": type, **fields}))
+def sell(seller, item, buyer, coins):
+    put("trade", first={"player": seller, "items": [item]}, second={"player": buyer, "coins": coins})
+n = 2000
+put("purchase", purchase="z", player="cy", coins=5)
+for k in range(n):
+    put("purchase", purchase=f"p{k}", player="ann", coins=1)
+    put("craft", player="ann", item=f"i{k}", kind="Sword", coins=1, ingredients=[f"i{k-1}"] if k else [])
+put("grant", player="bob", coins=n)
+for k in range(n // 2):
+    sell("ann", f"i{n-1}", "bob", n); sell("bob", f"i{n-1}", "ann", n)
+for k in range(n): put("reversal", purchase=f"p{k}")
+```
+
+**Right answer:** `preview HISTORY z`, of a bystander's 5 coins, takes seconds. README.md lists both
+an item with many ingredients that's traded often and reversals that share a long trail, but says
+that such histories cost "at worst by its square". Without the reversals, this one takes 0.9 seconds.
+
+**What it did:** it answered after 205 seconds, and after 240 in a second run. With `n` at 250, 500
+and 1,000 it took 0.2, 1.4 and 14, so twice the events take 6 to 17 times as long. The reversals have
+to stay in the history, so every later command pays this too.
+
+### Bug 4: after a write that loses only its newline, README.md's steps take the same coins twice
+This is rare, since the disk has to fill up at just that byte. A limit on the file's size stood in
+for it here: `RLIMIT_FSIZE`, with `SIGXFSZ` ignored. On a copy of example/game.jsonl:
+1. Run `reverse HISTORY p1` with a limit of 1,221 bytes. It exits with 2, and prints no plan.
+2. Run it again with no limit, as README.md says. It says "Already reversed" and exits with 0, so
+   carry out the plan from `show`.
+3. The game appends `{"type":"grant","player":"zed","coins":1}` and its newline, in one write.
+4. Every command now refuses line 12, which has both the reversal and the grant. README.md says to
+   delete what there is of the reversal, keep the game's event, and run `reverse` again.
+
+**Right answer:** a reversal that has been reported as recorded stays so, and "reversing the same
+purchase twice takes nothing more". README.md says that an unfinished one is refused, and that its
+plan wasn't printed. So step 2 should either refuse the history or leave one that the game can add to.
+
+**What it did:** step 4 printed "Reversed. Carry out this plan.", for the plan of step 2. `collect`
+does the same. With p1 reversed, 40 coins granted to ann and a limit of 1,312, it exits with 2, and
+`statement` shows the repayment, so README.md says to remove the coins. After the game's next event
+and that repair, `collect` says "Remove 40 coins from ann" again, and her debt is only 40 lower.
+
+### For the owner to decide
+Each of these was seen, and follows README.md and NOTES.md, but could hurt.
+
+13. **A cheat can strip a rival's ranked gear for 1 coin.** ann buys 1 coin and gives it to bob, who
+    buys a listed Blade with it and 9,999 of his own. Reversing her purchase takes his Blade and
+    refunds the 9,999, even under `"gifts": "leave"` and `"min_percent": 50`.
+14. A listed item can be returned at will. ann buys one with 1 bought coin and 9,999 free ones, and
+    uses it for as long as she likes. Reversing the 1 coin gives her the 9,999 back.
+15. **One late event stops every command, and README.md gives no repair.** After `reverse` of p1 in
+    example/game.jsonl, bob uses up the Flame Sword before it's removed. Even `show` then refuses the
+    history. README.md says to stop "spending or trading", but using up an item is neither, and the
+    players aren't known for sure until the plan is printed. A waiver that the game logs just after
+    `waive` has cleared the debt does the same.
+16. `taken` doesn't say whose debt it is. If all of a purchase was spent and an export changes the
+    payer's name, the history is accepted, and the other player owes the debt.
+17. With two `--policy` options, the first is dropped without a word.
