@@ -57,3 +57,101 @@ test "a line that lost only its newline counts, and the next run ends it" with s
     expect contents() == start + line + news
   })
 }
+
+// What a command prints as it records its event, and what `look` prints if that's recorded.
+table Job | command: Str        | done: Str    | look: Str            | found: Str {
+  reverse | "reverse live p1"   | "Reversed."  | "show live p1"       | "Remove 50 coins"
+  collect | "collect live ann"  | "Collected." | "statement live ann" | "-50, repaid"
+  waive   | "waive live ann 30" | "Waived 30 " | "statement live ann" | "-30, waived"
+}
+
+// The number of the line at which a run refused the history, and why.
+fn refusal_in(run: CommandResult) -> (Int, Text)? {
+  (number, problem) = (try run.stderr.strip_prefix("unwind: the history's line ")).cut_text(": ")
+  (try number.to_int(), Text(try problem))
+}
+
+// README.md's repair for an unfinished write.
+fn mend_unfinished_write() {
+  write_file("live", start + news.repeat(contents().count(news)))
+}
+
+// Someone who sees a job through by README.md. `is_reported` once any command has said that its
+// event is recorded.
+data Agent { job: Job, is_reported: Bool = false }
+
+fn Agent.run(edit self, command: Str) -> CommandResult {
+  var run = run_command(command)
+  if refusal_in(run) is not none {
+    mend_unfinished_write()
+    run = run_command(command)
+  }
+
+  if run.stdout.starts_with(@job.done) {
+    expect not @is_reported
+    @is_reported = true
+  }
+
+  if run.stdout.contains(@job.found) { @is_reported = true }
+  run
+}
+
+// Runs a command that may add to the history.
+fn Agent.write(edit self, command: Str) {
+  expect @run(command).exit_code == 0 and contents().ends_with("\n")
+}
+
+fn Agent.try_again(edit self) {
+  if @job is :reverse or not @run(@job.look).stdout.contains(@job.found) { @write(@job.command) }
+}
+
+type Step = game_appends | look | try_again | other_run | still_full
+type Steps = List<Step> where it.size <= 5
+
+fn expect_done_once(job: Job, line: Str, room: Int, steps: [Step]) {
+  write_file("live", start + news)
+  expect run_with_room(job.command, room) is CommandResult { exit_code: 2, stdout: "", .. }
+
+  var agent = Agent { job }
+  for step in steps {
+    match step {
+      :game_appends => game_adds(news)
+      :look => _ = agent.run(job.look)
+      :try_again => agent.try_again()
+      :other_run => agent.write("collect live zed")
+      :still_full => if run_with_room("collect live zed", 0).exit_code == 0 {
+        expect contents().ends_with("\n")
+      }
+    }
+  }
+
+  agent.try_again()
+  game_adds(news)
+  expect run_command(job.look).stdout.count(job.found) == 1
+  expect contents().count(line.trim()) == 1
+  expect contents().count(news) == 2 + steps.count(step => step is :game_appends)
+}
+
+test "wherever a write stops, its coins are taken or waived once" with scenarios {
+  set_time_limit(120s)
+  job = each(Job.all)
+  with_history(() => {
+    line = line_from(job.command)
+    for room in 0..line.size {
+      expect_done_once(job, line, room, [:look, :game_appends])
+      expect_done_once(job, line, room, [:try_again, :game_appends])
+    }
+  })
+}
+
+// A line is whole without its newline, and a repayment's or a waiver's without the tab before that.
+test "whatever follows a write that stops near its end, its coins are taken or waived once" (
+  job: Job,
+  steps: Steps,
+) with scenarios {
+  set_time_limit(120s)
+  with_history(() => {
+    line = line_from(job.command)
+    for missing in 1..=3 { expect_done_once(job, line, line.size - missing, steps) }
+  })
+}
