@@ -29,6 +29,9 @@
 12. Neither `gifts` nor `min_percent` saves a listed item that a player holds by itself.
 13. Without `always_revoke_kinds`, every plan is as it was before that field, and old histories read
     back the same.
+14. Once a command has reported a reversal, repayment or waiver as recorded, following README.md
+    never makes it again.
+15. A `reverse`, `collect` or `waive` that exits with 0 leaves a history that the game can add to.
 
 ## Other rules
 - Coins are *tainted* if they came from the purchase that's being reversed.

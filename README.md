@@ -73,11 +73,26 @@ had already added its own line, it leaves that blank. Other runs of this command
 so are links. All of this goes for `collect` and `waive` too. The game may log repayments and
 waivers of its own, but mustn't end their lines with a tab, which is how a run knows its own line.
 
-**A crash, a power cut or a full or failing disk may leave a reversal unfinished.** Its plan wasn't
-printed, and the history is refused at its line or just below it. Stop the game, and delete what
-there is of that reversal, which may be zeros. Keep any event that the game added on the same line.
-Then run `reverse` again. If the disk had failed, first replace the history with a copy of it, since
-a failed disk may also lose what's added next. Mend an unfinished repayment or waiver the same way.
+### After an unfinished write
+A crash, a power cut or a full or failing disk may stop a line partway. **A whole last line counts
+even without its newline,** so its coins may have been taken already. A `reverse`, `collect` or
+`waive` that exits with 0 adds the newline. If the game appends first, or more of the line is
+missing, the history is refused there. Then:
+
+1. Stop the game, and any runs.
+2. Break the refused line up, so that each event in it is on a line of its own, and put a newline in
+   place of any zero bytes. **Never delete a whole event just because another was joined to it.**
+3. Run `debts`, and deal with each line that it refuses:
+   - If the line "must be JSON", it's only a piece, and was never reported. Delete it. If it was the
+     game's, and that event happened, write it out whole instead.
+   - If it's a run's own reversal, repayment or waiver, and nothing above it has been edited, an
+     event overtook it and it was never reported. Delete it.
+   - If it's an event that the game carried out, it came late. Keep the run's line above it.
+4. Start the game, and go on as for any run that failed: run `reverse` again, or look at the
+   `statement`. Carry out only what nobody has carried out yet.
+
+If the disk failed, rather than filled up, first stop the game and replace the history with a copy of
+it, even if it isn't refused. A failed disk may also lose what's added next.
 
 ### Debts
 Each reversal's `debt` adds to what its payer owes, and only a repayment or a waiver lowers that.
@@ -108,11 +123,12 @@ With `--json`, a standing has `player`, `owes` and `holds`. `debts` prints a lis
 entry has `event`, `kind` (`debt`, `reopened`, `repaid` or `waived`), positive `coins`, and any
 `purchase`.
 
-**If you never saw the output of `collect` or `waive`, don't just run it again.** Its line may be
-recorded. A second `collect` wouldn't tell you of those coins, and a second `waive` would waive
-more. Run the system's `sync HISTORY`, in case the run was killed before its line reached the disk,
-and then `statement`. If the repayment is there, remove its coins in the game, unless someone else
-has. If the waiver is there, you're done. If it isn't there, run the command again.
+**If `collect` or `waive` had trouble with a file, or you never saw its output, don't just run it
+again.** Its line may be recorded. A second `collect` wouldn't tell you of those coins, and a second
+`waive` would waive more. Run the system's `sync HISTORY`, in case the run stopped before its line
+reached the disk, and then `statement`. If the repayment is there, remove its coins in the game,
+unless someone else has. If the waiver is there, you're done. If it isn't there, run the command
+again.
 
 ### The history
 One JSON object on each line, oldest first, as in example/game.jsonl. A `?` marks an optional field.

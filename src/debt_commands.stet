@@ -15,12 +15,7 @@ fn collect(history: Path, player: Id) -> DebtReport {
 
   var turn = Turn.begin(history)
   settlement = turn.ledger.collect(player)
-  if settlement.coins > 0 {
-    turn.add_last_event()
-  } else {
-    turn.file.sync()  // A run that collected it all may have been killed first.
-  }
-
+  if settlement.coins > 0 { turn.add_last_event() } else { turn.add_nothing() }
   :collected(settlement)
 }
 

@@ -59,6 +59,14 @@ fn Turn.add_last_event(edit self) {
   }
 }
 
+// Finishes what an earlier run may have left undone. It may have been killed before its line
+// reached the disk, or have had no room for the newline, which the game's next event needs.
+fn Turn.add_nothing(edit self) {
+  if not ends_mid_line(@seen) { return @file.sync() }
+  @append("\n")
+  @confirm("\n")
+}
+
 // An `io.Appender` would fail whenever the game had added anything, and without saying whether it
 // had written the line.
 fn Turn.append(self, line: [u8]) {
@@ -74,7 +82,7 @@ fn Turn.append(self, line: [u8]) {
 }
 
 // Fails unless the line is on the disk just below the events that were seen, and those that the
-// game has added since can follow it.
+// game has added since can follow it and end with a newline.
 fn Turn.confirm(edit self, line: [u8]) {
   @file.sync()
   @check_name()
@@ -82,6 +90,7 @@ fn Turn.confirm(edit self, line: [u8]) {
   later = added.strip_prefix(line) else fail Overtaken {}
   @seen.extend(line)
   @catch_up(later)
+  if ends_mid_line(@seen) { fail Overtaken {} }
 }
 
 fn Turn.check_name(self) {

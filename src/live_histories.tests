@@ -1,5 +1,7 @@
 // These tests run the real main on a history that a game is adding to.
-import server/scenarios { CommandResult, main_host, read_file, run_command, write_file }
+import server/scenarios {
+  CommandResult, main_host, power_loss, read_file, run_command, set_disk_fault, write_file,
+}
 
 // Ann owes 80 coins, and holds the 50 of p1.
 const start = """
@@ -73,7 +75,12 @@ fn refusal_in(run: CommandResult) -> (Int, Text)? {
 
 // README.md's repair for an unfinished write.
 fn mend_unfinished_write() {
-  write_file("live", start + news.repeat(contents().count(news)))
+  write_file("live", contents().replace(news, "\n{news}").replace("\u{0}", "\n"))
+  (number, problem) = refusal_in(run_command("debts live")) else return
+  expect problem.starts_with("must be JSON")
+  var lines = contents().lines().map(line => "{line}\n")
+  lines.remove(number - 1)
+  write_file("live", lines.join(""))
 }
 
 // Someone who sees a job through by README.md. `is_reported` once any command has said that its
@@ -127,7 +134,7 @@ fn expect_done_once(job: Job, line: Str, room: Int, steps: [Step]) {
 
   agent.try_again()
   game_adds(news)
-  expect run_command(job.look).stdout.count(job.found) == 1
+  expect agent.run(job.look).stdout.count(job.found) == 1
   expect contents().count(line.trim()) == 1
   expect contents().count(news) == 2 + steps.count(step => step is :game_appends)
 }
@@ -153,5 +160,39 @@ test "whatever follows a write that stops near its end, its coins are taken or w
   with_history(() => {
     line = line_from(job.command)
     for missing in 1..=3 { expect_done_once(job, line, line.size - missing, steps) }
+  })
+}
+
+fn expect_done_for_good(job: Job, first_run: CommandResult) {
+  var agent = Agent { job, is_reported: first_run.stdout.starts_with(job.done) }
+  if each(false, true) { game_adds(news) }
+  io.sync("live")
+  agent.try_again()
+  power_loss()
+  expect run_command(job.look).stdout.count(job.found) == 1
+}
+
+// A full disk is tried above, and a failing one below.
+test "after a crash or a power cut, the coins are taken or waived once" with scenarios {
+  job = each(Job.all)
+  with_history(() => {
+    run = simulate(except: [:error], () => run_command(job.command))
+    if each(false, true) { power_loss() }
+    expect_done_for_good(job, run)
+  })
+}
+
+test "after a failed disk, the coins are taken or waived once in a copy of the history"
+    with scenarios {
+  job = each(Job.all)
+  with_history(() => {
+    // The scene's own next run wouldn't make the copy that README.md asks for.
+    set_disk_fault(:error, checks_next_run: false)
+    run = run_command(job.command)
+    expect run.exit_code == 2
+    set_disk_fault(:ok)
+    if each(false, true) { power_loss() }
+    io.save("live", contents())
+    expect_done_for_good(job, run)
   })
 }

@@ -74,7 +74,7 @@ fn reverse(history: Path, reversal: Reversal) -> Report {
   outcome = turn.ledger.reverse(reversal)
   match outcome {
     :planned(_) => turn.add_last_event()
-    :already_reversed => turn.file.sync()  // The run that added it may have been killed first.
+    :already_reversed => turn.add_nothing()
   }
 
   Report.of_outcome(turn.ledger, outcome, :reversed)

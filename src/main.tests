@@ -363,6 +363,17 @@ test "a line that the game is halfway through is left for it to finish" with sce
   })
 }
 
+test "a run doesn't succeed over an event that comes meanwhile without its newline" with scenarios {
+  with_tool(() => {
+    game = GameLog.open()
+    game.add("{bought}\n")
+    expect reverse_despite(each(catch_up + 2..=last_read), () => game.add(granted)) == overtaken
+    expect report_from("reverse live p1").status is :reversed
+    game.add("{granted}\n")
+    expect logged_events().map(line => Text(line.trim())) == [bought, granted, granted]
+  })
+}
+
 test "a history that's replaced during the run has any reversal whose plan is printed"
     with scenarios {
   with_tool(() => {
