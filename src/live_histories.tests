@@ -196,3 +196,36 @@ test "after a failed disk, the coins are taken or waived once in a copy of the h
     expect_done_for_good(job, run)
   })
 }
+
+const example: [u8] = embed "../example/game.jsonl"
+
+test "a late use of a revoked item or ingredient names the reversal that took it" with scenarios {
+  lines: List<Str> = [
+    `{"type":"purchase","purchase":"p1","player":"ann","coins":50}`,
+    `{"type":"buy","player":"ann","item":"c1","kind":"Cape","coins":50}`,
+    `{"type":"purchase","purchase":"p2","player":"ann","coins":80}`,
+    `{"type":"buy","player":"ann","item":"s1","kind":"Sword","coins":80}`,
+    `{"type":"craft","player":"ann","item":"f1","kind":"Flame Sword","ingredients":["s1"],"coins":0}`,
+    `{"type":"purchase","purchase":"p3","player":"ann","coins":5}`,
+    `{"type":"reversal","purchase":"p1"}`,
+    `{"type":"reversal","purchase":"p2"}`,
+    `{"type":"reversal","purchase":"p3"}`,
+    `{"type":"gift","from":"ann","to":"bob","items":["s1"]}`,
+  ]
+
+  with_history(() => {
+    write_file("live", example)
+    expect run_command("reverse live p1").exit_code == 0
+    game_adds(`{"type":"consume","player":"bob","item":"f1"}` + "\n")
+    expect run_command("debts live")
+      == refused_at(13, "bob doesn't hold f1, which the reversal of p1 revoked")
+
+    write_file("live", lines.join("\n"))
+    expect run_command("show live p1")
+      == refused_at(10, "ann doesn't hold s1, which the reversal of p2 revoked")
+  })
+}
+
+fn refused_at(line: Int, problem: Str) -> CommandResult {
+  CommandResult { exit_code: 1, stderr: "unwind: the history's line {line}: {problem}\n" }
+}
