@@ -80,6 +80,7 @@ pub type Refusal =
   | not_enough_coins(player: Text, has: Int, needs: Int)
   | item_exists(item: Text)
   | item_not_held(player: Text, item: Text)
+  | item_revoked(player: Text, item: Text, purchase: Text)
   | item_repeated(item: Text)
   | same_player(player: Text)
   | nothing_given(player: Text)
@@ -97,6 +98,8 @@ pub Refusal is Shown {
         "{player} needs {needs.with_noun("coin")}, but has {has.with_commas()}"
       :item_exists(item) => "there's already been an item {item}"
       :item_not_held(player, item) => "{player} doesn't hold {item}"
+      :item_revoked(player, item, purchase) =>
+        "{player} doesn't hold {item}, which the reversal of {purchase} revoked"
       :item_repeated(item) => "{item} is listed twice"
       :same_player(player) => "{player} is on both sides"
       :nothing_given(player) => "{player} gives nothing"

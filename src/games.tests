@@ -400,7 +400,7 @@ test "the random games reach every kind of outcome" {
   expect revocations.any(each => each.coins_refunded > 0)
 
   // That's every kind but `too_many_coins`, which ledger.tests tries.
-  expect Set.of(refusals.map(refusal => kind_of(refusal))).size == 11
+  expect Set.of(refusals.map(refusal => kind_of(refusal))).size == 12
 }
 
 test "the games among debtors reopen several debts at once, and beside a new one" {
@@ -426,5 +426,6 @@ fn kind_of(refusal: Refusal) -> Int {
     :nothing_given(_) => 9
     :no_longer_matches(_) => 10
     :more_than_owed(_, _) => 11
+    :item_revoked(_, _, _) => 12
   }
 }

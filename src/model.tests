@@ -30,8 +30,9 @@ pub type Model {
   purchases: Map<Text, (Text, Int)> = Map(),  // The payer and the coins.
   reversed: List<Text> = [],
   things_made: List<Text> = [],
-  entries: List<(Text, Entry)> = [],  // Each change to anyone's debt.
-  event: Int = 0,                     // The latest event's number.
+  revoked_by: Map<Text, Text> = Map(),  // The purchase whose reversal revoked each item.
+  entries: List<(Text, Entry)> = [],    // Each change to anyone's debt.
+  event: Int = 0,                       // The latest event's number.
 }
 
 pub fn Model.new() -> Model { Model {} }
@@ -116,7 +117,12 @@ fn Model.lacks(self, side: Side) -> List<Refusal> {
   balance = @balance(side.player)
   var found = only_if(side.coins > balance, :not_enough_coins(side.player, balance, side.coins))
   for item in side.items {
-    found += only_if(not @inventory(side.player).has(item), :item_not_held(side.player, item))
+    if @revoked_by.get(item) is some(purchase) {
+      found.push(:item_revoked(side.player, item, purchase))
+    } else {
+      found += only_if(not @inventory(side.player).has(item), :item_not_held(side.player, item))
+    }
+
     found += only_if(side.items.count(each => each == item) > 1, :item_repeated(item))
   }
 
@@ -414,6 +420,7 @@ fn Model.reverse(edit self, reversal: Reversal) -> Plan {
     }
   }
 
+  for each in plan.revocations { @revoked_by[each.item] = plan.purchase }
   plan.trail = trail.keys().sorted()
   plan.shortfalls =
     Set.of(causes).map(cause => Shortfall { coins: causes.count(each => each == cause), cause })
