@@ -1,11 +1,9 @@
 # Notes
 
 ## Open questions about the spec
-- Should `always_revoke_kinds` reach a player who traded for the item in good faith? Its ticket says
-  "whoever has it now", but SPEC.md and rule 2 say that such a player never loses it, and the ticket
-  doesn't name that rule. So they keep it, and get back an ingredient that they traded for. A cheat
-  who sells ranked gear to a second account, even for 1 coin, keeps it unless that account is named
-  with `--bad-faith`.
+- Should what a late event used up become a debt? README.md's repair leaves it as the publisher's
+  loss, though the plan still counts it as taken. Only a reversal adds to a debt, and one that's
+  recorded may never be made again.
 
 ## Rules that must always hold
 1. Coins removed, value revoked, debt recorded and value written off add up to exactly the coins
@@ -86,6 +84,8 @@
 - `waive` takes digits, with or without a `+`. A number of any size that's more than is owed exits
   with 1.
 - The standing that `collect` or `waive` prints is as of its own line, whatever the game adds next.
+- The refusal of a revoked item names its reversal, whoever uses it. Making a new item with its id
+  isn't a use of it.
 - An id of a purchase or an item can be used only once. Both sides of a trade have to give
   something.
 - An event above a reversal that changes only its trail or its shortfalls' reasons is accepted.

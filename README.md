@@ -56,15 +56,15 @@ output was lost.
 
 Carry a plan out when its status is `reversed`. If `reverse` fails or is killed, the reversal may be
 recorded though you never saw its plan. Run it again, and if it says that it's already reversed,
-carry out the plan from `show`, unless someone else has. Keep the players in a plan from spending or
-trading until it's carried out, since an event that uses what it took makes the history unreadable.
+carry out the plan from `show`, unless someone else has.
 
-**Only ever add to the end of a history, and keep its reversals in it.** They're the only record of
-what has been taken, and each is worked out again from the lines above it. If that gives anything
-but the `taken` that `reverse` put in its line, the history is refused there, as it "no longer
-matches". A reversal that's left out can't be noticed, and could be made again. Nor can a change
-above one that has no `taken`, or another reversal of the same purchase that's put above it. Nor can
-a repayment or a waiver that's left out or repeated, so long as the history can still have happened.
+**Apart from the repairs below, only ever add to the end of a history, and keep its reversals in
+it.** They're the only record of what has been taken, and each is worked out again from the lines
+above it. If that gives anything but the `taken` that `reverse` put in its line, the history is
+refused there, as it "no longer matches". A reversal that's left out can't be noticed, and could be
+made again. Nor can a change above one that has no `taken`, or another reversal of the same purchase
+that's put above it. Nor can a repayment or a waiver that's left out or repeated, so long as the
+history can still have happened.
 
 **The game may keep the history open for appending,** if it adds each line in one write and leaves
 the reversals to `reverse`. An event that comes during a run goes into the plan, or else follows the
@@ -72,6 +72,51 @@ reversal. If it can do neither, the run exits with 2, prints no plan, and can be
 had already added its own line, it leaves that blank. Other runs of this command are safe too, and
 so are links. All of this goes for `collect` and `waive` too. The game may log repayments and
 waivers of its own, but mustn't end their lines with a tab, which is how a run knows its own line.
+
+### What the game must hold back
+The history counts a plan, a collection or a waiver as done from its own line on. Until the game has
+caught up, an event that uses what was taken is *late*, and every command then refuses the history.
+
+- **While a plan is carried out,** its players mustn't part with any coin or item. So hold back their
+  every `spend`, `buy`, `craft`, `consume`, `gift`, `trade` and `repayment`, even one that the game
+  makes by itself, as when an item expires. Purchases and grants can go on.
+- **Begin before you run `reverse`, and for everyone,** since the plan may name players that a
+  `preview` didn't. Once you've seen the plan, let the others go. If the run fails, keep holding until
+  you know whether it was recorded.
+- **From before `collect` until its coins are removed,** hold back the same for that player.
+- **From before `collect` or `waive` until the game knows the new debt,** log no `waiver` or
+  `repayment` for that player. One that's still within the debt isn't refused, and counts as well.
+
+Carry out plans and collections in the order that they were recorded, and log none of their steps.
+
+### After a late event
+This is for an event that really happened in the game, below the line that it came too late for.
+**Never delete, move or repeat that reversal, repayment or waiver,** even if none of it has been
+carried out. Stop the game and any runs. Then repair the refused line as follows, and run `debts`
+again, until the history is accepted.
+
+- **An item: "bob doesn't hold f1, which the reversal of p1 revoked".** It becomes loot, under an id
+  that has never been used. Just above the refused line, add
+  `{"type":"buy","player":"bob","item":"f1-late","kind":"Flame Sword","coins":0}`, and write the new
+  id for the old in every line below that. If the item is still in the game, even as an ingredient,
+  give it the new id there too, with no ingredients of its own. Skip the plan's step that removes it.
+- **Coins: "ann needs 120 coins, but has 20".** Just above the refused line, grant the difference:
+  `{"type":"grant","player":"ann","coins":100}`. Don't grant it in the game. Take that many fewer from
+  ann than the plan or `collect` said, and give back any that were already removed beyond that.
+- **A waiver or a repayment: "that's more than the 20 coins that ann owes".** Lower its `coins` to 20,
+  or delete its line if she owes 0. Leave the debt at 0 in the game, and give back whatever she paid
+  for the part that you cut, in coins or in any other way.
+
+Then, before you start the game:
+1. Carry out the steps that haven't been, and no others. `show` prints the same plan as before. The
+   ingredients and coins that it gives back are due even for an item that was used late.
+2. If such an item was only given away, remove it from whoever has it. Leave one that was traded or
+   crafted. For each that you remove, or that was removed after its late use, add a `consume` of the
+   new id by the player who had it last.
+3. Check that each player's coins and debt in the game are what `statement` says.
+
+What a late event used up isn't recovered, and doesn't become a debt, though the plan or the
+repayment still counts it as taken.
 
 ### After an unfinished write
 A crash, a power cut or a full or failing disk may stop a line partway. **A whole last line counts
@@ -87,7 +132,7 @@ missing, the history is refused there. Then:
      game's, and that event happened, write it out whole instead.
    - If it's a run's own reversal, repayment or waiver, and nothing above it has been edited, an
      event overtook it and it was never reported. Delete it.
-   - If it's an event that the game carried out, it came late. Keep the run's line above it.
+   - If it's an event that the game carried out, it came late. Repair it as above.
 4. Start the game, and go on as for any run that failed: run `reverse` again, or look at the
    `statement`. Carry out only what nobody has carried out yet.
 
@@ -112,11 +157,9 @@ coins:
     Event 15: -10, waived
     ann owes 200 coins and holds 0.
 
-Each ends with the player's *standing*, and exits with 1 for an unknown player. As with a plan, keep
-the player from spending or trading until the collected coins are removed, and don't log that
-removal. If a purchase's coins repaid a debt, reversing it *reopens* that debt, which counts as
-value revoked. The plan and its `taken` then list those players in `reopened`, with `player` and
-`coins`.
+Each ends with the player's *standing*, and exits with 1 for an unknown player. If a purchase's coins
+repaid a debt, reversing it *reopens* that debt, which counts as value revoked. The plan and its
+`taken` then list those players in `reopened`, with `player` and `coins`.
 
 With `--json`, a standing has `player`, `owes` and `holds`. `debts` prints a list of them as
 `debts`, and `total`. The others print the standing with `entries`, `collected` or `waived`. An

@@ -21,7 +21,11 @@ import ./promises { are_in_place, is_recovered_by, refunded_to, removed_from, re
 // The oldest coins are at the front, and are spent first.
 type Wallet { balance: Int = 0, parcels: Deque<ParcelId> = Deque() }
 
-pub type ItemState = held(player: Text) | inside(product: Text) | consumed(player: Text) | revoked
+pub type ItemState =
+  | held(player: Text)
+  | inside(product: Text)
+  | consumed(player: Text)
+  | revoked(purchase: Text)  // by this purchase's reversal
 
 pub data Item {
   kind: Text,
@@ -258,9 +262,17 @@ fn Economy.check_items(self, player: Str, items: [Id]) {
     invariant holds_all(@items, player, items[..at])
     invariant every id: Text { seen.has(id) == lists(items[..at], id) }
 
-    if @holder_of(item) != player { fail Refusal.item_not_held(player, item) }
+    if @holder_of(item) != player { fail @why_not_held(player, item) }
     if not seen.add(item) { fail Refusal.item_repeated(item) }
   }
+}
+
+fn Economy.why_not_held(self, player: Str, item: Str) -> Refusal {
+  if @items.get(item) is some(found) and found.state is :revoked(purchase) {
+    return :item_revoked(player, item, purchase)
+  }
+
+  :item_not_held(player, item)
 }
 
 fn Economy.check_coins(self, player: Str, coins: Int) {

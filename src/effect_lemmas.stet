@@ -8,7 +8,7 @@ pub spec fn are_taken_apart(
   after: Map<Text, Item>,
 ) -> Bool {
   same_recipes(before, after)
-    and (every each in revocations { state_of(after, each.item) is some(:revoked) })
+    and (every each in revocations { state_of(after, each.item) is some(:revoked(_)) })
     and every id: Text {
       revokes(revocations, id)
         or (any each in revocations {
@@ -67,7 +67,7 @@ pub spec fn is_taken_apart(
   before: Map<Text, Item>,
   after: Map<Text, Item>,
 ) -> Bool {
-  same_recipes(before, after) and state_of(after, item) is some(:revoked) and every id: Text {
+  same_recipes(before, after) and state_of(after, item) is some(:revoked(_)) and every id: Text {
     if is_inside(before, id, item) {
       holds(after, player, id)
     } else {

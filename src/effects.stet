@@ -30,7 +30,7 @@ pub spec fn moves_items(
   after: Map<Text, Item>,
 ) -> Bool {
   (every each in revocations {
-    state_of(after, each.item) is some(:revoked)
+    state_of(after, each.item) is some(:revoked(_))
       and every part in each.returned { holds(after, each.player, part) }
   })
     and every id: Text {
@@ -76,7 +76,7 @@ pub spec fn keeps_clean_coins(source: Size, case: Case, before: Economy, after: 
       or (after.mint.amount_of(id) == before.mint.amount_of(id)
         and owner_of_parcel(after, id) == owner_of_parcel(before, id)
         and match before.mint.spot_of(id) {
-          some(:at(:item(item))) if state_of(after.items, item) is some(:revoked) =>
+          some(:at(:item(item))) if state_of(after.items, item) is some(:revoked(_)) =>
             after.mint.spot_of(id) is some(:at(:wallet(_)))
           else => after.mint.spot_of(id) == before.mint.spot_of(id)
         })
@@ -93,7 +93,7 @@ pub spec fn spares_traders(
   every player: Text, id: Text {
     if traded_in_good_faith(before, reversal, player, id) and owner_of(before, id) == player {
       owner_of(after, id) == player and match state_of(before, id) {
-        some(:inside(product)) if state_of(after, product) is not some(:revoked) =>
+        some(:inside(product)) if state_of(after, product) is not some(:revoked(_)) =>
           is_inside(after, id, product)
         else => holds(after, player, id)
       }

@@ -67,7 +67,7 @@ fn World.run_commands(edit self, edit ledger: Ledger) {
   purchases =
     ledger.events.filter_map(event => if event is :purchase(e) { Id(e.purchase) } else { none })
   for purchase in purchases {
-    // One plan may revoke what an earlier one gives back, so only the first is a large one.
+    // Chores are done in any order, and another plan could revoke what this one gives back.
     if not @to_revoke.is_empty() { break }
     if ledger.reverse(Reversal { purchase }) is :planned(plan) { @add_chores(plan) }
   }

@@ -229,3 +229,34 @@ test "a late use of a revoked item or ingredient names the reversal that took it
 fn refused_at(line: Int, problem: Str) -> CommandResult {
   CommandResult { exit_code: 1, stderr: "unwind: the history's line {line}: {problem}\n" }
 }
+
+test "README.md's repairs of a late item, spend and waiver leave the plan as it was given"
+    with scenarios {
+  used = `{"type":"consume","player":"bob","item":"f1"}`
+  spent = `{"type":"spend","player":"ann","coins":120}`
+  waived = `{"type":"waiver","player":"ann","coins":280}` + "\n"
+  with_history(() => {
+    write_file("live", example)
+    expect run_command("reverse live p1").exit_code == 0
+    expect run_command("waive live ann 280").exit_code == 0
+    shown = run_command("show live p1")
+    game_adds("{used}\n{spent}\n{waived}")
+
+    expect run_command("debts live")
+      == refused_at(14, "bob doesn't hold f1, which the reversal of p1 revoked")
+    loot = `{"type":"buy","player":"bob","item":"f1-late","kind":"Flame Sword","coins":0}`
+    write_file("live", contents().replace(used, "{loot}\n{used.replace("f1", "f1-late")}"))
+
+    expect run_command("debts live") == refused_at(16, "ann needs 120 coins, but has 0")
+    granted = `{"type":"grant","player":"ann","coins":120}`
+    write_file("live", contents().replace(spent, "{granted}\n{spent}"))
+
+    expect run_command("debts live") == refused_at(18, "that's more than the 0 coins that ann owes")
+    write_file("live", contents().trim_suffix(waived))
+
+    expect run_command("show live p1") == shown
+    expect run_command("reverse live p1").stdout.starts_with("Already reversed.")
+    expect run_command("statement live ann").stdout
+      == "Event 12: +280, debt from p1\nEvent 13: -280, waived\nann owes 0 coins and holds 0.\n"
+  })
+}

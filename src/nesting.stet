@@ -17,7 +17,7 @@ pub spec fn is_inside(items: Map<Text, Item>, part: Text, product: Text) -> Bool
 }
 
 pub spec fn is_intact(items: Map<Text, Item>, id: Text) -> Bool {
-  state_of(items, id) is some(state) and state is not :revoked
+  state_of(items, id) is some(state) and state is not :revoked(_)
 }
 
 // The player who has this item, alone or as an ingredient at any depth.
@@ -43,7 +43,7 @@ pub spec fn is_nested(items: Map<Text, Item>) -> Bool {
     and every product, item in items {
       item.ingredients.all_distinct(part => part) and every part in item.ingredients {
         0 <= serial(items, part) < serial(items, product)
-          and (item.state is :revoked or is_inside(items, part, product))
+          and (item.state is :revoked(_) or is_inside(items, part, product))
       }
     }
 }

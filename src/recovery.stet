@@ -32,7 +32,7 @@ pub fn Economy.carry_out(edit self, plan: Plan, source: Size, recovered: [Size],
     spec so_far = @items
     proof is_held_in_turn(revocations, at, old @items, so_far)
     prove @coins_in_item(revocation.item) == revocation.coins_refunded
-    @revoke(revocation.player, revocation.item, event)
+    @revoke(revocation.player, revocation.item, plan.purchase, event)
     proof one_more_is_taken_apart(revocations, at, old @items, so_far, @items)
   }
 }
@@ -63,14 +63,14 @@ fn Economy.recover(edit self, source: Size, parcels: [Size], event: Int) {
 
 // Takes an item from its holder, after `recover`. The holder gets its ingredients, and the coins
 // that are still in it.
-fn Economy.revoke(edit self, player: Str, item: Str, event: Int) {
+fn Economy.revoke(edit self, player: Str, item: Str, purchase: Str, event: Int) {
   proved require is_nested(@items) and @is_filed() and is_at_rest(@mint)
   proved require holds(@items, player, item)
   claim is_nested(@items) and @is_filed() and is_taken_apart(player, item, old @items, @items)
   claim empties(old @mint, @mint, :at(:item(item)), :at(:wallet(player)))
 
   proof is_empty_without_coins(@mint, :in_hand)
-  take_apart(edit @items, player, item, event)
+  take_apart(edit @items, player, item, purchase, event)
   spec apart = @items
   refund = @empty_item(item, proof_only(:in_hand))
   @put_all(refund, Move { event, to: :wallet(player) })
@@ -78,17 +78,17 @@ fn Economy.revoke(edit self, player: Str, item: Str, event: Int) {
 }
 
 // Revokes an item, and gives its ingredients to the player who held it.
-fn take_apart(edit items: Map<Text, Item>, player: Str, item: Str, event: Int) {
+fn take_apart(edit items: Map<Text, Item>, player: Str, item: Str, purchase: Str, event: Int) {
   proved require is_nested(items) and holds(items, player, item)
   claim is_nested(items) and same_traders(old items, items)
   claim is_taken_apart(player, item, old items, items) and same_parcels(old items, items)
 
   ingredients = copy items[item].ingredients
   prove every id: Text { lists(ingredients, id) == is_inside(items, id, item) }
-  items[item].enter(:revoked, event)
+  items[item].enter(:revoked(purchase), event)
   for at, ingredient in ingredients {
     invariant same_traders(old items, items) and same_parcels(old items, items)
-    invariant same_recipes(old items, items) and state_of(items, item) is some(:revoked)
+    invariant same_recipes(old items, items) and state_of(items, item) is some(:revoked(_))
     invariant every id: Text {
       if lists(ingredients[..at], id) {
         holds(items, player, id)

@@ -135,7 +135,7 @@ fn judge_holders(
         :keep(cause) => :keep(cause)
       }
       :consumed(player) => keep(:consumed, player, id)
-      :revoked => panic("a revoked item has no coins or ingredients in it")
+      :revoked(_) => panic("a revoked item has no coins or ingredients in it")
     }
 
     verdicts[id] = verdict
