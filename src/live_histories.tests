@@ -1,4 +1,5 @@
 // These tests run the real main on a history that a game is adding to.
+import tasks
 import server/scenarios {
   CommandResult, main_host, power_loss, read_file, run_command, set_disk_fault, write_file,
 }
@@ -258,5 +259,27 @@ test "README.md's repairs of a late item, spend and waiver leave the plan as it 
     expect run_command("reverse live p1").stdout.starts_with("Already reversed.")
     expect run_command("statement live ann").stdout
       == "Event 12: +280, debt from p1\nEvent 13: -280, waived\nann owes 0 coins and holds 0.\n"
+  })
+}
+
+// Runs a command while the game is partway through one write, of which `seen` bytes show at first.
+fn run_during_write(command: Str, seen: Int, stall: Duration) -> CommandResult {
+  write_file("live", start)
+  :ok(log) = FileControl.open_append(:path("live"), 0o644) else panic("the disk is working")
+  expect FileControl.append(log, news[..seen]) is :done
+  (run, _) = tasks.all(
+    () => run_command(command),
+    () => {
+      expect tasks.sleep(stall) is :woke
+      expect FileControl.append(log, news[seen..]) is :done
+    },
+  )
+  run
+}
+
+test "a line that the game is still writing isn't called damaged" with scenarios {
+  with_history(() => {
+    expect run_during_write("debts live", 20, 50ms)
+      == CommandResult { stdout: "ann owes 80 coins and holds 50.\nTotal owed: 80 coins.\n" }
   })
 }
