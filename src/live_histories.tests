@@ -283,3 +283,38 @@ test "a line that the game is still writing isn't called damaged" with scenarios
       == CommandResult { stdout: "ann owes 80 coins and holds 50.\nTotal owed: 80 coins.\n" }
   })
 }
+
+const commands: List<Text> = [
+  "preview live p1",
+  "show live p0",
+  "debts live",
+  "statement live ann",
+  "reverse live p1",
+  "collect live ann",
+  "waive live ann 30",
+]
+
+test "whatever part of the game's write a command sees, it answers for whole lines" with scenarios {
+  (command, stall) = (commands[each(0..commands.size)], each(20ms, 900ms))
+  with_history(() => {
+    game_adds(news)
+    expected = run_command(command)
+    expect expected.exit_code == 0
+    for seen in 0..news.size { expect run_during_write(command, seen, stall) == expected }
+  })
+}
+
+test "a last line that stays cut short is refused, and so is one that an event then joins"
+    with scenarios {
+  command = commands[each(0..commands.size)]
+  piece = `{"type":"grant","player":"zed","coi`
+  with_history(() => {
+    game_adds(piece)
+    expect run_command(command) == refused_at(5, "must be JSON, but ends too soon")
+    expect contents() == start + piece
+
+    game_adds(news + piece)
+    expect run_command(command).stderr.starts_with("unwind: the history's line 5: must be JSON")
+    expect run_during_write(command, 20, 2s) == refused_at(5, "must be JSON, but ends too soon")
+  })
+}

@@ -32,3 +32,22 @@ for i in $(seq 2 40); do
   test "$(head -n 1 "out.$i")" = 'Reversed. Carry out this plan.'
   test "$("$PROGRAM" show game.jsonl "p$i" | tail -n +2)" = "$(tail -n +2 "out.$i")"
 done
+
+# The commands that only read never refuse it. A write that spans pages can be seen in part, so
+# these lines are long.
+long='{"type":"grant","player":"'$(printf '%05000d' 0)'","coins":1}'
+for round in $(seq 25); do
+  head -n 2 game.jsonl > busy.jsonl
+  awk -v line="$long" 'BEGIN { for (i = 0; i < 2000; i++) print line }' |
+    dd of=busy.jsonl oflag=append conv=notrunc iflag=fullblock bs=$((${#long} + 1)) status=none &
+  game=$!
+  "$PROGRAM" debts busy.jsonl > /dev/null
+  "$PROGRAM" show busy.jsonl p1 > /dev/null
+  wait "$game"
+done
+
+# Nothing more can come through a pipe, so its unfinished line is refused too.
+status=0
+printf '{"type":"gra' | "$PROGRAM" debts /dev/stdin 2> error || status=$?
+test "$status" = 1
+grep -F 'line 1: must be JSON' error
