@@ -73,6 +73,11 @@ had already added its own line, it leaves that blank. Other runs of this command
 so are links. All of this goes for `collect` and `waive` too. The game may log repayments and
 waivers of its own, but mustn't end their lines with a tab, which is how a run knows its own line.
 
+A command can see the start of the game's write before its end. So **a last line that's cut short
+gets about a second to be finished.** If it is, the command goes on with it, and otherwise exits
+with 1. A write that stalls for longer can't be told from a damaged line, so run the command again
+before you stop the game for a repair.
+
 ### What the game must hold back
 The history counts a plan, a collection or a waiver as done from its own line on. Until the game has
 caught up, an event that uses what was taken is *late*, and every command then refuses the history.

@@ -44,3 +44,11 @@ pub fn line_after(history: [u8], event: Event, mark: Str = "") -> List<u8> {
 pub fn ends_mid_line(history: [u8]) -> Bool {
   not history.is_empty() and not history.ends_with("\n")
 }
+
+// The last line has no newline, and isn't whole without it.
+pub fn is_cut_short(history: [u8]) -> Bool {
+  last = history[(history.find_last('\n') else -1) + 1..]
+  if last.trim().is_empty() { return false }
+  _ = json.parse(last) catch _ { return true }
+  false
+}

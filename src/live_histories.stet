@@ -5,7 +5,31 @@ part of main
 fn read_history(path: Path) -> List<u8> {
   file = io.open(path)
   file.lock(shared: true)  // Another run's line may be half written, or about to be withdrawn.
-  file.read_all()
+  read_whole_lines(file)
+}
+
+// The start of the game's write can be seen before its end, and looks just like a line that a crash
+// cut short. So such a line is given a second to be finished.
+fn read_whole_lines(file: io.File) -> List<u8> {
+  var history = file.read_all()
+  if not is_cut_short(history) or file.stat().kind is not :file { return history }
+  for _ in 0..100 {
+    added = read_from(file, history.size)
+    if added.find('\n') is some(end) {
+      history.extend(added[..end + 1])
+      break
+    }
+
+    if tasks.sleep(10ms) is not :woke { break }
+  }
+
+  history
+}
+
+fn read_from(file: io.File, at: Size) -> List<u8> {
+  var bytes = List<u8>()
+  file.read_with(at: at, piece => bytes.extend(piece))
+  bytes
 }
 
 // One run's turn at adding to a history. `ledger` has the events of the bytes in `seen`.
@@ -18,23 +42,13 @@ fn Turn.begin(path: Path) -> Turn {
   file = io.open_to_write(path, create: false)
   if file.stat().kind is not :file { fail file.error(:not_file) }
   file.lock()
-  seen = file.read_all()
-  ledger = replay(seen) catch e {
-    // The game may have been halfway through the last line.
-    if ends_mid_line(seen) and file.size() != seen.size { fail Overtaken {} }
-    fail e
-  }
+  seen = read_whole_lines(file)
+  ledger = replay(seen)
 
   // A replay can take seconds, and a busy game is never quiet for so long.
   var turn = Turn { path, file, seen, ledger }
-  turn.catch_up(turn.read_from(turn.seen.size))
+  turn.catch_up(read_from(turn.file, turn.seen.size))
   turn
-}
-
-fn Turn.read_from(self, at: Size) -> List<u8> {
-  var bytes = List<u8>()
-  @file.read_with(at: at, piece => bytes.extend(piece))
-  bytes
 }
 
 // Records the events that the game has added. If one is bad, the next run says why.
@@ -86,7 +100,7 @@ fn Turn.append(self, line: [u8]) {
 fn Turn.confirm(edit self, line: [u8]) {
   @file.sync()
   @check_name()
-  added = @read_from(@seen.size)
+  added = read_from(@file, @seen.size)
   later = added.strip_prefix(line) else fail Overtaken {}
   @seen.extend(line)
   @catch_up(later)
@@ -101,7 +115,7 @@ fn Turn.check_name(self) {
 // game's next event with it.
 fn Turn.withdraw(self, line: [u8], start: Size) {
   event = line.trim_chars("\n")
-  at = @read_from(start).find_bytes(event) else return
+  at = read_from(@file, start).find_bytes(event) else return
   @file.write_at(start + at, " ".repeat(event.size))
   @file.sync()
 }

@@ -5,10 +5,11 @@ import cli
 import io
 import json
 import system
+import tasks
 import unix { FileControl }
 import ./debt_reports { DebtReport }
 import ./events { Id, Refusal, Reversal }
-import ./history_files { BadLine, ends_mid_line, line_after, record_lines, replay }
+import ./history_files { BadLine, ends_mid_line, is_cut_short, line_after, record_lines, replay }
 import ./ledger { Ledger }
 import ./policy { Policy }
 import ./reports { Report }
