@@ -1,0 +1,40 @@
+#!/bin/sh
+# A sword is upgraded with many one-coin purchases and resold, and those are reversed. Such a history
+# takes seconds if its time grows by the square, and minutes if by the cube.
+set -eu
+
+size=${SIZE:-2000}
+
+# Writes the history. The program that's given runs once the sword has n upgrades, and `top` is the
+# last of them. Ann has it between calls.
+history() {
+  awk -v n="$size" '
+    function upgrade() {
+      printf "{\"type\":\"purchase\",\"purchase\":\"p%d\",\"player\":\"ann\",\"coins\":1}\n", made
+      printf "{\"type\":\"craft\",\"player\":\"ann\",\"item\":\"i%d\",\"kind\":\"Sword\",", made
+      printf "\"ingredients\":[%s],\"coins\":1}\n", made ? "\"i" top "\"" : ""
+      top = made++
+    }
+    function sell(seller, buyer, coins) {
+      printf "{\"type\":\"trade\",\"first\":{\"player\":\"%s\",\"items\":[\"i%d\"]},", seller, top
+      printf "\"second\":{\"player\":\"%s\",\"coins\":%d}}\n", buyer, coins
+    }
+    function resell(coins) { sell("ann", "bob", coins); sell("bob", "ann", coins) }
+    function reverse(k) { printf "{\"type\":\"reversal\",\"purchase\":\"p%d\"}\n", k }
+    BEGIN {
+      print "{\"type\":\"purchase\",\"purchase\":\"z\",\"player\":\"cy\",\"coins\":5}"
+      made = 0
+      while (made < n) upgrade()
+      printf "{\"type\":\"grant\",\"player\":\"bob\",\"coins\":%d}\n", n
+      '"$1"'
+      for (k = 0; k < made; k++) reverse(k)
+    }' > game.jsonl
+}
+
+expect_quick_preview() {
+  timeout 60 "$PROGRAM" preview game.jsonl z > out || { echo "$1: exit $?"; exit 1; }
+  grep -Fx '  5 removed + 0 revoked + 0 debt + 0 written off = 5 coins' out
+}
+
+history 'for (k = 0; k < n / 2; k++) resell(n)'
+expect_quick_preview "sold for its value"
