@@ -382,6 +382,40 @@ test "listed items agree with the model, however they're nested and whoever has 
   game.take_turn(:reversal(Reversal { purchase: "p", policy }))
 }
 
+// In `play`, an item is seldom taken apart and its ingredients crafted into something else, with
+// coins in them all along. Here a few items are, over and over, by purchases that pay just the fee.
+test "a trail follows its coins through items that are built up, resold and taken apart" (
+  seed: u64,
+) {
+  set_time_limit(120s)
+  var game = play(seed, 0)
+  for player in players { game.record(spend(player, 3)) }
+  for turn in 0..40 {
+    (player, other) = (players[game.rng.below(2)], players[game.rng.below(3)])
+    Side { items, .. } = game.random_side(player)
+    id: Id = "n{turn}"
+    coins = 1 + game.rng.below(3)
+    match game.rng.below(8) {
+      0..=3 => {
+        game.take_turn(purchase(id, player, coins))
+        game.take_turn(:craft(Craft { player, item: id, kind: id, ingredients: items, coins }))
+      }
+      4 => game.take_turn(:gift(Gift { from: player, to: other, items }))
+      5 => {
+        game.take_turn(grant(other, coins))
+        game.take_turn(trade(Side { player, items }, coins_from(other, coins)))
+      }
+      else => if items.first() is some(item) {
+        game.take_turn(:reversal(Reversal { purchase: item, bad_faith: players }))
+      }
+    }
+  }
+
+  for id in copy game.purchases {
+    game.take_turn(:reversal(Reversal { purchase: id, bad_faith: players }))
+  }
+}
+
 test "the random games reach every kind of outcome" {
   set_time_limit(120s)
   var plans = List<Plan>(), refusals = List<Refusal>()

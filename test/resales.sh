@@ -6,26 +6,34 @@ set -eu
 size=${SIZE:-2000}
 
 # Writes the history. The program that's given runs once the sword has n upgrades, and `top` is the
-# last of them. Ann has it between calls.
+# last of them. Ann has it between calls, and it's worth `value`.
 history() {
   awk -v n="$size" '
     function upgrade() {
       printf "{\"type\":\"purchase\",\"purchase\":\"p%d\",\"player\":\"ann\",\"coins\":1}\n", made
       printf "{\"type\":\"craft\",\"player\":\"ann\",\"item\":\"i%d\",\"kind\":\"Sword\",", made
       printf "\"ingredients\":[%s],\"coins\":1}\n", made ? "\"i" top "\"" : ""
-      top = made++
+      below[made] = top; top = made++; value++
     }
     function sell(seller, buyer, coins) {
       printf "{\"type\":\"trade\",\"first\":{\"player\":\"%s\",\"items\":[\"i%d\"]},", seller, top
       printf "\"second\":{\"player\":\"%s\",\"coins\":%d}}\n", buyer, coins
     }
     function resell(coins) { sell("ann", "bob", coins); sell("bob", "ann", coins) }
+    function give(from, to) {
+      printf "{\"type\":\"gift\",\"from\":\"%s\",\"to\":\"%s\",\"items\":[\"i%d\"]}\n", from, to, top
+    }
+    function lend() { give("ann", "di"); give("di", "ann") }
+    function undo_upgrade() {
+      printf "{\"type\":\"reversal\",\"purchase\":\"p%d\",\"bad_faith\":[\"ann\"]}\n", top
+      top = below[top]; value--
+    }
     function reverse(k) { printf "{\"type\":\"reversal\",\"purchase\":\"p%d\"}\n", k }
     BEGIN {
       print "{\"type\":\"purchase\",\"purchase\":\"z\",\"player\":\"cy\",\"coins\":5}"
       made = 0
       while (made < n) upgrade()
-      printf "{\"type\":\"grant\",\"player\":\"bob\",\"coins\":%d}\n", n
+      printf "{\"type\":\"grant\",\"player\":\"bob\",\"coins\":%d}\n", 2 * n
       '"$1"'
       for (k = 0; k < made; k++) reverse(k)
     }' > game.jsonl
@@ -36,5 +44,24 @@ expect_quick_preview() {
   grep -Fx '  5 removed + 0 revoked + 0 debt + 0 written off = 5 coins' out
 }
 
-history 'for (k = 0; k < n / 2; k++) resell(n)'
+history 'for (k = 0; k < n / 2; k++) resell(value)'
 expect_quick_preview "sold for its value"
+
+# The same has to hold whatever else happens to the sword between its sales.
+history 'for (k = 0; k < n / 2; k++) resell(1)'
+expect_quick_preview "sold for a coin"
+
+history 'for (k = 0; k < n / 2; k++) { resell(value); lend() }'
+expect_quick_preview "lent"
+
+history 'for (k = 0; k < n / 2; k++) { resell(value); undo_upgrade() }'
+expect_quick_preview "taken apart"
+
+history '
+  srand(1)
+  for (k = 0; k < n; k++) {
+    step = int(rand() * 5)
+    if (step == 0) upgrade(); else if (step == 1) undo_upgrade(); else if (step == 2) lend()
+    else resell(value)
+  }'
+expect_quick_preview "anything"
