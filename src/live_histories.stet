@@ -20,7 +20,7 @@ fn read_whole_lines(file: io.File) -> List<u8> {
       break
     }
 
-    if tasks.sleep(10ms) is not :woke { break }
+    if Timer.sleep(10ms) is not :woke { break }
   }
 
   history

@@ -5,7 +5,6 @@ import cli
 import io
 import json
 import system
-import tasks
 import unix { FileControl }
 import ./debt_reports { DebtReport }
 import ./events { Id, Refusal, Reversal }
