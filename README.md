@@ -257,7 +257,9 @@ histories still cost more than in step with their length, at worst by its square
 - **An item with many ingredients that's traded often,** in time and memory, as each trade moves the
   coins in all of them. 1,000 trades of an item that was upgraded 1,000 times took 220 MB.
 - **Many reversals that share a long trail,** in time and memory, as when many purchases paid for
-  one item that's often given away or upgraded. 2,000 reversals with 2,000 events each took 35 MB.
+  one item that's often given away, sold or upgraded. 2,000 reversals with 2,000 events each took
+  35 MB. If the item had 2,000 upgrades and 2,000 sales, they took 3 seconds and 460 MB, and with
+  4,000 of each, 13 seconds and 1.8 GB.
 - **A long `bad_faith`, `exempt_kinds` or `always_revoke_kinds`,** in time, as it's searched for
   each sale, wallet or item.
 

@@ -11,6 +11,7 @@ import ./effects {
   one_more_is_taken_apart,
 }
 import ./events { Buy, Consume, Craft, Gift, Id, Refusal, Repayment, Side, SomeCoins, Spend, Trade }
+import ./lineages { Lineages }
 import ./nesting {
   is_inside, is_intact, is_nested, lists, nesting_of, owner_of, same_nesting, same_owner,
   same_recipes, same_states, state_of, stays_nested,
@@ -39,15 +40,20 @@ pub data Item {
   value: Int,
   // Everyone who has ever got it in a trade.
   traders: Set<Text> = Set(),
-  // Each state that it has entered since it was made, in order.
-  changes: List<Change> = [],
+  // Where the events that change it are kept.
+  lineage: Size,
 }
 
-pub data Change { event: Int, state: ItemState }
-
-fn Item.enter(edit self, state: ItemState, event: Int) {
+// `product` is the lineage of what it's crafted into, if that's its new state.
+fn Item.enter(
+  edit self,
+  take state: ItemState,
+  event: Int,
+  edit lineages: Lineages,
+  product: Size? = none,
+) {
   @state = state
-  @changes.push(Change { event, state })
+  lineages.add_change(@lineage, event, product)
 }
 
 // The item that this one was crafted into, if it's an ingredient now.
@@ -83,6 +89,7 @@ pub type Economy {
   pub readonly mint: Mint,
   // Every item that there has been, oldest first.
   pub readonly items: Map<Text, Item>,
+  pub readonly lineages: Lineages,
   // Every balance and value is a part of this total, so none of them can overflow.
   issued: Int,
   wallets: Map<Text, Wallet>,
@@ -95,7 +102,7 @@ pub type Economy {
 pub fn Economy.new() -> Economy {
   claim result.is_sound()
 
-  Economy { mint: Mint.new(), items: Map(), issued: 0, wallets: Map() }
+  Economy { mint: Mint.new(), items: Map(), lineages: Lineages.new(), issued: 0, wallets: Map() }
 }
 
 pub fn Economy.balance(self, player: Str) -> Int { @wallets.get(player)?.balance else 0 }
@@ -178,14 +185,14 @@ pub fn Economy.craft(edit self, craft: Craft, event: Int) {
   @check_coins(craft.player, craft.coins)
   @check_items(craft.player, craft.ingredients)
 
-  add_item(edit @items, craft, event)
+  add_item(edit @items, edit @lineages, craft, event)
   spec made = @items
   @pay(craft.player, craft.coins, :item(craft.item), event)
   proof stays_nested(made, @items)
 }
 
 // Adds the crafted item, with no coins in it yet.
-fn add_item(edit items: Map<Text, Item>, craft: Craft, event: Int) {
+fn add_item(edit items: Map<Text, Item>, edit lineages: Lineages, craft: Craft, event: Int) {
   proved require is_nested(items) and not items.has(craft.item)
   proved require holds_all(items, craft.player, craft.ingredients)
   claim is_nested(items) and same_traders(old items, items) and same_parcels(old items, items)
@@ -193,6 +200,8 @@ fn add_item(edit items: Map<Text, Item>, craft: Craft, event: Int) {
     worth_of(items, id) == if id == craft.item { Int(craft.coins) } else { worth_of(old items, id) }
   }
 
+  dearest = craft.ingredients.max_by(ingredient => items[ingredient].value)
+  lineage = if dearest is some(ingredient) { items[ingredient].lineage } else { lineages.start() }
   for at, ingredient in craft.ingredients {
     invariant same_recipes(old items, items) and same_traders(old items, items)
     invariant same_parcels(old items, items)
@@ -204,7 +213,7 @@ fn add_item(edit items: Map<Text, Item>, craft: Craft, event: Int) {
       }
     }
 
-    items[ingredient].enter(:inside(craft.item), event)
+    items[ingredient].enter(:inside(craft.item), event, edit lineages, lineage)
   }
 
   value = craft.coins + craft.ingredients.sum(ingredient => items[ingredient].value)
@@ -214,6 +223,7 @@ fn add_item(edit items: Map<Text, Item>, craft: Craft, event: Int) {
     cost: craft.coins,
     ingredients: craft.ingredients,
     value,
+    lineage,
   }
 }
 
@@ -224,7 +234,7 @@ pub fn Economy.consume(edit self, consume: Consume, event: Int) {
   claim if fails { identical(self, old self) }
 
   @check_items(consume.player, [consume.item])
-  @items[consume.item].enter(:consumed(consume.player), event)
+  @items[consume.item].enter(:consumed(consume.player), event, edit @lineages)
   proof stays_nested(old @items, @items)
 }
 
@@ -241,7 +251,7 @@ pub fn Economy.gift(edit self, gift: Gift, event: Int) {
   for item in gift.items {
     invariant same_nesting(old @items, @items) and same_parcels(old @items, @items)
 
-    @items[item].enter(:held(gift.to), event)
+    @items[item].enter(:held(gift.to), event, edit @lineages)
   }
 
   @pay(gift.from, gift.coins, :wallet(gift.to), event)

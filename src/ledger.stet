@@ -335,5 +335,5 @@ fn Ledger.decide(self, reversal: Reversal) -> planner.Decision {
   for player in reversal.bad_faith { @check_player(player) }
 
   case = Case { payer: payment.payer, reversal }
-  planner.decide(@economy.mint.sources[payment.source], @economy.items, case)
+  planner.decide(@economy.mint.sources[payment.source], @economy.items, @economy.lineages, case)
 }

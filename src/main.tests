@@ -1217,3 +1217,52 @@ test "a kind that's both exempt and always revoked is exempt" with scenarios {
   policy = `{"exempt_kinds":["Ranked Blade"],"always_revoke_kinds":["Ranked Blade"]}`
   expect_preview(lines, policy, words)
 }
+
+test "the trail of a deep ingredient has each upgrade, sale and gift" with scenarios {
+  lines: List<Str> = [
+    `{"type":"purchase","purchase":"p1","player":"ann","coins":10}`,
+    `{"type":"craft","player":"ann","item":"i1","kind":"Sword","ingredients":[],"coins":10}`,
+    `{"type":"purchase","purchase":"p2","player":"ann","coins":10}`,
+    `{"type":"craft","player":"ann","item":"i2","kind":"Sword","ingredients":["i1"],"coins":10}`,
+    `{"type":"purchase","purchase":"p3","player":"ann","coins":10}`,
+    `{"type":"craft","player":"ann","item":"i3","kind":"Sword","ingredients":["i2"],"coins":10}`,
+    `{"type":"grant","player":"bob","coins":30}`,
+    `{"type":"trade","first":{"player":"ann","items":["i3"]},"second":{"player":"bob","coins":30}}`,
+    `{"type":"trade","first":{"player":"bob","items":["i3"]},"second":{"player":"ann","coins":30}}`,
+    `{"type":"trade","first":{"player":"ann","items":["i3"]},"second":{"player":"bob","coins":30}}`,
+    `{"type":"trade","first":{"player":"bob","items":["i3"]},"second":{"player":"ann","coins":30}}`,
+    `{"type":"gift","from":"ann","to":"cy","items":["i3"]}`,
+    `{"type":"reversal","purchase":"p1","policy":{"min_percent":50}}`,
+    `{"type":"reversal","purchase":"p2"}`,
+    `{"type":"reversal","purchase":"p3"}`,
+  ]
+
+  words = """
+    Purchase p1 gave ann 10 coins.
+
+    Where the coins went
+      Event 1: ann bought 10 coins.
+      Event 2: ann crafted Sword (i1) from 10 coins.
+      Event 4: ann crafted Sword (i2) from Sword (i1) and 10 coins.
+      Event 6: ann crafted Sword (i3) from Sword (i2) and 10 coins.
+      Event 8: ann traded Sword (i3) to bob for 30 coins.
+      Event 9: bob traded Sword (i3) to ann for 30 coins.
+      Event 10: ann traded Sword (i3) to bob for 30 coins.
+      Event 11: bob traded Sword (i3) to ann for 30 coins.
+      Event 12: ann gave Sword (i3) to cy.
+
+    What to do
+      Record a debt of 10 coins for ann.
+
+    What isn't taken back
+      10 coins in Sword (i3): cy keeps the item, as this is too small a share of its value.
+
+    The account
+      0 removed + 0 revoked + 10 debt + 0 written off = 10 coins
+
+    """
+
+  with_tool(() => {
+    expect run_on(lines, "show game p1") == printed(:earlier, words)
+  })
+}

@@ -2,6 +2,7 @@
 import ./cases { Case }
 import ./coins { Parcel, Source }
 import ./economy { Item }
+import ./lineages { Lineages }
 import ./listed_items { rules_take_listed_items }
 import ./nesting { is_inside, is_nested, is_newest_first, lists, nesting_of, owner_of }
 import ./plans { Cause, Plan, Removal, Reopening, Revocation, Shortfall, Totals, by_debtor }
@@ -18,7 +19,7 @@ pub data Decision { plan: Plan, recovered: List<Size> }
 
 type Fate = removed(player: Text) | revoked(item: Text) | reopened(player: Text) | left(Cause)
 
-pub fn decide(source: Source, items: Map<Text, Item>, case: Case) -> Decision {
+pub fn decide(source: Source, items: Map<Text, Item>, lineages: Lineages, case: Case) -> Decision {
   proved require is_nested(items)
   claim is_right(result.plan, source, items, case)
   claim is_recovered_by(result.plan, source, result.recovered, items)
@@ -46,7 +47,7 @@ pub fn decide(source: Source, items: Map<Text, Item>, case: Case) -> Decision {
     revocations,
     reopened: reopenings_of(reopened),
     shortfalls: left.map((cause, coins) => Shortfall { coins, cause }),
-    trail: trace.trail(items),
+    trail: trace.trail(items, lineages),
   }
 
   Decision { plan, recovered }

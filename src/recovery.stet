@@ -70,7 +70,7 @@ fn Economy.revoke(edit self, player: Str, item: Str, purchase: Str, event: Int) 
   claim empties(old @mint, @mint, :at(:item(item)), :at(:wallet(player)))
 
   proof is_empty_without_coins(@mint, :in_hand)
-  take_apart(edit @items, player, item, purchase, event)
+  take_apart(edit @items, edit @lineages, player, item, purchase, event)
   spec apart = @items
   refund = @empty_item(item, proof_only(:in_hand))
   @put_all(refund, Move { event, to: :wallet(player) })
@@ -78,14 +78,21 @@ fn Economy.revoke(edit self, player: Str, item: Str, purchase: Str, event: Int) 
 }
 
 // Revokes an item, and gives its ingredients to the player who held it.
-fn take_apart(edit items: Map<Text, Item>, player: Str, item: Str, purchase: Str, event: Int) {
+fn take_apart(
+  edit items: Map<Text, Item>,
+  edit lineages: Lineages,
+  player: Str,
+  item: Str,
+  purchase: Str,
+  event: Int,
+) {
   proved require is_nested(items) and holds(items, player, item)
   claim is_nested(items) and same_traders(old items, items)
   claim is_taken_apart(player, item, old items, items) and same_parcels(old items, items)
 
   ingredients = copy items[item].ingredients
   prove every id: Text { lists(ingredients, id) == is_inside(items, id, item) }
-  items[item].enter(:revoked(purchase), event)
+  items[item].enter(:revoked(purchase), event, edit lineages)
   for at, ingredient in ingredients {
     invariant same_traders(old items, items) and same_parcels(old items, items)
     invariant same_recipes(old items, items) and state_of(items, item) is some(:revoked(_))
@@ -97,6 +104,6 @@ fn take_apart(edit items: Map<Text, Item>, player: Str, item: Str, purchase: Str
       }
     }
 
-    items[ingredient].enter(:held(player), event)
+    items[ingredient].enter(:held(player), event, edit lineages)
   }
 }

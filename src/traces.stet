@@ -3,6 +3,7 @@
 import ./cases { Case }
 import ./coins { Parcel, Source }
 import ./economy { Item }
+import ./lineages { Lineages, Span }
 import ./routes { Stay }
 import ./rules { is_protected_sale, tainted_in, tainted_part }
 
@@ -67,43 +68,27 @@ pub fn Trace.tainted_items(self, case: ProofOnly<Case>) -> Map<Text, Int> {
 }
 
 // Returns the numbers of the events that moved the coins, or an item while they were in it.
-pub fn Trace.trail(self, items: Map<Text, Item>) -> List<Int> {
+pub fn Trace.trail(self, items: Map<Text, Item>, lineages: Lineages) -> List<Int> {
   routes = @source.routes
-  var events = Set.of(routes.unsold.events), stays = routes.unsold.stays
+  var events = Set.of(routes.unsold.events)
+  var spans = routes.unsold.stays.map(stay => span_of(stay, items))
   for at, protector in @protectors {
     if protector is not none { continue }
-    events.extend(routes.sales.value_at(at).events)
-    stays.extend(routes.sales.value_at(at).stays)
+    leg = routes.sales.value_at(at)
+    events.extend(leg.events)
+    for stay in leg.stays { spans.push(span_of(stay, items)) }
   }
 
   for parcel in @source.parcels {
-    if @is_tainted(parcel) and parcel.stay_until(Int.max_value()) is some(stay) { stays.push(stay) }
-  }
-
-  events.extend(changes_during(stays, items))
-  events.keys().sorted()
-}
-
-// Returns the events that changed these items during their stays, or what they were crafted into.
-fn changes_during(stays: [Stay], items: Map<Text, Item>) -> List<Int> {
-  // Of two stays in an item that end together, the earlier covers the later. Skipping the later one
-  // keeps a long chain of upgrades from being climbed again from each of its links.
-  var events = List<Int>(), covered = Set<(Text, Int)>()
-  for stay in stays.sorted_by(each => each.since) {
-    var pending: List<Text> = [stay.item]
-    while pending.pop() is some(item) {
-      if not covered.add((item, stay.until)) { continue }
-
-      // Start from the state that the item was already in, since that may be inside another.
-      changes = items[item].changes
-      current = max(changes.partition_point(change => change.event <= stay.since) - 1, 0)
-      for change in changes[current..] {
-        if change.event >= stay.until { break }
-        if change.event > stay.since { events.push(change.event) }
-        if change.state is :inside(product) { pending.push(product) }
-      }
+    if @is_tainted(parcel) and parcel.stay_until(Int.max_value()) is some(stay) {
+      spans.push(span_of(stay, items))
     }
   }
 
-  events
+  events.extend(lineages.events_during(spans))
+  events.keys().sorted()
+}
+
+fn span_of(stay: Stay, items: Map<Text, Item>) -> Span {
+  Span { lineage: items[stay.item].lineage, first: stay.since + 1, until: stay.until }
 }

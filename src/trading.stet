@@ -236,7 +236,7 @@ fn Economy.hand_over(edit self, items: [Id], receiver: Str, event: Int) {
 
   for id in items {
     edit item = @items[id]
-    item.enter(:held(receiver), event)
+    item.enter(:held(receiver), event, edit @lineages)
     item.traders.add(receiver)
   }
 }
