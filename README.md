@@ -252,8 +252,13 @@ histories still cost more than in step with their length, at worst by its square
   the purchases and grants that its coins came from, and the different orders in which they were
   sold to players. Those 64,000 gifts took 2 seconds and 300 MB when the coins came from 1,000
   purchases.
-- **Coins of even two origins that three or more players shuffle,** in time alone, as they're mixed
-  ever finer. 16,000 random gifts took 0.4 seconds, and 64,000 took 6.
+- **Coins of even two origins that are shuffled among three or more wallets and items,** in time
+  alone. They're mixed ever finer, and an event moves each piece. Three players can do that with
+  gifts: 16,000 random ones took 0.4 seconds, and 64,000 took 6.
+- **Two players who sell one item back and forth at changing prices** are such a case, since the
+  item is the third place that holds coins. Nearly every sale adds a piece. With 300,000 coins between
+  them, 16,000 sales took 6 seconds, 32,000 took 22, and 64,000 took 90. Every command pays that,
+  even for a bystander. At a fixed price, 100,000 sales take under a second.
 - **An item with many ingredients that's traded often,** in time and memory, as each trade moves the
   coins in all of them. 1,000 trades of an item that was upgraded 1,000 times took 220 MB.
 - **Many reversals that share a long trail,** in time and memory, as when many purchases paid for

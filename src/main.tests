@@ -1266,3 +1266,37 @@ test "the trail of a deep ingredient has each upgrade, sale and gift" with scena
     expect run_on(lines, "show game p1") == printed(:earlier, words)
   })
 }
+
+test "coins are followed through sales back and forth at changing prices" with scenarios {
+  lines: List<Str> = [
+    `{"type":"purchase","purchase":"p1","player":"ann","coins":200}`,
+    `{"type":"purchase","purchase":"p2","player":"bob","coins":100}`,
+    `{"type":"craft","player":"ann","item":"i1","kind":"Sword","ingredients":[],"coins":100}`,
+    `{"type":"trade","first":{"player":"ann","items":["i1"]},"second":{"player":"bob","coins":30}}`,
+    `{"type":"trade","first":{"player":"bob","items":["i1"]},"second":{"player":"ann","coins":120}}`,
+    `{"type":"trade","first":{"player":"ann","items":["i1"]},"second":{"player":"bob","coins":150}}`,
+  ]
+
+  words = """
+    Purchase p2 gave bob 100 coins.
+    The publisher found bad faith by ann and bob.
+
+    Where the coins went
+      Event 2: bob bought 100 coins.
+      Event 4: ann traded Sword (i1) to bob for 30 coins.
+      Event 5: bob traded Sword (i1) to ann for 120 coins.
+      Event 6: ann traded Sword (i1) to bob for 150 coins.
+
+    What to do
+      Remove Sword (i1) from bob. The purchase paid 100 coins toward it.
+
+    The account
+      0 removed + 100 revoked + 0 debt + 0 written off = 100 coins
+
+    """
+
+  with_tool(() => {
+    expect run_on(lines, "preview game p2 --bad-faith ann --bad-faith bob")
+      == printed(:preview, words)
+  })
+}
