@@ -65,3 +65,27 @@ history '
     else resell(value)
   }'
 expect_quick_preview "anything"
+
+# Each of 500 coins is sold to a player of its own, and then they're all resold in one item, 500
+# times. A reversal that names a great many players mustn't search them for each coin's every sale.
+awk 'function swap(from, goods, to) {
+    printf "{\"type\":\"buy\",\"player\":\"%s\",\"item\":\"%s\",\"kind\":\"Loot\",\"coins\":0}\n", to, to
+    printf "{\"type\":\"trade\",\"first\":{\"player\":\"%s\",%s},", from, goods
+    printf "\"second\":{\"player\":\"%s\",\"items\":[\"%s\"]}}\n", to, to
+  }
+  BEGIN {
+    print "{\"type\":\"purchase\",\"purchase\":\"z\",\"player\":\"cy\",\"coins\":5}"
+    print "{\"type\":\"purchase\",\"purchase\":\"p\",\"player\":\"ann\",\"coins\":500}"
+    for (k = 0; k < 200000; k++) printf "{\"type\":\"grant\",\"player\":\"u%d\",\"coins\":1}\n", k
+    for (k = 0; k < 500; k++) {
+      swap("ann", "\"coins\":1", "a" k)
+      printf "{\"type\":\"gift\",\"from\":\"a%d\",\"to\":\"b0\",\"coins\":1}\n", k
+    }
+    print "{\"type\":\"buy\",\"player\":\"b0\",\"item\":\"s\",\"kind\":\"Sword\",\"coins\":500}"
+    for (k = 0; k < 500; k++) swap("b" k, "\"items\":[\"s\"]", "b" (k + 1))
+    printf "{\"type\":\"reversal\",\"purchase\":\"p\",\"bad_faith\":["
+    for (k = 0; k < 200000; k++) printf "\"u%d\",", k
+    for (k = 0; k < 500; k++) printf "\"a%d\",\"b%d\",", k, k
+    print "\"ann\"]}"
+  }' > game.jsonl
+expect_quick_preview "many names"
