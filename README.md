@@ -266,7 +266,7 @@ histories still cost more than in step with their length, at worst by its square
   35 MB. If the item had 2,000 upgrades and 2,000 sales, they took 3 seconds and 460 MB, and with
   4,000 of each, 13 seconds and 1.8 GB.
 - **A long `bad_faith`, `exempt_kinds` or `always_revoke_kinds`,** in time, as it's searched for
-  each sale, wallet or item.
+  each wallet or item.
 
 ## What's proved, and what's tested
 The proofs are about the library, for every call that doesn't crash. That none crashes isn't proved.
