@@ -91,5 +91,6 @@
 - An event above a reversal that changes only its trail or its shortfalls' reasons is accepted.
 - A repeated reversal is ignored whatever it says was taken, though its line has to be well formed.
 - A plan's removals and shortfalls come in a fixed order that means nothing.
+- A `reverse` or `collect` that has nothing to add exits with 2 if it can't add a missing newline.
 - Events are numbered from 1, and blank lines don't count. Nor does a repeated reversal.
 - A history is refused at its first bad line, or once more than 2^63 - 1 coins have been issued.

@@ -82,12 +82,12 @@ before you stop the game for a repair.
 The history counts a plan, a collection or a waiver as done from its own line on. Until the game has
 caught up, an event that uses what was taken is *late*, and every command then refuses the history.
 
-- **While a plan is carried out,** its players mustn't part with any coin or item. So hold back their
-  every `spend`, `buy`, `craft`, `consume`, `gift`, `trade` and `repayment`, even one that the game
-  makes by itself, as when an item expires. Purchases and grants can go on.
+- **While a plan is carried out,** its players mustn't part with any coin or item. So hold back
+  their every `spend`, `buy`, `craft`, `consume`, `gift`, `trade` and `repayment`, even one that the
+  game makes by itself, as when an item expires. Purchases and grants can go on.
 - **Begin before you run `reverse`, and for everyone,** since the plan may name players that a
-  `preview` didn't. Once you've seen the plan, let the others go. If the run fails, keep holding until
-  you know whether it was recorded.
+  `preview` didn't. Once you've seen the plan, let the others go. If the run fails, keep holding
+  until you know whether it was recorded.
 - **From before `collect` until its coins are removed,** hold back the same for that player.
 - **From before `collect` or `waive` until the game knows the new debt,** log no `waiver` or
   `repayment` for that player. One that's still within the debt isn't refused, and counts as well.
@@ -95,22 +95,24 @@ caught up, an event that uses what was taken is *late*, and every command then r
 Carry out plans and collections in the order that they were recorded, and log none of their steps.
 
 ### After a late event
-This is for an event that really happened in the game, below the line that it came too late for.
-**Never delete, move or repeat that reversal, repayment or waiver,** even if none of it has been
-carried out. Stop the game and any runs. Then repair the refused line as follows, and run `debts`
-again, until the history is accepted.
+This is for an event that really happened in the game, below the line that it came too late for. If
+the refused line is a run's own, see the next section. **Never delete, move or repeat the reversal,
+repayment or waiver above a late event,** even if none of it has been carried out. Stop the game and
+any runs. Then repair the refused line as follows, and run `debts` again, until the history is
+accepted.
 
 - **An item: "bob doesn't hold f1, which the reversal of p1 revoked".** It becomes loot, under an id
   that has never been used. Just above the refused line, add
   `{"type":"buy","player":"bob","item":"f1-late","kind":"Flame Sword","coins":0}`, and write the new
   id for the old in every line below that. If the item is still in the game, even as an ingredient,
-  give it the new id there too, with no ingredients of its own. Skip the plan's step that removes it.
+  give it the new id there too, with no ingredients of its own. Skip the plan's step that removes
+  it.
 - **Coins: "ann needs 120 coins, but has 20".** Just above the refused line, grant the difference:
-  `{"type":"grant","player":"ann","coins":100}`. Don't grant it in the game. Take that many fewer from
-  ann than the plan or `collect` said, and give back any that were already removed beyond that.
-- **A waiver or a repayment: "that's more than the 20 coins that ann owes".** Lower its `coins` to 20,
-  or delete its line if she owes 0. Leave the debt at 0 in the game, and give back whatever she paid
-  for the part that you cut, in coins or in any other way.
+  `{"type":"grant","player":"ann","coins":100}`. Don't grant it in the game. Take that many fewer
+  from ann than the plan or `collect` said, and give back any that were already removed beyond that.
+- **A waiver or a repayment: "that's more than the 20 coins that ann owes".** Lower its `coins` to
+  20, or delete its line if she owes 0. Leave the debt at 0 in the game, and give back whatever she
+  paid for the part that you cut, in coins or in any other way.
 
 Then, before you start the game:
 1. Carry out the steps that haven't been, and no others. `show` prints the same plan as before. The
@@ -135,14 +137,15 @@ missing, the history is refused there. Then:
 3. Run `debts`, and deal with each line that it refuses:
    - If the line "must be JSON", it's only a piece, and was never reported. Delete it. If it was the
      game's, and that event happened, write it out whole instead.
-   - If it's a run's own reversal, repayment or waiver, and nothing above it has been edited, an
-     event overtook it and it was never reported. Delete it.
+   - If it's a run's own reversal, repayment or waiver, an event overtook it, and it was never
+     reported. Delete it. But if a line above it was edited, other than by these repairs, it may
+     have been reported. Then keep it, and undo that edit.
    - If it's an event that the game carried out, it came late. Repair it as above.
 4. Start the game, and go on as for any run that failed: run `reverse` again, or look at the
    `statement`. Carry out only what nobody has carried out yet.
 
-If the disk failed, rather than filled up, first stop the game and replace the history with a copy of
-it, even if it isn't refused. A failed disk may also lose what's added next.
+If the disk failed, rather than filled up, first stop the game and replace the history with a copy
+of it, even if it isn't refused. A failed disk may also lose what's added next.
 
 ### Debts
 Each reversal's `debt` adds to what its payer owes, and only a repayment or a waiver lowers that.
@@ -162,9 +165,9 @@ coins:
     Event 15: -10, waived
     ann owes 200 coins and holds 0.
 
-Each ends with the player's *standing*, and exits with 1 for an unknown player. If a purchase's coins
-repaid a debt, reversing it *reopens* that debt, which counts as value revoked. The plan and its
-`taken` then list those players in `reopened`, with `player` and `coins`.
+Each ends with the player's *standing*, and exits with 1 for an unknown player. If a purchase's
+coins repaid a debt, reversing it *reopens* that debt, which counts as value revoked. The plan and
+its `taken` then list those players in `reopened`, with `player` and `coins`.
 
 With `--json`, a standing has `player`, `owes` and `holds`. `debts` prints a list of them as
 `debts`, and `total`. The others print the standing with `entries`, `collected` or `waived`. An
@@ -256,9 +259,9 @@ histories still cost more than in step with their length, at worst by its square
   alone. They're mixed ever finer, and an event moves each piece. Three players can do that with
   gifts: 16,000 random ones took 0.4 seconds, and 64,000 took 6.
 - **Two players who sell one item back and forth at changing prices** are such a case, since the
-  item is the third place that holds coins. Nearly every sale adds a piece. With 300,000 coins between
-  them, 16,000 sales took 6 seconds, 32,000 took 22, and 64,000 took 90. Every command pays that,
-  even for a bystander. At a fixed price, 100,000 sales take under a second.
+  item is the third place that holds coins. Nearly every sale adds a piece. With 300,000 coins
+  between them, 16,000 sales took 6 seconds, 32,000 took 22, and 64,000 took 90. Every command pays
+  that, even for a bystander. At a fixed price, 100,000 sales take under a second.
 - **An item with many ingredients that's traded often,** in time and memory, as each trade moves the
   coins in all of them. 1,000 trades of an item that was upgraded 1,000 times took 220 MB.
 - **Many reversals that share a long trail,** in time and memory, as when many purchases paid for
@@ -343,3 +346,8 @@ These are only tested, mostly by random games against a model that follows each 
   from an earlier version (src/golden) still does.
 - That the command records a reversal once, collects no coin twice and keeps all that the game
   wrote, despite runs at the same time, events that come meanwhile, crashes and power cuts.
+- That no command calls a line damaged if the game finishes writing it within a second.
+- That the repair of an unfinished write takes or waives its coins once, wherever the write stopped.
+  And that the repair of a late event leaves the history agreeing with the game, however much of the
+  plan had been carried out.
+- That many reversals of an often sold and upgraded item take seconds.

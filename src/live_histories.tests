@@ -318,3 +318,24 @@ test "a last line that stays cut short is refused, and so is one that an event t
     expect run_during_write(command, 20, 2s) == refused_at(5, "must be JSON, but ends too soon")
   })
 }
+
+test "a whole last line counts without its newline, and a piece after it is refused"
+    with scenarios {
+  lines: List<Str> = [
+    `{"type":"purchase","purchase":"p1","player":"ann","coins":100}`,
+    `{"type":"spend","player":"ann","coins":100}`,
+    `{"type":"grant","player":"ann","coins":40}`,
+    `{"type":"reversal","purchase":"p1"}`,
+  ]
+
+  with_history(() => {
+    write_file("live", lines.join("\n"))
+    expect run_command("reverse live p1").stdout.starts_with("Already reversed.")
+    expect run_command("collect live ann") == CommandResult {
+      stdout: "Collected. Remove 40 coins from ann.\nann owes 60 coins and holds 0.\n",
+    }
+
+    write_file("live", lines.join("\n") + "\n" + `{"type":"grant","player":"zed","coi`)
+    expect run_command("statement live ann") == refused_at(5, "must be JSON, but ends too soon")
+  })
+}

@@ -1,6 +1,6 @@
 #!/bin/sh
-# A sword is upgraded with many one-coin purchases and resold, and those are reversed. Such a history
-# takes seconds if its time grows by the square, and minutes if by the cube.
+# Histories of items that are often resold, which take seconds if their time grows by the square,
+# and minutes if by the cube. In most, one-coin purchases upgrade a sword, and are then reversed.
 set -eu
 
 size=${SIZE:-2000}
