@@ -8,7 +8,9 @@ import ./plans { Plan, Revocation, Shortfall }
 pub fn explain(ledger: Ledger, plan: Plan) -> Text {
   var lines: List<Text> = ["Purchase {plan.purchase} gave {plan.payer} {coins(plan.coins)}."]
   if not plan.bad_faith.is_empty() {
-    lines.push("The publisher found bad faith by {listed(plan.bad_faith.map(id => Text(id)))}.")
+    lines.push(
+      "The publisher found bad faith by {join_with_and(plan.bad_faith.map(id => Text(id)))}."
+    )
   }
 
   trail = plan.trail.map(number => "Event {number}: {tell(ledger, ledger.events[number - 1])}.")
@@ -132,10 +134,10 @@ fn label(ledger: Ledger, item: Str) -> Text {
 fn goods(ledger: Ledger, count: Int, items: [Id]) -> Text {
   var parts = items.map(item => label(ledger, item))
   if count > 0 { parts.push(coins(count)) }
-  listed(parts)
+  join_with_and(parts)
 }
 
-fn listed(parts: [Text]) -> Text {
+fn join_with_and(parts: [Text]) -> Text {
   last = parts.last() else return "nothing"
   if parts.size == 1 { last } else { "{parts[..parts.size - 1].join(", ")} and {last}" }
 }

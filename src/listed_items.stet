@@ -1,5 +1,9 @@
-// A reversal never leaves ranked gear in play. This says so without the rules in rules.stet, and
-// then shows that those rules see to it. Nothing here is ever run.
+// Neither `gifts` nor `min_percent` saves a listed item that a player holds by itself. This says so
+// without the rules in rules.stet, and then shows that those rules see to it. Nothing here is ever
+// run.
+//
+// A listed item can still stay in play. It may have been traded for in good faith, be inside an
+// unlisted item that's kept, or have no tainted coins outside its exempt or traded-for ingredients.
 import ./cases { Case }
 import ./coins { Source }
 import ./economy { Item }

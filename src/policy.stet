@@ -13,8 +13,8 @@ pub data Policy {
   // Kinds of item that are never taken back, such as a season pass.
   exempt_kinds: List<Text> = [],
 
-  // Kinds of item that neither `gifts` nor `min_percent` saves, such as ranked gear. The same goes
-  // for their ingredients.
+  // An item of one of these kinds is *listed*, unless the kind is exempt too. A listed item and its
+  // ingredients at any depth are *within listed*, and neither `gifts` nor `min_percent` saves them.
   always_revoke_kinds: List<Text> = [],
 
   // An item is only revoked if that recovers at least this share of its value.
@@ -29,14 +29,14 @@ pub data Policy {
 
 pub Policy is Json
 
-pub fn Policy.always_revokes(self, kind: Text) -> Bool {
+pub fn Policy.lists_kind(self, kind: Text) -> Bool {
   @always_revoke_kinds.has(kind) and not @exempt_kinds.has(kind)
 }
 
-pub fn Policy.is_worth_revoking(self, recovered: Int, value: Int) -> Bool {
-  claim result == (recovered > 0 and recovered * 100 >= value * @min_percent)
+pub fn Policy.is_worth_revoking(self, recovered: Int, value: Int, within_listed: Bool) -> Bool {
+  claim result == (recovered > 0 and (within_listed or recovered * 100 >= value * @min_percent))
 
-  recovered > 0 and i128(recovered) * 100 >= i128(value) * i128(@min_percent)
+  recovered > 0 and (within_listed or i128(recovered) * 100 >= i128(value) * i128(@min_percent))
 }
 
 // Returns how much of the coins that couldn't be recovered becomes a debt.

@@ -34,7 +34,8 @@ pub spec fn limits_debt(plan: Plan, policy: Policy) -> Bool {
 }
 
 // The plan takes no item that was traded for in good faith or is exempt, even as an ingredient, and
-// no gift that the policy leaves alone. It leaves none that's listed or is in a listed item.
+// no gift that the policy leaves alone. Being a gift doesn't protect a listed item or what's in it.
+// This only says what a plan mustn't take. `takes_listed_items` says which listed items it must.
 pub spec fn spares_the_protected(plan: Plan, items: Map<Text, Item>, case: Case) -> Bool {
   (every each in plan.revocations { not is_protected(items, case, each.player, each.item) })
     and every each in plan.removals { not keeps_gifts(case, each.player) }

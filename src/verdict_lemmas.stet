@@ -8,8 +8,13 @@ spec fn is_ready_to_judge(items: Map<Text, Item>, ids: [Text]) -> Bool {
   }
 }
 
-spec fn marks_listed(strict: Set<Text>, items: Map<Text, Item>, case: Case, ids: [Text]) -> Bool {
-  every id in ids { strict.has(id) == is_within_listed(items, case, id) }
+spec fn marks_within_listed(
+  within_listed: Set<Text>,
+  items: Map<Text, Item>,
+  case: Case,
+  ids: [Text],
+) -> Bool {
+  every id in ids { within_listed.has(id) == is_within_listed(items, case, id) }
 }
 
 // Who would lose this item, if all that it's in were revoked.

@@ -33,12 +33,12 @@ pub fn judge_items(trace: Trace, items: Map<Text, Item>, case: Case) -> Map<Text
     others_gain_nothing(trace.source, items, case, affected, id)
   }
 
-  strict = within_listed(affected, items, case)
-  var verdicts = judge_holders(affected, strict, items, case)
+  within_listed = find_within_listed(affected, items, case)
+  var verdicts = judge_holders(affected, within_listed, items, case)
   spare_small_shares(
     edit verdicts,
     affected,
-    strict,
+    within_listed,
     tainted,
     items,
     case,
@@ -78,44 +78,43 @@ fn with_products(ids: [Text], items: Map<Text, Item>) -> List<Text> {
   found.keys().sorted_by(id => -(items.position(id) else panic("items are never forgotten")))
 }
 
-// Returns the items that are judged strictly, so that neither `gifts` nor `min_percent` saves them.
-// Each is of a kind that's always revoked, or is inside one at any depth.
-fn within_listed(affected: [Text], items: Map<Text, Item>, case: Case) -> Set<Text> {
+// Returns those of these items that are listed, or are inside a listed one at any depth.
+fn find_within_listed(affected: [Text], items: Map<Text, Item>, case: Case) -> Set<Text> {
   proved require is_nested(items) and is_ready_to_judge(items, affected)
-  claim marks_listed(result, items, case, affected)
+  claim marks_within_listed(result, items, case, affected)
 
-  var strict = Set<Text>()
+  var within_listed = Set<Text>()
   if case.reversal.policy.always_revoke_kinds.is_empty() {
     prove every id in affected { not is_within_listed(items, case, id) } by {
       empty_list_covers_nothing(items, case, id)
     }
 
-    return strict
+    return within_listed
   }
 
   for at, id in affected {
-    invariant every done in strict { affected[..at].has(done) }
-    invariant marks_listed(strict, items, case, affected[..at])
+    invariant every done in within_listed { affected[..at].has(done) }
+    invariant marks_within_listed(within_listed, items, case, affected[..at])
 
     item = items[id]
-    if case.reversal.policy.always_revokes(item.kind)
-        or (item.product() is some(product) and strict.has(product)) {
-      strict.add(id)
+    if case.reversal.policy.lists_kind(item.kind)
+        or (item.product() is some(product) and within_listed.has(product)) {
+      within_listed.add(id)
     }
   }
 
-  strict
+  within_listed
 }
 
 // Judges each item by what it is and who has it, and by the verdict on what it's in.
 fn judge_holders(
   affected: [Text],
-  strict: Set<Text>,
+  within_listed: Set<Text>,
   items: Map<Text, Item>,
   case: Case,
 ) -> Map<Text, Verdict> {
   proved require is_nested(items) and is_ready_to_judge(items, affected)
-  proved require marks_listed(strict, items, case, affected)
+  proved require marks_within_listed(within_listed, items, case, affected)
   claim result.keys() == affected
   claim every id in affected { loser_of(result, id) == liable_holder(items, case, id) }
 
@@ -129,9 +128,9 @@ fn judge_holders(
     proof nesting_of(items, id)
     item = items[id]
     verdict = match item.state {
-      :held(player) => judge_held(id, item, player, strict.has(id), case)
+      :held(player) => judge_held(id, item, player, within_listed.has(id), case)
       :inside(product) => match verdicts[product] {
-        :revoke(player) => judge_held(id, item, player, strict.has(id), case)
+        :revoke(player) => judge_held(id, item, player, within_listed.has(id), case)
         :keep(cause) => :keep(cause)
       }
       :consumed(player) => keep(:consumed, player, id)
@@ -149,14 +148,15 @@ fn judge_holders(
 fn spare_small_shares(
   edit verdicts: Map<Text, Verdict>,
   affected: [Text],
-  strict: Set<Text>,
+  within_listed: Set<Text>,
   tainted: Map<Text, Int>,
   items: Map<Text, Item>,
   case: Case,
   source: ProofOnly<Source>,
 ) {
   proved require is_nested(items) and is_ready_to_judge(items, affected)
-  proved require verdicts.keys() == affected and marks_listed(strict, items, case, affected)
+  proved require verdicts.keys() == affected
+    and marks_within_listed(within_listed, items, case, affected)
   proved require every id in affected { loser_of(verdicts, id) == liable_holder(items, case, id) }
   proved require every id: Text {
     (tainted.get(id) else 0) == tainted_in(source, case, :item(id))
@@ -201,13 +201,7 @@ fn spare_small_shares(
     :revoke(player) = verdicts[id] else continue
     proof all_parts_are_done(source, items, case, affected, at)
     coins = recoverable.get(id) else 0
-    is_worth_it = if strict.has(id) {
-      coins > 0
-    } else {
-      case.reversal.policy.is_worth_revoking(coins, items[id].value)
-    }
-
-    if not is_worth_it {
+    if not case.reversal.policy.is_worth_revoking(coins, items[id].value, within_listed.has(id)) {
       verdicts[id] = keep(:small_share, player, id)
     } else if items[id].product() is some(product) {
       recoverable.get_or_insert(product, 0) += coins
@@ -254,12 +248,12 @@ fn spare_ingredients(
 }
 
 // Judges an item by what it is and who has it, whatever its share of tainted coins.
-fn judge_held(id: Str, item: Item, player: Str, is_strict: Bool, case: Case) -> Verdict {
+fn judge_held(id: Str, item: Item, player: Str, within_listed: Bool, case: Case) -> Verdict {
   if item.traders.has(player) and case.is_in_good_faith(player) {
     return keep(:traded_for, player, id)
   }
 
-  if not is_strict and case.leaves_gifts_with(player) { return keep(:gift_kept, player, id) }
+  if not within_listed and case.leaves_gifts_with(player) { return keep(:gift_kept, player, id) }
   if case.reversal.policy.exempt_kinds.has(item.kind) { return keep(:exempt, player, id) }
   :revoke(player)
 }

@@ -54,7 +54,7 @@ history '
   for (i = 1; i < n; i++) craft("ann", "i" i, "i" (i - 1), 1)'
 expect_account "0 removed + $events revoked + 0 debt + 0 written off = $events coins"
 
-# One tainted coin is at the bottom of such an item, which is then made ranked gear and given away.
+# One tainted coin is at the bottom of such an item, which is then made a listed one and given away.
 history '
   purchase("p0", "ann", 1); simple("grant", "ann", n); craft("ann", "i0", "", 1)
   for (i = 1; i < n; i++) craft("ann", "i" i, "i" (i - 1), 1)'
