@@ -90,7 +90,7 @@ spec fn Ledger.is_plan_for(self, reversal: Reversal, plan: Plan) -> Bool {
   payment = @payments.get(reversal.purchase) else return false
   source = @economy.mint.sources.get(payment.source) else return false
   plan.coins == payment.coins
-    and is_right(plan, source, @economy.items, Case { payer: payment.payer, reversal })
+    and is_right(plan, source, @economy.items, Case.new(payment.payer, reversal))
 }
 
 // If the reversal says what it took, the plan takes just that.
@@ -109,9 +109,9 @@ spec fn Ledger.has_reversed(self, earlier: Ledger, reversal: Reversal) -> Bool {
     and moves_balances(plan, before, after)
     and moves_items(plan.revocations, before.items, after.items)
     and keeps_other_items(plan.revocations, before.items, after.items)
-    and keeps_clean_coins(payment.source, Case { payer: payment.payer, reversal }, before, after)
+    and keeps_clean_coins(payment.source, Case.new(payment.payer, reversal), before, after)
     and spares_traders(reversal, before.items, after.items)
-    and @owes_again(earlier, payment.source, Case { payer: payment.payer, reversal })
+    and @owes_again(earlier, payment.source, Case.new(payment.payer, reversal))
 }
 
 pub fn Ledger.new() -> Ledger {
@@ -286,7 +286,7 @@ fn Ledger.add_reversal(edit self, reversal: Reversal) {
     old @economy.items,
     @economy.items,
   )
-  spec case = Case { payer: decision.plan.payer, reversal }
+  spec case = Case.new(decision.plan.payer, reversal)
   proof coins_follow_the_plan(
     decision.plan.revocations,
     source,
@@ -326,7 +326,7 @@ fn Ledger.decide(self, reversal: Reversal) -> planner.Decision {
     @payments.get(reversal.purchase) is some(paid)
       and @economy.mint.sources.get(paid.source) is some(source)
       and is_recovered_by(result.plan, source, result.recovered, @economy.items)
-      and are_within_reach(source, result.recovered, Case { payer: paid.payer, reversal })
+      and are_within_reach(source, result.recovered, Case.new(paid.payer, reversal))
   }
 
   payment = @payments.get(reversal.purchase) else fail Refusal.unknown_purchase(reversal.purchase)
@@ -334,6 +334,6 @@ fn Ledger.decide(self, reversal: Reversal) -> planner.Decision {
   // A misspelled name would quietly protect the player that it was meant for.
   for player in reversal.bad_faith { @check_player(player) }
 
-  case = Case { payer: payment.payer, reversal }
+  case = Case.new(payment.payer, reversal)
   planner.decide(@economy.mint.sources[payment.source], @economy.items, @economy.lineages, case)
 }

@@ -25,13 +25,11 @@ pub spec fn Trace.follows(self, source: Source, case: Case) -> Bool {
 pub fn Trace.new(source: Source, case: Case) -> Trace {
   claim result.follows(source, case)
 
-  // There can be far more sales than events, so the list isn't searched for each.
-  named = Set.of(case.reversal.bad_faith)
   var protectors = List<Text?>()
   for sale, _ in source.routes.sales {
     if sale.previous is some(previous) and protectors[previous] is some(earlier) {
       protectors.push(earlier)
-    } else if sale.player != case.payer and not named.has(sale.player) {
+    } else if sale.player != case.payer and case.is_in_good_faith(sale.player) {
       protectors.push(sale.player)
     } else {
       protectors.push(none)
