@@ -9,10 +9,6 @@ pub fn Ledger.standing(self, player: Str) -> Standing {
   @standing_of(player)
 }
 
-fn Ledger.check_player(self, player: Str) {
-  if not @economy.has_player(player) { fail Refusal.unknown_player(player) }
-}
-
 fn Ledger.standing_of(self, player: Str) -> Standing {
   Standing { player, owes: @book.owed_by(player), holds: @balance(player) }
 }

@@ -197,7 +197,8 @@ fn add_item(edit items: Map<Text, Item>, edit lineages: Lineages, craft: Craft, 
   proved require holds_all(items, craft.player, craft.ingredients)
   claim is_nested(items) and same_traders(old items, items) and same_parcels(old items, items)
   claim every id: Text {
-    worth_of(items, id) == if id == craft.item { Int(craft.coins) } else { worth_of(old items, id) }
+    own_cost_of(items, id)
+      == if id == craft.item { Int(craft.coins) } else { own_cost_of(old items, id) }
   }
 
   dearest = craft.ingredients.max_by(ingredient => items[ingredient].value)

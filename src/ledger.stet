@@ -141,6 +141,10 @@ pub fn Ledger.is_reversed(self, purchase: Str) -> Bool { @plans.has(purchase) }
 // The plan by which a purchase was reversed, if it has been.
 pub fn Ledger.plan_of(self, purchase: Str) -> read Plan? { @plans.get(purchase) }
 
+fn Ledger.check_player(self, player: Str) {
+  if not @economy.has_player(player) { fail Refusal.unknown_player(player) }
+}
+
 // Adds the next event of the history, or refuses it if it can't have happened.
 pub fn Ledger.record(edit self, take event: Event) {
   claim succeeds == (old self).allows(old event)

@@ -7,7 +7,7 @@ pub spec fn Economy.is_sound(self) -> Bool {
   is_nested(@items)
     and @is_filed()
     and is_at_rest(@mint)
-    and every id: Text { @coins_in_item(id) == worth_of(@items, id) }
+    and every id: Text { @coins_in_item(id) == own_cost_of(@items, id) }
 }
 
 // Each wallet and item lists just the parcels that are in it, and each balance is what they add up
@@ -30,8 +30,8 @@ pub spec fn Economy.balance_of(self, player: Text) -> Int { @wallets.get(player)
 
 spec fn Economy.coins_in_item(self, id: Text) -> Int { @mint.coins_at(:at(:item(id))) }
 
-// How many coins should be in an item, not counting its ingredients.
-spec fn worth_of(items: Map<Text, Item>, id: Text) -> Int {
+// How many coins should be in an item itself. Unlike its worth, that leaves out its ingredients.
+spec fn own_cost_of(items: Map<Text, Item>, id: Text) -> Int {
   if is_intact(items, id) { items[id].cost } else { 0 }
 }
 

@@ -24,10 +24,10 @@ pub fn Economy.trade(edit self, trade: Trade, event: Int) {
   proof stays_nested(old @items, @items)
   var second_goods = @empty_out(second, first.player)
   even = min(first_goods.value(), second_goods.value())
-  var first_payment = @set_aside(edit first_goods, even)
-  var second_payment = @set_aside(edit second_goods, even)
-  @refill(edit first_goods, edit second_payment, event)
-  @refill(edit second_goods, edit first_payment, event)
+  var first_price = @set_aside(edit first_goods, even)
+  var second_price = @set_aside(edit second_goods, even)
+  @refill(edit first_goods, edit second_price, event)
+  @refill(edit second_goods, edit first_price, event)
 
   @hand_over(first.items, second.player, event)
   @hand_over(second.items, first.player, event)
@@ -39,7 +39,7 @@ data Goods { giver: Text, parcels: Deque<ParcelId>, slots: List<Slot> }
 data Slot { place: Place, coins: Int }
 
 // The part of one side's parcels that pays for the other side.
-data Payment { payer: Text, parcels: Deque<ParcelId>, coins: Int }
+data Price { payer: Text, parcels: Deque<ParcelId>, coins: Int }
 
 fn Goods.value(self) -> Int { @slots.sum(slot => slot.coins) }
 
@@ -50,7 +50,7 @@ fn Economy.empty_out(edit self, side: Side, receiver: Str) -> Goods {
   proved require @is_filed() and @mint.coins_at(offer) == 0
   proved require @balance_of(side.player) >= side.coins
   proved require every id: Text {
-    owner_of(@items, id) != side.player or @coins_in_item(id) == worth_of(@items, id)
+    owner_of(@items, id) != side.player or @coins_in_item(id) == own_cost_of(@items, id)
   }
 
   claim same_states(old @items, @items) and @is_filed()
@@ -136,7 +136,7 @@ fn with_ingredients(ids: [Id], items: Map<Text, Item>, owner: ProofOnly<Text>) -
   found
 }
 
-fn Economy.set_aside(edit self, edit goods: Goods, coins: Int) -> Payment {
+fn Economy.set_aside(edit self, edit goods: Goods, coins: Int) -> Price {
   spec from = Spot.offered((old goods).giver)
   spec to = Spot.paid((old goods).giver)
   proved require @is_filed() and 0 <= coins <= @mint.coins_at(from)
@@ -149,33 +149,33 @@ fn Economy.set_aside(edit self, edit goods: Goods, coins: Int) -> Payment {
   claim transfers(old @mint, @mint, from, to, coins)
 
   parcels = @mint.take_front(edit goods.parcels, coins, proof_only(from), proof_only(to))
-  Payment { payer: goods.giver, parcels: Deque.of(parcels), coins }
+  Price { payer: goods.giver, parcels: Deque.of(parcels), coins }
 }
 
 // Fills the goods with what their receiver paid, and then with the surplus that's left of their
 // own.
-fn Economy.refill(edit self, edit goods: Goods, edit payment: Payment, event: Int) {
+fn Economy.refill(edit self, edit goods: Goods, edit price: Price, event: Int) {
   spec offer = Spot.offered((old goods).giver)
-  spec price = Spot.paid((old payment).payer)
+  spec paid = Spot.paid((old price).payer)
   proved require @is_filed() and are_valid(goods.slots) and @mint.coins_at(:in_hand) == 0
   proved require @mint.is_listing(goods.parcels.items(), offer)
-  proved require @mint.is_listing(payment.parcels.items(), price)
-  proved require @mint.coins_at(price) == payment.coins
-  proved require @mint.coins_at(offer) + payment.coins == goods.slots.sum(slot => slot.coins)
+  proved require @mint.is_listing(price.parcels.items(), paid)
+  proved require @mint.coins_at(paid) == price.coins
+  proved require @mint.coins_at(offer) + price.coins == goods.slots.sum(slot => slot.coins)
   claim same_states(old @items, @items) and @is_filed()
-  claim @mint.coins_at(offer) == 0 and @mint.coins_at(price) == 0
-  claim leaves_in_transit(old @mint, @mint, [offer, price])
+  claim @mint.coins_at(offer) == 0 and @mint.coins_at(paid) == 0
+  claim leaves_in_transit(old @mint, @mint, [offer, paid])
   claim every id: Text {
     @coins_in_item(id) == (old self).coins_in_item(id) + room_in((old goods).slots, id)
   }
 
-  var unused = payment.coins
+  var unused = price.coins
   for at, slot in goods.slots {
     invariant @mint.is_listing(goods.parcels.items(), offer)
-      and @mint.is_listing(payment.parcels.items(), price)
-    invariant @mint.coins_at(price) == unused >= 0
+      and @mint.is_listing(price.parcels.items(), paid)
+    invariant @mint.coins_at(paid) == unused >= 0
     invariant @mint.coins_at(offer) + unused == goods.slots[at..].sum(each => each.coins)
-    invariant leaves_in_transit(old @mint, @mint, [offer, price])
+    invariant leaves_in_transit(old @mint, @mint, [offer, paid])
 
     // Each item gets back as many coins as were taken out of it.
     invariant every id: Text {
@@ -186,11 +186,11 @@ fn Economy.refill(edit self, edit goods: Goods, edit payment: Payment, event: In
     covered = min(slot.coins, unused)
     unused -= covered
     if covered > 0 {
-      @pour(edit payment.parcels, covered, Move { event, to: slot.place }, proof_only(price))
+      @pour(edit price.parcels, covered, Move { event, to: slot.place }, proof_only(paid))
     }
 
     if covered < slot.coins {
-      move = Move { event, to: slot.place, traded_to: payment.payer }
+      move = Move { event, to: slot.place, traded_to: price.payer }
       @pour(edit goods.parcels, slot.coins - covered, move, proof_only(offer))
     }
   }
