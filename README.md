@@ -245,7 +245,7 @@ fn main() {
 ```
 
 A ledger also has `debts()`, `statement(player)`, `collect(player)`, `waive(player, coins)` and
-`standing(player)`, whose results are in src/debts.stet. Each `statement` reads all the events.
+`standing(player)`, whose results are in src/standings.stet. Each `statement` reads all the events.
 
 A ledger lives in memory, and `ledger.events` is all that's needed to build it again. Each reversal
 in it has `taken`, which `record` checks. A million events took 1 to 8 seconds and 0.7 to 2.4 GB. Two
@@ -324,7 +324,7 @@ Proved of every event (src/ledger.stet):
 - Every coin is in one place. Each balance is the coins in that wallet, and each item that isn't
   revoked holds as many as it cost.
 
-Proved of debts (src/debtors.stet):
+Proved of debts (src/ledger_debts.stet):
 - A player owes exactly the debts and reopenings in the reversals' plans, less their repayments and
   waivers, and never less than 0. A standing gives that and their balance.
 - A repayment or a waiver is refused just if it's more than they owe, or a repayment more than they

@@ -1,7 +1,7 @@
 // What the commands about debts print, in words or as JSON.
 import json { Json }
-import ./debts { Debtors, Entry, Settlement, Standing, Statement }
 import ./explanations { coins, paragraph }
+import ./standings { Debtors, Entry, Settlement, Standing, Statement }
 
 pub type DebtReport =
   | debtors(Debtors)
@@ -16,7 +16,7 @@ pub fn DebtReport.render(self, as_json: Bool) -> Text {
 fn DebtReport.lines(self) -> List<Text> {
   match self {
     :debtors(debtors) =>
-      debtors.debts.map(each => tell_standing(each)) + ["Total owed: {coins(debtors.total)}."]
+      debtors.standings.map(each => tell_standing(each)) + ["Total owed: {coins(debtors.total)}."]
     :statement(statement) =>
       statement.entries.map(each => tell_entry(each)) + [tell_standing(statement.standing)]
     :collected(done) => [tell_collected(done), tell_standing(done.standing)]

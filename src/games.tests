@@ -2,7 +2,6 @@
 // events have a slip in them, so that they can't have happened.
 import random { Rng }
 import ./circulations { circulation }
-import ./debts { Debtors, Standing, Statement }
 import ./events { Buy, Craft, Event, Gift, Id, Refusal, Reversal, Side }
 import ./explanations { explain }
 import ./histories {
@@ -13,6 +12,7 @@ import ./ledger { Ledger, Outcome }
 import ./model { Model }
 import ./plans { Plan, Reason, Removal, Reopening, Taken }
 import ./policy { GiftRule, Percent, Policy }
+import ./standings { Debtors, Standing, Statement }
 
 const players: List<Id> = ["ann", "bob", "cy"]
 const kinds: List<Id> = ["pass", "blade", "blade", "gear", "gear"]
@@ -83,18 +83,18 @@ fn Game.take_turn(edit self, event: Event) {
 }
 
 fn Game.check_debts(self) {
-  var debts = List<Standing>()
+  var standings = List<Standing>()
   for player in players {
     standing = Standing { player, owes: @model.owes(player), holds: @model.balance(player) }
     expect @ledger.statement(player) == Statement { standing, entries: @model.statement(player) }
 
     // The players come by name, so each goes after all who owe as much.
     if standing.owes > 0 {
-      debts.insert(debts.count(each => each.owes >= standing.owes), standing)
+      standings.insert(standings.count(each => each.owes >= standing.owes), standing)
     }
   }
 
-  expect @ledger.debts() == Debtors { debts, total: players.sum(player => @model.owes(player)) }
+  expect @ledger.debts() == Debtors { standings, total: players.sum(player => @model.owes(player)) }
 }
 
 fn Game.slips(edit self) -> Bool { @rng.below(16) == 0 }

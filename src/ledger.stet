@@ -1,10 +1,10 @@
 // The library's entry point. Record a game's events in a Ledger in the order that they happened,
 // and then ask it to reverse a purchase, or about a player's debt.
-part debtors
+part ledger_debts
 
 import ./cases { Case }
 import ./coins { is_empty_without_coins }
-import ./debts { Debtors, Debts, Entry, Settlement, Standing, Statement, charged_to }
+import ./debt_books { DebtBook, charged_to }
 import ./economy { Economy, holds, moves_repaid_coins, remembers, same_traders }
 import ./effects {
   coins_follow_the_plan, items_follow_the_plan, keeps_clean_coins, keeps_other_items,
@@ -15,6 +15,7 @@ import ./planner
 import ./plans { Plan, takes_the_same }
 import ./promises { are_within_reach, is_recovered_by, is_right }
 import ./rules { tainted_in }
+import ./standings { Debtors, Entry, Settlement, Standing, Statement }
 
 pub type Outcome = planned(Plan) | already_reversed
 
@@ -27,7 +28,7 @@ pub type Ledger {
   economy: Economy,
   payments: Map<Text, Payment>,
   plans: Map<Text, Plan>,
-  book: Debts,
+  debt_book: DebtBook,
 }
   claim @economy.is_sound()
   claim every _, payment in @payments {
@@ -35,7 +36,7 @@ pub type Ledger {
       and @economy.mint.sources[payment.source].coins == payment.coins
   }
 
-  claim every player: Text { @book.owed_by(player) == @owed_by_history(player) }
+  claim every player: Text { @debt_book.owed_by(player) == @owed_by_history(player) }
 
   // What a purchase granted never changes, and nor does who paid for it.
   claim every method {
@@ -115,7 +116,13 @@ spec fn Ledger.has_reversed(self, earlier: Ledger, reversal: Reversal) -> Bool {
 }
 
 pub fn Ledger.new() -> Ledger {
-  Ledger { events: [], economy: Economy.new(), payments: Map(), plans: Map(), book: Debts.new() }
+  Ledger {
+    events: [],
+    economy: Economy.new(),
+    payments: Map(),
+    plans: Map(),
+    debt_book: DebtBook.new(),
+  }
 }
 
 pub fn Ledger.balance(self, player: Str) -> Int {
@@ -209,13 +216,13 @@ pub fn Ledger.record(edit self, take event: Event) {
       return
     }
     :repayment(repayment) => {
-      @book.check_owed(repayment.player, repayment.coins)
+      @debt_book.check_owed(repayment.player, repayment.coins)
       @economy.repay(repayment, number)
-      @book.settle(repayment.player, repayment.coins)
+      @debt_book.settle(repayment.player, repayment.coins)
     }
     :waiver(waiver) => {
-      @book.check_owed(waiver.player, waiver.coins)
-      @book.settle(waiver.player, waiver.coins)
+      @debt_book.check_owed(waiver.player, waiver.coins)
+      @debt_book.settle(waiver.player, waiver.coins)
     }
   }
 
@@ -300,7 +307,7 @@ fn Ledger.add_reversal(edit self, reversal: Reversal) {
     @economy,
   )
 
-  @book.charge(decision.plan)
+  @debt_book.charge(decision.plan)
   @events.push(:reversal(recorded(reversal, decision.plan)))
   @plans[reversal.purchase] = decision.plan
 }

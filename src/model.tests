@@ -1,8 +1,8 @@
 // A slow, plain version of the rules, which shares no logic with the library. Every coin is a value
 // of its own, and an item holds its coins and its ingredients directly.
-import ./debts { Entry }
 import ./events { Event, Id, Refusal, Reversal, Side }
 import ./plans { Cause, Plan, Reason, Removal, Reopening, Revocation, Shortfall, Taken, Totals }
+import ./standings { Entry }
 
 // `purchase` is empty for a free coin. `steps` are the events that moved it, or an item that it
 // was in.

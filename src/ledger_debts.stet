@@ -1,5 +1,7 @@
-// What a ledger says about the players' debts, and how they're collected or waived.
+// The ledger's methods that report, collect and waive the players' debts.
 part of ledger
+
+import ./debt_books
 
 pub fn Ledger.standing(self, player: Str) -> Standing {
   claim succeeds == @economy.has_player(player)
@@ -10,7 +12,7 @@ pub fn Ledger.standing(self, player: Str) -> Standing {
 }
 
 fn Ledger.standing_of(self, player: Str) -> Standing {
-  Standing { player, owes: @book.owed_by(player), holds: @balance(player) }
+  Standing { player, owes: @debt_book.owed_by(player), holds: @balance(player) }
 }
 
 spec fn Ledger.is_standing_of(self, player: Text, standing: Standing) -> Bool {
@@ -56,17 +58,18 @@ fn charges(plan: Plan, player: Str, event: Int) -> List<Entry> {
 }
 
 pub fn Ledger.debts(self) -> Debtors {
-  claim every each in result.debts { each.owes > 0 and @is_standing_of(each.player, each) }
+  claim every each in result.standings { each.owes > 0 and @is_standing_of(each.player, each) }
   claim every player: Text {
-    @owed_by_history(player) == 0 or any each in result.debts { each.player == player }
+    @owed_by_history(player) == 0 or any each in result.standings { each.player == player }
   }
 
-  claim result.debts.all_distinct(each => each.player[..])
-  claim result.total == result.debts.sum(each => each.owes)
+  claim result.standings.all_distinct(each => each.player[..])
+  claim result.total == result.standings.sum(each => each.owes)
 
-  var debts = @book.owed.map((player, _) => @standing_of(player)).filter(each => each.owes > 0)
-  debts.sort_by(each => (-each.owes, each.player[..]))
-  Debtors { total: debts.sum(each => each.owes), debts }
+  var standings =
+    @debt_book.owed.map((player, _) => @standing_of(player)).filter(each => each.owes > 0)
+  standings.sort_by(each => (-each.owes, each.player[..]))
+  Debtors { total: standings.sum(each => each.owes), standings }
 }
 
 // Records a repayment of as much as the player both owes and holds, unless that's 0. The caller
@@ -111,8 +114,8 @@ pub fn Ledger.waive(edit self, player: Id, coins: SomeCoins) -> Settlement {
 // The payer owes again every tainted coin that they had repaid, on top of what they owed before.
 spec fn Ledger.owes_again(self, earlier: Ledger, source: Size, case: Case) -> Bool {
   coins = earlier.economy.mint.sources.get(source) else return false
-  @book.owed_by(case.payer)
-    >= earlier.book.owed_by(case.payer) + tainted_in(coins, case, :repaid(case.payer))
+  @debt_book.owed_by(case.payer)
+    >= earlier.debt_book.owed_by(case.payer) + tainted_in(coins, case, :repaid(case.payer))
 }
 
 // What a player should owe, going by the reversals' plans and the other events.

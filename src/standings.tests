@@ -34,7 +34,7 @@ test "the largest debt is listed first, and equal ones by name" {
   ledger = ledger_of(
     run_up("cy", "p1", 3) + run_up("bob", "p2", 9) + run_up("ann", "p3", 3) + run_up("Zed", "p4", 3)
   )
-  expect ledger.debts().debts.map(each => each.player) == ["bob", "Zed", "ann", "cy"]
+  expect ledger.debts().standings.map(each => each.player) == ["bob", "Zed", "ann", "cy"]
   expect ledger.debts().total == 18
 }
 
@@ -49,7 +49,7 @@ test "a waiver lowers a debt as far as 0, and takes no coins" {
   expect ledger.record(waiver("bob", 1)) fails :more_than_owed("bob", 0)
   ledger.record(waiver("ann", 20))
   expect ledger.standing("ann") == Standing { player: "ann", owes: 0, holds: 50 }
-  expect ledger.debts() == Debtors { debts: [], total: 0 }
+  expect ledger.debts() == Debtors { standings: [], total: 0 }
 }
 
 test "a repayment is refused if it's more than the player owes or holds" {
