@@ -1,10 +1,10 @@
 // The commands about what players owe.
 part of main
 
-fn list_debts(history: Path) -> DebtReport { :debtors(replay(read_history(history)).debts()) }
+fn list_debts(history: Path) -> DebtReport { :debtors(read_ledger(history).debts()) }
 
 fn statement(history: Path, player: Id) -> DebtReport {
-  :statement(replay(read_history(history)).statement(player))
+  :statement(read_ledger(history).statement(player))
 }
 
 // Runs take turns, so each collects only what the ones before it left owing.
@@ -15,7 +15,7 @@ fn collect(history: Path, player: Id) -> DebtReport {
 
   var turn = Turn.begin(history)
   settlement = turn.ledger.collect(player)
-  if settlement.coins > 0 { turn.add_last_event() } else { turn.add_nothing() }
+  if settlement.coins > 0 { turn.add_last_event() } else { turn.finish_earlier_write() }
   :collected(settlement)
 }
 

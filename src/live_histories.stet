@@ -2,25 +2,32 @@
 // lock on the file. The game takes none, so what it has added is looked for instead.
 part of main
 
+// The lock is let go before the replay, which can take seconds.
+fn read_ledger(path: Path) -> Ledger { replay(read_history(path)) }
+
 fn read_history(path: Path) -> List<u8> {
   file = io.open(path)
   file.lock(shared: true)  // Another run's line may be half written, or about to be withdrawn.
-  read_whole_lines(file)
+  read_waiting_for_last_line(file)
 }
 
 // The start of the game's write can be seen before its end, and looks just like a line that a crash
-// cut short. So such a line is given a second to be finished.
-fn read_whole_lines(file: io.File) -> List<u8> {
+// cut short. So such a line is given this long to be finished.
+const last_line_wait = 1s
+const poll_interval = 10ms
+
+// A last line that's still cut short after the wait is returned as it is, for `replay` to refuse.
+fn read_waiting_for_last_line(file: io.File) -> List<u8> {
   var history = file.read_all()
   if not is_cut_short(history) or file.stat().kind is not :file { return history }
-  for _ in 0..100 {
+  for _ in 0..last_line_wait.ms() / poll_interval.ms() {
     added = read_from(file, history.size)
     if added.find('\n') is some(end) {
       history.extend(added[..end + 1])
       break
     }
 
-    if Timer.sleep(10ms) is not :woke { break }
+    if Timer.sleep(poll_interval) is not :woke { break }
   }
 
   history
@@ -42,7 +49,7 @@ fn Turn.begin(path: Path) -> Turn {
   file = io.open_to_write(path, create: false)
   if file.stat().kind is not :file { fail file.error(:not_file) }
   file.lock()
-  seen = read_whole_lines(file)
+  seen = read_waiting_for_last_line(file)
   ledger = replay(seen)
 
   // A replay can take seconds, and a busy game is never quiet for so long.
@@ -73,9 +80,9 @@ fn Turn.add_last_event(edit self) {
   }
 }
 
-// Finishes what an earlier run may have left undone. It may have been killed before its line
-// reached the disk, or have had no room for the newline, which the game's next event needs.
-fn Turn.add_nothing(edit self) {
+// For a run that has no event to add. An earlier one may have been killed before its line reached
+// the disk, or have had no room for the newline, which the game's next event needs.
+fn Turn.finish_earlier_write(edit self) {
   if not ends_mid_line(@seen) { return @file.sync() }
   @append("\n")
   @confirm("\n")

@@ -63,7 +63,7 @@ fn read_reversal(purchase: Id, terms: Terms) -> Reversal {
 }
 
 fn preview(history: Path, reversal: Reversal) -> Report {
-  ledger = replay(read_history(history))
+  ledger = read_ledger(history)
   Report.of_outcome(ledger, ledger.preview(reversal), :preview)
 }
 
@@ -74,14 +74,14 @@ fn reverse(history: Path, reversal: Reversal) -> Report {
   outcome = turn.ledger.reverse(reversal)
   match outcome {
     :planned(_) => turn.add_last_event()
-    :already_reversed => turn.add_nothing()
+    :already_reversed => turn.finish_earlier_write()
   }
 
   Report.of_outcome(turn.ledger, outcome, :reversed)
 }
 
 fn show(history: Path, purchase: Id) -> Report {
-  ledger = replay(read_history(history))
+  ledger = read_ledger(history)
   plan = ledger.plan_of(purchase) else fail NotReversed { purchase }
   Report.of_plan(ledger, plan, :earlier)
 }
