@@ -1,6 +1,6 @@
 // Reads and writes a history as JSON Lines: one event on each line, oldest first.
 import json
-import ./events { Event }
+import ./events { Event, Reversal }
 import ./ledger { Ledger }
 
 pub data BadLine { number: Int, problem: Text }
@@ -35,10 +35,19 @@ pub fn record_lines(edit ledger: Ledger, lines: [u8]) {
 // Returns what to add to the history, so that it ends with this event. `mark` is white space to end
 // its line with.
 pub fn line_after(history: [u8], event: Event, mark: Str = "") -> List<u8> {
-  // A build from before this field would refuse the line, so it's only written where it's used. A
-  // name can't match this, since its quotes are escaped.
-  line = json.encode(event).replace(`,"always_revoke_kinds":[]`, "")
-  concat([if ends_mid_line(history) { "\n" } else { "" }, line, mark, "\n"])
+  concat([if ends_mid_line(history) { "\n" } else { "" }, line_of(event), mark, "\n"])
+}
+
+// The event's own JSON, except that a reversal has its policy's written form.
+fn line_of(event: Event) -> Text {
+  :reversal(Reversal { purchase, policy, bad_faith, taken }) = event else return json.encode(event)
+  var line = json.object()
+    .put("type", "reversal")
+    .put("purchase", purchase)
+    .put("policy", policy.written())
+    .put("bad_faith", bad_faith)
+  if taken is some(recorded) { line = line.put("taken", recorded) }
+  line.finish()
 }
 
 pub fn ends_mid_line(history: [u8]) -> Bool {

@@ -1,5 +1,4 @@
 import random
-import ./events { Reversal }
 import ./explanations { explain }
 import ./games { in_order, play, play_in_debt }
 import ./histories { give_coins, grant, spend, totals }
@@ -109,6 +108,14 @@ test "a reversal's line has the kinds that are always revoked only if there are 
   policy = Policy { always_revoke_kinds: ["Bow", `,"always_revoke_kinds":[]`] }
   history = with_event(bought, :reversal(Reversal { purchase: "p1", policy }))
   expect replay(history).events[1] is :reversal(read_back) and read_back.policy == policy
+}
+
+test "a reversal's line is its JSON, less an empty list of kinds that are always revoked" (
+  reversal: Reversal,
+) {
+  event = Event.reversal(reversal)
+  line = json.encode(event).replace(`,"always_revoke_kinds":[]`, "")
+  expect line_after("", event).utf8() == "{line}\n"
 }
 
 test "a damaged history is read or refused, and never panics" (

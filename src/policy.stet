@@ -29,6 +29,26 @@ pub data Policy {
 
 pub Policy is Json
 
+// A policy as it's written in a history. An empty `always_revoke_kinds` is left out, since a build
+// from before that field would refuse the line. It's a type of its own because `omits_defaults` on
+// Policy would leave out the other defaults too.
+pub data WrittenPolicy {
+  gifts: GiftRule,
+  exempt_kinds: List<Text>,
+  always_revoke_kinds: List<Text> = [],
+  min_percent: Percent,
+  write_off_up_to: Coins,
+  max_debt: Coins? = none,
+}
+
+pub WrittenPolicy is Json { omits_defaults = true }
+
+pub fn Policy.written(self) -> WrittenPolicy {
+  // The pattern stops compiling if Policy gets a field that isn't written.
+  Policy { gifts, exempt_kinds, always_revoke_kinds, min_percent, write_off_up_to, max_debt } = self
+  WrittenPolicy { gifts, exempt_kinds, always_revoke_kinds, min_percent, write_off_up_to, max_debt }
+}
+
 pub fn Policy.lists_kind(self, kind: Text) -> Bool {
   @always_revoke_kinds.has(kind) and not @exempt_kinds.has(kind)
 }
