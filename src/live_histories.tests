@@ -3,33 +3,16 @@ import tasks
 import server/scenarios {
   CommandResult, main_host, power_loss, read_file, run_command, set_disk_fault, write_file,
 }
-
-// Ann owes 80 coins, and holds the 50 of p1.
-const start = """
-  \{"type":"purchase","purchase":"p0","player":"ann","coins":80}
-  \{"type":"spend","player":"ann","coins":80}
-  \{"type":"reversal","purchase":"p0"}
-  \{"type":"purchase","purchase":"p1","player":"ann","coins":50}
-
-  """
+import ./command_tests/helpers { GameLog, contents, in_debt, refused_at, with_history }
 
 const news = `{"type":"grant","player":"zed","coins":1}` + "\n"
 
-fn with_history(scene: fn()) {
-  files: [(Str, [u8])] = [("live", start)]
-  scenarios.run(main, autostart: false, files: files, scene)
-}
-
-fn contents() -> Text { read_file("live") else panic("the scene began with it") }
-
-fn game_adds(text: Str) { write_file("live", contents() + text) }
-
-// Returns the line that a command adds to `start`.
+// Returns the line that a command adds to `in_debt`.
 fn line_from(command: Str) -> Text {
-  write_file("live", start)
+  write_file("game", in_debt)
   expect run_command(command).exit_code == 0
-  line: Text = contents().trim_prefix(start)
-  write_file("live", start)
+  line: Text = contents().trim_prefix(in_debt)
+  write_file("game", in_debt)
   line
 }
 
@@ -44,28 +27,28 @@ fn run_with_room(command: Str, bytes: Int) -> CommandResult {
 test "a line that lost only its newline counts, and the next run ends it" with scenarios {
   (command, again) = each(
     (
-      "reverse live p1",
+      "reverse game p1",
       "Already reversed. Nothing more is taken. Use show to see the earlier plan.\n",
     ),
-    ("collect live ann", "Nothing to collect.\nann owes 30 coins and holds 0.\n"),
+    ("collect game ann", "Nothing to collect.\nann owes 30 coins and holds 0.\n"),
   )
-  with_history(() => {
+  with_history(in_debt, () => {
     line = line_from(command)
     expect run_with_room(command, line.size - 1) is CommandResult { exit_code: 2, stdout: "", .. }
-    expect contents() == start + line[..line.size - 1]
+    expect contents() == in_debt + line[..line.size - 1]
 
     expect run_command(command) == CommandResult { stdout: again }
-    game_adds(news)
+    GameLog.open().add(news)
     expect run_command(command) == CommandResult { stdout: again }
-    expect contents() == start + line + news
+    expect contents() == in_debt + line + news
   })
 }
 
 // What a command prints as it records its event, and what `look` prints if that's recorded.
 table Job | command: Str        | done: Str    | look: Str            | found: Str {
-  reverse | "reverse live p1"   | "Reversed."  | "show live p1"       | "Remove 50 coins"
-  collect | "collect live ann"  | "Collected." | "statement live ann" | "-50, repaid"
-  waive   | "waive live ann 30" | "Waived 30 " | "statement live ann" | "-30, waived"
+  reverse | "reverse game p1"   | "Reversed."  | "show game p1"       | "Remove 50 coins"
+  collect | "collect game ann"  | "Collected." | "statement game ann" | "-50, repaid"
+  waive   | "waive game ann 30" | "Waived 30 " | "statement game ann" | "-30, waived"
 }
 
 // The number of the line at which a run refused the history, and why.
@@ -76,12 +59,12 @@ fn refusal_in(run: CommandResult) -> (Int, Text)? {
 
 // README.md's repair for an unfinished write.
 fn mend_unfinished_write() {
-  write_file("live", contents().replace(news, "\n{news}").replace("\u{0}", "\n"))
-  (number, problem) = refusal_in(run_command("debts live")) else return
+  write_file("game", contents().replace(news, "\n{news}").replace("\u{0}", "\n"))
+  (number, problem) = refusal_in(run_command("debts game")) else return
   expect problem.starts_with("must be JSON")
   var lines = contents().lines().map(line => "{line}\n")
   lines.remove(number - 1)
-  write_file("live", lines.join(""))
+  write_file("game", lines.join(""))
 }
 
 // Someone who sees a job through by README.md. `is_reported` once any command has said that its
@@ -117,24 +100,24 @@ type Step = game_appends | look | try_again | other_run | still_full
 type Steps = List<Step> where it.size <= 5
 
 fn expect_done_once(job: Job, line: Str, room: Int, steps: [Step]) {
-  write_file("live", start + news)
+  write_file("game", in_debt + news)
   expect run_with_room(job.command, room) is CommandResult { exit_code: 2, stdout: "", .. }
 
   var agent = Agent { job }
   for step in steps {
     match step {
-      :game_appends => game_adds(news)
+      :game_appends => GameLog.open().add(news)
       :look => _ = agent.run(job.look)
       :try_again => agent.try_again()
-      :other_run => agent.write("collect live zed")
-      :still_full => if run_with_room("collect live zed", 0).exit_code == 0 {
+      :other_run => agent.write("collect game zed")
+      :still_full => if run_with_room("collect game zed", 0).exit_code == 0 {
         expect contents().ends_with("\n")
       }
     }
   }
 
   agent.try_again()
-  game_adds(news)
+  GameLog.open().add(news)
   expect agent.run(job.look).stdout.count(job.found) == 1
   expect contents().count(line.trim()) == 1
   expect contents().count(news) == 2 + steps.count(step => step is :game_appends)
@@ -143,7 +126,7 @@ fn expect_done_once(job: Job, line: Str, room: Int, steps: [Step]) {
 test "wherever a write stops, its coins are taken or waived once" with scenarios {
   set_time_limit(120s)
   job = each(Job.all)
-  with_history(() => {
+  with_history(in_debt, () => {
     line = line_from(job.command)
     for room in 0..line.size {
       expect_done_once(job, line, room, [:look, :game_appends])
@@ -158,7 +141,7 @@ test "whatever follows a write that stops near its end, its coins are taken or w
   steps: Steps,
 ) with scenarios {
   set_time_limit(120s)
-  with_history(() => {
+  with_history(in_debt, () => {
     line = line_from(job.command)
     for missing in 1..=3 { expect_done_once(job, line, line.size - missing, steps) }
   })
@@ -166,8 +149,8 @@ test "whatever follows a write that stops near its end, its coins are taken or w
 
 fn expect_done_for_good(job: Job, first_run: CommandResult) {
   var agent = Agent { job, is_reported: first_run.stdout.starts_with(job.done) }
-  if each(false, true) { game_adds(news) }
-  io.sync("live")
+  if each(false, true) { GameLog.open().add(news) }
+  io.sync("game")
   agent.try_again()
   power_loss()
   expect run_command(job.look).stdout.count(job.found) == 1
@@ -176,7 +159,7 @@ fn expect_done_for_good(job: Job, first_run: CommandResult) {
 // A full disk is tried above, and a failing one below.
 test "after a crash or a power cut, the coins are taken or waived once" with scenarios {
   job = each(Job.all)
-  with_history(() => {
+  with_history(in_debt, () => {
     run = simulate(except: [:error], () => run_command(job.command))
     if each(false, true) { power_loss() }
     expect_done_for_good(job, run)
@@ -186,14 +169,14 @@ test "after a crash or a power cut, the coins are taken or waived once" with sce
 test "after a failed disk, the coins are taken or waived once in a copy of the history"
     with scenarios {
   job = each(Job.all)
-  with_history(() => {
+  with_history(in_debt, () => {
     // The scene's own next run wouldn't make the copy that README.md asks for.
     set_disk_fault(:error, checks_next_run: false)
     run = run_command(job.command)
     expect run.exit_code == 2
     set_disk_fault(:ok)
     if each(false, true) { power_loss() }
-    io.save("live", contents())
+    io.save("game", contents())
     expect_done_for_good(job, run)
   })
 }
@@ -214,21 +197,17 @@ test "a late use of a revoked item or ingredient names the reversal that took it
     `{"type":"gift","from":"ann","to":"bob","items":["s1"]}`,
   ]
 
-  with_history(() => {
-    write_file("live", example)
-    expect run_command("reverse live p1").exit_code == 0
-    game_adds(`{"type":"consume","player":"bob","item":"f1"}` + "\n")
-    expect run_command("debts live")
+  with_history(in_debt, () => {
+    write_file("game", example)
+    expect run_command("reverse game p1").exit_code == 0
+    GameLog.open().add(`{"type":"consume","player":"bob","item":"f1"}` + "\n")
+    expect run_command("debts game")
       == refused_at(13, "bob doesn't hold f1, which the reversal of p1 revoked")
 
-    write_file("live", lines.join("\n"))
-    expect run_command("show live p1")
+    write_file("game", lines.join("\n"))
+    expect run_command("show game p1")
       == refused_at(10, "ann doesn't hold s1, which the reversal of p2 revoked")
   })
-}
-
-fn refused_at(line: Int, problem: Str) -> CommandResult {
-  CommandResult { exit_code: 1, stderr: "unwind: the history's line {line}: {problem}\n" }
 }
 
 test "README.md's repairs of a late item, spend and waiver leave the plan as it was given"
@@ -236,68 +215,68 @@ test "README.md's repairs of a late item, spend and waiver leave the plan as it 
   used = `{"type":"consume","player":"bob","item":"f1"}`
   spent = `{"type":"spend","player":"ann","coins":120}`
   waived = `{"type":"waiver","player":"ann","coins":280}` + "\n"
-  with_history(() => {
-    write_file("live", example)
-    expect run_command("reverse live p1").exit_code == 0
-    expect run_command("waive live ann 280").exit_code == 0
-    shown = run_command("show live p1")
-    game_adds("{used}\n{spent}\n{waived}")
+  with_history(in_debt, () => {
+    write_file("game", example)
+    expect run_command("reverse game p1").exit_code == 0
+    expect run_command("waive game ann 280").exit_code == 0
+    shown = run_command("show game p1")
+    GameLog.open().add("{used}\n{spent}\n{waived}")
 
-    expect run_command("debts live")
+    expect run_command("debts game")
       == refused_at(14, "bob doesn't hold f1, which the reversal of p1 revoked")
     loot = `{"type":"buy","player":"bob","item":"f1-late","kind":"Flame Sword","coins":0}`
-    write_file("live", contents().replace(used, "{loot}\n{used.replace("f1", "f1-late")}"))
+    write_file("game", contents().replace(used, "{loot}\n{used.replace("f1", "f1-late")}"))
 
-    expect run_command("debts live") == refused_at(16, "ann needs 120 coins, but has 0")
+    expect run_command("debts game") == refused_at(16, "ann needs 120 coins, but has 0")
     granted = `{"type":"grant","player":"ann","coins":120}`
-    write_file("live", contents().replace(spent, "{granted}\n{spent}"))
+    write_file("game", contents().replace(spent, "{granted}\n{spent}"))
 
-    expect run_command("debts live") == refused_at(18, "that's more than the 0 coins that ann owes")
-    write_file("live", contents().trim_suffix(waived))
+    expect run_command("debts game") == refused_at(18, "that's more than the 0 coins that ann owes")
+    write_file("game", contents().trim_suffix(waived))
 
-    expect run_command("show live p1") == shown
-    expect run_command("reverse live p1").stdout.starts_with("Already reversed.")
-    expect run_command("statement live ann").stdout
+    expect run_command("show game p1") == shown
+    expect run_command("reverse game p1").stdout.starts_with("Already reversed.")
+    expect run_command("statement game ann").stdout
       == "Event 12: +280, debt from p1\nEvent 13: -280, waived\nann owes 0 coins and holds 0.\n"
   })
 }
 
 // Runs a command while the game is partway through one write, of which `seen` bytes show at first.
 fn run_during_write(command: Str, seen: Int, stall: Duration) -> CommandResult {
-  write_file("live", start)
-  :ok(log) = FileControl.open_append(:path("live"), 0o644) else panic("the disk is working")
-  expect FileControl.append(log, news[..seen]) is :done
+  write_file("game", in_debt)
+  game = GameLog.open()
+  game.add(news[..seen])
   (run, _) = tasks.all(
     () => run_command(command),
     () => {
       expect tasks.sleep(stall) is :woke
-      expect FileControl.append(log, news[seen..]) is :done
+      game.add(news[seen..])
     },
   )
   run
 }
 
 test "a line that the game is still writing isn't called damaged" with scenarios {
-  with_history(() => {
-    expect run_during_write("debts live", 20, 50ms)
+  with_history(in_debt, () => {
+    expect run_during_write("debts game", 20, 50ms)
       == CommandResult { stdout: "ann owes 80 coins and holds 50.\nTotal owed: 80 coins.\n" }
   })
 }
 
 const commands: List<Text> = [
-  "preview live p1",
-  "show live p0",
-  "debts live",
-  "statement live ann",
-  "reverse live p1",
-  "collect live ann",
-  "waive live ann 30",
+  "preview game p1",
+  "show game p0",
+  "debts game",
+  "statement game ann",
+  "reverse game p1",
+  "collect game ann",
+  "waive game ann 30",
 ]
 
 test "whatever part of the game's write a command sees, it answers for whole lines" with scenarios {
   (command, stall) = (commands[each(0..commands.size)], each(20ms, 900ms))
-  with_history(() => {
-    game_adds(news)
+  with_history(in_debt, () => {
+    GameLog.open().add(news)
     expected = run_command(command)
     expect expected.exit_code == 0
     for seen in 0..news.size { expect run_during_write(command, seen, stall) == expected }
@@ -308,12 +287,12 @@ test "a last line that stays cut short is refused, and so is one that an event t
     with scenarios {
   command = commands[each(0..commands.size)]
   piece = `{"type":"grant","player":"zed","coi`
-  with_history(() => {
-    game_adds(piece)
+  with_history(in_debt, () => {
+    GameLog.open().add(piece)
     expect run_command(command) == refused_at(5, "must be JSON, but ends too soon")
-    expect contents() == start + piece
+    expect contents() == in_debt + piece
 
-    game_adds(news + piece)
+    GameLog.open().add(news + piece)
     expect run_command(command).stderr.starts_with("unwind: the history's line 5: must be JSON")
     expect run_during_write(command, 20, 2s) == refused_at(5, "must be JSON, but ends too soon")
   })
@@ -328,14 +307,14 @@ test "a whole last line counts without its newline, and a piece after it is refu
     `{"type":"reversal","purchase":"p1"}`,
   ]
 
-  with_history(() => {
-    write_file("live", lines.join("\n"))
-    expect run_command("reverse live p1").stdout.starts_with("Already reversed.")
-    expect run_command("collect live ann") == CommandResult {
+  with_history(in_debt, () => {
+    write_file("game", lines.join("\n"))
+    expect run_command("reverse game p1").stdout.starts_with("Already reversed.")
+    expect run_command("collect game ann") == CommandResult {
       stdout: "Collected. Remove 40 coins from ann.\nann owes 60 coins and holds 0.\n",
     }
 
-    write_file("live", lines.join("\n") + "\n" + `{"type":"grant","player":"zed","coi`)
-    expect run_command("statement live ann") == refused_at(5, "must be JSON, but ends too soon")
+    write_file("game", lines.join("\n") + "\n" + `{"type":"grant","player":"zed","coi`)
+    expect run_command("statement game ann") == refused_at(5, "must be JSON, but ends too soon")
   })
 }

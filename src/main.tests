@@ -7,54 +7,31 @@ import server/scenarios {
   run_command, start_command, write_file,
 }
 import sim
+import ./command_tests/helpers {
+  GameLog, bought, contents, debt_lines, granted, in_debt, json_from, printed, refused_at,
+  report_from, run_on, spent, sword_explanation, sword_history, with_history,
+}
 import ./games { play }
-import ./histories { run_up }
-import ./reports { Status }
 
-const history = """
-  \{"type":"purchase","purchase":"p1","player":"ann","coins":60}
-  \{"type":"purchase","purchase":"p2","player":"ann","coins":40}
-  \{"type":"buy","player":"ann","item":"s1","kind":"Sword","coins":100}
-  \{"type":"gift","from":"ann","to":"bob","items":["s1"]}
-
-  """
-
-const explanation = """
-  Purchase p1 gave ann 60 coins.
-
-  Where the coins went
-    Event 1: ann bought 60 coins.
-    Event 3: ann bought Sword (s1) for 100 coins.
-    Event 4: ann gave Sword (s1) to bob.
-
-  What to do
-    Remove Sword (s1) from bob. The purchase paid 60 coins toward it.
-      Give bob back 40 coins.
-
-  The account
-    0 removed + 60 revoked + 0 debt + 0 written off = 60 coins
-
-  """
-
-fn with_tool(scene: fn()) {
-  files: [(Str, [u8])] = [("game", history), ("lenient", `{"gifts":"leave"}`)]
+// Runs a scene on a machine that has these files, and whose `run_command` runs main.
+pub fn with_files(files: [(Str, [u8])], scene: fn()) {
   scenarios.run(main, autostart: false, files: files, scene)
 }
 
 test "a preview prints the plan, and leaves the history alone" with scenarios {
-  with_tool(() => {
+  with_history(sword_history, () => {
     expect run_command("preview game p1") == CommandResult {
-      stdout: "Preview only. Nothing has been recorded, so don't act on this plan.\n\n{explanation}",
+      stdout: "Preview only. Nothing has been recorded, so don't act on this plan.\n\n{sword_explanation}",
     }
 
-    expect read_file("game") == history
+    expect read_file("game") == sword_history
   })
 }
 
 test "a purchase is reversed once, and its plan can be shown again" with scenarios {
-  with_tool(() => {
+  with_history(sword_history, () => {
     expect run_command("reverse game p1")
-      == CommandResult { stdout: "Reversed. Carry out this plan.\n\n{explanation}" }
+      == CommandResult { stdout: "Reversed. Carry out this plan.\n\n{sword_explanation}" }
     recorded = read_file("game")
     expect run_command("reverse game p1 --bad-faith bob") == CommandResult {
       stdout: "Already reversed. Nothing more is taken. Use show to see the earlier plan.\n",
@@ -66,13 +43,13 @@ test "a purchase is reversed once, and its plan can be shown again" with scenari
 
     expect run_command("reverse game p2").stdout.contains("Remove 40 coins from bob.")
     expect run_command("show game p1") == CommandResult {
-      stdout: "This is the plan of an earlier reversal. Don't carry it out twice.\n\n{explanation}",
+      stdout: "This is the plan of an earlier reversal. Don't carry it out twice.\n\n{sword_explanation}",
     }
   })
 }
 
 test "the policy and the accomplices are used, and are kept with the reversal" with scenarios {
-  with_tool(() => {
+  with_history(sword_history, () => {
     expect run_command("reverse game p1 --policy lenient").stdout.contains("a debt of 60 coins")
     expect run_command("reverse game p2 --policy lenient --bad-faith bob").stdout
       .contains("40 revoked")
@@ -82,10 +59,10 @@ test "the policy and the accomplices are used, and are kept with the reversal" w
 }
 
 test "JSON has the whole plan" with scenarios {
-  with_tool(() => {
+  with_history(sword_history, () => {
     report = json.parse(run_command("reverse game p1 --json").stdout)
     expect report.at("status").text() == "reversed"
-    expect report.at("explanation").text() == explanation
+    expect report.at("explanation").text() == sword_explanation
     plan = report.at("plan")
     expect plan.at("totals").at("value_revoked").int() == 60
     expect plan.at("revocations").item(0).at("player").text() == "bob"
@@ -93,19 +70,14 @@ test "JSON has the whole plan" with scenarios {
   })
 }
 
-fn report_from(command: Str) -> Report {
-  json.decode_strict<Report>(run_command("{command} --json").stdout)
-}
-
 test "as a history grows, each plan is shown as it was given" with scenarios {
   game = play(each(u64(1), 2, 3), 400)
   expect game.plans.size >= 8
-  with_tool(() => {
-    write_file("game", "")
+  with_history("", () => {
     var given = 0
     for event in game.ledger.events {
       :reversal(reversal) = event else {
-        so_far = read_file("game") else panic("it was written")
+        so_far = contents()
         write_file("game", concat([so_far, line_after(so_far, event)]))
         continue
       }
@@ -145,32 +117,32 @@ table Mistake      | arguments: Str                       | exit_code: u8 | mess
 }
 
 test "a mistake is reported, and records nothing" (mistake: Mistake) with scenarios {
-  with_tool(() => {
-    write_file("broken", history + `{"type":"consume","player":"ann","item":"s1"}`)
+  with_history(sword_history, () => {
+    write_file("broken", sword_history + `{"type":"consume","player":"ann","item":"s1"}`)
     write_file("typo", `{"gift":"leave"}`)
     expect run_command(mistake.arguments)
       == CommandResult { exit_code: mistake.exit_code, stderr: "unwind: {mistake.message}\n" }
-    expect read_file("game") == history and read_file("nothing") is none
+    expect read_file("game") == sword_history and read_file("nothing") is none
   })
 }
 
 test "the kinds that are always revoked have to be a list of strings" with scenarios {
   kinds = each(`"Ranked Blade"`, "null", "true", "1", `{}`, "[1]", `["Bow",null]`, `[["Bow"]]`)
-  with_tool(() => {
+  with_history(sword_history, () => {
     write_file("policy", `{"always_revoke_kinds":` + kinds + "}")
     run = run_command("reverse game p1 --policy policy")
     expect run.exit_code == 1 and run.stdout.is_empty()
     expect run.stderr.starts_with("unwind: the policy: ")
-    expect run.stderr.contains("always_revoke_kinds") and read_file("game") == history
+    expect run.stderr.contains("always_revoke_kinds") and read_file("game") == sword_history
   })
 }
 
 test "a hard link gets the reversal too" with scenarios {
-  with_tool(() => {
+  with_history(sword_history, () => {
     file_details.make_hard_link("game", "other")
     expect run_command("reverse game p1").stdout.starts_with("Reversed.")
     expect run_command("reverse other p1").stdout.starts_with("Already reversed.")
-    expect run_command("show other p1").stdout.ends_with(explanation)
+    expect run_command("show other p1").stdout.ends_with(sword_explanation)
   })
 }
 
@@ -207,13 +179,14 @@ test "by whatever names a history is reached, a purchase is reversed once for al
   aliases: Aliases,
   seed: u64,
 ) with scenarios {
-  with_tool(() => {
+  with_history(sword_history, () => {
     var names = make_names(aliases), rng = random.new(seed), plans_given = 0
     rng.shuffle(edit names)
     for name in names {
       if run_command("reverse {name} p1").stdout.starts_with("Reversed.") { plans_given += 1 }
       for other in names {
-        expect run_command("show {other} p1").stdout.ends_with(explanation) == (plans_given > 0)
+        expect run_command("show {other} p1").stdout.ends_with(sword_explanation)
+          == (plans_given > 0)
       }
     }
 
@@ -222,64 +195,54 @@ test "by whatever names a history is reached, a purchase is reversed once for al
 }
 
 test "a plan whose output is lost can still be shown" with scenarios {
-  with_tool(() => {
+  with_history(sword_history, () => {
     process = start_command("reverse game p1")
     process.close_output()
     expect process.wait_for_exit(1m) == 3
-    expect run_command("show game p1").stdout.ends_with(explanation)
+    expect run_command("show game p1").stdout.ends_with(sword_explanation)
   })
 }
 
 test "two commands at once act as if one ran after the other" with scenarios {
   second = each("reverse game p1", "reverse game p2", "preview game p2", "show game p1")
-  with_tool(() => check_concurrent("reverse game p1", second))
+  with_history(sword_history, () => check_concurrent("reverse game p1", second))
 }
 
 // The faults that are left out can tear a line, and the next test has them.
 test "after a kill or a clean power cut, a reversal is recorded whole or not at all"
     with scenarios {
-  with_tool(() => check_all_or_nothing("reverse game p1", except: [:error, :torn_power_loss]))
+  with_history(sword_history, () => check_all_or_nothing("reverse game p1", except: [
+    :error,
+    :torn_power_loss,
+  ]))
 }
 
 test "whatever fails, the game's lines stay, and only a plan that was never printed is left in part"
     with scenarios {
-  with_tool(() => {
+  with_history(sword_history, () => {
     run = simulate(() => run_command("reverse game p1"))
     power_loss()
-    expect read_file_bytes("game") is some(contents) and contents.starts_with(history)
+    expect read_file_bytes("game") is some(bytes) and bytes.starts_with(sword_history)
 
     retry = run_command("reverse game p1")
     if run.stdout.contains("Reversed.") { expect retry.stdout.starts_with("Already reversed.") }
     if retry.exit_code != 0 {
       expect retry.exit_code == 1 and retry.stderr.starts_with("unwind: the history's line 5: ")
-      write_file("game", history)  // as README.md says to
+      write_file("game", sword_history)  // as README.md says to
       expect run_command("reverse game p1").stdout.starts_with("Reversed.")
     }
 
-    expect run_command("show game p1").stdout.ends_with(explanation)
+    expect run_command("show game p1").stdout.ends_with(sword_explanation)
   })
 }
 
-// A game, which keeps the history "live" open for appending.
-data GameLog { handle: system.OpenFile }
-
-fn GameLog.open() -> GameLog {
-  :ok(handle) = FileControl.open_append(:path("live"), 0o644) else panic("the disk is working")
-  GameLog { handle }
-}
-
-fn GameLog.add(self, text: Str) { expect FileControl.append(@handle, text) is :done }
-
-// The lines of that history, apart from reversals and blank ones.
+// The lines of the history, apart from reversals and blank ones.
 fn logged_events() -> List<Text> {
-  contents = read_file("live") else panic("the game made it")
-  contents.lines()
+  contents()
+    .lines()
     .filter(line => not line.is_blank() and not line.contains("reversal"))
     .map(line => Text(line))
 }
-
-const bought = `{"type":"purchase","purchase":"p1","player":"ann","coins":100}`
-const granted = `{"type":"grant","player":"ann","coins":50}`
 
 // Some of the file operations of a run that adds a line, counting from 1.
 const catch_up = 7  // It reads what was added during the replay.
@@ -299,7 +262,7 @@ table News    | line: Str                                     | debt: Int | can_
 }
 
 fn reverse_despite(operation: Int, interruption: concurrent fn()) -> CommandResult {
-  run_despite("reverse live p1 --json", operation, interruption)
+  run_despite("reverse game p1 --json", operation, interruption)
 }
 
 // Runs a command that adds a line, and interrupts it before one of its file operations.
@@ -314,7 +277,7 @@ fn run_despite(command: Str, operation: Int, interruption: concurrent fn()) -> C
 test "whenever the game adds an event, it stays, and any plan agrees with the history"
     with scenarios {
   (news, operation) = (each(News.all), each(1..=last_operation + 1))
-  with_tool(() => {
+  with_history("", () => {
     game = GameLog.open()
     game.add("{bought}\n{granted}\n")
     run = reverse_despite(operation, () => game.add("{news.line}\n"))
@@ -324,15 +287,15 @@ test "whenever the game adds an event, it stays, and any plan agrees with the hi
 
     if run.exit_code != 0 {
       expect run == overtaken
-      retry = report_from("reverse live p1")
+      retry = report_from("reverse game p1")
       expect retry.status is :reversed and retry.plan?.totals.debt == news.debt
     } else if operation > last_read and not news.can_follow {
       // The run is over, and the game has used what its plan takes.
-      expect run_command("show live p1").stderr.starts_with("unwind: the history's line 4: ")
+      expect run_command("show game p1").stderr.starts_with("unwind: the history's line 4: ")
     } else {
       report = json.decode_strict<Report>(run.stdout)
       expect report.status is :reversed
-      expect report_from("show live p1") == Report { ..report, status: :earlier }
+      expect report_from("show game p1") == Report { ..report, status: :earlier }
     }
   })
 }
@@ -344,7 +307,7 @@ const overtaken = CommandResult {
 
 test "an event that comes while the history is being read doesn't hold a reversal up"
     with scenarios {
-  with_tool(() => {
+  with_history("", () => {
     game = GameLog.open()
     game.add("{bought}\n")
     run = reverse_despite(each(1..=catch_up), () => game.add("{News.small_spend.line}\n"))
@@ -353,22 +316,22 @@ test "an event that comes while the history is being read doesn't hold a reversa
 }
 
 test "a line that the game is halfway through is left for it to finish" with scenarios {
-  with_tool(() => {
+  with_history("", () => {
     game = GameLog.open()
     game.add("{bought}\n")
     expect reverse_despite(each(catch_up + 1..=size_check), () => game.add(granted[..9]))
       == overtaken
     game.add("{granted[9..]}\n")
-    expect read_file("live") == "{bought}\n{granted}\n"
+    expect read_file("game") == "{bought}\n{granted}\n"
   })
 }
 
 test "a run doesn't succeed over an event that comes meanwhile without its newline" with scenarios {
-  with_tool(() => {
+  with_history("", () => {
     game = GameLog.open()
     game.add("{bought}\n")
     expect reverse_despite(each(catch_up + 2..=last_read), () => game.add(granted)) == overtaken
-    expect report_from("reverse live p1").status is :reversed
+    expect report_from("reverse game p1").status is :reversed
     game.add("{granted}\n")
     expect logged_events().map(line => Text(line.trim())) == [bought, granted, granted]
   })
@@ -376,30 +339,28 @@ test "a run doesn't succeed over an event that comes meanwhile without its newli
 
 test "a history that's replaced during the run has any reversal whose plan is printed"
     with scenarios {
-  with_tool(() => {
-    write_file("live", "{bought}\n")
-    run = reverse_despite(each(1..=last_name_check), () => io.save("live", "{bought}\n{granted}\n"))
+  with_history("", () => {
+    write_file("game", "{bought}\n")
+    run = reverse_despite(each(1..=last_name_check), () => io.save("game", "{bought}\n{granted}\n"))
     expect logged_events() == [bought, granted]
     if run.exit_code != 0 { expect run.exit_code == 2 and run.stdout.is_empty() }
-    expect (run_command("show live p1").exit_code == 0) == (run.exit_code == 0)
+    expect (run_command("show game p1").exit_code == 0) == (run.exit_code == 0)
   })
 }
 
 test "a history that's moved away while it's read gets nothing in its place" with scenarios {
-  with_tool(() => {
-    write_file("live", "{bought}\n")
-    expect reverse_despite(each(2..=first_name_check), () => io.rename("live", "old")) == overtaken
-    expect read_file("live") is none and read_file("old") == "{bought}\n"
+  with_history("", () => {
+    write_file("game", "{bought}\n")
+    expect reverse_despite(each(2..=first_name_check), () => io.rename("game", "old")) == overtaken
+    expect read_file("game") is none and read_file("old") == "{bought}\n"
   })
 }
 
-const spent = `{"type":"spend","player":"ann","coins":30}`
-
 test "a late event can't rewrite what was taken" with scenarios {
-  with_tool(() => {
+  with_history("", () => {
     write_file("game", "{bought}\n")
     expect run_command("reverse game p1").stdout.contains("Remove 100 coins from ann.")
-    recorded = read_file("game") else panic("it was written")
+    recorded = contents()
     write_file("game", recorded.replace(bought, "{bought}\n{spent}"))
 
     shown = run_command("show game p1")
@@ -409,9 +370,9 @@ test "a late event can't rewrite what was taken" with scenarios {
 }
 
 test "the line that's added has what was taken, as --json prints it" with scenarios {
-  with_tool(() => {
+  with_history(sword_history, () => {
     plan = json.parse(run_command("reverse game p1 --json").stdout).at("plan")
-    added = (read_file("game") else panic("it was written")).lines()[4]
+    added = contents().lines()[4]
     taken = json.parse(added).at("taken")
     for field in ["totals", "removals", "revocations"] {
       expect taken.at(field).equals(plan.at(field))
@@ -419,20 +380,7 @@ test "the line that's added has what was taken, as --json prints it" with scenar
   })
 }
 
-// Runs a command on a history of these lines.
-fn run_on(lines: [Str], command: Str) -> CommandResult {
-  write_file("game", lines.map(line => "{line}\n").join(""))
-  run_command(command)
-}
-
-fn printed(status: Status, words: Str) -> CommandResult {
-  CommandResult { stdout: "{status.headline}\n\n{words}" }
-}
-
-fn mismatch_at(line: Int) -> CommandResult {
-  problem = "what the reversal of p1 took no longer matches the events before it"
-  CommandResult { exit_code: 1, stderr: "unwind: the history's line {line}: {problem}\n" }
-}
+const mismatch = "what the reversal of p1 took no longer matches the events before it"
 
 test "a reversal that took other coins than the events give is refused" with scenarios {
   lines: List<Str> = [
@@ -441,7 +389,9 @@ test "a reversal that took other coins than the events give is refused" with sce
     `{"type":"reversal","purchase":"p1","taken":{"totals":{"coins_removed":100,"value_revoked":0,"debt":0,"written_off":0},"removals":[{"player":"ann","coins":100}],"revocations":[]}}`,
   ]
 
-  with_tool(() => { expect run_on(lines, "show game p1") == mismatch_at(3) })
+  with_history("", () => {
+    expect run_on(lines, "show game p1") == refused_at(3, mismatch)
+  })
 }
 
 test "an event that changes only the trail is accepted, and a repeated reversal is ignored"
@@ -470,7 +420,7 @@ test "an event that changes only the trail is accepted, and a repeated reversal 
 
     """
 
-  with_tool(() => {
+  with_history("", () => {
     expect run_on(lines, "show game p1") == printed(:earlier, words)
   })
 }
@@ -484,7 +434,9 @@ test "a reversal whose item had been given away is refused" with scenarios {
     `{"type":"purchase","purchase":"p2","player":"cy","coins":10}`,
   ]
 
-  with_tool(() => { expect run_on(lines, "reverse game p2") == mismatch_at(4) })
+  with_history("", () => {
+    expect run_on(lines, "reverse game p2") == refused_at(4, mismatch)
+  })
 }
 
 test "a reversal that doesn't say what it took is worked out from the events" with scenarios {
@@ -509,7 +461,7 @@ test "a reversal that doesn't say what it took is worked out from the events" wi
 
     """
 
-  with_tool(() => {
+  with_history("", () => {
     expect run_on(lines, "show game p1") == printed(:earlier, words)
   })
 }
@@ -536,7 +488,7 @@ test "the order of what was taken doesn't matter" with scenarios {
 
     """
 
-  with_tool(() => {
+  with_history("", () => {
     expect run_on(lines, "preview game p2") == printed(:preview, words)
   })
 }
@@ -578,25 +530,17 @@ test "coins that a trader got in good faith stay out of reach among others that 
 
     """
 
-  with_tool(() => {
+  with_history("", () => {
     expect run_on(lines, "reverse game p1") == printed(:reversed, words)
     expect run_command("show game p1") == printed(:earlier, words)
   })
 }
 
-// The player spends a purchase, which is then reversed. That's three lines.
-fn debt_lines(player: Str, id: Str, coins: Int) -> List<Text> {
-  run_up(player, id, coins).map(event => json.encode(event))
-}
-
-// What a command prints with --json, on one line.
-fn json_from(command: Str) -> Text { json.parse(run_command("{command} --json").stdout).json() }
-
 test "debts and statements are printed in words or as JSON" with scenarios {
   lines = debt_lines("bob", "p1", 1)
     + debt_lines("ann", "p2", 1250)
     + [`{"type":"grant","player":"ann","coins":4000}`, `{"type":"grant","player":"cy","coins":1}`]
-  with_tool(() => {
+  with_history(sword_history, () => {
     expect run_command("debts game") == CommandResult { stdout: "Total owed: 0 coins.\n" }
     expect json_from("debts game") == `{"debts":[],"total":0}`
 
@@ -616,7 +560,7 @@ test "debts and statements are printed in words or as JSON" with scenarios {
 }
 
 test "a name can't add a line to the debts or a statement" with scenarios {
-  with_tool(() => {
+  with_history("", () => {
     write_file(
       "game",
       (debt_lines("ann", "p1\nEvent 4", 5) + debt_lines("x\nbob", "p2", 5)).join("\n"),
@@ -659,7 +603,7 @@ test "the debts are listed by size and then by name, without those that were rep
 
     """
 
-  with_tool(() => {
+  with_history("", () => {
     expect run_on(lines, "debts game") == CommandResult { stdout: words }
   })
 }
@@ -712,7 +656,7 @@ test "a reopened debt is outside the policy's limits, and comes first in the sta
 
     """
 
-  with_tool(() => {
+  with_history("", () => {
     write_file("policy", `{"min_percent": 90, "write_off_up_to": 20, "max_debt": 25}`)
     expect run_on(lines, "reverse game p2 --policy policy") == printed(:reversed, words)
     expect run_command("statement game ann") == CommandResult { stdout: entries }
@@ -763,7 +707,7 @@ test "a player's repayments are reopened together, unless the coins are out of r
 
     """
 
-  with_tool(() => {
+  with_history("", () => {
     expect run_on(lines, "preview game p3") == printed(:preview, words)
   })
 }
@@ -804,7 +748,7 @@ test "a policy that leaves gifts reopens only the payer's debt" with scenarios {
 
     """
 
-  with_tool(() => {
+  with_history("", () => {
     expect run_on(lines, "preview game p3 --policy lenient") == printed(:preview, words)
   })
 }
@@ -820,25 +764,25 @@ test "what was reopened is in the plan and its line by name, and is checked in a
 
   (ann, bob) = (`{"player":"ann","coins":1}`, `{"player":"bob","coins":5}`)
   reopened = `,"reopened":` + "[{ann},{bob}]"
-  with_tool(() => {
+  with_history("", () => {
     write_file("game", lines.join("\n"))
     expect json_from("reverse game p1").contains(reopened)
-    recorded = read_file("game") else panic("it was written")
+    recorded = contents()
     write_file("game", recorded.replace("{ann},{bob}", "{bob},{ann}"))
     expect run_command("show game p1").stdout.contains("  Reopen 1 coin of ann's debt, which")
 
     for changed in [recorded.replace(reopened, ""), recorded.replace(bob, ann)] {
       write_file("game", changed)
-      expect run_command("show game p1") == mismatch_at(11)
+      expect run_command("show game p1") == refused_at(11, mismatch)
     }
   })
 }
 
 test "a plan that reopens nothing is written without that list, and with its other empty ones"
     with scenarios {
-  with_tool(() => {
+  with_history(sword_history, () => {
     plan = json_from("reverse game p1")
-    for written in [plan, read_file("game") else panic("it was written")] {
+    for written in [plan, contents()] {
       expect not written.contains("reopened")
       expect written.contains(`"removals":[]`) and written.contains(`"returned":[]`)
     }
@@ -858,7 +802,7 @@ test "what's held is collected, even from a trade, and the rest can be waived" w
     `{"type":"grant","player":"ann","coins":5}`,
   ]
 
-  with_tool(() => {
+  with_history("", () => {
     expect run_on(lines, "collect game ann") == CommandResult {
       stdout: "Collected. Remove 30 coins from ann.\nann owes 70 coins and holds 0.\n",
     }
@@ -882,7 +826,7 @@ test "a history with a repayment of more than is owed is refused at that line" w
     `{"type":"repayment","player":"ann","coins":21}`,
   ]
 
-  with_tool(() => {
+  with_history("", () => {
     expect run_on(lines, "collect game ann") == CommandResult {
       exit_code: 1,
       stderr: "unwind: the history's line 6: that's more than the 20 coins that ann owes\n",
@@ -890,24 +834,8 @@ test "a history with a repayment of more than is owed is refused at that line" w
   })
 }
 
-// Ann owes 80 coins, and holds 50.
-const in_debt = """
-  \{"type":"purchase","purchase":"p0","player":"ann","coins":80}
-  \{"type":"spend","player":"ann","coins":80}
-  \{"type":"reversal","purchase":"p0"}
-  \{"type":"purchase","purchase":"p1","player":"ann","coins":50}
-
-  """
-
-fn with_debtor(scene: fn()) {
-  with_tool(() => {
-    write_file("game", in_debt)
-    scene()
-  })
-}
-
 test "JSON has the standing, and what was collected or waived" with scenarios {
-  with_debtor(() => {
+  with_history(in_debt, () => {
     expect json_from("collect game ann") == `{"player":"ann","owes":30,"holds":0,"collected":50}`
     expect json_from("collect game ann") == `{"player":"ann","owes":30,"holds":0,"collected":0}`
     expect json_from("waive game ann 1") == `{"player":"ann","owes":29,"holds":0,"waived":1}`
@@ -916,7 +844,7 @@ test "JSON has the standing, and what was collected or waived" with scenarios {
 
 test "only a positive whole number can be waived" with scenarios {
   amount = each("0", "000", "-3", "1.5", "1e1", "1,000", "ten", "+", "++1", "")
-  with_debtor(() => {
+  with_history(in_debt, () => {
     expect run_command("waive game ann {amount}") is CommandResult { exit_code: 2, stdout: "", .. }
     expect read_file("game") == in_debt
   })
@@ -924,7 +852,7 @@ test "only a positive whole number can be waived" with scenarios {
 
 test "a repayment or a waiver whose output is lost is in the statement" with scenarios {
   (command, entry) = each(("collect game ann", "-50, repaid"), ("waive game ann 5", "-5, waived"))
-  with_debtor(() => {
+  with_history(in_debt, () => {
     process = start_command(command)
     process.close_output()
     expect process.wait_for_exit(1m) == 3
@@ -941,22 +869,22 @@ test "runs at the same time never collect or waive the same coins" with scenario
     "statement game ann",
     "debts game",
   )
-  with_debtor(() => check_concurrent(first, second))
+  with_history(in_debt, () => check_concurrent(first, second))
 }
 
 test "after a kill or a clean power cut, a repayment or a waiver is recorded whole or not at all"
     with scenarios {
   command = each("collect game ann", "waive game ann 80")
-  with_debtor(() => check_all_or_nothing(command, except: [:error, :torn_power_loss]))
+  with_history(in_debt, () => check_all_or_nothing(command, except: [:error, :torn_power_loss]))
 }
 
 test "whatever fails, the game's lines stay, and so does a repayment or a waiver that was printed"
     with scenarios {
   command = each("collect game ann", "waive game ann 50")
-  with_debtor(() => {
+  with_history(in_debt, () => {
     run = simulate(() => run_command(command))
     power_loss()
-    expect read_file_bytes("game") is some(contents) and contents.starts_with(in_debt)
+    expect read_file_bytes("game") is some(bytes) and bytes.starts_with(in_debt)
 
     after = run_command("debts game")
     if not run.stdout.is_empty() {
@@ -974,22 +902,22 @@ const waived = `{"type":"waiver","player":"ann","coins":50}`
 
 test "whatever the game adds while a debt is settled stays in its place, even the run's own event"
     with scenarios {
-  (command, own) = each(("collect live ann", repaid), ("waive live ann 50", waived))
+  (command, own) = each(("collect game ann", repaid), ("waive game ann 50", waived))
   other = News.unrelated.line
   news = each(other, spent, own, "{own}\n{other}", "{other}\n{own}")
   operation = each(1..=last_read)
-  with_tool(() => {
+  with_history("", () => {
     game = GameLog.open()
     game.add(in_debt)
     run = run_despite(command, operation, () => game.add("{news}\n"))
-    added = (read_file("live") else panic("the game made it")).trim_prefix(in_debt)
+    added = contents().trim_prefix(in_debt)
     expect added.contains("{news}\n")
 
     // Apart from that, there's one line if the run says that it added one, and otherwise none.
     is_settled = run.stdout.starts_with("Collected.") or run.stdout.starts_with("Waived")
     lines = added.lines().count(line => not line.is_blank())
     expect lines == news.lines().size + if is_settled { 1 } else { 0 }
-    expect run_command("debts live").exit_code == 0
+    expect run_command("debts game").exit_code == 0
 
     // Catching up takes two operations. News that it reads may leave too little to waive.
     if operation <= catch_up + 1 {
@@ -1033,7 +961,7 @@ test "a listed gift is taken while another is left, and its plan is shown again"
     """
 
   policy = `{"gifts":"leave","always_revoke_kinds":["Ranked Blade","Ranked Bow"]}`
-  with_tool(() => {
+  with_history("", () => {
     write_file("policy", policy)
     expect run_on(lines, "reverse game p1 --policy policy") == printed(:reversed, words)
     recorded = read_file("game")
@@ -1043,7 +971,7 @@ test "a listed gift is taken while another is left, and its plan is shown again"
 }
 
 fn expect_preview(lines: [Str], policy: Str, words: Str) {
-  with_tool(() => {
+  with_history("", () => {
     write_file("policy", policy)
     expect run_on(lines, "preview game p1 --policy policy") == printed(:preview, words)
   })
@@ -1262,7 +1190,7 @@ test "the trail of a deep ingredient has each upgrade, sale and gift" with scena
 
     """
 
-  with_tool(() => {
+  with_history("", () => {
     expect run_on(lines, "show game p1") == printed(:earlier, words)
   })
 }
@@ -1295,7 +1223,7 @@ test "coins are followed through sales back and forth at changing prices" with s
 
     """
 
-  with_tool(() => {
+  with_history("", () => {
     expect run_on(lines, "preview game p2 --bad-faith ann --bad-faith bob")
       == printed(:preview, words)
   })
