@@ -1,7 +1,7 @@
 // These tests run the real main on a history that a game is adding to.
 import tasks
 import server/scenarios {
-  CommandResult, main_host, power_loss, read_file, run_command, set_disk_fault, write_file,
+  CommandResult, main_host, power_loss, run_command, set_disk_fault, write_file,
 }
 import ./command_tests/helpers { GameLog, contents, in_debt, refused_at, with_history }
 
