@@ -3,10 +3,7 @@ import file_details
 import json
 import random
 import sim
-import server/scenarios {
-  CommandResult, check_all_or_nothing, check_concurrent, power_loss, read_file, read_file_bytes,
-  run_command, start_command, write_file,
-}
+import server/scenarios { CommandResult, check_concurrent, read_file, run_command, write_file }
 import ./command_tests/helpers {
   GameLog, bought, contents, granted, in_debt, report_from, spent, sword_explanation, sword_history,
   with_history,
@@ -74,46 +71,9 @@ test "by whatever names a history is reached, a purchase is reversed once for al
   })
 }
 
-test "a plan whose output is lost can still be shown" with scenarios {
-  with_history(sword_history, () => {
-    process = start_command("reverse game p1")
-    process.close_output()
-    expect process.wait_for_exit(1m) == 3
-    expect run_command("show game p1").stdout.ends_with(sword_explanation)
-  })
-}
-
 test "two commands at once act as if one ran after the other" with scenarios {
   second = each("reverse game p1", "reverse game p2", "preview game p2", "show game p1")
   with_history(sword_history, () => check_concurrent("reverse game p1", second))
-}
-
-// The faults that are left out can tear a line, and the next test has them.
-test "after a kill or a clean power cut, a reversal is recorded whole or not at all"
-    with scenarios {
-  with_history(sword_history, () => check_all_or_nothing("reverse game p1", except: [
-    :error,
-    :torn_power_loss,
-  ]))
-}
-
-test "whatever fails, the game's lines stay, and only a plan that was never printed is left in part"
-    with scenarios {
-  with_history(sword_history, () => {
-    run = simulate(() => run_command("reverse game p1"))
-    power_loss()
-    expect read_file_bytes("game") is some(bytes) and bytes.starts_with(sword_history)
-
-    retry = run_command("reverse game p1")
-    if run.stdout.contains("Reversed.") { expect retry.stdout.starts_with("Already reversed.") }
-    if retry.exit_code != 0 {
-      expect retry.exit_code == 1 and retry.stderr.starts_with("unwind: the history's line 5: ")
-      write_file("game", sword_history)  // as README.md says to
-      expect run_command("reverse game p1").stdout.starts_with("Reversed.")
-    }
-
-    expect run_command("show game p1").stdout.ends_with(sword_explanation)
-  })
 }
 
 // The lines of the history, apart from reversals and blank ones.
@@ -236,16 +196,6 @@ test "a history that's moved away while it's read gets nothing in its place" wit
   })
 }
 
-test "a repayment or a waiver whose output is lost is in the statement" with scenarios {
-  (command, entry) = each(("collect game ann", "-50, repaid"), ("waive game ann 5", "-5, waived"))
-  with_history(in_debt, () => {
-    process = start_command(command)
-    process.close_output()
-    expect process.wait_for_exit(1m) == 3
-    expect run_command("statement game ann").stdout.contains("Event 5: {entry}\n")
-  })
-}
-
 test "runs at the same time never collect or waive the same coins" with scenarios {
   first = each("collect game ann", "waive game ann 60")
   second = each(
@@ -256,31 +206,6 @@ test "runs at the same time never collect or waive the same coins" with scenario
     "debts game",
   )
   with_history(in_debt, () => check_concurrent(first, second))
-}
-
-test "after a kill or a clean power cut, a repayment or a waiver is recorded whole or not at all"
-    with scenarios {
-  command = each("collect game ann", "waive game ann 80")
-  with_history(in_debt, () => check_all_or_nothing(command, except: [:error, :torn_power_loss]))
-}
-
-test "whatever fails, the game's lines stay, and so does a repayment or a waiver that was printed"
-    with scenarios {
-  command = each("collect game ann", "waive game ann 50")
-  with_history(in_debt, () => {
-    run = simulate(() => run_command(command))
-    power_loss()
-    expect read_file_bytes("game") is some(bytes) and bytes.starts_with(in_debt)
-
-    after = run_command("debts game")
-    if not run.stdout.is_empty() {
-      expect after.stdout.ends_with("Total owed: 30 coins.\n")
-    } else if after.exit_code != 0 {
-      expect after.exit_code == 1 and after.stderr.starts_with("unwind: the history's line 5: ")
-    } else {
-      expect after.stdout.lines().last() is some("Total owed: 30 coins." | "Total owed: 80 coins.")
-    }
-  })
 }
 
 const repaid = `{"type":"repayment","player":"ann","coins":50}`

@@ -47,6 +47,9 @@ pub const bought = `{"type":"purchase","purchase":"p1","player":"ann","coins":10
 pub const granted = `{"type":"grant","player":"ann","coins":50}`
 pub const spent = `{"type":"spend","player":"ann","coins":30}`
 
+// An event that can follow any history. Unlike those above, it has its newline.
+pub const bystander_line = `{"type":"grant","player":"zed","coins":1}` + "\n"
+
 // The player spends a purchase, which is then reversed. That's three lines.
 pub fn debt_lines(player: Str, id: Str, coins: Int) -> List<Text> {
   run_up(player, id, coins).map(event => json.encode(event))
