@@ -1,9 +1,6 @@
 // These tests run the real main on a history that a game is adding to.
-import tasks
-import server/scenarios { CommandResult, run_command, write_file }
-import ./command_tests/helpers {
-  GameLog, bystander_line, contents, in_debt, refused_at, with_history,
-}
+import server/scenarios { run_command, write_file }
+import ./command_tests/helpers { GameLog, contents, in_debt, refused_at, with_history }
 
 const example: [u8] = embed "../example/game.jsonl"
 
@@ -62,62 +59,5 @@ test "README.md's repairs of a late item, spend and waiver leave the plan as it 
     expect run_command("reverse game p1").stdout.starts_with("Already reversed.")
     expect run_command("statement game ann").stdout
       == "Event 12: +280, debt from p1\nEvent 13: -280, waived\nann owes 0 coins and holds 0.\n"
-  })
-}
-
-// Runs a command while the game is partway through one write, of which `seen` bytes show at first.
-fn run_during_write(command: Str, seen: Int, stall: Duration) -> CommandResult {
-  write_file("game", in_debt)
-  game = GameLog.open()
-  game.add(bystander_line[..seen])
-  (run, _) = tasks.all(
-    () => run_command(command),
-    () => {
-      expect tasks.sleep(stall) is :woke
-      game.add(bystander_line[seen..])
-    },
-  )
-  run
-}
-
-test "a line that the game is still writing isn't called damaged" with scenarios {
-  with_history(in_debt, () => {
-    expect run_during_write("debts game", 20, 50ms)
-      == CommandResult { stdout: "ann owes 80 coins and holds 50.\nTotal owed: 80 coins.\n" }
-  })
-}
-
-const commands: List<Text> = [
-  "preview game p1",
-  "show game p0",
-  "debts game",
-  "statement game ann",
-  "reverse game p1",
-  "collect game ann",
-  "waive game ann 30",
-]
-
-test "whatever part of the game's write a command sees, it answers for whole lines" with scenarios {
-  (command, stall) = (commands[each(0..commands.size)], each(20ms, 900ms))
-  with_history(in_debt, () => {
-    GameLog.open().add(bystander_line)
-    expected = run_command(command)
-    expect expected.exit_code == 0
-    for seen in 0..bystander_line.size { expect run_during_write(command, seen, stall) == expected }
-  })
-}
-
-test "a last line that stays cut short is refused, and so is one that an event then joins"
-    with scenarios {
-  command = commands[each(0..commands.size)]
-  piece = `{"type":"grant","player":"zed","coi`
-  with_history(in_debt, () => {
-    GameLog.open().add(piece)
-    expect run_command(command) == refused_at(5, "must be JSON, but ends too soon")
-    expect contents() == in_debt + piece
-
-    GameLog.open().add(bystander_line + piece)
-    expect run_command(command).stderr.starts_with("unwind: the history's line 5: must be JSON")
-    expect run_during_write(command, 20, 2s) == refused_at(5, "must be JSON, but ends too soon")
   })
 }

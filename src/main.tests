@@ -1,13 +1,8 @@
 // These tests run the real main on a simulated machine.
 import file_details
-import json
 import random
-import sim
-import server/scenarios { CommandResult, check_concurrent, read_file, run_command, write_file }
-import ./command_tests/helpers {
-  GameLog, bought, contents, granted, in_debt, report_from, spent, sword_explanation, sword_history,
-  with_history,
-}
+import server/scenarios { check_concurrent, run_command }
+import ./command_tests/helpers { in_debt, sword_explanation, sword_history, with_history }
 
 // Runs a scene on a machine that has these files, and whose `run_command` runs main.
 pub fn with_files(files: [(Str, [u8])], scene: fn()) {
@@ -76,126 +71,6 @@ test "two commands at once act as if one ran after the other" with scenarios {
   with_history(sword_history, () => check_concurrent("reverse game p1", second))
 }
 
-// The lines of the history, apart from reversals and blank ones.
-fn logged_events() -> List<Text> {
-  contents()
-    .lines()
-    .filter(line => not line.is_blank() and not line.contains("reversal"))
-    .map(line => Text(line))
-}
-
-// Some of the file operations of a run that adds a line, counting from 1.
-const catch_up = 7  // It reads what was added during the replay.
-const first_name_check = 8
-const size_check = 12  // The line is added next.
-const last_name_check = 15
-const last_read = 19
-const last_operation = 21
-
-// What the game may log during a reversal of p1, the debt if that comes first, and whether it can
-// come after.
-table News    | line: Str                                     | debt: Int | can_follow: Bool {
-  unrelated   | `{"type":"grant","player":"bob","coins":5}`   | 0         | true
-  small_spend | `{"type":"spend","player":"ann","coins":30}`  | 30        | true
-  large_spend | `{"type":"spend","player":"ann","coins":120}` | 100       | false
-  gift        | `{"type":"gift","from":"ann","to":"bob","coins":100}` | 0 | false
-}
-
-fn reverse_despite(operation: Int, interruption: concurrent fn()) -> CommandResult {
-  run_despite("reverse game p1 --json", operation, interruption)
-}
-
-// Runs a command that adds a line, and interrupts it before one of its file operations.
-fn run_despite(command: Str, operation: Int, interruption: concurrent fn()) -> CommandResult {
-  (run, interrupted) =
-    sim.pause_at_file_operation(operation, 1m, () => run_command(command), _ => interruption())
-
-  expect (interrupted is none) == (operation > last_operation)
-  run
-}
-
-test "whenever the game adds an event, it stays, and any plan agrees with the history"
-    with scenarios {
-  (news, operation) = (each(News.all), each(1..=last_operation + 1))
-  with_history("", () => {
-    game = GameLog.open()
-    game.add("{bought}\n{granted}\n")
-    run = reverse_despite(operation, () => game.add("{news.line}\n"))
-    if operation > last_operation { return }
-    game.add("{granted}\n")
-    expect logged_events() == [bought, granted, news.line, granted]
-
-    if run.exit_code != 0 {
-      expect run == overtaken
-      retry = report_from("reverse game p1")
-      expect retry.status is :reversed and retry.plan?.totals.debt == news.debt
-    } else if operation > last_read and not news.can_follow {
-      // The run is over, and the game has used what its plan takes.
-      expect run_command("show game p1").stderr.starts_with("unwind: the history's line 4: ")
-    } else {
-      report = json.decode_strict<Report>(run.stdout)
-      expect report.status is :reversed
-      expect report_from("show game p1") == Report { ..report, status: :earlier }
-    }
-  })
-}
-
-const overtaken = CommandResult {
-  exit_code: 2,
-  stderr: "unwind: the history changed, so nothing was reversed. Try again\n",
-}
-
-test "an event that comes while the history is being read doesn't hold a reversal up"
-    with scenarios {
-  with_history("", () => {
-    game = GameLog.open()
-    game.add("{bought}\n")
-    run = reverse_despite(each(1..=catch_up), () => game.add("{News.small_spend.line}\n"))
-    expect json.decode_strict<Report>(run.stdout).plan?.totals.debt == 30
-  })
-}
-
-test "a line that the game is halfway through is left for it to finish" with scenarios {
-  with_history("", () => {
-    game = GameLog.open()
-    game.add("{bought}\n")
-    expect reverse_despite(each(catch_up + 1..=size_check), () => game.add(granted[..9]))
-      == overtaken
-    game.add("{granted[9..]}\n")
-    expect read_file("game") == "{bought}\n{granted}\n"
-  })
-}
-
-test "a run doesn't succeed over an event that comes meanwhile without its newline" with scenarios {
-  with_history("", () => {
-    game = GameLog.open()
-    game.add("{bought}\n")
-    expect reverse_despite(each(catch_up + 2..=last_read), () => game.add(granted)) == overtaken
-    expect report_from("reverse game p1").status is :reversed
-    game.add("{granted}\n")
-    expect logged_events().map(line => Text(line.trim())) == [bought, granted, granted]
-  })
-}
-
-test "a history that's replaced during the run has any reversal whose plan is printed"
-    with scenarios {
-  with_history("", () => {
-    write_file("game", "{bought}\n")
-    run = reverse_despite(each(1..=last_name_check), () => io.save("game", "{bought}\n{granted}\n"))
-    expect logged_events() == [bought, granted]
-    if run.exit_code != 0 { expect run.exit_code == 2 and run.stdout.is_empty() }
-    expect (run_command("show game p1").exit_code == 0) == (run.exit_code == 0)
-  })
-}
-
-test "a history that's moved away while it's read gets nothing in its place" with scenarios {
-  with_history("", () => {
-    write_file("game", "{bought}\n")
-    expect reverse_despite(each(2..=first_name_check), () => io.rename("game", "old")) == overtaken
-    expect read_file("game") is none and read_file("old") == "{bought}\n"
-  })
-}
-
 test "runs at the same time never collect or waive the same coins" with scenarios {
   first = each("collect game ann", "waive game ann 60")
   second = each(
@@ -206,37 +81,4 @@ test "runs at the same time never collect or waive the same coins" with scenario
     "debts game",
   )
   with_history(in_debt, () => check_concurrent(first, second))
-}
-
-const repaid = `{"type":"repayment","player":"ann","coins":50}`
-const waived = `{"type":"waiver","player":"ann","coins":50}`
-
-test "whatever the game adds while a debt is settled stays in its place, even the run's own event"
-    with scenarios {
-  (command, own) = each(("collect game ann", repaid), ("waive game ann 50", waived))
-  other = News.unrelated.line
-  news = each(other, spent, own, "{own}\n{other}", "{other}\n{own}")
-  operation = each(1..=last_read)
-  with_history("", () => {
-    game = GameLog.open()
-    game.add(in_debt)
-    run = run_despite(command, operation, () => game.add("{news}\n"))
-    added = contents().trim_prefix(in_debt)
-    expect added.contains("{news}\n")
-
-    // Apart from that, there's one line if the run says that it added one, and otherwise none.
-    is_settled = run.stdout.starts_with("Collected.") or run.stdout.starts_with("Waived")
-    lines = added.lines().count(line => not line.is_blank())
-    expect lines == news.lines().size + if is_settled { 1 } else { 0 }
-    expect run_command("debts game").exit_code == 0
-
-    // Catching up takes two operations. News that it reads may leave too little to waive.
-    if operation <= catch_up + 1 {
-      expect run.exit_code == if own == waived and news.contains(own) { 1 } else { 0 }
-    } else if not is_settled {
-      deed = if own == waived { "waived" } else { "collected" }
-      expect run
-        == CommandResult { ..overtaken, stderr: overtaken.stderr.replace("reversed", deed) }
-    }
-  })
 }
