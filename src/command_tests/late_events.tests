@@ -1,8 +1,9 @@
-// These tests run the real main on a history that a game is adding to.
+// The game logs a use of something that a run has already taken. src/late_events.tests tries the
+// repairs on random games.
 import server/scenarios { run_command, write_file }
-import ./command_tests/helpers { GameLog, contents, in_debt, refused_at, with_history }
+import ./helpers { GameLog, contents, in_debt, refused_at, with_history }
 
-const example: [u8] = embed "../example/game.jsonl"
+const example: [u8] = embed "../../example/game.jsonl"
 
 test "a late use of a revoked item or ingredient names the reversal that took it" with scenarios {
   lines: List<Str> = [
