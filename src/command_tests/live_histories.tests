@@ -18,13 +18,61 @@ fn logged_events() -> List<Text> {
     .map(line => Text(line))
 }
 
-// Some of the file operations of a run that adds a line, counting from 1.
-const catch_up = 7  // It reads what was added during the replay.
-const first_name_check = 8
-const size_check = 12  // The line is added next.
-const last_name_check = 15
-const last_read = 19
+// Some of the file operations of a run that adds a line, counting from 1. They move whenever `Turn`
+// uses the file differently. The test below finds each one again, by its effect, and shows the new
+// number as it fails.
+const catch_up = 7           // `Turn.begin` starts to read what was added during the replay.
+const first_name_check = 10  // `Turn.append` checks the history's name.
+const size_check = 13        // `Turn.append` checks the size, and adds the line next.
+const last_name_check = 17   // `Turn.confirm` checks the name again.
+const last_read = 19         // `Turn.confirm` finds the history's end.
 const last_operation = 21
+
+// Returns the last operation before which this interruption of a `reverse` has this effect.
+fn last_operation_where(
+  interruption: concurrent fn(),
+  has_effect: fn(CommandResult) -> Bool,
+) -> Int {
+  var operation = 1, last = 0
+  loop {
+    write_file("game", "{bought}\n")
+    (run, interrupted) = sim.pause_at_file_operation(
+      operation,
+      1m,
+      () => run_command("reverse game p1"),
+      _ => interruption(),
+    )
+    if interrupted is none { return last }
+    if has_effect(run) { last = operation }
+    operation += 1
+  }
+}
+
+test "the numbered file operations are the ones that their names say" with scenarios {
+  with_history("", () => {
+    // Catching up takes two operations, and an event that comes before either is in the plan.
+    expect catch_up + 1 == last_operation_where(
+      () => GameLog.open().add("{spent}\n"),
+      run => run.stdout.contains("ann spent"),
+    )
+
+    // A history that's moved away is left as it is, with no file in its place.
+    expect first_name_check == last_operation_where(
+      () => io.rename("game", "old"),
+      _ => read_file("game") is none and read_file("old") == "{bought}\n",
+    )
+
+    // Nothing is added after a piece of a line.
+    expect size_check
+      == last_operation_where(() => GameLog.open().add("\{"), _ => contents() == "{bought}\n\{")
+
+    expect last_name_check
+      == last_operation_where(() => io.rename("game", "old"), run => run == overtaken)
+    expect last_read
+      == last_operation_where(() => GameLog.open().add("\{"), run => run == overtaken)
+    expect last_operation == last_operation_where(() => {}, _ => true)
+  })
+}
 
 // Runs a command that adds a line, and interrupts it before one of its file operations.
 fn run_despite(command: Str, operation: Int, interruption: concurrent fn()) -> CommandResult {
