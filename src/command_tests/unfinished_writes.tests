@@ -10,6 +10,25 @@ import ./helpers {
   with_history,
 }
 
+// The number of the line at which a run refused the history, and why.
+fn refusal_in(run: CommandResult) -> (Int, Text)? {
+  (number, problem) = (try run.stderr.strip_prefix("unwind: the history's line ")).cut_text(": ")
+  (try number.to_int(), Text(try problem))
+}
+
+// README.md's repair for an unfinished write.
+fn mend_unfinished_write() {
+  write_file(
+    "game",
+    contents().replace(bystander_line, "\n{bystander_line}").replace("\u{0}", "\n"),
+  )
+  (number, problem) = refusal_in(run_command("debts game")) else return
+  expect problem.starts_with("must be JSON")
+  var lines = contents().lines().map(line => "{line}\n")
+  lines.remove(number - 1)
+  write_file("game", lines.join(""))
+}
+
 test "a plan whose output is lost can still be shown" with scenarios {
   with_history(sword_history, () => {
     process = start_command("reverse game p1")
@@ -55,7 +74,7 @@ test "whatever fails, the game's lines stay, and only a plan that was never prin
     if run.stdout.contains("Reversed.") { expect retry.stdout.starts_with("Already reversed.") }
     if retry.exit_code != 0 {
       expect retry.exit_code == 1 and retry.stderr.starts_with("unwind: the history's line 5: ")
-      write_file("game", sword_history)  // as README.md says to
+      mend_unfinished_write()
       expect run_command("reverse game p1").stdout.starts_with("Reversed.")
     }
 
@@ -145,25 +164,6 @@ table Job | command: Str        | done: Str    | look: Str            | found: S
   reverse | "reverse game p1"   | "Reversed."  | "show game p1"       | "Remove 50 coins"
   collect | "collect game ann"  | "Collected." | "statement game ann" | "-50, repaid"
   waive   | "waive game ann 30" | "Waived 30 " | "statement game ann" | "-30, waived"
-}
-
-// The number of the line at which a run refused the history, and why.
-fn refusal_in(run: CommandResult) -> (Int, Text)? {
-  (number, problem) = (try run.stderr.strip_prefix("unwind: the history's line ")).cut_text(": ")
-  (try number.to_int(), Text(try problem))
-}
-
-// README.md's repair for an unfinished write.
-fn mend_unfinished_write() {
-  write_file(
-    "game",
-    contents().replace(bystander_line, "\n{bystander_line}").replace("\u{0}", "\n"),
-  )
-  (number, problem) = refusal_in(run_command("debts game")) else return
-  expect problem.starts_with("must be JSON")
-  var lines = contents().lines().map(line => "{line}\n")
-  lines.remove(number - 1)
-  write_file("game", lines.join(""))
 }
 
 // Someone who sees a job through by README.md. `is_reported` once any command has said that its
