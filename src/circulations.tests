@@ -1,7 +1,10 @@
-// Makes histories in which coins go round and round without being spent.
+// Makes histories in which coins go round and round without being spent, and reverses them.
 import random
-import ./events { Event }
-import ./histories { buy, coins_from, give_coins, item_from, purchase, trade }
+import ./events { Event, Id, Reversal }
+import ./games { in_order }
+import ./histories { buy, coins_from, give_coins, item_from, ledger_of, purchase, trade }
+import ./model { Model }
+import ./policy { Percent }
 
 // Player un buys `coins` as purchase pn. Then each turn passes some of a player's coins to another,
 // as a gift, or at `trade_percent` of the turns in a trade for loot.
@@ -30,4 +33,31 @@ pub fn circulation(
   }
 
   history
+}
+
+test "coins that circulate stay with their purchase, and with a trader in good faith" (
+  seed: u64,
+  trade_percent: Percent,
+) {
+  set_time_limit(120s)
+  var rng = random.new(seed), model = Model.new()
+
+  // With 30 players, some coins come back to a seller after more sales than the ledger looks over.
+  count = [2, 3, 5, 30][rng.below(4)]
+  history = circulation(seed, count, 120 / count, 40 + 12 * count, trade_percent)
+  var ledger = ledger_of(history)
+  for event in history { _ = model.apply(event) }
+
+  for at in 0..2 {
+    names = List.filled_by(count, player => Id("u{player}"))
+    var bad_faith = List<Id>()
+    for name in names {
+      if rng.below(count) > 1 - at { bad_faith.push(name) }
+    }
+
+    reversal = Reversal { purchase: "p{at}", bad_faith }
+    expect ledger.reverse(reversal) is :planned(plan)
+      and in_order(plan) == model.apply(:reversal(reversal)).map(each => in_order(each))
+    for name in names { expect ledger.balance(name) == model.balance(name) }
+  }
 }

@@ -1,33 +1,29 @@
-// Plays random games, and checks every event against the model and against the rules. Some of the
-// events have a slip in them, so that they can't have happened.
+// The driver of the tests' random games. It checks every event against the model and against the
+// rules. Some of the events that it makes up have a slip in them, so that they can't have happened.
 import random { Rng }
-import ./circulations { circulation }
 import ./events { Buy, Craft, Event, Gift, Id, Refusal, Reversal, Side }
 import ./explanations { explain }
-import ./histories {
-  coins_from, consume, give_coins, give_item, grant, item_from, ledger_of, purchase, repayment,
-  run_up, spend, trade, waiver,
-}
+import ./histories { consume, give_coins, grant, purchase, repayment, run_up, spend, trade, waiver }
 import ./ledger { Ledger, Outcome }
 import ./model { Model }
-import ./plans { Plan, Reason, Removal, Reopening, Taken }
-import ./policy { GiftRule, Percent, Policy }
+import ./plans { Plan, Removal, Reopening, Taken }
+import ./policy { Policy }
 import ./standings { Debtors, Standing, Statement }
 
-const players: List<Id> = ["ann", "bob", "cy"]
+pub const players: List<Id> = ["ann", "bob", "cy"]
 const kinds: List<Id> = ["pass", "blade", "blade", "gear", "gear"]
 
 pub type Game {
-  rng: Rng,
+  pub rng: Rng,
   pub readonly ledger: Ledger = Ledger.new(),
-  model: Model = Model.new(),
-  purchases: List<Id> = [],
+  pub readonly model: Model = Model.new(),
+  pub readonly purchases: List<Id> = [],
   // Who has traded for which item, going by the events alone.
   traded_for: Set<(Text, Text)> = Set(),
   // Each plan that was given, and its explanation at the time.
   pub readonly plans: List<Plan> = [],
   pub readonly explanations: List<Text> = [],
-  refusals: List<Refusal> = [],
+  pub readonly refusals: List<Refusal> = [],
 }
 
 pub fn play(seed: u64, turns: Int) -> Game {
@@ -65,7 +61,8 @@ pub fn play_in_debt(seed: u64, turns: Int) -> Game {
   game
 }
 
-fn Game.take_turn(edit self, event: Event) {
+// Gives the event to both the ledger and the model, and checks that they agree.
+pub fn Game.take_turn(edit self, event: Event) {
   if not @model.objections(event).is_empty() {
     @refuse(event)
   } else if event is :reversal(reversal) {
@@ -106,7 +103,7 @@ fn Game.random_event(edit self, unused: Str) -> Event? {
   theirs = @random_side(players[other])
   Side { player, coins, items } = mine
   id: Id = if @slips() { @random_name() } else { unused }
-  kind = kinds[@rng.below(kinds.size)]
+  kind = @random_kind()
   match @rng.below(24) {
     0..=2 => purchase(id, player, 1 + @rng.below(20))
     3 => grant(player, 1 + @rng.below(9))
@@ -123,6 +120,8 @@ fn Game.random_event(edit self, unused: Str) -> Event? {
   }
 }
 
+pub fn Game.random_kind(edit self) -> Id { kinds[@rng.below(kinds.size)] }
+
 // Some or all of these coins, or now and then one too many.
 fn Game.random_part(edit self, coins: Int) -> Int? {
   if @slips() { return coins + 1 }
@@ -135,7 +134,7 @@ fn Game.random_name(edit self) -> Id {
   names[@rng.below(names.size)]
 }
 
-fn Game.random_side(edit self, player: Id) -> Side {
+pub fn Game.random_side(edit self, player: Id) -> Side {
   var items: List<Id> = @model.inventory(player).map(item => Id(item))
   @rng.shuffle(edit items)
   items.truncate(@rng.below(3))
@@ -213,11 +212,11 @@ fn Game.inventory(self, player: Str) -> List<Text> {
   @items_made().filter(item => @ledger.holder_of(item) == player).map(item => Text(item)).sorted()
 }
 
-fn item_made_by(event: Event) -> Id? {
+pub fn item_made_by(event: Event) -> Id? {
   if event is :buy(buy) { buy.item } else if event is :craft(craft) { craft.item } else { none }
 }
 
-fn Game.record(edit self, event: Event) {
+pub fn Game.record(edit self, event: Event) {
   @ledger.record(event)
   _ = @model.apply(event)
   if event is :purchase(bought) { @purchases.push(bought.purchase) }
@@ -305,161 +304,4 @@ fn Game.check_losses(self, player: Str, plan: Plan, before: Model, is_named: Boo
   // The player loses the tainted value that the plan says, and no other.
   lost = before.wealth(player) - @model.wealth(player)
   expect lost == removed + revocations.sum(each => each.value_revoked)
-}
-
-test "a random game agrees with the model, and keeps the rules" (seed: u64) {
-  set_time_limit(120s)
-  _ = play(seed, 100)
-}
-
-test "a random game among debtors agrees with the model, and keeps the rules" (seed: u64) {
-  set_time_limit(120s)
-  _ = play_in_debt(seed, 50)
-}
-
-test "coins that circulate stay with their purchase, and with a trader in good faith" (
-  seed: u64,
-  trade_percent: Percent,
-) {
-  set_time_limit(120s)
-  var rng = random.new(seed), model = Model.new()
-
-  // With 30 players, some coins come back to a seller after more sales than the ledger looks over.
-  count = [2, 3, 5, 30][rng.below(4)]
-  history = circulation(seed, count, 120 / count, 40 + 12 * count, trade_percent)
-  var ledger = ledger_of(history)
-  for event in history { _ = model.apply(event) }
-
-  for at in 0..2 {
-    names = List.filled_by(count, player => Id("u{player}"))
-    var bad_faith = List<Id>()
-    for name in names {
-      if rng.below(count) > 1 - at { bad_faith.push(name) }
-    }
-
-    reversal = Reversal { purchase: "p{at}", bad_faith }
-    expect ledger.reverse(reversal) is :planned(plan)
-      and in_order(plan) == model.apply(:reversal(reversal)).map(each => in_order(each))
-    for name in names { expect ledger.balance(name) == model.balance(name) }
-  }
-}
-
-// In `play`, a listed item is seldom deep inside others, or under a lenient policy. Here one
-// purchase pays for part of each item, and they're crafted together, given away and now and then
-// sold.
-test "listed items agree with the model, however they're nested and whoever has them" (
-  seed: u64,
-  min_percent: Percent,
-) {
-  set_time_limit(120s)
-  var game = play(seed, 0)
-  game.record(purchase("p", "cy", 100))
-  for turn in 0..12 {
-    game.take_turn(give_coins("cy", "ann", game.rng.below(3)))
-    game.take_turn(grant("ann", 1 + game.rng.below(4)))
-    Side { player, items, .. } = game.random_side("ann")
-    item: Id = "n{turn}"
-    kind = kinds[game.rng.below(kinds.size)]
-    coins = game.model.balance(player) * game.rng.below(2)
-    game.take_turn(:craft(Craft { player, item, kind, ingredients: items, coins }))
-    if game.rng.below(8) == 0 {
-      game.take_turn(give_item("ann", "bob", item))
-      game.take_turn(trade(item_from("bob", item), coins_from("ann", 1)))
-    }
-  }
-
-  for item in game.model.inventory("ann") {
-    if game.rng.below(3) == 0 { game.take_turn(give_item("ann", "cy", item)) }
-  }
-
-  policy = Policy {
-    gifts: each(GiftRule.all),
-    exempt_kinds: ["pass"],
-    always_revoke_kinds: ["blade", "pass"],
-    min_percent,
-  }
-
-  game.take_turn(:reversal(Reversal { purchase: "p", policy }))
-}
-
-// In `play`, an item is seldom taken apart and its ingredients crafted into something else, with
-// coins in them all along. Here a few items are, over and over, by purchases that pay just the fee.
-test "a trail follows its coins through items that are built up, resold and taken apart" (
-  seed: u64,
-) {
-  set_time_limit(120s)
-  var game = play(seed, 0)
-  for player in players { game.record(spend(player, 3)) }
-  for turn in 0..40 {
-    (player, other) = (players[game.rng.below(2)], players[game.rng.below(3)])
-    Side { items, .. } = game.random_side(player)
-    id: Id = "n{turn}"
-    coins = 1 + game.rng.below(3)
-    match game.rng.below(8) {
-      0..=3 => {
-        game.take_turn(purchase(id, player, coins))
-        game.take_turn(:craft(Craft { player, item: id, kind: id, ingredients: items, coins }))
-      }
-      4 => game.take_turn(:gift(Gift { from: player, to: other, items }))
-      5 => {
-        game.take_turn(grant(other, coins))
-        game.take_turn(trade(Side { player, items }, coins_from(other, coins)))
-      }
-      else => if items.first() is some(item) {
-        game.take_turn(:reversal(Reversal { purchase: item, bad_faith: players }))
-      }
-    }
-  }
-
-  for id in copy game.purchases {
-    game.take_turn(:reversal(Reversal { purchase: id, bad_faith: players }))
-  }
-}
-
-test "the random games reach every kind of outcome" {
-  set_time_limit(120s)
-  var plans = List<Plan>(), refusals = List<Refusal>()
-  for seed in 0..40 {
-    game = play(u64(seed), 190)
-    plans += game.plans
-    refusals += game.refusals
-  }
-
-  for reason in Reason.all {
-    expect plans.any(plan => plan.shortfalls.any(each => each.cause.reason == reason))
-  }
-
-  revocations = plans.flat_map(plan => plan.revocations)
-  expect revocations.any(each => each.part_of is not none and not each.returned.is_empty())
-  expect revocations.any(each => each.coins_refunded > 0)
-
-  // That's every kind but `too_many_coins`, which ledger.tests tries.
-  expect Set.of(refusals.map(refusal => kind_of(refusal))).size == 12
-}
-
-test "the games among debtors reopen several debts at once, and beside a new one" {
-  set_time_limit(120s)
-  plans = List.filled_by(10, seed => play_in_debt(u64(seed), 50).plans).flat_map(each => each)
-  expect plans.any(plan => plan.reopened.size == 3)
-  expect plans.any(plan => {
-    plan.totals.debt > 0 and plan.reopened.any(each => each.player == plan.payer)
-  })
-}
-
-fn kind_of(refusal: Refusal) -> Int {
-  match refusal {
-    :unknown_purchase(_) => 0
-    :unknown_player(_) => 1
-    :purchase_exists(_) => 2
-    :too_many_coins => 3
-    :not_enough_coins(_, _, _) => 4
-    :item_exists(_) => 5
-    :item_not_held(_, _) => 6
-    :item_repeated(_) => 7
-    :same_player(_) => 8
-    :nothing_given(_) => 9
-    :no_longer_matches(_) => 10
-    :more_than_owed(_, _) => 11
-    :item_revoked(_, _, _) => 12
-  }
 }

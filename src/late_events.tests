@@ -3,13 +3,11 @@
 import json
 import random { Rng }
 import ./events { Event, Gift, Id, Reversal, Side }
-import ./games { play }
+import ./games { item_made_by, play, players }
 import ./histories { buy, consume, craft, grant, repayment, run_up, spend, trade, waiver }
 import ./history_files { BadLine, replay }
 import ./ledger { Ledger }
 import ./plans { Plan, Revocation }
-
-const players: List<Id> = ["ann", "bob", "cy"]
 
 // Amounts by player.
 type Amounts = Map<Text, Int>
@@ -38,12 +36,7 @@ fn add(edit amounts: Amounts, player: Str, coins: Int) { amounts.get_or_insert(p
 fn holders_in(ledger: Ledger) -> Map<Text, Text> {
   var holders = Map<Text, Text>()
   for event in ledger.events {
-    item = match event {
-      :buy(e) => e.item
-      :craft(e) => e.item
-      else => continue
-    }
-
+    item = item_made_by(event) else continue
     if ledger.holder_of(item) is some(player) { holders[item] = player }
   }
 

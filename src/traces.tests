@@ -1,7 +1,8 @@
-import ./events { Event, Reversal }
+import ./events { Craft, Event, Gift, Id, Reversal, Side }
+import ./games { play, players }
 import ./histories {
   buy, coins_from, craft, give_coins, give_item, grant, item_from, ledger_of, plan_for, purchase,
-  reasons, totals, trade,
+  reasons, spend, totals, trade,
 }
 import ./policy { Policy }
 
@@ -130,4 +131,38 @@ test "the trail ends at a player who traded in good faith" {
   var ledger = ledger_of(swap_history() + [give_item("bob", "cy", "sword")])
   expect ledger.preview(Reversal { purchase: "p1" }) is :planned(plan) and plan.trail == [1, 2, 5]
   expect plan_for(edit ledger, "p1", bad_faith: ["bob"]).trail == [1, 2, 5, 6]
+}
+
+// In `play`, an item is seldom taken apart and its ingredients crafted into something else, with
+// coins in them all along. Here a few items are, over and over, by purchases that pay just the fee.
+test "a trail follows its coins through items that are built up, resold and taken apart" (
+  seed: u64,
+) {
+  set_time_limit(120s)
+  var game = play(seed, 0)
+  for player in players { game.record(spend(player, 3)) }
+  for turn in 0..40 {
+    (player, other) = (players[game.rng.below(2)], players[game.rng.below(3)])
+    Side { items, .. } = game.random_side(player)
+    id: Id = "n{turn}"
+    coins = 1 + game.rng.below(3)
+    match game.rng.below(8) {
+      0..=3 => {
+        game.take_turn(purchase(id, player, coins))
+        game.take_turn(:craft(Craft { player, item: id, kind: id, ingredients: items, coins }))
+      }
+      4 => game.take_turn(:gift(Gift { from: player, to: other, items }))
+      5 => {
+        game.take_turn(grant(other, coins))
+        game.take_turn(trade(Side { player, items }, coins_from(other, coins)))
+      }
+      else => if items.first() is some(item) {
+        game.take_turn(:reversal(Reversal { purchase: item, bad_faith: players }))
+      }
+    }
+  }
+
+  for id in copy game.purchases {
+    game.take_turn(:reversal(Reversal { purchase: id, bad_faith: players }))
+  }
 }

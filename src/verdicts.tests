@@ -1,10 +1,11 @@
-import ./events { Event }
+import ./events { Craft, Event, Id, Reversal, Side }
+import ./games { play }
 import ./histories {
   buy, coins_from, consume, craft, give_coins, give_item, grant, item_from, ledger_of, plan_for,
   purchase, reasons, totals, trade,
 }
 import ./plans { Revocation }
-import ./policy { Policy }
+import ./policy { GiftRule, Percent, Policy }
 
 test "an item is revoked, and the other coins that paid for it are refunded" {
   var ledger = ledger_of([
@@ -191,4 +192,42 @@ test "a listed item or an ingredient that was traded for with tainted coins stay
   plan = plan_for(edit crafted, "p1", listing(["blade", "gem"]))
   expect plan.totals == totals(0, 10, 50, 0) and reasons(plan) == [(:traded_for, 50)]
   expect alone.holder_of("gem") == "ann" and crafted.holder_of("gem") == "ann"
+}
+
+// In `play`, a listed item is seldom deep inside others, or under a lenient policy. Here one
+// purchase pays for part of each item, and they're crafted together, given away and now and then
+// sold.
+test "listed items agree with the model, however they're nested and whoever has them" (
+  seed: u64,
+  min_percent: Percent,
+) {
+  set_time_limit(120s)
+  var game = play(seed, 0)
+  game.record(purchase("p", "cy", 100))
+  for turn in 0..12 {
+    game.take_turn(give_coins("cy", "ann", game.rng.below(3)))
+    game.take_turn(grant("ann", 1 + game.rng.below(4)))
+    Side { player, items, .. } = game.random_side("ann")
+    item: Id = "n{turn}"
+    kind = game.random_kind()
+    coins = game.model.balance(player) * game.rng.below(2)
+    game.take_turn(:craft(Craft { player, item, kind, ingredients: items, coins }))
+    if game.rng.below(8) == 0 {
+      game.take_turn(give_item("ann", "bob", item))
+      game.take_turn(trade(item_from("bob", item), coins_from("ann", 1)))
+    }
+  }
+
+  for item in game.model.inventory("ann") {
+    if game.rng.below(3) == 0 { game.take_turn(give_item("ann", "cy", item)) }
+  }
+
+  policy = Policy {
+    gifts: each(GiftRule.all),
+    exempt_kinds: ["pass"],
+    always_revoke_kinds: ["blade", "pass"],
+    min_percent,
+  }
+
+  game.take_turn(:reversal(Reversal { purchase: "p", policy }))
 }
