@@ -4,41 +4,31 @@
 set -eu
 
 size=${SIZE:-2000}
+writers=$(cat "$(dirname "$0")/events.awk")
 
 # Writes the history. The program that's given runs once the sword has n upgrades, and `top` is the
 # last of them. Ann has it between calls, and it's worth `value`.
 history() {
-  awk -v n="$size" '
+  awk -v n="$size" "$writers"'
     function upgrade() {
-      printf "{\"type\":\"purchase\",\"purchase\":\"p%d\",\"player\":\"ann\",\"coins\":1}\n", made
-      printf "{\"type\":\"craft\",\"player\":\"ann\",\"item\":\"i%d\",\"kind\":\"Sword\",", made
-      printf "\"ingredients\":[%s],\"coins\":1}\n", made ? "\"i" top "\"" : ""
+      purchase("p" made, "ann", 1)
+      craft("ann", "i" made, "Sword", made ? "i" top : "", 1)
       below[made] = top; top = made++; value++
     }
-    function sell(seller, buyer, coins) {
-      printf "{\"type\":\"trade\",\"first\":{\"player\":\"%s\",\"items\":[\"i%d\"]},", seller, top
-      printf "\"second\":{\"player\":\"%s\",\"coins\":%d}}\n", buyer, coins
-    }
-    function resell(coins) { sell("ann", "bob", coins); sell("bob", "ann", coins) }
-    function give(from, to) {
-      printf "{\"type\":\"gift\",\"from\":\"%s\",\"to\":\"%s\",\"items\":[\"i%d\"]}\n", from, to, top
-    }
-    function lend() { give("ann", "di"); give("di", "ann") }
-    function undo_upgrade() {
-      printf "{\"type\":\"reversal\",\"purchase\":\"p%d\",\"bad_faith\":[\"ann\"]}\n", top
-      top = below[top]; value--
-    }
-    function reverse(k) { printf "{\"type\":\"reversal\",\"purchase\":\"p%d\"}\n", k }
+    function resell(coins) { sell("ann", "i" top, "bob", coins); sell("bob", "i" top, "ann", coins) }
+    function lend() { gift("ann", "di", one_item("i" top)); gift("di", "ann", one_item("i" top)) }
+    function undo_upgrade() { reversal_naming("p" top, named, 1); top = below[top]; value-- }
     BEGIN {
-      print "{\"type\":\"purchase\",\"purchase\":\"z\",\"player\":\"cy\",\"coins\":5}"
-      made = 0
+      purchase("z", "cy", 5)
+      named[1] = "ann"; made = 0
       while (made < n) upgrade()
-      printf "{\"type\":\"grant\",\"player\":\"bob\",\"coins\":%d}\n", 2 * n
+      grant("bob", 2 * n)
       '"$1"'
-      for (k = 0; k < made; k++) reverse(k)
+      for (k = 0; k < made; k++) reversal("p" k)
     }' > game.jsonl
 }
 
+# Purchase z is a bystander's 5 unspent coins, so the time all goes on reading the history.
 expect_quick_preview() {
   timeout 60 "$PROGRAM" preview game.jsonl z > out || { echo "$1: exit $?"; exit 1; }
   grep -Fx '  5 removed + 0 revoked + 0 debt + 0 written off = 5 coins' out
@@ -68,24 +58,16 @@ expect_quick_preview "anything"
 
 # Each of 500 coins is sold to a player of its own, and then they're all resold in one item, 500
 # times. A reversal that names a great many players mustn't search them for each coin's every sale.
-awk 'function swap(from, goods, to) {
-    printf "{\"type\":\"buy\",\"player\":\"%s\",\"item\":\"%s\",\"kind\":\"Loot\",\"coins\":0}\n", to, to
-    printf "{\"type\":\"trade\",\"first\":{\"player\":\"%s\",%s},", from, goods
-    printf "\"second\":{\"player\":\"%s\",\"items\":[\"%s\"]}}\n", to, to
-  }
+awk "$writers"'
+  function swap(from, goods, to) { buy(to, to, "Loot", 0); trade(from, goods, to, one_item(to)) }
   BEGIN {
-    print "{\"type\":\"purchase\",\"purchase\":\"z\",\"player\":\"cy\",\"coins\":5}"
-    print "{\"type\":\"purchase\",\"purchase\":\"p\",\"player\":\"ann\",\"coins\":500}"
-    for (k = 0; k < 200000; k++) printf "{\"type\":\"grant\",\"player\":\"u%d\",\"coins\":1}\n", k
-    for (k = 0; k < 500; k++) {
-      swap("ann", "\"coins\":1", "a" k)
-      printf "{\"type\":\"gift\",\"from\":\"a%d\",\"to\":\"b0\",\"coins\":1}\n", k
-    }
-    print "{\"type\":\"buy\",\"player\":\"b0\",\"item\":\"s\",\"kind\":\"Sword\",\"coins\":500}"
-    for (k = 0; k < 500; k++) swap("b" k, "\"items\":[\"s\"]", "b" (k + 1))
-    printf "{\"type\":\"reversal\",\"purchase\":\"p\",\"bad_faith\":["
-    for (k = 0; k < 200000; k++) printf "\"u%d\",", k
-    for (k = 0; k < 500; k++) printf "\"a%d\",\"b%d\",", k, k
-    print "\"ann\"]}"
+    purchase("z", "cy", 5); purchase("p", "ann", 500)
+    for (k = 0; k < 200000; k++) { grant("u" k, 1); named[++count] = "u" k }
+    for (k = 0; k < 500; k++) { swap("ann", some_coins(1), "a" k); gift("a" k, "b0", some_coins(1)) }
+    buy("b0", "s", "Sword", 500)
+    for (k = 0; k < 500; k++) swap("b" k, one_item("s"), "b" (k + 1))
+    for (k = 0; k < 500; k++) { named[++count] = "a" k; named[++count] = "b" k }
+    named[++count] = "ann"
+    reversal_naming("p", named, count)
   }' > game.jsonl
 expect_quick_preview "many names"

@@ -1,4 +1,4 @@
-// Several runs share one history, at the same time or by different names. test/run.sh
+// Several runs share one history, at the same time or by different names. test/runs_at_once.sh
 // tries the first with real processes.
 import file_details
 import random
