@@ -1,5 +1,5 @@
 // Plays games that hold nothing back while a plan, a collection or a waiver is carried out. Each
-// history is then repaired as README.md says, going by the words of its refusals.
+// history is then repaired as docs/live-histories.md says, going by the words of its refusals.
 import json
 import random { Rng }
 import ./events { Event, Gift, Id, Reversal, Side }
@@ -207,7 +207,7 @@ fn World.repair_line(edit self, at: Int, words: [Str]) {
     }
     ["that's", "more", "than", "the", owes, _, "that", player, "owes"] =>
       @repair_settlement(at, player, number(owes))
-    else => panic("README.md has no repair for: {words.join(" ")}")
+    else => panic("there's no documented repair for: {words.join(" ")}")
   }
 }
 

@@ -32,7 +32,7 @@ test "a late use of a revoked item or ingredient names the reversal that took it
   })
 }
 
-test "README.md's repairs of a late item, spend and waiver leave the plan as it was given"
+test "the documented repairs of a late item, spend and waiver leave the plan as it was given"
     with scenarios {
   used = `{"type":"consume","player":"bob","item":"f1"}`
   spent = `{"type":"spend","player":"ann","coins":120}`

@@ -16,7 +16,7 @@ fn refusal_in(run: CommandResult) -> (Int, Text)? {
   (try number.to_int(), Text(try problem))
 }
 
-// README.md's repair for an unfinished write.
+// The repair that docs/live-histories.md gives for an unfinished write.
 fn mend_unfinished_write() {
   write_file(
     "game",
@@ -166,8 +166,8 @@ table Job | command: Str        | done: Str    | look: Str            | found: S
   waive   | "waive game ann 30" | "Waived 30 " | "statement game ann" | "-30, waived"
 }
 
-// Someone who sees a job through by README.md. `is_reported` once any command has said that its
-// event is recorded.
+// Someone who sees a job through by docs/live-histories.md. `is_reported` once any command has said
+// that its event is recorded.
 data Agent { job: Job, is_reported: Bool = false }
 
 fn Agent.run(edit self, command: Str) -> CommandResult {
@@ -269,7 +269,7 @@ test "after a failed disk, the coins are taken or waived once in a copy of the h
     with scenarios {
   job = each(Job.all)
   with_history(in_debt, () => {
-    // The scene's own next run wouldn't make the copy that README.md asks for.
+    // The scene's own next run wouldn't make the copy that docs/live-histories.md asks for.
     set_disk_fault(:error, checks_next_run: false)
     run = run_command(job.command)
     expect run.exit_code == 2
