@@ -1,14 +1,23 @@
 # unwind
 
-A library, with a small command, for when a game's player has a card payment reversed after spending
-the coins. It follows those coins through items, crafting, gifts and trades. Then it gives a plan of
-what to take back, the debt that remains, and an explanation for the support agent. It also keeps
-what each player owes, and collects it.
+Sometimes a player buys a game's coins by card and spends them, and the payment is then reversed.
+unwind tells the game's publisher what to take back. It follows those coins through items, crafting,
+gifts and trades, and prints a *plan*: the coins to remove, the items to revoke and the debt that
+remains, with an explanation for the support agent. It also keeps track of what each player owes,
+and works out what can be collected.
 
-## The command
-Build it with `stet build`, which writes tmp/main. Then:
+It's a library with a small command. The command reads the game's *history*, which is a file with
+one event on each line. It never changes the game itself, so you carry each plan out.
 
-    $ tmp/main preview example/game.jsonl p1 --policy example/policy.json
+## An example
+In example/game.jsonl, ann buys 1,000 coins as purchase p1. She gives bob a sword, drinks a potion,
+and sells cy a helmet cheaply. Now her payment has been reversed.
+
+Build the command with `stet build`, which writes tmp/main. Then make a copy of the history, since
+some commands add to it, and preview the plan:
+
+    $ cp example/game.jsonl tmp/game.jsonl
+    $ tmp/main preview tmp/game.jsonl p1 --policy example/policy.json
     Preview only. Nothing has been recorded, so don't act on this plan.
 
     Purchase p1 gave ann 1,000 coins.
@@ -38,55 +47,47 @@ Build it with `stet build`, which writes tmp/main. Then:
     The account
       300 removed + 420 revoked + 250 debt + 30 written off = 1,000 coins
 
-| Command | What it does |
-|-|-|
-| `preview HISTORY PURCHASE` | Prints the plan, and changes nothing. |
-| `reverse HISTORY PURCHASE` | Adds the reversal to the history file, and then prints the plan. A second run takes nothing more. |
-| `show HISTORY PURCHASE` | Prints the plan of an earlier reversal again. |
-| `debts HISTORY` | Lists everyone who owes, largest debt first and then by name, and the total. |
-| `statement HISTORY PLAYER` | Prints each change to a player's debt, oldest first. |
-| `collect HISTORY PLAYER` | Adds a repayment of as much as they both owe and hold, and says how many coins to remove. |
-| `waive HISTORY PLAYER COINS` | Adds a waiver, for a debt that's forgiven or was settled some other way. |
+Of the 280 coins that can't be taken back, only 250 become a debt, because that's the most that
+example/policy.json allows. `reverse` records the reversal in the history and prints the same plan,
+this time for you to carry out:
 
-The first two take `--policy FILE`, and `--bad-faith PLAYER` for each player who was in on a fraud.
-With `--json`, the first three print a `status`, and any `plan` (see src/plans.stet) and
-`explanation`. Every command exits with 1 if the history, the policy or the request is refused, 2
-for a wrong command line, trouble with a file or a history that changed during the run, and 3 if
-output was lost.
+    $ tmp/main reverse tmp/game.jsonl p1 --policy example/policy.json > tmp/plan.txt
+    $ head -n 1 tmp/plan.txt
+    Reversed. Carry out this plan.
 
-Carry a plan out when its status is `reversed`.
+Later the game gives ann 40 free coins, and adds that to the history. `collect` puts them toward her
+debt, and tells you to remove them in the game:
 
-Before you use this on a real game, read [Running beside a live game](docs/live-histories.md).
-
-### Debts
-Each reversal's `debt` adds to what its payer owes, and only a repayment or a waiver lowers that.
-Old reversals count too, so **waive any debt that was already collected by hand,** even as a
-`spend`, before you collect from that player. If p1 above is reversed, and ann is then granted 40
-coins:
-
-    $ tmp/main collect game.jsonl ann
+    $ echo '{"type":"grant","player":"ann","coins":40}' >> tmp/game.jsonl
+    $ tmp/main collect tmp/game.jsonl ann
     Collected. Remove 40 coins from ann.
     ann owes 210 coins and holds 0.
-    $ tmp/main waive game.jsonl ann 10
-    Waived 10 coins.
-    ann owes 200 coins and holds 0.
-    $ tmp/main statement game.jsonl ann
+    $ tmp/main statement tmp/game.jsonl ann
     Event 12: +250, debt from p1
     Event 14: -40, repaid
-    Event 15: -10, waived
-    ann owes 200 coins and holds 0.
+    ann owes 210 coins and holds 0.
 
-Each ends with the player's *standing*, and exits with 1 for an unknown player. If a purchase's
-coins repaid a debt, reversing it *reopens* that debt, which counts as value revoked. The plan and
-its `taken` then list those players in `reopened`, with `player` and `coins`.
+**Before you use this on a real game, read [Running beside a live game](docs/live-histories.md).**
+It says what the game must hold back while a plan is carried out, what to do when a run fails, and
+how to repair a history that's refused.
 
-With `--json`, a standing has `player`, `owes` and `holds`. `debts` prints a list of them as
-`debts`, and `total`. The others print the standing with `entries`, `collected` or `waived`. An
-entry has `event`, `kind` (`debt`, `reopened`, `repaid` or `waived`), positive `coins`, and any
-`purchase`.
+## What is taken back
+The *payer* is the player whose purchase is reversed. Every player is *in good faith* unless you
+name them with `--bad-faith`, as someone who was in on a fraud. A player who traded for an item in
+good faith never loses it.
 
-### The history
-One JSON object on each line, oldest first, as in example/game.jsonl. A `?` marks an optional field.
+A coin is *tainted* if it came from the reversed purchase. It stops being tainted for good once a
+trade passes it to a player in good faith other than the payer. The coins that paid for an item
+count as being in it. A trade also moves coins between its two sides, so an item that's sold for its
+full value has the buyer's coins in it.
+
+As far as your policy allows, a plan removes tainted coins from wallets and revokes the items that
+they're in. Whoever loses an item gets back its untainted coins and ingredients. What can't be taken
+back becomes the payer's debt, or is written off. [NOTES.md](NOTES.md) has the finer rules.
+
+## The history
+A history has one JSON object on each line, oldest first, as in example/game.jsonl. In this table, a
+`?` marks an optional field.
 
 | `type` | Fields | Meaning |
 |-|-|-|
@@ -102,10 +103,16 @@ One JSON object on each line, oldest first, as in example/game.jsonl. A `?` mark
 | `repayment` | `player`, `coins` | Coins from the wallet, oldest first, that pay off a debt |
 | `waiver` | `player`, `coins` | Debt that's dropped, with no coins taken |
 
-`taken` has the plan's `totals`, `removals`, `revocations` and any `reopened`, as `--json` prints
-them, in any order.
+`reverse` writes `taken`, so that a change to the lines above it can be noticed. It has the plan's
+`totals`, `removals`, `revocations` and any `reopened`, as `--json` prints them, in any order.
 
-### The policy
+**Only ever add to the end of a history, and keep its reversals in it.** They're the only record of
+what has been taken. The [repairs](docs/live-histories.md) are the only edits that are safe.
+
+## The policy
+A policy is a JSON object that says how hard to recover coins, as in example/policy.json. Every
+field is optional.
+
 | Field | Default | Meaning |
 |-|-|-|
 | `gifts` | `"take_back"` | Or `"leave"`, to take only from the payer and from players in bad faith |
@@ -124,7 +131,57 @@ listed item that was crafted into an unlisted one is taken only if that one is.
 and gets back an ingredient that they traded for. So name a cheat's other accounts with
 `--bad-faith`.
 
-NOTES.md has the finer rules.
+## The commands
+| Command | What it does |
+|-|-|
+| `preview HISTORY PURCHASE` | Prints the plan, and changes nothing. |
+| `reverse HISTORY PURCHASE` | Adds the reversal to the history file, and then prints the plan. A second run takes nothing more. |
+| `show HISTORY PURCHASE` | Prints the plan of an earlier reversal again. |
+| `debts HISTORY` | Lists everyone who owes, largest debt first and then by name, and the total. |
+| `statement HISTORY PLAYER` | Prints each change to a player's debt, oldest first. |
+| `collect HISTORY PLAYER` | Adds a repayment of as much as they both owe and hold, and says how many coins to remove. |
+| `waive HISTORY PLAYER COINS` | Adds a waiver, for a debt that's forgiven or was settled some other way. |
+
+The first two take `--policy FILE`, and `--bad-faith PLAYER` for each player who was in on a fraud.
+With `--json`, the first three print a `status`, and any `plan` (see src/plans.stet) and
+`explanation`. Every command exits with 1 if the history, the policy or the request is refused, 2
+for a wrong command line, trouble with a file or a history that changed during the run, and 3 if
+output was lost.
+
+Carry a plan out only when its status is `reversed`. If `reverse`, `collect` or `waive` has trouble
+with a file, or you never see its output, its line may still have been recorded. **Read [When a run
+fails](docs/live-histories.md#when-a-run-fails) before you run it again.**
+
+### Debts
+Each reversal's `debt` adds to what its payer owes, and only a repayment or a waiver lowers that.
+Old reversals count too, so **waive any debt that was already collected by hand,** even as a
+`spend`, before you collect from that player.
+
+`statement`, `collect` and `waive` end with the player's *standing*, which is what they owe and
+hold. They exit with 1 for an unknown player. If a purchase's coins repaid a debt, reversing it
+*reopens* that debt, which counts as value revoked. The plan and its `taken` then list those players
+in `reopened`, with `player` and `coins`.
+
+With `--json`, a standing has `player`, `owes` and `holds`. `debts` prints a list of them as
+`debts`, and `total`. The others print the standing with `entries`, `collected` or `waived`. An
+entry has `event`, `kind` (`debt`, `reopened`, `repaid` or `waived`), positive `coins`, and any
+`purchase`.
+
+## Limits
+- **`--bad-faith` doesn't always remove a listed item,** because an item with no tainted coins in it
+  is never revoked. If ann sells hers to bob at its full value and he gives it back, she keeps it,
+  even with both of them named. She loses the coins from the sale, or owes them if they're spent.
+  She also keeps loot that she bought from him. Then he loses the coins, and she owes nothing.
+- **One gifted coin can revoke a rival's listed item.** Suppose that ann buys 1 coin and gives it to
+  bob, who buys a listed item with it and 9,999 of his own. Reversing her purchase takes his item
+  and refunds the 9,999, whatever `gifts` and `min_percent` are. A `preview` shows who would lose
+  what.
+- **A busy game can shut `reverse` out,** since a run gives up if an event comes at the wrong
+  moment. On a history of a million events, it exited with 2 in 1 of 15 runs while the game added
+  100 events a second, in 5 at 900, and in all 15 at 3,500. Such a run records nothing, so try again
+  when the game is quieter.
+- **Some histories are slow.** A million events usually take seconds, but [some
+  kinds](docs/slow-histories.md) take time or memory by the square of their length.
 
 ## The library
 Everything in src/ but main.stet, debt_commands.stet and live_histories.stet is the library, and it
@@ -155,13 +212,14 @@ A ledger lives in memory, and `ledger.events` is all that's needed to build it a
 in it has `taken`, which `record` checks. [Slow histories](docs/slow-histories.md) has the costs.
 
 ## What's proved, and what's tested
-The proofs are about the library, for every call that doesn't crash. That none crashes isn't proved.
-They start from the ledger's own record of the coins and items. **That this record follows the events
-rightly is only tested,** apart from what's under "Proved of every event".
+The compiler proves the three main promises. Every plan adds up to exactly the coins that were
+bought, a player who traded for an item in good faith never loses it, and a ledger takes nothing
+more when a purchase is reversed again. The command's handling of files, and all that it prints, are
+only tested.
 
-A coin is *tainted* if it came from the reversed purchase. It stops being tainted for good once a
-trade passes it to a player in good faith other than the payer. A trade also moves coins between its
-two sides, so an item that's sold for its full value has the buyer's coins in it (see NOTES.md).
+The proofs are about the library, for every call that doesn't crash. That none crashes isn't proved.
+They start from the ledger's own record of the coins and items. **That this record follows the
+events rightly is only tested,** apart from what's under "Proved of every event".
 
 Proved of every plan, whether it comes from `preview`, `reverse` or a reversal given to `record`
 (src/promises.stet):
